@@ -1,0 +1,96 @@
+// The hem is the fabric's edge. Seen from above, it curves inward between each two tie-downs.
+import ./lawn { Point, Spot }
+import ./rig { Rig }
+
+// At its middle, a span of hem curves in by this part of its length.
+const scallop = 0.06
+
+pub const shortest_span = 100.0
+
+// Why no fabric could be stretched between the tie-downs.
+pub type Tangle = ties_too_close(first: Size, second: Size) | edge_crosses_itself | no_room_inside
+
+// The hem is a loop of knots, about a square apart. `span` is the index of the tie-down that starts
+// this knot's part of the loop, and `along` goes from 0 at that one toward 1 at the next. `radius`
+// is that of the span's curve.
+pub data Knot { spot: Spot, span: Size, along: F64, radius: F64 }
+
+pub fn Knot.is_tied(self) -> Bool { @along == 0.0 }
+
+// Fails with a Tangle unless the knots make a simple loop.
+pub fn knots_of(rig: Rig) -> List<Knot> {
+  for first, tie in rig.ties {
+    second = rig.tie_after(first)
+    if (rig.ties[second].spot.point() - tie.spot.point()).length() < shortest_span {
+      fail Tangle.ties_too_close(first, second)
+    }
+  }
+
+  knots = outline(rig)
+  spots = knots.map(knot => knot.spot)
+  is_inside_out = (twice_area(spots) > 0) != is_clockwise(rig)
+  if is_inside_out or crosses_itself(spots) { fail Tangle.edge_crosses_itself }
+  knots
+}
+
+// The knots, even if they're tangled.
+pub fn outline(rig: Rig) -> List<Knot> {
+  var knots = List<Knot>()
+  for span in 0..rig.ties.size { knots.extend(span_knots(rig, span)) }
+
+  knots
+}
+
+fn span_knots(rig: Rig, span: Size) -> List<Knot> {
+  start = rig.ties[span].spot.point()
+  chord = rig.ties[rig.tie_after(span)].spot.point() - start
+  inward = Point { x: -chord.y, y: chord.x } * if is_clockwise(rig) { 1.0 } else { -1.0 }
+  count = (chord.length() / F64(lawn.square_size)).ceil().to_int_clamped(1, 200)
+  radius = chord.length() / (8.0 * scallop)
+
+  List.filled_by(count, step => {
+    along = F64(step) / F64(count)
+    point = start + chord * along + inward * (4.0 * scallop * along * (1.0 - along))
+    Knot { spot: point.nearest_spot(), span, along, radius }
+  })
+}
+
+fn is_clockwise(rig: Rig) -> Bool { twice_area(rig.ties.map(tie => tie.spot)) > 0 }
+
+// This is positive if the loop runs clockwise on the plan.
+fn twice_area(spots: [Spot]) -> Int {
+  var total = 0
+  for i, spot in spots {
+    total += turn(Spot { x: 0, y: 0 }, spot, spots[(i + 1) % spots.size])
+  }
+
+  total
+}
+
+fn crosses_itself(spots: [Spot]) -> Bool {
+  for later in 2..spots.size {
+    next = (later + 1) % spots.size
+
+    // Neighboring segments always share a knot, and the last one is next to the first.
+    for earlier in (if next == 0 { 1 } else { 0 })..later - 1 {
+      if do_meet(spots[earlier], spots[earlier + 1], spots[later], spots[next]) { return true }
+    }
+  }
+
+  false
+}
+
+// Whether the segment from a to b crosses or touches the one from c to d.
+fn do_meet(a: Spot, b: Spot, c: Spot, d: Spot) -> Bool {
+  do_overlap(a.x, b.x, c.x, d.x)
+    and do_overlap(a.y, b.y, c.y, d.y)
+    and turn(a, b, c) * turn(a, b, d) <= 0
+    and turn(c, d, a) * turn(c, d, b) <= 0
+}
+
+fn do_overlap(a: Int, b: Int, c: Int, d: Int) -> Bool {
+  min(a, b) <= max(c, d) and min(c, d) <= max(a, b)
+}
+
+// The sign says which side of the line from a to b has c on it.
+fn turn(a: Spot, b: Spot, c: Spot) -> Int { (b.x - a.x) * (c.y - a.y) - (b.y - a.y) * (c.x - a.x) }

@@ -1,0 +1,39 @@
+import ./samples { square_rig, tie }
+
+test "the hem passes through each tie-down, and curves in between them" {
+  knots = knots_of(square_rig())
+  expect knots.size == 160
+  tied = knots.filter(knot => knot.is_tied())
+  expect tied.map(knot => knot.spot) == square_rig().ties.map(corner => corner.spot)
+  expect knots[20].spot == Spot { x: 1000, y: 260 }
+  expect knots[60].spot == Spot { x: 1440, y: 700 }
+}
+
+test "it curves inward whichever way the tie-downs go round" {
+  knots = knots_of(Rig { ties: square_rig().ties.reversed() })
+  expect knots[20].spot == Spot { x: 1000, y: 1140 }
+}
+
+test "an edge that crosses itself is refused" {
+  bow = Rig { ties: [tie(500, 200), tie(1500, 200), tie(500, 1200), tie(1400, 1200)] }
+  expect knots_of(bow) fails Tangle.edge_crosses_itself
+}
+
+test "a canopy so narrow that its curves meet is refused" {
+  strip = Rig { ties: [tie(100, 200), tie(2100, 200), tie(2100, 350), tie(100, 350)] }
+  expect knots_of(strip) fails Tangle.edge_crosses_itself
+}
+
+test "tie-downs in a straight line are refused" {
+  y = each(0, 700)
+  line = Rig { ties: [tie(100, y), tie(900, y), tie(1700, y)] }
+  expect knots_of(line) fails Tangle.edge_crosses_itself
+}
+
+test "neighboring tie-downs have to be a meter apart, even the last and the first" {
+  expect knots_of(Rig { ties: square_rig().ties + [tie(475, 275)] }) fails Tangle.ties_too_close(
+    4,
+    0,
+  )
+  expect knots_of(Rig { ties: square_rig().ties + [tie(500, 300)] }).size > 0
+}

@@ -1,0 +1,12 @@
+// Short ways to write the rigs that tests use.
+import ./lawn { Spot }
+import ./rig { Pole, Rig, Tie }
+
+pub fn tie(x: Int, y: Int, height: Int = 200) -> Tie { Tie { spot: Spot { x, y }, height } }
+
+pub fn pole(x: Int, y: Int, height: Int) -> Pole { Pole { spot: Spot { x, y }, height } }
+
+// Ten meters each way, with its middle at (1000, 700).
+pub fn square_rig(poles: List<Pole> = []) -> Rig {
+  Rig { ties: [tie(500, 200), tie(1500, 200), tie(1500, 1200), tie(500, 1200)], poles }
+}
