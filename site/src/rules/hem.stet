@@ -12,8 +12,8 @@ pub type Tangle = ties_too_close(first: Size, second: Size) | edge_crosses_itsel
 
 // The hem is a loop of knots, about a square apart. `span` is the index of the tie-down that starts
 // this knot's part of the loop, and `along` goes from 0 at that one toward 1 at the next. `radius`
-// is that of the span's curve.
-pub data Knot { spot: Spot, span: Size, along: F64, radius: F64 }
+// is that of the span's curve, and `spacing` is how far apart its knots are.
+pub data Knot { spot: Spot, span: Size, along: F64, radius: F64, spacing: F64 }
 
 pub fn Knot.is_tied(self) -> Bool { @along == 0.0 }
 
@@ -47,11 +47,12 @@ fn span_knots(rig: Rig, span: Size) -> List<Knot> {
   inward = Point { x: -chord.y, y: chord.x } * if is_clockwise(rig) { 1.0 } else { -1.0 }
   count = (chord.length() / F64(lawn.square_size)).ceil().to_int_clamped(1, 200)
   radius = chord.length() / (8.0 * scallop)
+  spacing = chord.length() / F64(count)
 
   List.filled_by(count, step => {
     along = F64(step) / F64(count)
     point = start + chord * along + inward * (4.0 * scallop * along * (1.0 - along))
-    Knot { spot: point.nearest_spot(), span, along, radius }
+    Knot { spot: point.nearest_spot(), span, along, radius, spacing }
   })
 }
 

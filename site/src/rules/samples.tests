@@ -1,4 +1,5 @@
 // Short ways to write the rigs that tests use.
+import ./fabric { Fabric }
 import ./lawn { Spot }
 import ./rig { Pole, Rig, Tie }
 
@@ -9,4 +10,12 @@ pub fn pole(x: Int, y: Int, height: Int) -> Pole { Pole { spot: Spot { x, y }, h
 // Ten meters each way, with its middle at (1000, 700).
 pub fn square_rig(poles: List<Pole> = []) -> Rig {
   Rig { ties: [tie(500, 200), tie(1500, 200), tie(1500, 1200), tie(500, 1200)], poles }
+}
+
+pub fn settled(rig: Rig) -> Fabric {
+  var fabric = Fabric(rig) catch _ { panic("the rig is tangled") }
+  while fabric.is_relaxing() { fabric.relax(100) }
+
+  if not fabric.is_settled() { panic("the fabric didn't settle") }
+  fabric
 }

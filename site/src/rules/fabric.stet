@@ -1,0 +1,55 @@
+// The fabric on one rig, as it relaxes into its shape.
+import ./forces
+import ./mesh { Mesh }
+import ./net { Node }
+import ./rig { Pole, Rig }
+
+// A mesh that's still moving after this many sweeps is given up on.
+pub const most_sweeps = 5000
+
+// `heights` has each node's height above the grass.
+pub type Fabric {
+  pub readonly rig: Rig,
+  pub readonly mesh: Mesh,
+  pub readonly nodes: List<Node>,
+  pub readonly heights: List<F64>,
+  pub readonly sweeps: Int,
+}
+  claim @heights.size == @nodes.size
+
+// The fabric always starts level, so that a rig gets the same answer however it was arrived at.
+// Fails with a Tangle if no fabric fits the tie-downs.
+pub fn Fabric.new(rig: Rig) -> Fabric {
+  claim if succeeds { result.rig == rig }
+
+  mesh = Mesh(rig)
+  nodes = forces.nodes_of(rig, mesh)
+  level = F64(rig.ties.sum(tie => tie.height)) / F64(rig.ties.size)
+  heights =
+    nodes.map(node => if node.pulls.is_empty() { node.floor } else { max(level, node.floor) })
+  Fabric { rig, mesh, nodes, heights, sweeps: 0 }
+}
+
+pub fn Fabric.is_settled(self) -> Bool { net.is_settled(@nodes, @heights) }
+
+pub fn Fabric.is_relaxing(self) -> Bool { @sweeps < most_sweeps and not @is_settled() }
+
+// Makes up to this many more sweeps, and stops as soon as the fabric has settled.
+pub fn Fabric.relax(edit self, sweeps: Int) {
+  claim @rig == old @rig
+
+  for _ in 0..sweeps {
+    if not @is_relaxing() { return }
+    net.sweep(@nodes, edit @heights)
+    @sweeps += 1
+  }
+}
+
+pub type Contact = holds_fabric | too_short | outside
+
+pub fn Fabric.contact_of(self, pole: Pole) -> Contact {
+  cells = forces.cells_on(pole, @mesh)
+  if cells.is_empty() { return :outside }
+  is_touching = cells.any(cell => @heights[cell] <= F64(pole.height) + net.tolerance)
+  if is_touching { :holds_fabric } else { :too_short }
+}

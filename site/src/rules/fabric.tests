@@ -1,0 +1,61 @@
+import ./lawn { Point }
+import ./rig { Tension }
+import ./samples { pole, settled, square_rig, tie }
+
+fn height_at(fabric: Fabric, x: F64, y: F64) -> F64 {
+  fabric.heights[fabric.mesh.cell_over(Point { x, y }) else panic("there's no fabric there")]
+}
+
+test "a round canopy sags as the textbook says" {
+  // A round membrane's middle is sag × radius² / 4 below its edge. The tie-downs are 7 m from the
+  // middle, and the hem curves in to 6.7 m.
+  tension = each(Tension.all)
+  ties = List.filled_by(16, i => {
+    angle = (F64(i) * 22.5).to_radians()
+    spot = Point { x: 1100.0 + 700.0 * angle.cos(), y: 750.0 + 700.0 * angle.sin() }.nearest_spot()
+    tie(spot.x, spot.y, 300)
+  })
+
+  dip = 300.0 - height_at(settled(Rig { ties, tension }), 1100.0, 750.0)
+  expect tension.sag * 6.7 * 6.7 / 4.0 < dip / 100.0 < tension.sag * 7.1 * 7.1 / 4.0
+}
+
+test "the fabric meets each tie-down and the top of a pole, and falls away from the pole" {
+  ties = [tie(500, 200, 0), tie(1500, 200, 250), tie(1500, 1200, 100), tie(500, 1200, 400)]
+  fabric = settled(Rig { ties, poles: [pole(1000, 700, 450)] })
+  expect [0, 40, 80, 120].map(knot => fabric.heights[fabric.mesh.knot_node(knot)])
+    == [0.0, 250.0, 100.0, 400.0]
+  expect height_at(fabric, 1010.0, 710.0) == 450.0
+  expect 450.0 > height_at(fabric, 1060.0, 710.0) > height_at(fabric, 1210.0, 710.0)
+}
+
+test "a pole is too short if the fabric passes over it, and outside if there's none above it" {
+  poles = [pole(1000, 700, 400), pole(1100, 700, 200), pole(100, 100, 400)]
+  fabric = settled(square_rig(poles))
+  expect poles.map(it => fabric.contact_of(it)) == [Contact.holds_fabric, :too_short, :outside]
+}
+
+test "fabric that's staked flat lies on the grass, and not under it" {
+  fabric = settled(Rig { ties: square_rig().ties.map(it => tie(it.spot.x, it.spot.y, 0)) })
+  expect fabric.heights.all(height => height == 0.0)
+}
+
+test "relaxing a little at a time ends in the very same shape" {
+  rig = square_rig([pole(900, 600, 380)])
+  var fabric = Fabric(rig)
+  expect not fabric.is_settled()
+  while fabric.is_relaxing() { fabric.relax(7) }
+
+  expect fabric.heights == settled(rig).heights
+}
+
+test "the largest and slackest canopy settles, to within 2 cm of its final shape" {
+  ties = [tie(0, 0, 400), tie(2200, 0, 400), tie(2200, 1500, 400), tie(0, 1500, 400)]
+  fabric = settled(Rig { ties, tension: each(Tension.tight, Tension.slack) })
+  expect fabric.sweeps < most_sweeps / 4
+
+  var later = copy fabric.heights
+  for _ in 0..1500 { net.sweep(fabric.nodes, edit later) }
+
+  for i, height in fabric.heights { expect height.is_near(later[i], 2.0) }
+}
