@@ -1,4 +1,5 @@
-// Short ways to write the rigs that tests use.
+// Short ways to write the rigs and the ground that tests use.
+import ./drainage { Place, Way }
 import ./fabric { Fabric }
 import ./lawn { Spot }
 import ./rig { Pole, Rig, Tie }
@@ -18,4 +19,13 @@ pub fn settled(rig: Rig) -> Fabric {
 
   if not fabric.is_settled() { panic("the fabric didn't settle") }
   fabric
+}
+
+// Places in a row, with an edge at each end.
+pub fn gutter(heights: [Int]) -> List<Place> {
+  List.filled_by(heights.size, at => {
+    if at == 0 or at == heights.size - 1 { return Place { height: heights[at], ways: [] } }
+    ways = [Way { to: at - 1, length: 1.0 }, Way { to: at + 1, length: 1.0 }]
+    Place { height: heights[at], ways }
+  })
 }

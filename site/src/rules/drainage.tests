@@ -1,0 +1,21 @@
+import ./samples { gutter }
+
+test "water runs to the edge or to the bottom of a hollow" {
+  drainage = Drainage(gutter([0, 4, 9, 5, 2, 3, 8, 7]))
+  expect drainage.ends == [0, 0, 0, 4, 4, 4, 4, 7]
+  expect drainage.course_from(6) == [6, 5, 4]
+}
+
+test "water takes the steepest way, which needn't be to the lowest neighbor" {
+  ways = [Way { to: 1, length: 3.0 }, Way { to: 2, length: 1.0 }]
+  places = [
+    Place { height: 10, ways },
+    Place { height: 1, ways: [] },
+    Place { height: 6, ways: [] },
+  ]
+  expect Drainage(places).next[0] == 2
+}
+
+test "a level hollow has one bottom" {
+  expect Drainage(gutter([9, 3, 3, 3, 9])).ends == [0, 1, 1, 1, 4]
+}
