@@ -1,7 +1,8 @@
 // Where water runs to, on any ground that's made of places and the ways between them.
 
-// Water can go from a place along any of its ways. One with no ways is on the edge.
-pub data Way { to: Size, length: F64 }
+// Water can go from a place along any of its ways, and a way's `aim` is how well it lines up with
+// the fall of the ground. A place with no ways is on the edge.
+pub data Way { to: Size, aim: F64 }
 pub data Place { height: Micrometers, ways: List<Way> }
 
 pub type Micrometers = Int where -100_000_000 <= it <= 100_000_000
@@ -42,18 +43,17 @@ pub type Drainage {
 pub fn Drainage.new(take places: List<Place>) -> Drainage {
   claim identical(result.places, old places)
 
-  next = List.filled_by(places.size, at => steepest_step(places, at))
+  next = List.filled_by(places.size, at => step_from(places, at))
   ends = List.filled_by(places.size, at => end_of(places, next, at))
   Drainage { places, next, ends }
 }
 
-// The neighbor that's most steeply downhill, or the place itself if none is lower.
-fn steepest_step(places: [Place], from: Size) -> Size {
-  var best = from, best_slope = 0.0
+// The best aimed way that leads down, or the place itself if none does.
+fn step_from(places: [Place], from: Size) -> Size {
+  var best = from, best_aim = 0.0
   for way in places[from].ways {
     if not is_lower(places, way.to, from) { continue }
-    slope = F64(places[from].height - places[way.to].height) / way.length
-    if best == from or slope > best_slope { (best, best_slope) = (way.to, slope) }
+    if best == from or way.aim > best_aim { (best, best_aim) = (way.to, way.aim) }
   }
 
   best

@@ -6,14 +6,10 @@ test "water runs to the edge or to the bottom of a hollow" {
   expect drainage.course_from(6) == [6, 5, 4]
 }
 
-test "water takes the steepest way, which needn't be to the lowest neighbor" {
-  ways = [Way { to: 1, length: 3.0 }, Way { to: 2, length: 1.0 }]
-  places = [
-    Place { height: 10, ways },
-    Place { height: 1, ways: [] },
-    Place { height: 6, ways: [] },
-  ]
-  expect Drainage(places).next[0] == 2
+test "water takes the best aimed way down, which needn't be to the lowest neighbor" {
+  ways = [Way { to: 1, aim: -0.7 }, Way { to: 2, aim: -0.1 }, Way { to: 3, aim: 1.0 }]
+  edge = [1, 6, 11].map(height => Place { height, ways: [] })
+  expect Drainage([Place { height: 10, ways }] + edge).next[0] == 2
 }
 
 test "a level hollow has one bottom" {

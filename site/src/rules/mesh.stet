@@ -21,6 +21,13 @@ data Crossing { position: F64, knot: Size, along: F64 }
 // the way from one node to another.
 pub type Side = cell(Size) | hem(from: Size, to: Size, along: F64, gap: F64)
 
+pub fn Side.gap(self) -> F64 {
+  match self {
+    :cell(_) => F64(lawn.square_size)
+    :hem(_, _, _, gap) => gap
+  }
+}
+
 // Fails with a Tangle if no fabric fits the tie-downs.
 pub fn Mesh.new(rig: Rig) -> Mesh {
   knots = hem.knots_of(rig)

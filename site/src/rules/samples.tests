@@ -25,7 +25,10 @@ pub fn settled(rig: Rig) -> Fabric {
 pub fn gutter(heights: [Int]) -> List<Place> {
   List.filled_by(heights.size, at => {
     if at == 0 or at == heights.size - 1 { return Place { height: heights[at], ways: [] } }
-    ways = [Way { to: at - 1, length: 1.0 }, Way { to: at + 1, length: 1.0 }]
+    ways = [
+      Way { to: at - 1, aim: -F64(heights[at - 1]) },
+      Way { to: at + 1, aim: -F64(heights[at + 1]) },
+    ]
     Place { height: heights[at], ways }
   })
 }

@@ -1,0 +1,102 @@
+import ./samples { pole, settled, square_rig, tie }
+
+fn survey_of(rig: Rig, slope: Slope = Slope {}) -> Survey {
+  Survey.of(settled(rig), slope) else panic("a settled fabric has a survey")
+}
+
+fn Survey.share_of(self, fate: Fate) -> F64 { F64(@counts.get(fate) else 0) / F64(@fates.size) }
+
+fn Survey.wettest(self) -> Fate? { @counts.keys().max_by(fate => @counts.get(fate) else 0) }
+
+test "there's no survey until the very sweep at which the fabric settles" {
+  var fabric = Fabric(square_rig([pole(1000, 700, 400)]))
+  while fabric.is_relaxing() {
+    expect Survey.of(fabric, Slope {}) is none
+    fabric.relax(1)
+  }
+
+  expect fabric.sweeps > 50 and Survey.of(fabric, Slope {}) is not none
+}
+
+test "a level canopy with no pole is one big puddle" {
+  survey = survey_of(square_rig())
+  [puddle] = survey.puddles else panic("there should be one puddle")
+  expect survey.share_of(:puddle(0)) > 0.95
+  expect (puddle.deepest.x - 1000).abs() <= 13 and (puddle.deepest.y - 700).abs() <= 13
+
+  // It overflows at the middle of a span, which is where the hem is lowest.
+  hem_height = survey.fabric.heights[survey.fabric.mesh.knot_node(20)]
+  bottom = survey.fabric.heights.min() else 0.0
+  expect puddle.overflow.outlet is :span(_) and puddle.level.is_near(hem_height, 0.1)
+  expect puddle.depth.is_near(hem_height - bottom, 0.1)
+
+  // A shallow bowl holds about half of its area times its depth.
+  box_liters = F64(puddle.nodes.size) * 625.0 * puddle.depth / 1000.0
+  expect 0.4 * box_liters < puddle.liters < 0.55 * box_liters
+}
+
+test "a tall middle pole sheds all the rain, about equally on each side" {
+  survey = survey_of(square_rig([pole(1000, 700, 500)]))
+  expect survey.puddles.is_empty()
+  for side in 0..4 {
+    share = survey.share_of(:outlet(:span(side))) + survey.share_of(:outlet(:tie(side)))
+    expect share.is_near(0.25, 0.02)
+  }
+}
+
+test "a corner that's staked down takes the most rain" {
+  low = each(0..4)
+  var rig = square_rig()
+  rig.ties[low].height = 0
+  expect survey_of(rig).share_of(:outlet(:tie(low))) > 0.9
+}
+
+test "on a sloping lawn, rain leaves a level canopy on the downhill side" {
+  rig = Rig { ..square_rig(), tension: :tight }
+  expect survey_of(rig, Slope { to_right: 10 }).wettest() == :outlet(:span(1))
+  expect survey_of(rig, Slope { to_front: -10 }).wettest() == :outlet(:span(0))
+}
+
+test "rain keeps to the true line of fall, even between the mesh's eight directions" {
+  // From this cell, 1.4 m right of the pole and 0.4 m in front, rain should run straight away from
+  // it.
+  survey = survey_of(Rig { ..square_rig([pole(1000, 700, 600)]), tension: :tight })
+  start = survey.fabric.mesh.cell_at(45, 29) else panic("the fabric covers this square")
+  course = survey.drainage.course_from(start).map(node => survey.fabric.mesh.point_of(node))
+  moved = course[8] - course[0]
+  expect moved.x == 200.0 and 25.0 <= moved.y <= 75.0
+}
+
+type Nudge = Int where -8 <= it <= 8
+data Corner { right: Nudge, down: Nudge, height: rig.TieHeight }
+
+test "on any canopy, the drips and the puddles share out every cell" (
+  corners: [Corner; 5],
+  poles: [(Nudge, Nudge, rig.PoleHeight); 2],
+  slope: Slope,
+) {
+  homes = [(400, 400), (1000, 400), (1000, 1000), (700, 800), (400, 1000)]
+  ties = List.filled_by(5, i => {
+    tie(homes[i].0 + corners[i].right * 25, homes[i].1 + corners[i].down * 25, corners[i].height)
+  })
+
+  pitched = Rig {
+    ties,
+    poles: poles.map(((x, y, height)) => pole(700 + x * 25, 600 + y * 25, height)),
+  }
+
+  _ = Fabric(pitched) catch _ { return }
+  survey = survey_of(pitched, slope)
+  expect survey.drips.sum(drip => drip.cells) == survey.fabric.mesh.cells.size
+  for fate, cells in survey.counts {
+    expect cells == match fate {
+      :outlet(outlet) =>
+        survey.drips.filter(it => it.outlet == outlet and not it.is_overflow).sum(it => it.cells)
+      :puddle(index) => survey.puddles[index].overflow.cells
+    }
+  }
+
+  for index, puddle in survey.puddles {
+    expect survey.share_of(:puddle(index)) > 0.0 and puddle.depth >= 0.0
+  }
+}
