@@ -47,6 +47,8 @@ pub fn square_center(column: Int, row: Int) -> Point {
   Point { x: F64(column) + 0.5, y: F64(row) + 0.5 } * F64(square_size)
 }
 
+pub fn square_meters(squares: Int) -> F64 { F64(squares * square_size * square_size) / 10_000.0 }
+
 // How far the grass at a point is above the middle of the lawn.
 pub fn Slope.ground_at(self, point: Point) -> F64 {
   from_middle = point - Point { x: F64(width / 2), y: F64(depth / 2) }

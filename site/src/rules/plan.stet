@@ -1,0 +1,46 @@
+// Everything that a person decides about one pitch. This is what's saved.
+import json { Json }
+import ./furniture { Table }
+import ./lawn { Slope }
+import ./rig { Rig }
+
+pub const most_tables = 40
+
+pub table Rain | label: Str    | mm_per_hour: Int {
+  drizzle      | "Drizzle"     | 1
+  steady       | "Steady rain" | 8
+  downpour     | "Downpour"    | 32
+}
+
+// `reach` is how far water splashes or blows from where it would have fallen.
+pub table Wind | label: Str | reach: lawn.Across {
+  still        | "Still"    | 30
+  breezy       | "Breezy"   | 75
+  gusty        | "Gusty"    | 150
+}
+
+pub const lowest_standing = 150
+pub const highest_standing = 250
+
+pub type StandingHeight = Int where lowest_standing <= it <= highest_standing
+
+pub data Plan {
+  title: Text = "",
+  rig: Rig,
+  tables: List<Table> = [],
+  slope: Slope = Slope {},
+  rain: Rain = :steady,
+  wind: Wind = :breezy,
+  standing_height: StandingHeight = 200,
+} where tables.size <= most_tables
+
+pub Rain is Json
+pub Wind is Json
+pub Plan is Json
+
+// A millimeter of rain on a square meter is a liter.
+pub fn Rain.liters_per_hour(self, cells: Int) -> F64 {
+  lawn.square_meters(cells) * F64(@mm_per_hour)
+}
+
+expect Rain.steady.liters_per_hour(48) == 24.0

@@ -1,0 +1,43 @@
+// The one way to get an answer about a plan. Everything that the page says of rain, headroom or
+// tables comes from here.
+import ./fabric { Fabric }
+import ./plan { Plan }
+import ./survey { Survey }
+import ./threats { Threats }
+import ./furniture
+
+// `threats` has an entry for each of the plan's tables, in the same order.
+pub type Verdict { pub readonly survey: Survey, pub readonly threats: List<Threats> }
+
+pub fn judge(fabric: Fabric, plan: Plan) -> Verdict? {
+  // An unsettled mesh gets no verdict, and nor does one that settled on some other rigging.
+  claim (result is not none) == (fabric.is_settled() and fabric.rig == plan.rig)
+  claim if result is some(verdict) { identical(verdict.survey.fabric, fabric) }
+  claim if result is some(verdict) { flags_every_wet_table(verdict, plan) }
+
+  if fabric.rig != plan.rig { return none }
+  survey = try Survey.of(fabric, plan.slope)
+  Verdict { threats: plan.tables.map(table => threats.threats_to(table, survey, plan)), survey }
+}
+
+// A table is flagged if the rain from any cell, or the overflow from any puddle, leaves the hem
+// straight above it.
+spec fn flags_every_wet_table(verdict: Verdict, plan: Plan) -> Bool {
+  mesh = verdict.survey.fabric.mesh
+  verdict.threats.size == plan.tables.size and every i, table in plan.tables {
+    verdict.threats[i].is_flagged()
+      or ((every end in verdict.survey.drainage.ends[..mesh.cells.size] {
+        knot = end - mesh.cells.size
+        not (0 <= knot < mesh.knots.size and furniture.is_under(table, mesh.knots[knot].spot))
+      })
+        and every puddle in verdict.survey.puddles {
+          not furniture.is_under(table, puddle.overflow.spot)
+        })
+  }
+}
+
+pub fn Verdict.flagged_count(self) -> Size { @threats.count(threats => threats.is_flagged()) }
+
+pub fn Verdict.standing_cells(self, standing_height: Int) -> Size {
+  @survey.fabric.heights[..@survey.fates.size].count(height => height >= F64(standing_height))
+}

@@ -1,0 +1,71 @@
+import ./furniture { Kind, Table }
+import ./lawn { Spot }
+import ./plan { Wind }
+import ./rig { Rig }
+import ./samples { pole, settled, square_rig, tie }
+
+// Nearly all the rain on this one pours off at (500, 200).
+fn staked_rig() -> Rig { Rig { ties: [tie(500, 200, 0)] + square_rig().ties[1..] } }
+
+fn threats_at(rig: Rig, x: Int, y: Int, wind: Wind = :still) -> Threats {
+  tables = [Table { name: "Cake", kind: :cake, spot: Spot { x, y } }]
+  verdict = judge(settled(rig), Plan { rig, tables, wind }) else panic("it has settled")
+  verdict.threats[0]
+}
+
+test "there's no verdict on a fabric that's still moving, or on one for other rigging" {
+  plan = Plan { rig: square_rig([pole(1000, 700, 400)]) }
+  expect judge(Fabric(plan.rig), plan) is none
+  expect judge(settled(square_rig([pole(1000, 700, 405)])), plan) is none
+  expect judge(settled(plan.rig), plan) is not none
+}
+
+test "a table under the low corner gets the rain, and one in the middle stays dry" {
+  wet = threats_at(staked_rig(), 500, 200)
+  expect wet.is_flagged() and wet.drips.sum(drip => drip.cells) > 1000
+  expect not threats_at(staked_rig(), 1100, 800).is_flagged()
+}
+
+test "wind carries a drip further" {
+  // The table's edge is 70 cm from the corner.
+  expect threats_at(staked_rig(), 375, 200, wind: :still).drips.is_empty()
+  expect not threats_at(staked_rig(), 375, 200, wind: :breezy).drips.is_empty()
+}
+
+test "a table under a puddle is flagged, though nothing drips on it" {
+  threats = threats_at(square_rig(), 1000, 700)
+  expect threats.is_flagged() and threats.puddles == [0] and threats.drips.is_empty()
+}
+
+test "a table is flagged where a puddle will overflow" {
+  verdict = judge(settled(square_rig()), Plan { rig: square_rig() }) else panic("it has settled")
+  spot = verdict.survey.puddles[0].overflow.spot
+  expect threats_at(square_rig(), spot.x, spot.y).drips.any(drip => drip.is_overflow)
+}
+
+test "a table that's outside, across the hem or close to it is flagged" {
+  // The hem is at x = 1440 here, and the table's radius is 55.
+  covers = [1900, 1400, 1365, 1350].map(x => threats_at(staked_rig(), x, 700))
+  expect covers.map(it => it.cover) == [threats.Cover.uncovered, :uncovered, :near_edge, :covered]
+  expect covers.map(it => it.is_flagged()) == [true, true, true, false]
+  expect covers[0].headroom is none and not covers[0].is_low
+}
+
+test "low headroom is noted, but doesn't flag a dry table" {
+  low = threats_at(staked_rig(), 1100, 800)
+  expect low.is_low and not low.is_flagged()
+  expect not threats_at(square_rig([pole(1000, 700, 400)]), 1100, 800).is_low
+}
+
+test "every kind of table is flagged under every drip point" {
+  rig = square_rig([pole(900, 600, 450)])
+  fabric = settled(rig)
+  (kind, is_turned) = (each(Kind.all), each(false, true))
+  drips = (judge(fabric, Plan { rig }) else panic("it has settled")).survey.drips
+  expect drips.size > 40
+  for some_drips in drips.chunks(plan.most_tables) {
+    tables = some_drips.map(drip => Table { name: "Wet", kind, spot: drip.spot, is_turned })
+    verdict = judge(fabric, Plan { rig, tables }) else panic("it has settled")
+    for i, drip in some_drips { expect verdict.threats[i].drips.has(drip) }
+  }
+}
