@@ -1,0 +1,46 @@
+// The bottom layer of the plan, which has the lawn and the fabric.
+import ../drawing/paths
+import ../drawing/relief
+import ../pitch
+import ../rules/fabric { Fabric }
+import ../rules/hem
+import ../rules/lawn
+
+pub view Lawn() {
+  <defs>
+    <pattern id="mown" width="400" height="100" patternUnits="userSpaceOnUse">
+      <rect class="grass" width="400" height="100"/>
+      <rect class="mown" width="200" height="100"/>
+      <path class="meter-lines" d="M0 0H400M0 0V100M100 0V100M200 0V100M300 0V100"/>
+    </pattern>
+  </defs>
+  <rect fill="url(#mown)" width={lawn.width} height={lawn.depth}/>
+  <g class="scale" transform="translate(40 {lawn.depth - 36})">
+    <path d="M0 -14V0H200V-14"/>
+    <text x="216" y="2">"2 m"</text>
+  </g>
+}
+
+pub view Canopy() {
+  live outline = paths.ring(hem.outline(pitch.plan.rig).map(knot => knot.spot.point()))
+
+  <clipPath id="inside-hem"><path d={@outline}/></clipPath>
+  if pitch.canopy is :pitched(fabric) {
+    <path class="shadow" d={@outline} transform="translate(22 26)"/>
+    <g clip-path="url(#inside-hem)"><Relief fabric={fabric}/></g>
+    <path class="hem" d={@outline}/>
+  } else {
+    <path class="tangled" d={@outline}/>
+  }
+}
+
+view Relief(fabric: Fabric) {
+  live slope = pitch.plan.slope
+  live highlights = relief.highlights(fabric, @slope)
+  live contours = relief.contour_lines(fabric, @slope)
+
+  for i, highlight in @highlights key i {
+    <path d={highlight.path} fill="hsl(40 45% {relief.lightness(highlight.light)}%)"/>
+  }
+  <path class="contours" d={@contours}/>
+}
