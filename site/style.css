@@ -7,5 +7,9 @@
 
   --grass: light-dark(#5e8f4e, #35572f);
   --grass-mown: light-dark(#669856, #3a5e33);
-  --wet: #d1372c;
+  --water: #2b8fd6;
+  --deep-water: #125a9e;
+  --low: #b8600a;
+  --wet: light-dark(#c92f25, #f0655a);
+  --dry: light-dark(#257a43, #62c485);
 }

@@ -1,7 +1,8 @@
-import test_tabs { becomes_true, open_tab }
+import test_tabs { becomes_true, css, open_tab }
 
-test "the fabric settles soon after the page opens" with test_tabs {
+test "there's no verdict and no water until the fabric has settled" with test_tabs {
   tab = open_tab("/")
-  expect tab.is_visible("The fabric is settling")
-  expect becomes_true(3s, () => tab.is_visible("Settled"))
+  expect tab.is_visible("No verdict yet") and tab.count(css(".drip, .puddle, .low")) == 0
+  expect becomes_true(3s, () => tab.is_visible("Buffet and Cake are threatened"))
+  expect tab.count(css(".puddle")) == 1 and tab.count(css(".drip.overflow")) == 1
 }

@@ -1,0 +1,3 @@
+.board { display: grid; user-select: none; -webkit-user-select: none }
+.board > svg { grid-area: 1 / 1; position: relative; display: block; width: 100% }
+.moving { will-change: transform }

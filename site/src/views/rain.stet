@@ -1,0 +1,60 @@
+// What the verdict adds to the plan: low places, splashes, puddles, running water and drips.
+import ../drawing/paths
+import ../drawing/water
+import ../pitch
+import ../rules/survey { Puddle, Survey }
+
+// The lawn that the drips splash.
+pub view Splashes(survey: Survey) {
+  <g class="splashes">
+    for i, drip in survey.drips key i {
+      <circle cx={drip.spot.x} cy={drip.spot.y} r={pitch.plan.wind.reach}/>
+    }
+  </g>
+}
+
+pub view LowPlaces(survey: Survey) {
+  live path = paths.rings(water.low_places(survey.fabric, pitch.plan.standing_height))
+
+  <pattern
+    id="hatching"
+    width="24"
+    height="24"
+    patternUnits="userSpaceOnUse"
+    patternTransform="rotate(45)"
+  >
+    <rect class="hatch-ground" width="24" height="24"/>
+    <rect class="hatch" width="5" height="24"/>
+  </pattern>
+  <path class="low" d={@path} fill="url(#hatching)" clip-path="url(#inside-hem)"/>
+}
+
+pub view Puddles(survey: Survey) {
+  for i, puddle in survey.puddles key i {
+    <path
+      class="puddle"
+      d={paths.rings(water.shore_of(puddle, survey))}
+      clip-path="url(#inside-hem)"
+    />
+  }
+}
+
+pub view Streams(survey: Survey) {
+  live path =
+    paths.lines(water.sample_courses(survey).map(course => water.trace_of(course, survey)))
+
+  <path class="streams" d={@path}/>
+  <path class="droplets" d={@path}/>
+}
+
+pub view Drips(survey: Survey) {
+  for i, drip in survey.drips key i {
+    <circle
+      class="drip"
+      class.overflow={drip.is_overflow}
+      cx={drip.spot.x}
+      cy={drip.spot.y}
+      r={water.radius_of(drip)}
+    />
+  }
+}
