@@ -7,6 +7,9 @@
 
   --grass: light-dark(#5e8f4e, #35572f);
   --grass-mown: light-dark(#669856, #3a5e33);
+  --tie: #5d4a2b;
+  --pole: #22303c;
+  --selected: #ffc21a;
   --water: #2b8fd6;
   --deep-water: #125a9e;
   --low: #b8600a;

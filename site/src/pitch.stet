@@ -2,22 +2,41 @@
 import ./rules/fabric { Fabric }
 import ./rules/hem { Tangle }
 import ./rules/layouts { Layout }
+import ./rules/plan { Plan }
 import ./rules/rig { Rig }
 import ./rules/verdict as verdicts
 
 pub type Canopy = pitched(Fabric) | tangled(Tangle)
 
-// A tent that has just been put up relaxes slowly enough to watch.
-const sweeps_per_frame = 4
+// A tent that has just been put up relaxes slowly enough to watch. After an edit it gets enough
+// sweeps to settle most tents at once, so that the verdict follows a drag.
+const sweeps_to_watch = 4
+const sweeps_to_hurry = 250
 
 pub var plan = Layout.garden.plan()
 pub var canopy = canopy_for(@plan.rig)
+var sweeps_per_frame = sweeps_to_watch
 
 pub live verdict = if @canopy is :pitched(fabric) { verdicts.judge(fabric, @plan) } else { none }
 pub live is_relaxing = @canopy is :pitched(fabric) and fabric.is_relaxing()
 
+pub fn show(take next: Plan) {
+  if next.rig != @plan.rig {
+    @canopy = canopy_for(next.rig)
+    @sweeps_per_frame = sweeps_to_hurry
+    relax_for_a_frame()
+  }
+
+  @plan = next
+}
+
 fn canopy_for(rig: Rig) -> Canopy {
   Canopy.pitched(Fabric(rig)) catch tangle { :tangled(tangle) }
+}
+
+fn relax_for_a_frame() {
+  sweeps = @sweeps_per_frame
+  if edit @canopy is :pitched(fabric) { fabric.relax(sweeps) }
 }
 
 task relax {
@@ -25,6 +44,6 @@ task relax {
 
   loop {
     _ = await Window.next_frame()
-    if edit @canopy is :pitched(fabric) { fabric.relax(sweeps_per_frame) }
+    relax_for_a_frame()
   }
 }

@@ -10,7 +10,7 @@
 .streams { stroke-width: 3; opacity: 0.4 }
 .droplets { stroke-width: 7; stroke-dasharray: 12 228; opacity: 0.85; animation: run 2.4s linear infinite }
 
-.drip { fill: var(--deep-water); stroke: #fff; stroke-width: 3 }
+.drip { fill: var(--deep-water); stroke: #fff; stroke-width: 3; pointer-events: none }
 .drip.overflow { fill-opacity: 0.55; stroke-width: 6; stroke-dasharray: 12 9 }
 
 @keyframes run { to { stroke-dashoffset: -240 } }

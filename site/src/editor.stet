@@ -1,0 +1,99 @@
+// Every change to the plan goes through here, so that it's one step to undo.
+import extra/undo
+import ./pitch
+import ./rules/lawn { Point }
+import ./rules/pieces { Piece }
+import ./rules/plan { Plan }
+
+var history = undo.History<Plan>.new(max_steps: 200)
+var selection: Piece? = none
+
+// The plan from before a change that's still under way, such as a drag.
+var before: Plan? = none
+
+// A piece that's being dragged. `grabbed_at` is where in its drawing the pointer went down, and
+// `start` is the plan at that moment.
+pub data Grip { piece: Piece, pointer: Int, grabbed_at: Point, start: Plan }
+
+pub var grip: Grip? = none
+
+pub live selected = if @selection is some(piece) and piece.is_in(pitch.plan) {
+  some(piece)
+} else {
+  none
+}
+
+pub live can_undo = @history.can_undo()
+pub live can_redo = @history.can_redo()
+
+pub fn select(piece: Piece?) { @selection = piece }
+
+// Shows a change that isn't over yet. `finish` or `cancel` ends it.
+pub fn preview(take next: Plan) {
+  if @before is none { @before = pitch.plan }
+  pitch.show(next)
+}
+
+pub fn finish() {
+  @grip = none
+  earlier = replace(edit @before, none) else return
+  if earlier != pitch.plan { @history.record(earlier) }
+}
+
+pub fn cancel() {
+  @grip = none
+  if replace(edit @before, none) is some(earlier) { pitch.show(earlier) }
+}
+
+pub fn change(take next: Plan) {
+  finish()
+  preview(next)
+  finish()
+}
+
+// A drawing calls this for every press, after the piece that was pressed has selected itself. A
+// second finger, or another mouse button, doesn't disturb a drag.
+pub fn grab(event: PointerEvent) {
+  if event.button != 0 or (@grip is some(held) and held.pointer != event.id) { return }
+  finish()
+  if event.target_is_self { return select(none) }
+  piece = @selected else return
+  @grip = Grip { piece, pointer: event.id, grabbed_at: pointer_of(event), start: pitch.plan }
+}
+
+fn pointer_of(event: PointerEvent) -> Point { Point { x: event.x, y: event.y } }
+
+// How many pixels the pointer has moved since it went down.
+pub fn Grip.pull(self, event: PointerEvent) -> Point { pointer_of(event) - @grabbed_at }
+
+pub fn grip_of(event: PointerEvent) -> Grip? {
+  if @grip is some(held) and held.pointer == event.id { held } else { none }
+}
+
+pub fn release(event: PointerEvent) {
+  if grip_of(event) is not none { finish() }
+}
+
+pub fn lose_pointer(event: PointerEvent) {
+  if grip_of(event) is not none { cancel() }
+}
+
+pub fn remove(piece: Piece) {
+  if not piece.can_leave(pitch.plan) { return }
+  select(none)
+  change(pieces.without(pitch.plan, piece))
+}
+
+pub fn undo() { travel(is_back: true) }
+
+pub fn redo() { travel(is_back: false) }
+
+fn travel(is_back: Bool) {
+  finish()
+  var plan = copy pitch.plan
+  if is_back { @history.undo(edit plan) } else { @history.redo(edit plan) }
+
+  // If a piece has come or gone, the selected index may now mean another one.
+  if pieces.counts_in(plan) != pieces.counts_in(pitch.plan) { select(none) }
+  pitch.show(plan)
+}

@@ -1,0 +1,90 @@
+// The things in a plan that can be picked up, and the changes that can be made to one.
+import ./lawn { Spot }
+import ./plan { Plan }
+import ./rig
+
+// Each holds an index into one of the plan's lists.
+pub type Piece = tie(Size) | pole(Size) | table(Size)
+
+pub const height_step = 5
+
+pub fn Piece.is_in(self, plan: Plan) -> Bool {
+  match self {
+    :tie(index) => index < plan.rig.ties.size
+    :pole(index) => index < plan.rig.poles.size
+    :table(index) => index < plan.tables.size
+  }
+}
+
+pub fn counts_in(plan: Plan) -> (Size, Size, Size) {
+  (plan.rig.ties.size, plan.rig.poles.size, plan.tables.size)
+}
+
+pub fn Piece.name_in(self, plan: Plan) -> Text {
+  match self {
+    :tie(index) => "Tie-down {rig.tie_letter(index)}"
+    :pole(index) => "Pole {index + 1}"
+    :table(index) => plan.tables[index].name
+  }
+}
+
+pub fn Piece.spot_in(self, plan: Plan) -> Spot {
+  match self {
+    :tie(index) => plan.rig.ties[index].spot
+    :pole(index) => plan.rig.poles[index].spot
+    :table(index) => plan.tables[index].spot
+  }
+}
+
+// A table has no height to set.
+pub fn Piece.height_in(self, plan: Plan) -> Int? {
+  match self {
+    :tie(index) => plan.rig.ties[index].height
+    :pole(index) => plan.rig.poles[index].height
+    :table(_) => none
+  }
+}
+
+pub fn moved(take plan: Plan, piece: Piece, spot: Spot) -> Plan {
+  match piece {
+    :tie(index) => plan.rig.ties[index].spot = spot
+    :pole(index) => plan.rig.poles[index].spot = spot
+    :table(index) => plan.tables[index].spot = spot
+  }
+
+  plan
+}
+
+// A height that's out of range gives the nearest that's allowed.
+pub fn raised_to(take plan: Plan, piece: Piece, height: Int) -> Plan {
+  match piece {
+    :tie(index) => plan.rig.ties[index].height = height.clamp(0, rig.highest_tie)
+    :pole(index) => plan.rig.poles[index].height = height.clamp(rig.shortest_pole, rig.tallest_pole)
+    :table(_) => {}
+  }
+
+  plan
+}
+
+pub fn turned(take plan: Plan, piece: Piece) -> Plan {
+  if piece is :table(index) and not plan.tables[index].kind.is_round {
+    plan.tables[index].is_turned = not plan.tables[index].is_turned
+  }
+
+  plan
+}
+
+pub fn Piece.can_leave(self, plan: Plan) -> Bool {
+  self is not :tie(_) or plan.rig.ties.size > rig.fewest_ties
+}
+
+pub fn without(take plan: Plan, piece: Piece) -> Plan {
+  if not piece.can_leave(plan) { return plan }
+  match piece {
+    :tie(index) => _ = plan.rig.ties.remove(index)
+    :pole(index) => _ = plan.rig.poles.remove(index)
+    :table(index) => _ = plan.tables.remove(index)
+  }
+
+  plan
+}

@@ -1,0 +1,26 @@
+// What page tests do and read again and again.
+import test_tabs { BrowserTab, becomes_true, css, open_tab }
+
+pub fn open_settled() -> BrowserTab {
+  tab = open_tab("/")
+  wait_for_verdict(tab)
+  tab
+}
+
+pub fn wait_for_verdict(tab: BrowserTab) {
+  if not becomes_true(5s, () => not tab.is_visible("No verdict yet")) { panic("it never settled") }
+}
+
+pub fn headline(tab: BrowserTab) -> Text { tab.texts(css(".banner h2")).join("") }
+
+// The target for a piece on the plan.
+pub fn handle(name: Str) -> Text { css("#pieces [aria-label='{name}']") }
+
+// Where a piece is drawn, in centimeters, as in "575 1150".
+pub fn spot_of(tab: BrowserTab, name: Str) -> Text {
+  transform = tab.attribute(handle(name), "transform") else panic("the piece isn't placed")
+  transform.replace("translate(", "").replace(")", "")
+}
+
+// Puts the pointer over a place on the lawn, given in centimeters.
+pub fn point_at_lawn(tab: BrowserTab, x: F64, y: F64) { tab.point_at(css("#pieces"), x, y) }

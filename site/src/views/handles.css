@@ -1,0 +1,22 @@
+.handle { cursor: grab; outline: none; touch-action: none }
+.handle:active { cursor: grabbing }
+.touch { fill: transparent }
+
+text { text-anchor: middle; dominant-baseline: central; font-weight: 700; pointer-events: none }
+.mark { fill: #fff; font-size: 38px }
+.height { fill: #231c10; stroke: #fffdf6; stroke-width: 9; stroke-linejoin: round; paint-order: stroke; font-size: 32px }
+.name { fill: #2b2b2b; stroke: #fff; stroke-width: 6; paint-order: stroke; font-size: 32px; font-weight: 600 }
+
+.body { stroke: #fff; stroke-width: 6 }
+.tie .body { fill: var(--tie) }
+.pole .body { fill: var(--pole) }
+.pole.idle .body { fill: #8b8b8b; stroke-dasharray: 12 8 }
+
+.furniture .body { fill: #fff; fill-opacity: 0.85; stroke: #8b8b8b }
+.furniture.dry .body { stroke: #257a43 }
+.furniture.flagged .body { fill: #ffe3df; stroke: #c92f25; stroke-width: 9 }
+.alarm circle { fill: #c92f25; stroke: #fff; stroke-width: 4 }
+.alarm text { fill: #fff; font-size: 36px }
+
+.handle:hover .body { filter: brightness(1.12) }
+.handle[aria-pressed="true"] .body { stroke: var(--selected); stroke-width: 13 }

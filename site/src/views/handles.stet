@@ -1,0 +1,93 @@
+// The tie-downs, poles and tables on the plan, which can be picked up and dragged.
+import ../editor
+import ../pitch
+import ../rules/furniture { Table }
+import ../rules/lawn
+import ../rules/pieces { Piece }
+import ../rules/rig { Pole, Tie }
+import ../words
+
+pub view Handles() {
+  for i, table in pitch.plan.tables key i { <TableHandle index={i} table={table}/> }
+  for i, tie in pitch.plan.rig.ties key i { <TieHandle index={i} tie={tie}/> }
+  for i, pole in pitch.plan.rig.poles key i { <PoleHandle index={i} pole={pole}/> }
+}
+
+// The moves bubble up to the board, which knows the drawing's scale.
+view Handle(piece: Piece, children: view(), ...g) {
+  if not piece.is_in(pitch.plan) { return }
+  spot = piece.spot_in(pitch.plan)
+  <g
+    class="handle"
+    role="button"
+    tabindex="0"
+    aria-label={piece.name_in(pitch.plan)}
+    aria-pressed={editor.selected == piece}
+    transform="translate({spot.x} {spot.y})"
+    on.focus={editor.select(piece)}
+    on.pointerdown={editor.select(piece)}
+    on.pointermove={}
+    ...
+  >
+    children()
+  </g>
+}
+
+view TieHandle(index: Size, tie: Tie) {
+  <Handle piece={:tie(index)} class="tie">
+    <circle class="touch" r="70"/>
+    <rect class="body" x="-30" y="-30" width="60" height="60" rx="12"/>
+    <text class="mark">{rig.tie_letter(index)}</text>
+    <Height height={tie.height} is_above={is_label_above(tie.spot.y)}/>
+  </Handle>
+}
+
+view PoleHandle(index: Size, pole: Pole) {
+  live is_idle =
+    pitch.verdict is some(verdict) and verdict.survey.fabric.contact_of(pole) != :holds_fabric
+
+  <Handle piece={:pole(index)} class="pole" class.idle={@is_idle}>
+    <circle class="touch" r="70"/>
+    <circle class="body" r="34"/>
+    <text class="mark">"{index + 1}"</text>
+    <Height height={pole.height} is_above={pole.spot.y > lawn.depth - 100}/>
+  </Handle>
+}
+
+// A tie-down's label goes on the side that's away from the tent, if it fits there.
+fn is_label_above(y: Int) -> Bool { 100 <= y < lawn.depth / 2 or y > lawn.depth - 100 }
+
+view Height(height: Int, is_above: Bool) {
+  <text class="height" y={if is_above { -62 } else { 66 }}>
+    {words.meters(height)}
+  </text>
+}
+
+view TableHandle(index: Size, table: Table) {
+  live threats = pitch.verdict?.threats.get(index)
+  live is_flagged = @threats is some(found) and found.is_flagged()
+  live is_upright = table.half_depth() > table.half_width()
+
+  <Handle
+    piece={:table(index)}
+    class="furniture"
+    class.flagged={@is_flagged}
+    class.dry={@threats is not none and not @is_flagged}
+  >
+    <rect
+      class="body"
+      x={-table.half_width()}
+      y={-table.half_depth()}
+      width={2 * table.half_width()}
+      height={2 * table.half_depth()}
+      rx={if table.kind.is_round { table.half_width() } else { 10 }}
+    />
+    <text class="name" transform="rotate({if @is_upright { -90 } else { 0 }})">{table.name}</text>
+    if @is_flagged {
+      <g class="alarm" transform="translate({table.half_width() - 12} {12 - table.half_depth()})">
+        <circle r="24"/>
+        <text>"!"</text>
+      </g>
+    }
+  </Handle>
+}
