@@ -16,3 +16,18 @@
   --wet: light-dark(#c92f25, #f0655a);
   --dry: light-dark(#257a43, #62c485);
 }
+
+body { background: light-dark(#f3f0e8, #16181a) }
+
+.page { max-width: 105rem; margin: 0 auto; padding: 0.7rem 1.25rem 2.5rem }
+.page main, .aside { display: grid; gap: 0.75rem; grid-template-columns: minmax(0, 1fr); align-content: start }
+
+.panel { border: 1px solid var(--border); border-radius: var(--radius); background: var(--card); overflow: hidden }
+.panel h2 { font-size: 1.05rem }
+
+.workbench { display: grid; grid-template-columns: minmax(0, 1.8fr) minmax(23rem, 1fr); gap: 0.75rem; align-items: start }
+
+@media screen and (max-width: 60rem) {
+  .page { padding-inline: 0.6rem }
+  .workbench { grid-template-columns: minmax(0, 1fr) }
+}

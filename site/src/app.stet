@@ -1,16 +1,23 @@
 // Stretch Tent Puddle Finder shows where rain will pool on a canopy, and where it will pour off.
-import ./editor
+import widgets/tooltips
+import ./keys
 import ./views/banner { Banner }
 import ./views/board { Board }
+import ./views/inspector { Inspector }
+import ./views/masthead { Masthead }
 
 view Page() {
-  <main class="flow">
-    <h1>"Stretch Tent Puddle Finder"</h1>
-    <div class="row">
-      <button disabled={not editor.can_undo} on.click={editor.undo()}>"Undo"</button>
-      <button disabled={not editor.can_redo} on.click={editor.redo()}>"Redo"</button>
-    </div>
-    <Banner/>
-    <Board/>
-  </main>
+  <div class="page" on.keydown={keys.press_on_page(event)}>
+    <Masthead/>
+    <main>
+      <Banner/>
+      <div class="workbench">
+        <section class="panel" aria-label="Plan of the lawn"><Board/></section>
+        <div class="aside">
+          <Inspector/>
+        </div>
+      </div>
+    </main>
+    <tooltips.Tooltips/>
+  </div>
 }

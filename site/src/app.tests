@@ -81,3 +81,14 @@ test "a second finger doesn't steal a drag, and a canceled touch puts the piece 
   tab.cancel_touch()
   expect spot_of(tab, "Bar") == "1275 375" and tab.is_disabled("Undo")
 }
+
+test "Escape cancels a drag, and Delete is ignored during one" {
+  tab = open_settled()
+  pick_up(tab, 775.0, 775.0)
+  point_at_lawn(tab, 1400.0, 775.0)
+  tab.press("delete")
+  tab.press("escape")
+  point_at_lawn(tab, 1500.0, 500.0)
+  tab.pointer_up()
+  expect spot_of(tab, "Pole 1") == "775 775" and tab.is_disabled("Undo")
+}

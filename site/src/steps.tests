@@ -16,6 +16,8 @@ pub fn headline(tab: BrowserTab) -> Text { tab.texts(css(".banner h2")).join("")
 // The target for a piece on the plan.
 pub fn handle(name: Str) -> Text { css("#pieces [aria-label='{name}']") }
 
+pub fn select(tab: BrowserTab, name: Str) { tab.focus(handle(name)) }
+
 // Where a piece is drawn, in centimeters, as in "575 1150".
 pub fn spot_of(tab: BrowserTab, name: Str) -> Text {
   transform = tab.attribute(handle(name), "transform") else panic("the piece isn't placed")

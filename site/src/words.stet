@@ -1,8 +1,14 @@
 // How the page words its measurements and findings.
 import ./rules/fates { Fate, Outlet }
 import ./rules/hem { Tangle }
-import ./rules/lawn
-import ./rules/rig { Rig, tie_letter }
+import ./rules/lawn { Spot }
+import ./rules/plan { Plan }
+import ./rules/rig { Pole, Rig, Tie, tie_letter }
+import ./rules/survey { Drip }
+import ./rules/threats { Threats }
+import ./rules/verdict { Verdict }
+
+pub const no_verdict = "No verdict."
 
 pub fn meters(cm: Int) -> Text { "{(F64(cm) / 100.0).to_fixed(2)} m" }
 
@@ -41,6 +47,66 @@ pub fn tangle(problem: Tangle) -> Text {
     :edge_crosses_itself => "The fabric's edge crosses itself. Drag the tie-downs apart."
     :no_room_inside => "There's no room for fabric inside the edge. Drag the tie-downs apart."
   }
+}
+
+pub fn position(spot: Spot) -> Text { "{meters(spot.x)} across, {meters(spot.y)} down" }
+
+pub fn tie_role(tie: Tie, plan: Plan) -> Text {
+  if tie.height == 0 {
+    "Staked to the ground."
+  } else if tie.height < plan.standing_height {
+    "On a short edge pole."
+  } else {
+    "On an edge pole, high enough to walk under."
+  }
+}
+
+pub fn pole_role(pole: Pole, verdict: Verdict?) -> Text {
+  contact = verdict?.survey.fabric.contact_of(pole) else return no_verdict
+  match contact {
+    :holds_fabric => "Holds up the fabric."
+    :too_short => "Too short to reach the fabric."
+    :outside => "Not under the fabric."
+  }
+}
+
+// A sentence for each thing that's wrong with a table's place.
+pub fn threats(found: Threats, plan: Plan) -> List<Text> {
+  var sentences = List<Text>()
+  if not found.is_flagged() { sentences.push("Stays dry.") }
+  if found.cover == :uncovered { sentences.push("Not fully under the canopy.") }
+  (overflows, drips) =
+    (found.drips.filter(it => it.is_overflow), found.drips.filter(it => not it.is_overflow))
+  if not drips.is_empty() {
+    flow = plan.rain.liters_per_hour(drips.sum(drip => drip.cells))
+    sentences.push("Splashed from {outlets(drips, plan.rig)}, {liters(flow)} an hour.")
+  }
+
+  if not overflows.is_empty() {
+    sentences.push("Splashed from {outlets(overflows, plan.rig)} once a puddle overflows.")
+  }
+
+  if found.cover == :near_edge and found.drips.is_empty() {
+    sentences.push("So near the edge that rain blows in.")
+  }
+
+  for index in found.puddles { sentences.push("Under puddle {index + 1}.") }
+
+  if found.is_low and found.headroom is some(least) {
+    sentences.push("Only {headroom(least)} of headroom.")
+  }
+
+  sentences
+}
+
+fn outlets(drips: [Drip], rig: Rig) -> Text {
+  var names = List<Text>()
+  for drip in drips.sorted_by(drip => -drip.cells) {
+    name = outlet(drip.outlet, rig)
+    if not names.has(name) { names.push(name) }
+  }
+
+  list(names)
 }
 
 // Joins them as in "a, b and c".

@@ -12,7 +12,8 @@ pub table Kind | label: Str | length: Int | breadth: Int | is_round: Bool {
 
 pub const longest_name = 24
 
-pub type Name = Text where not it.is_blank() and it.char_count() <= longest_name
+pub type Name = Text
+  where not it.is_blank() and it.char_count() <= longest_name, "Give the table a short name."
 
 // A table's length runs across the plan, unless it's turned.
 pub data Table { name: Name, kind: Kind, spot: Spot, is_turned: Bool = false }

@@ -1,5 +1,6 @@
 // The tie-downs, poles and tables on the plan, which can be picked up and dragged.
 import ../editor
+import ../keys
 import ../pitch
 import ../rules/furniture { Table }
 import ../rules/lawn
@@ -27,6 +28,7 @@ view Handle(piece: Piece, children: view(), ...g) {
     on.focus={editor.select(piece)}
     on.pointerdown={editor.select(piece)}
     on.pointermove={}
+    on.keydown={keys.press_on_piece(event, piece)}
     ...
   >
     children()

@@ -1,0 +1,67 @@
+// The keyboard's shortcuts.
+import widgets/shortcuts { Command }
+import ./editor
+import ./pitch
+import ./rules/lawn { Point }
+import ./rules/pieces { Piece }
+
+pub type PageAction = undo | redo | let_go
+pub type PieceAction = move(right: Int, down: Int) | lift(Int) | turn | remove
+
+pub const always: List<Command<PageAction>> = [
+  Command { id: :undo, label: "Undo", keys: "mod+z" },
+  Command { id: :redo, label: "Redo", keys: "mod+shift+z" },
+  Command { id: :let_go, label: "Cancel a drag, or select nothing", keys: "escape" },
+]
+
+// These only work while a piece has the focus, so that sliders and scrolling keep their keys.
+pub const on_a_piece: List<Command<PieceAction>> = [
+  Command { id: :move(-1, 0), label: "Move left", keys: "left" },
+  Command { id: :move(1, 0), label: "Move right", keys: "right" },
+  Command { id: :move(0, -1), label: "Move back", keys: "up" },
+  Command { id: :move(0, 1), label: "Move forward", keys: "down" },
+  Command { id: :lift(1), label: "Raise", keys: "shift+up" },
+  Command { id: :lift(-1), label: "Lower", keys: "shift+down" },
+  Command { id: :turn, label: "Turn a table", keys: "r" },
+  Command { id: :remove, label: "Remove", keys: "delete" },
+  Command { id: :remove, label: "Remove", keys: "backspace" },
+]
+
+var listener = shortcuts.Listener()
+
+pub fn press_on_page(event: KeyEvent) {
+  action = @listener.press(event, always) else return
+  match action {
+    :undo => editor.undo()
+    :redo => editor.redo()
+    :let_go => if editor.grip is not none {
+      editor.cancel()
+    } else if not event.in_text_field {
+      editor.select(none)
+    }
+  }
+}
+
+pub fn press_on_piece(event: KeyEvent, piece: Piece) {
+  if event.key is "Enter" | " " {
+    event.prevent_default()
+    return editor.select(piece)
+  }
+
+  // When a piece is removed, the next one takes over its element and the focus, but isn't selected.
+  action = @listener.press(event, on_a_piece) else return
+  if editor.grip is not none or editor.selected != piece { return }
+  match action {
+    :move(right, down) => {
+      step = Point { x: F64(right), y: F64(down) } * F64(lawn.square_size)
+      editor.change(
+        pieces.moved(pitch.plan, piece, (piece.spot_in(pitch.plan).point() + step).snapped())
+      )
+    }
+    :lift(steps) => if piece.height_in(pitch.plan) is some(height) {
+      editor.change(pieces.raised_to(pitch.plan, piece, height + steps * pieces.height_step))
+    }
+    :turn => editor.change(pieces.turned(pitch.plan, piece))
+    :remove => editor.remove(piece)
+  }
+}

@@ -1,0 +1,10 @@
+/* Its height stays the same whatever is selected, so that nothing below it jumps. */
+.inspector { display: grid; align-content: start; gap: 0.5rem; min-height: 9.4rem; padding: 0.8rem 1rem; outline: none }
+
+header { display: flex; align-items: baseline; gap: 0.2rem 0.7rem; flex-wrap: wrap }
+header button { margin-inline-start: auto; align-self: center }
+h2, p { margin: 0 }
+h2 { overflow-wrap: anywhere }
+
+.table-controls { display: flex; gap: 0.5rem }
+.table-controls input { flex: 1; min-width: 0 }

@@ -1,0 +1,96 @@
+// The controls for whichever piece is selected.
+import icons { Icon }
+import unicode
+import ../editor
+import ../pitch
+import ../rules/furniture { Name, Table }
+import ../rules/pieces { Piece }
+import ../rules/rig
+import ../words
+import ./slider { Slider }
+
+pub view Inspector() {
+  <section class="panel inspector" aria-label="Selected piece" tabindex="-1">
+    if editor.selected is some(piece) {
+      <Details key="{piece}" piece={piece}/>
+    } else {
+      <h2>"Pick something up"</h2>
+      <p class="muted">
+        "Drag a lettered tie-down, a numbered pole or a table across the lawn. "
+        "Select one to set its height or its name here."
+      </p>
+    }
+  </section>
+}
+
+view Details(piece: Piece) {
+  if not piece.is_in(pitch.plan) { return }
+  <header>
+    <h2>{piece.name_in(pitch.plan)}</h2>
+    <span class="muted">{words.position(piece.spot_in(pitch.plan))}</span>
+    <button
+      class="ghost small"
+      disabled={not piece.can_leave(pitch.plan)}
+      on.click={editor.remove(piece)}
+    >
+      <Icon name={icons.trash_2}/>"Remove"
+    </button>
+  </header>
+  match piece {
+    :tie(index) => {
+      <HeightSlider piece={piece} least={0} most={rig.highest_tie}/>
+      <p class="note">{words.tie_role(pitch.plan.rig.ties[index], pitch.plan)}</p>
+    }
+    :pole(index) => {
+      <HeightSlider piece={piece} least={rig.shortest_pole} most={rig.tallest_pole}/>
+      <p class="note">{words.pole_role(pitch.plan.rig.poles[index], pitch.verdict)}</p>
+    }
+    :table(index) => <TableDetails index={index} table={pitch.plan.tables[index]}/>
+  }
+}
+
+view HeightSlider(piece: Piece, least: Int, most: Int) {
+  if not piece.is_in(pitch.plan) { return }
+
+  height = piece.height_in(pitch.plan) else return
+
+  <Slider
+    label="Height"
+    least={least}
+    most={most}
+    step={pieces.height_step}
+    amount={height}
+    reading={words.meters(height)}
+    on.slide={editor.preview(pieces.raised_to(pitch.plan, piece, value))}
+  />
+}
+
+view TableDetails(index: Size, table: Table) {
+  <div class="table-controls">
+    <input
+      aria-label="Name"
+      maxlength={furniture.longest_name}
+      value={table.name}
+      on.change={rename(index, value)}
+    />
+    if not table.kind.is_round {
+      <button on.click={editor.change(pieces.turned(pitch.plan, :table(index)))}>
+        <Icon name={icons.rotate_cw}/>"Turn"
+      </button>
+    }
+  </div>
+  <p class="note">
+    if pitch.verdict is some(verdict) and verdict.threats.get(index) is some(threats) {
+      {words.threats(threats, pitch.plan).join(" ")}
+    } else {
+      {words.no_verdict}
+    }
+  </p>
+}
+
+fn rename(index: Size, typed: Str) {
+  name = Name.of(unicode.trim(typed)) else return
+  var plan = copy pitch.plan
+  plan.tables[index].name = name
+  editor.change(plan)
+}

@@ -1,0 +1,107 @@
+import test_tabs { BrowserTab, css }
+import ../steps { handle, headline, open_settled, select, spot_of }
+
+with test_tabs
+
+fn note(tab: BrowserTab) -> Text { tab.texts(css(".inspector .note")).join("") }
+
+test "lowering a tie-down drains the puddle" {
+  tab = open_settled()
+  select(tab, "Tie-down E")
+  expect tab.is_visible("19.25 m across, 13.00 m down")
+  tab.type("Height", "0")
+  expect note(tab) == "Staked to the ground." and tab.count(css(".puddle")) == 0
+  expect tab.has_text(handle("Tie-down E"), "0.00 m")
+  tab.click("Undo")
+  expect tab.value("Height") == "250" and tab.count(css(".puddle")) == 1
+}
+
+test "a pole that's lowered far enough stops touching the fabric" {
+  tab = open_settled()
+  for name in ["Tie-down A", "Tie-down G"] {
+    select(tab, name)
+    tab.type("Height", "300")
+  }
+
+  select(tab, "Pole 1")
+  expect note(tab) == "Holds up the fabric." and tab.count(css(".pole.idle")) == 0
+  tab.type("Height", "150")
+  expect note(tab) == "Too short to reach the fabric." and tab.count(css(".pole.idle")) == 1
+}
+
+test "a table says what threatens it" {
+  tab = open_settled()
+  select(tab, "Cake")
+  expect note(tab) == "Under puddle 1."
+  select(tab, "Bar")
+  expect note(tab) == "Stays dry."
+}
+
+test "a table can be renamed, but not to nothing" {
+  tab = open_settled()
+  select(tab, "Cake")
+  tab.type("Name", " Cheese ")
+  tab.press("enter")
+  expect headline(tab) == "Buffet and Cheese are threatened"
+  tab.type("Name", "  ")
+  tab.press("tab")
+  expect tab.value("Name") == "Cheese" and headline(tab) == "Buffet and Cheese are threatened"
+}
+
+test "a name that's half typed stays with its table when another is picked up" {
+  tab = open_settled()
+  select(tab, "Cake")
+  tab.type("Name", "Cheese")
+  tab.click(handle("Bar"))
+  expect headline(tab) == "Buffet and Cheese are threatened" and tab.value("Name") == "Bar"
+}
+
+test "turning a table swaps its length and its breadth" {
+  tab = open_settled()
+  select(tab, "Bar")
+  tab.click("Turn")
+  body = css("#pieces [aria-label='Bar'] .body")
+  expect tab.attribute(body, "width") == "80" and tab.attribute(body, "height") == "200"
+}
+
+test "tie-downs can be removed until there are three" {
+  tab = open_settled()
+  for letter in ["H", "F", "D", "C", "B"] {
+    select(tab, "Tie-down {letter}")
+    tab.click("Remove")
+  }
+
+  select(tab, "Tie-down A")
+  expect tab.is_disabled("Remove")
+  tab.press("delete")
+  expect tab.count(css("#pieces .tie")) == 3
+}
+
+test "the keys move, raise and remove the piece that has the focus, and undo that" {
+  tab = open_settled()
+  select(tab, "Pole 1")
+  for key in ["right", "right", "up", "shift+up"] { tab.press(key) }
+
+  expect spot_of(tab, "Pole 1") == "825 750" and tab.value("Height") == "465"
+  tab.press("delete")
+  expect tab.count(css("#pieces .pole")) == 0 and tab.is_visible("Pick something up")
+  tab.press("ctrl+z")
+  expect spot_of(tab, "Pole 1") == "825 750"
+}
+
+test "holding Delete removes one table, and not the next ones too" {
+  tab = open_settled()
+  select(tab, "Buffet")
+  tab.key_down("delete")
+  tab.key_repeat("delete")
+  tab.key_up("delete")
+  tab.press("delete")
+  expect tab.count(css("#pieces .furniture")) == 5
+}
+
+test "Backspace in a table's name doesn't remove the table" {
+  tab = open_settled()
+  select(tab, "Bar")
+  tab.press_in("Name", "backspace")
+  expect tab.count(css("#pieces .furniture")) == 6
+}
