@@ -17,7 +17,7 @@
   --dry: light-dark(#257a43, #62c485);
 }
 
-body { background: light-dark(#f3f0e8, #16181a) }
+html, body { background: light-dark(#f3f0e8, #16181a) }
 
 .page { max-width: 105rem; margin: 0 auto; padding: 0.7rem 1.25rem 2.5rem }
 .page main, .aside { display: grid; gap: 0.75rem; grid-template-columns: minmax(0, 1fr); align-content: start }
@@ -25,7 +25,13 @@ body { background: light-dark(#f3f0e8, #16181a) }
 .panel { border: 1px solid var(--border); border-radius: var(--radius); background: var(--card); overflow: hidden }
 .panel h2 { font-size: 1.05rem }
 
-.workbench { display: grid; grid-template-columns: minmax(0, 1.8fr) minmax(23rem, 1fr); gap: 0.75rem; align-items: start }
+/* The plan is as large as it can be with its verdict still in the window. */
+.workbench {
+  display: grid;
+  grid-template-columns: minmax(0, clamp(38rem, (100dvh - 16.5rem) * 22 / 15, 66%)) minmax(24rem, 1fr);
+  gap: 0.75rem;
+  align-items: start;
+}
 
 @media screen and (max-width: 60rem) {
   .page { padding-inline: 0.6rem }

@@ -1,5 +1,6 @@
 // How the page words its measurements and findings.
 import ./rules/fates { Fate, Outlet }
+import ./rules/furniture { Kind }
 import ./rules/hem { Tangle }
 import ./rules/lawn { Spot }
 import ./rules/plan { Plan }
@@ -50,6 +51,11 @@ pub fn tangle(problem: Tangle) -> Text {
 }
 
 pub fn position(spot: Spot) -> Text { "{meters(spot.x)} across, {meters(spot.y)} down" }
+
+pub fn kind(of: Kind) -> Text {
+  if of.is_round { return "{of.label}, {meters(of.length)} round" }
+  "{of.label}, {meters(of.length)} by {meters(of.breadth)}"
+}
 
 pub fn tie_role(tie: Tie, plan: Plan) -> Text {
   if tie.height == 0 {

@@ -1,5 +1,6 @@
 // The fabric on one rig, as it relaxes into its shape.
 import ./forces
+import ./lawn { Point }
 import ./mesh { Mesh }
 import ./net { Node }
 import ./rig { Pole, Rig }
@@ -44,6 +45,9 @@ pub fn Fabric.relax(edit self, sweeps: Int) {
     @sweeps += 1
   }
 }
+
+// The fabric's height above the grass at a point, if it covers that.
+pub fn Fabric.headroom_at(self, point: Point) -> F64? { @heights[try @mesh.cell_over(point)] }
 
 pub type Contact = holds_fabric | too_short | outside
 

@@ -1,9 +1,8 @@
-import ./lawn { Point }
 import ./rig { Tension }
 import ./samples { pole, settled, square_rig, tie }
 
 fn height_at(fabric: Fabric, x: F64, y: F64) -> F64 {
-  fabric.heights[fabric.mesh.cell_over(Point { x, y }) else panic("there's no fabric there")]
+  fabric.headroom_at(Point { x, y }) else panic("there's no fabric there")
 }
 
 test "a round canopy sags as the textbook says" {

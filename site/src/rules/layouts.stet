@@ -23,8 +23,8 @@ pub fn Layout.plan(self) -> Plan {
 // The first screen shows this one, so it has a puddle and a wet buffet to put right.
 fn garden() -> Plan {
   ties = [
-    tie(250, 225, 120), tie(1100, 150, 260), tie(1950, 225, 250), tie(2000, 750, 250),
-    tie(1925, 1300, 250), tie(1125, 1350, 225), tie(275, 1275, 100), tie(200, 750, 240),
+    tie(250, 225, 120), tie(1100, 150, 280), tie(1950, 225, 220), tie(2000, 750, 260),
+    tie(1925, 1300, 200), tie(1125, 1350, 260), tie(275, 1275, 100), tie(200, 750, 240),
   ]
   tables = [
     place("Buffet", :buffet, 575, 1150), place("Bar", :bar, 1275, 375),

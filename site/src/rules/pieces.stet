@@ -8,6 +8,19 @@ pub type Piece = tie(Size) | pole(Size) | table(Size)
 
 pub const height_step = 5
 
+pub fn nearest_height(cm: F64) -> Int {
+  (cm / F64(height_step)).round().to_int_clamped(-1000, 1000) * height_step
+}
+
+// The id of its handle on the plan.
+pub fn Piece.id(self) -> HtmlName {
+  match self {
+    :tie(index) => "tie-{index}"
+    :pole(index) => "pole-{index}"
+    :table(index) => "table-{index}"
+  }
+}
+
 pub fn Piece.is_in(self, plan: Plan) -> Bool {
   match self {
     :tie(index) => index < plan.rig.ties.size

@@ -1,16 +1,25 @@
-.message {
+.banner {
   --tone: var(--muted-foreground);
   display: flex;
   align-items: center;
   gap: 0.9rem;
   padding: 0.6rem 1rem;
-  border-radius: var(--radius);
+  min-height: 5.2rem;
   background: color-mix(in oklab, var(--tone) 11%, var(--card));
 }
 
 .good { --tone: var(--dry) }
 .bad { --tone: var(--wet) }
 
-.message :global(svg) { flex: none; width: 1.9rem; height: 1.9rem; color: var(--tone) }
+.banner > :global(svg) { flex: none; width: 1.9rem; height: 1.9rem; color: var(--tone) }
 h2 { font-size: 1.2rem; overflow-wrap: anywhere }
 h2, p { margin: 0; max-width: none }
+
+[role="status"] { flex: 1; min-width: 0 }
+.remedies { display: grid; gap: 0.3rem }
+
+@media (max-width: 36rem) {
+  .banner { flex-wrap: wrap }
+  .remedies { display: flex; width: 100% }
+}
+@media print { .remedies { display: none } }

@@ -1,54 +1,58 @@
 // The verdict in a sentence or two, or why there isn't one.
 import icons { Icon }
+import ../additions
 import ../pitch
 import ../rules/verdict { Verdict }
 import ../words
 
+// This goes below the plan, since its height can change in the middle of a drag.
 pub view Banner() {
-  <div class="banner" role="status">
-    if pitch.verdict is some(verdict) {
-      <Findings verdict={verdict}/>
-    } else if pitch.canopy is :tangled(tangle) {
-      <Message
-        tone="bad"
-        icon={icons.unlink}
-        headline="No verdict: this can't be pitched"
-        detail={words.tangle(tangle)}
-      />
-    } else if pitch.is_relaxing {
-      <Message
-        tone="waiting"
-        icon={icons.hourglass}
-        headline="No verdict yet"
-        detail="The fabric is still settling."
-      />
-    } else {
-      <Message
-        tone="bad"
-        icon={icons.wind}
-        headline="No verdict"
-        detail="The fabric didn't settle. Try moving a pole or a tie-down."
-      />
+  live message = current_message()
+
+  <div class="banner {@message.tone}">
+    <Icon name={@message.icon}/>
+    <div role="status"><h2>{@message.headline}</h2><p>{@message.detail}</p></div>
+    if pitch.verdict is some(verdict) { <Remedies verdict={verdict}/> }
+  </div>
+}
+
+view Remedies(verdict: Verdict) {
+  <div class="remedies">
+    if not verdict.survey.puddles.is_empty() and additions.can_add_pole {
+      <button class="small" on.click={additions.add_pole()}>"Prop up a puddle"</button>
+    }
+    if verdict.flagged_count() > 0 {
+      <button class="small" on.click={additions.move_flagged_tables()}>"Find dry spots"</button>
     }
   </div>
 }
 
-view Findings(verdict: Verdict) {
-  live is_dry = verdict.flagged_count() == 0 and verdict.survey.puddles.is_empty()
+data Message { tone: Literal, icon: icons.Drawing, headline: Text, detail: Text }
 
-  <Message
-    tone={if @is_dry { "good" } else { "bad" }}
-    icon={if @is_dry { icons.umbrella } else { icons.cloud_rain }}
-    headline={tables_sentence(verdict)}
-    detail="{puddles_sentence(verdict)} {standing_sentence(verdict)}"
-  />
+fn current_message() -> Message {
+  if pitch.verdict is some(verdict) { return findings(verdict) }
+  (headline, detail) = match pitch.canopy {
+    :tangled(tangle) => ("No verdict: this can't be pitched", words.tangle(tangle))
+    :pitched(_) if pitch.is_relaxing => ("No verdict yet", "The fabric is still settling.")
+    :pitched(_) => ("No verdict", "The fabric didn't settle. Try moving a pole or a tie-down.")
+  }
+
+  Message {
+    tone: "unknown",
+    icon: if pitch.is_relaxing { icons.hourglass } else { icons.unlink },
+    headline,
+    detail,
+  }
 }
 
-view Message(tone: Literal, icon: icons.Drawing, headline: Str, detail: Str) {
-  <div class="message {tone}">
-    <Icon name={icon}/>
-    <div><h2>{headline}</h2><p>{detail}</p></div>
-  </div>
+fn findings(verdict: Verdict) -> Message {
+  is_dry = verdict.flagged_count() == 0 and verdict.survey.puddles.is_empty()
+  Message {
+    tone: if is_dry { "good" } else { "bad" },
+    icon: if is_dry { icons.umbrella } else { icons.cloud_rain },
+    headline: tables_sentence(verdict),
+    detail: "{puddles_sentence(verdict)} {standing_sentence(verdict)}",
+  }
 }
 
 fn tables_sentence(verdict: Verdict) -> Text {
@@ -59,7 +63,8 @@ fn tables_sentence(verdict: Verdict) -> Text {
 
   match names.size {
     0 if verdict.threats.is_empty() => "There are no tables to keep dry yet"
-    0 => "Every table stays dry"
+    0 if verdict.survey.puddles.is_empty() => "Every table stays dry"
+    0 => "No table is threatened, but the fabric holds water"
     1 => "{names[0]} is threatened"
     2 | 3 => "{words.list(names)} are threatened"
     else => "{names.size} of the {verdict.threats.size} tables are threatened"

@@ -19,6 +19,7 @@ view Handle(piece: Piece, children: view(), ...g) {
   if not piece.is_in(pitch.plan) { return }
   spot = piece.spot_in(pitch.plan)
   <g
+    id={piece.id()}
     class="handle"
     role="button"
     tabindex="0"

@@ -13,7 +13,7 @@ test "lowering a tie-down drains the puddle" {
   expect note(tab) == "Staked to the ground." and tab.count(css(".puddle")) == 0
   expect tab.has_text(handle("Tie-down E"), "0.00 m")
   tab.click("Undo")
-  expect tab.value("Height") == "250" and tab.count(css(".puddle")) == 1
+  expect tab.value("Height") == "200" and tab.count(css(".puddle")) == 1
 }
 
 test "a pole that's lowered far enough stops touching the fabric" {

@@ -1,0 +1,56 @@
+// The changes that the page works out for a person: new pieces, and drier places for tables.
+import widgets/toasts
+import ./editor
+import ./pitch
+import ./rules/furniture { Kind }
+import ./rules/pieces { Piece }
+import ./rules/placing
+import ./rules/plan { Plan, most_tables }
+import ./rules/rig
+import ./words
+
+pub live can_add_tie = pitch.plan.rig.ties.size < rig.most_ties
+pub live can_add_pole = pitch.plan.rig.poles.size < rig.most_poles
+pub live can_add_table = pitch.plan.tables.size < most_tables
+
+// It follows the selected tie-down, if there is one.
+pub fn add_tie() {
+  span = if editor.selected is some(:tie(index)) { index } else { placing.longest_span(pitch.plan) }
+  add(:tie(span + 1), placing.with_tie(pitch.plan, span))
+}
+
+pub fn add_pole() {
+  add(:pole(pitch.plan.rig.poles.size), placing.with_pole(pitch.plan, pitch.verdict?.survey))
+}
+
+pub fn add_table(kind: Kind) {
+  add(:table(pitch.plan.tables.size), placing.with_table(pitch.plan, kind))
+}
+
+fn add(piece: Piece, take next: Plan) {
+  editor.change(next)
+  editor.select(piece)
+  Window.focus(piece.id())
+}
+
+pub fn move_flagged_tables() {
+  verdict = pitch.verdict else return
+  var next = copy pitch.plan
+  var stuck = List<Text>()
+  for index, threats in verdict.threats {
+    if not threats.is_flagged() { continue }
+    if placing.dry_spot(next, index, verdict.survey) is some(spot) {
+      next.tables[index].spot = spot
+    } else {
+      stuck.push(next.tables[index].name)
+    }
+  }
+
+  editor.change(next)
+  if not stuck.is_empty() {
+    toasts.show(
+      "There's no free, dry spot with room to stand for {words.list(stuck)}.",
+      kind: :warning,
+    )
+  }
+}

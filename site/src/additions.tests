@@ -1,0 +1,61 @@
+import test_tabs { css }
+import ./steps { handle, headline, open_settled, select, spot_of }
+
+with test_tabs
+
+test "propping up the puddle and moving the buffet leaves everything dry" {
+  tab = open_settled()
+  tab.click("Prop up a puddle")
+  expect headline(tab) == "Buffet is threatened" and tab.is_focused(handle("Pole 2"))
+  tab.click("Find dry spots")
+  expect headline(tab) == "Every table stays dry"
+  expect not tab.is_visible("Find dry spots") and not tab.is_visible("Prop up a puddle")
+}
+
+test "finding dry spots moves only the threatened tables, as one step" {
+  tab = open_settled()
+  tab.click("Find dry spots")
+  expect headline(tab) == "No table is threatened, but the fabric holds water"
+  expect spot_of(tab, "Bar") == "1275 375"
+  tab.click("Undo")
+  expect headline(tab) == "Buffet and Cake are threatened" and tab.is_disabled("Undo")
+}
+
+test "the page says so if there's no dry spot" {
+  tab = open_settled()
+  for letter in ["B", "C", "D", "E", "F", "H"] {
+    select(tab, "Tie-down {letter}")
+    tab.type("Height", "100")
+  }
+
+  tab.click("Find dry spots")
+  expect tab.has_text(css(".toast"), "There's no free, dry spot with room to stand for Buffet")
+}
+
+test "a new tie-down follows the selected one, and the later letters move up" {
+  tab = open_settled()
+  select(tab, "Tie-down C")
+  tab.click("Add a tie-down")
+  expect spot_of(tab, "Tie-down D") == "1975 500" and spot_of(tab, "Tie-down E") == "2000 750"
+  expect tab.texts(css(".inspector h2")) == ["Tie-down D"]
+  tab.click("Undo")
+  expect tab.is_visible("Pick something up")
+}
+
+test "a new table is selected, and the arrow keys move it" {
+  tab = open_settled()
+  tab.click("Add a table")
+  tab.click("Bar, 2.00 m by 0.80 m")
+  expect tab.value("Name") == "Bar 2"
+  before = spot_of(tab, "Bar 2")
+  tab.press("left")
+  expect spot_of(tab, "Bar 2") != before
+}
+
+test "poles can be added up to the limit" {
+  set_time_limit(2m)
+  tab = open_settled()
+  for _ in 0..11 { tab.click("Add a pole") }
+
+  expect tab.count(css("#pieces .pole")) == 12 and tab.is_disabled("Add a pole")
+}

@@ -1,0 +1,136 @@
+// Finding a good place for a new piece, or for a table that's getting wet.
+import ./fabric { Fabric, most_sweeps }
+import ./furniture { Kind, Table }
+import ./lawn { Point, Slope, Spot }
+import ./plan { Plan, most_tables }
+import ./rig { Pole, Rig, Tie }
+import ./survey { Puddle, Survey }
+import ./threats { threats_to }
+import ./pieces
+
+// The room that's left between two tables, and round a pole.
+const aisle = 60
+const pole_room = 40
+
+// A new pole is tried at each of these heights above the fabric.
+const lifts = [100.0, 150.0, 200.0, 250.0, 300.0]
+
+// The new tie-down goes halfway along a span, and follows the one that starts it.
+pub fn with_tie(take plan: Plan, span: Size) -> Plan {
+  require plan.rig.ties.size < rig.most_ties
+
+  (start, end) = (plan.rig.ties[span], plan.rig.ties[plan.rig.tie_after(span)])
+  spot = ((start.spot.point() + end.spot.point()) / 2.0).snapped()
+  height = pieces.nearest_height(F64(start.height + end.height) / 2.0).clamp(0, rig.highest_tie)
+  plan.rig.ties.insert(span + 1, Tie { spot, height })
+  plan
+}
+
+pub fn longest_span(plan: Plan) -> Size {
+  lengths = List.filled_by(plan.rig.ties.size, span => {
+    squared_distance(plan.rig.ties[span].spot, plan.rig.ties[plan.rig.tie_after(span)].spot)
+  })
+
+  lengths.find(lengths.max() else 0) else 0
+}
+
+// The pole goes under the puddle that holds most, or else near the middle of the tent.
+pub fn with_pole(take plan: Plan, survey: Survey?) -> Plan {
+  require plan.rig.poles.size < rig.most_poles
+
+  worst: Puddle? = survey?.puddles.max_by(puddle => puddle.liters)
+  wanted = worst?.deepest else middle_of(plan)
+  spot = spots_by_distance(wanted).first_where(spot => has_room_for_pole(plan, spot)) else wanted
+  headroom = survey?.fabric.headroom_at(spot.point()) else 200.0
+  choices = lifts.map(lift => {
+    height = pieces.nearest_height(headroom + lift).clamp(rig.shortest_pole, rig.tallest_pole)
+    Rig { ..plan.rig, poles: plan.rig.poles + [Pole { spot, height }] }
+  })
+
+  // This is the shortest of those that leave the least water.
+  held = choices.map(choice => liters_held(choice, plan.slope) else Int.max_value())
+  plan.rig = choices[held.find(held.min() else 0) else 0]
+  plan
+}
+
+fn liters_held(pitched: Rig, slope: Slope) -> Int? {
+  var fabric = Fabric(pitched) catch _ { return none }
+  fabric.relax(most_sweeps)
+  survey = try Survey.of(fabric, slope)
+  survey.puddles.sum(puddle => puddle.liters).ceil().to_int()
+}
+
+pub fn with_table(take plan: Plan, kind: Kind) -> Plan {
+  require plan.tables.size < most_tables
+
+  middle = middle_of(plan)
+  table = Table { name: unused_name(plan, kind), kind, spot: middle }
+  free = spots_by_distance(middle).first_where(spot => has_room(plan, Table { ..table, spot }))
+  plan.tables.push(Table { ..table, spot: free else middle })
+  plan
+}
+
+// The nearest free place where a table is dry and there's room to stand at it.
+pub fn dry_spot(plan: Plan, index: Size, survey: Survey) -> Spot? {
+  claim if result is some(spot) {
+    is_comfortable(Table { ..plan.tables[index], spot }, survey, plan)
+  }
+
+  table = plan.tables[index]
+  others = pieces.without(plan, :table(index))
+  spots_by_distance(table.spot).first_where(spot => {
+    (survey.fabric.headroom_at(spot.point()) else 0.0) >= F64(plan.standing_height)
+      and has_room(others, Table { ..table, spot })
+      and is_comfortable(Table { ..table, spot }, survey, plan)
+  })
+}
+
+fn is_comfortable(table: Table, survey: Survey, plan: Plan) -> Bool {
+  threats = threats_to(table, survey, plan)
+  not threats.is_flagged() and not threats.is_low
+}
+
+fn unused_name(plan: Plan, kind: Kind) -> Text {
+  var number = 1
+  loop {
+    name = if number == 1 and kind != :dining { "{kind.label}" } else { "{kind.label} {number}" }
+    if not plan.tables.any(table => table.name == name) { return name }
+    number += 1
+  }
+}
+
+fn middle_of(plan: Plan) -> Spot {
+  var total = Point {}
+  for tie in plan.rig.ties { total += tie.spot.point() }
+
+  (total / F64(plan.rig.ties.size)).snapped()
+}
+
+// Every corner of every square on the lawn, with the nearest first.
+fn spots_by_distance(from: Spot) -> List<Spot> {
+  var spots = List<Spot>()
+  for y in 0..=lawn.depth by lawn.square_size {
+    for x in 0..=lawn.width by lawn.square_size { spots.push(Spot { x, y }) }
+  }
+
+  spots.sorted_by(spot => squared_distance(spot, from))
+}
+
+fn squared_distance(a: Spot, b: Spot) -> Int {
+  (a.x - b.x) * (a.x - b.x) + (a.y - b.y) * (a.y - b.y)
+}
+
+fn has_room_for_pole(plan: Plan, spot: Spot) -> Bool {
+  plan.tables.all(table => not table.is_near(spot, pole_room))
+    and plan.rig.poles.all(pole => squared_distance(pole.spot, spot) >= 100 * 100)
+}
+
+fn has_room(plan: Plan, table: Table) -> Bool {
+  plan.rig.poles.all(pole => not table.is_near(pole.spot, pole_room))
+    and plan.tables.all(other => are_apart(table, other))
+}
+
+fn are_apart(a: Table, b: Table) -> Bool {
+  (a.spot.x - b.spot.x).abs() >= a.half_width() + b.half_width() + aisle
+    or (a.spot.y - b.spot.y).abs() >= a.half_depth() + b.half_depth() + aisle
+}
