@@ -6,6 +6,7 @@ import ./views/banner { Banner }
 import ./views/board { Board }
 import ./views/inspector { Inspector }
 import ./views/masthead { Masthead }
+import ./views/side_view { SideView }
 import ./views/toolbar { Toolbar }
 
 view Page() {
@@ -19,6 +20,7 @@ view Page() {
           <Banner/>
         </section>
         <div class="aside">
+          <SideView/>
           <Inspector/>
         </div>
       </div>

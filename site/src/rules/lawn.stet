@@ -29,7 +29,9 @@ pub Slope is Json
 
 pub fn Spot.point(self) -> Point { Point { x: F64(@x), y: F64(@y) } }
 
-pub fn Point.length(self) -> F64 { (@x * @x + @y * @y).sqrt() }
+pub fn Point.dot(self, other: Point) -> F64 { @x * other.x + @y * other.y }
+
+pub fn Point.length(self) -> F64 { @dot(self).sqrt() }
 
 pub fn Point.nearest_spot(self) -> Spot {
   Spot { x: @x.round().to_int_clamped(0, width), y: @y.round().to_int_clamped(0, depth) }

@@ -87,6 +87,22 @@ pub fn Mesh.cell_over(self, point: Point) -> Size? {
 // The node of a knot, counting on round the loop in either direction.
 pub fn Mesh.knot_node(self, knot: Int) -> Size { @cells.size + knot.floor_mod(@knots.size) }
 
+// The node of the knot that's nearest to a point.
+pub fn Mesh.knot_nearest(self, point: Point) -> Size {
+  var nearest = 0, least = F64.infinity()
+  for i, knot in @knots {
+    offset = knot.spot.point() - point
+    if offset.dot(offset) < least { (nearest, least) = (i, offset.dot(offset)) }
+  }
+
+  @knot_node(nearest)
+}
+
+// A point that's outside the mesh is moved onto the hem.
+pub fn Mesh.kept_inside(self, point: Point) -> Point {
+  if @cell_over(point) is none { @point_of(@knot_nearest(point)) } else { point }
+}
+
 pub fn Mesh.sides_of(self, cell: Cell) -> [Side; 4] {
   [@side_of(cell, -1, 0), @side_of(cell, 1, 0), @side_of(cell, 0, -1), @side_of(cell, 0, 1)]
 }

@@ -1,7 +1,7 @@
 // Finding a good place for a new piece, or for a table that's getting wet.
 import ./fabric { Fabric, most_sweeps }
 import ./furniture { Kind, Table }
-import ./lawn { Point, Slope, Spot }
+import ./lawn { Slope, Spot }
 import ./plan { Plan, most_tables }
 import ./rig { Pole, Rig, Tie }
 import ./survey { Puddle, Survey }
@@ -39,7 +39,7 @@ pub fn with_pole(take plan: Plan, survey: Survey?) -> Plan {
   require plan.rig.poles.size < rig.most_poles
 
   worst: Puddle? = survey?.puddles.max_by(puddle => puddle.liters)
-  wanted = worst?.deepest else middle_of(plan)
+  wanted = worst?.deepest else plan.rig.middle().snapped()
   spot = spots_by_distance(wanted).first_where(spot => has_room_for_pole(plan, spot)) else wanted
   headroom = survey?.fabric.headroom_at(spot.point()) else 200.0
   choices = lifts.map(lift => {
@@ -63,7 +63,7 @@ fn liters_held(pitched: Rig, slope: Slope) -> Int? {
 pub fn with_table(take plan: Plan, kind: Kind) -> Plan {
   require plan.tables.size < most_tables
 
-  middle = middle_of(plan)
+  middle = plan.rig.middle().snapped()
   table = Table { name: unused_name(plan, kind), kind, spot: middle }
   free = spots_by_distance(middle).first_where(spot => has_room(plan, Table { ..table, spot }))
   plan.tables.push(Table { ..table, spot: free else middle })
@@ -97,13 +97,6 @@ fn unused_name(plan: Plan, kind: Kind) -> Text {
     if not plan.tables.any(table => table.name == name) { return name }
     number += 1
   }
-}
-
-fn middle_of(plan: Plan) -> Spot {
-  var total = Point {}
-  for tie in plan.rig.ties { total += tie.spot.point() }
-
-  (total / F64(plan.rig.ties.size)).snapped()
 }
 
 // Every corner of every square on the lawn, with the nearest first.

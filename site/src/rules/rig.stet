@@ -1,6 +1,6 @@
 // The rigging, which is everything that decides the fabric's shape.
 import json { Json }
-import ./lawn { Spot }
+import ./lawn { Point, Spot }
 
 pub const fewest_ties = 3
 pub const most_ties = 16
@@ -41,3 +41,10 @@ pub fn tie_letter(index: Size) -> Text { "ABCDEFGHIJKLMNOP"[index..index + 1] }
 
 // The index of the next tie-down round the edge.
 pub fn Rig.tie_after(self, index: Size) -> Size { (index + 1) % @ties.size }
+
+pub fn Rig.middle(self) -> Point {
+  var total = Point {}
+  for tie in @ties { total += tie.spot.point() }
+
+  total / F64(@ties.size)
+}

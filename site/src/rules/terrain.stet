@@ -60,7 +60,7 @@ fn ways_from(mesh: Mesh, levels: [F64], node: Size) -> List<Way> {
   heading = heading_at(cell, downhill_at(mesh, levels, cell))
   targets.map(to => {
     step = mesh.point_of(to) - cell.center()
-    Way { to, aim: (step.x * heading.x + step.y * heading.y) / step.length() }
+    Way { to, aim: step.dot(heading) / step.length() }
   })
 }
 

@@ -1,0 +1,45 @@
+import test_tabs { BrowserTab, css }
+import ../steps { handle, open_settled }
+
+with test_tabs
+
+fn top_of(tab: BrowserTab, name: Str) -> (F64, F64) {
+  transform = tab.attribute(css("[aria-label='Top of {name}']"), "transform") else ""
+  (x, y) = transform.replace("translate(", "").replace(")", "").cut(' ')
+  (x.to_float() else panic("it has no x"), y?.to_float() else panic("it has no y"))
+}
+
+test "a pole's top follows the pointer up, and stops at the tallest pole" {
+  tab = open_settled()
+  (x, y) = top_of(tab, "Pole 1")
+  tab.point_at(css("#tops"), x, y - 25.0)
+  tab.pointer_down()
+  tab.point_at(css("#tops"), x + 80.0, y - 65.0)
+  expect top_of(tab, "Pole 1").0 == x and top_of(tab, "Pole 1").1.is_near(y - 40.0, 3.0)
+  tab.point_at(css("#tops"), x, 1.0)
+  tab.pointer_up()
+  expect tab.has_text(handle("Pole 1"), "6.00 m")
+  tab.click("Undo")
+  expect tab.value("Height") == "460" and tab.is_disabled("Undo")
+}
+
+test "dragging the lawn turns the view with the pointer, and changes nothing in the plan" {
+  tab = open_settled()
+  (near, far) = (top_of(tab, "Tie-down F").0, top_of(tab, "Tie-down B").0)
+  tab.point_at(css("#tops"), 600.0, 660.0)
+  tab.pointer_down()
+  tab.point_at(css("#tops"), 800.0, 660.0)
+  tab.pointer_up()
+  expect top_of(tab, "Tie-down F").0 > near and top_of(tab, "Tie-down B").0 < far
+  expect tab.is_disabled("Undo")
+}
+
+test "the fabric is repainted up to the top of a pole when that's raised" {
+  tab = open_settled()
+  (x, y) = top_of(tab, "Pole 1")
+  scale = tab.bounding_box(css("#cloth")).width / 1200.0
+  expect tab.color_at(css("#cloth"), x * scale, (y - 50.0) * scale).a == 0
+  tab.focus(handle("Pole 1"))
+  tab.type("Height", "600")
+  expect tab.color_at(css("#cloth"), x * scale, (y - 50.0) * scale).a > 200
+}
