@@ -8,11 +8,12 @@ import ./rig { Pole, Rig }
 // A mesh that's still moving after this many sweeps is given up on.
 pub const most_sweeps = 5000
 
-// `heights` has each node's height above the grass.
+// `heights` has each node's height above the grass. The large parts that never change are frozen,
+// so that a copy is cheap.
 pub type Fabric {
   pub readonly rig: Rig,
-  pub readonly mesh: Mesh,
-  pub readonly nodes: List<Node>,
+  pub readonly mesh: Frozen<Mesh>,
+  pub readonly nodes: Frozen<List<Node>>,
   pub readonly heights: List<F64>,
   pub readonly sweeps: Int,
 }
@@ -28,7 +29,7 @@ pub fn Fabric.new(rig: Rig) -> Fabric {
   level = F64(rig.ties.sum(tie => tie.height)) / F64(rig.ties.size)
   heights =
     nodes.map(node => if node.pulls.is_empty() { node.floor } else { max(level, node.floor) })
-  Fabric { rig, mesh, nodes, heights, sweeps: 0 }
+  Fabric { rig, mesh: Frozen.of(mesh), nodes: Frozen.of(nodes), heights, sweeps: 0 }
 }
 
 pub fn Fabric.is_settled(self) -> Bool { net.is_settled(@nodes, @heights) }

@@ -4,7 +4,7 @@ import ./furniture { Kind, Table }
 import ./lawn { Slope, Spot }
 import ./plan { Plan, most_tables }
 import ./rig { Pole, Rig, Tie }
-import ./survey { Puddle, Survey }
+import ./survey { Survey }
 import ./threats { threats_to }
 import ./pieces
 
@@ -38,7 +38,7 @@ pub fn longest_span(plan: Plan) -> Size {
 pub fn with_pole(take plan: Plan, survey: Survey?) -> Plan {
   require plan.rig.poles.size < rig.most_poles
 
-  worst: Puddle? = survey?.puddles.max_by(puddle => puddle.liters)
+  worst = survey?.puddles.max_by(puddle => puddle.liters)
   wanted = worst?.deepest else plan.rig.middle().snapped()
   spot = spots_by_distance(wanted).first_where(spot => has_room_for_pole(plan, spot)) else wanted
   headroom = survey?.fabric.headroom_at(spot.point()) else 200.0

@@ -19,5 +19,5 @@ text { text-anchor: middle; dominant-baseline: central; font-weight: 700; pointe
 .alarm text { fill: #fff; font-size: 36px }
 
 .handle:hover .body { filter: brightness(1.12) }
-.handle:focus-visible .body { stroke: var(--selected) }
-.handle[aria-pressed="true"] .body { stroke: var(--selected); stroke-width: 13 }
+.handle:focus-visible .body { stroke: var(--picked) }
+.handle[aria-pressed="true"] .body { stroke: var(--picked); stroke-width: 13 }

@@ -16,7 +16,7 @@
 .touch { fill: transparent }
 .body { fill: var(--tie); stroke: #fff; stroke-width: 3 }
 .of-pole .body { fill: var(--pole) }
-.top[aria-pressed="true"] .body { stroke: var(--selected); stroke-width: 8 }
+.top[aria-pressed="true"] .body { stroke: var(--picked); stroke-width: 8 }
 text { fill: #fff; font-size: 27px; font-weight: 700; text-anchor: middle; dominant-baseline: central }
 
 .caption { position: absolute; inset: 0.2rem 0.3rem auto 0.8rem; display: flex; align-items: center; font-size: 0.8rem; pointer-events: none }
