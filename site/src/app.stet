@@ -4,6 +4,7 @@ import widgets/tooltips
 import ./keys
 import ./views/banner { Banner }
 import ./views/board { Board }
+import ./views/conditions { Conditions }
 import ./views/inspector { Inspector }
 import ./views/masthead { Masthead }
 import ./views/side_view { SideView }
@@ -22,6 +23,7 @@ view Page() {
         <div class="aside">
           <SideView/>
           <Inspector/>
+          <Conditions/>
         </div>
       </div>
     </main>

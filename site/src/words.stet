@@ -52,6 +52,11 @@ pub fn tangle(problem: Tangle) -> Text {
 
 pub fn position(spot: Spot) -> Text { "{meters(spot.x)} across, {meters(spot.y)} down" }
 
+// How a lawn slopes along one direction, given the names of its two ends.
+pub fn fall(percent: Int, start: Str, end: Str) -> Text {
+  if percent == 0 { "Level" } else { "{percent.abs()}% to {if percent < 0 { start } else { end }}" }
+}
+
 pub fn kind(of: Kind) -> Text {
   if of.is_round { return "{of.label}, {meters(of.length)} round" }
   "{of.label}, {meters(of.length)} by {meters(of.breadth)}"
