@@ -1,5 +1,5 @@
 import test_tabs { css }
-import ./steps { handle, headline, open_settled, select, spot_of }
+import ./steps { height_slider, handle, headline, open_settled, select, spot_of }
 
 with test_tabs
 
@@ -25,7 +25,7 @@ test "the page says so if there's no dry spot" {
   tab = open_settled()
   for letter in ["B", "C", "D", "E", "F", "H"] {
     select(tab, "Tie-down {letter}")
-    tab.type("Height", "100")
+    tab.type(height_slider(), "100")
   }
 
   tab.click("Find dry spots")

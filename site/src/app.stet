@@ -6,6 +6,7 @@ import ./views/banner { Banner }
 import ./views/board { Board }
 import ./views/conditions { Conditions }
 import ./views/inspector { Inspector }
+import ./views/lists { Lists }
 import ./views/masthead { Masthead }
 import ./views/side_view { SideView }
 import ./views/toolbar { Toolbar }
@@ -26,6 +27,7 @@ view Page() {
           <Conditions/>
         </div>
       </div>
+      <Lists/>
     </main>
     <toasts.ToastList/>
     <tooltips.Tooltips/>

@@ -26,3 +26,10 @@ pub fn spot_of(tab: BrowserTab, name: Str) -> Text {
 
 // Puts the pointer over a place on the lawn, given in centimeters.
 pub fn point_at_lawn(tab: BrowserTab, x: F64, y: F64) { tab.point_at(css("#pieces"), x, y) }
+
+// The cells of one column of a list, counting from 1.
+pub fn column_of(tab: BrowserTab, list: Str, column: Int) -> List<Text> {
+  tab.texts(css(".list-of-{list} tbody tr > :nth-child({column})"))
+}
+
+pub fn height_slider() -> Text { css(".inspector input[type=range]") }

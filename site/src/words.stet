@@ -13,9 +13,8 @@ pub const no_verdict = "No verdict."
 
 pub fn meters(cm: Int) -> Text { "{(F64(cm) / 100.0).to_fixed(2)} m" }
 
-// The shape is only approximate, so this is rounded down to 10 cm. A millimeter is allowed for the
-// relaxation's own error.
-pub fn headroom(cm: F64) -> Text { "{(((cm + 0.1) / 10.0).floor() / 10.0).to_fixed(1)} m" }
+// The shape is only approximate, so this is rounded down to 10 cm.
+pub fn headroom(cm: F64) -> Text { "{((cm / 10.0).floor() / 10.0).to_fixed(1)} m" }
 
 pub fn area(cells: Int) -> Text { "{lawn.square_meters(cells).to_fixed(1)} m²" }
 
@@ -54,7 +53,11 @@ pub fn position(spot: Spot) -> Text { "{meters(spot.x)} across, {meters(spot.y)}
 
 // How a lawn slopes along one direction, given the names of its two ends.
 pub fn fall(percent: Int, start: Str, end: Str) -> Text {
-  if percent == 0 { "Level" } else { "{percent.abs()}% to {if percent < 0 { start } else { end }}" }
+  if percent == 0 {
+    "Level"
+  } else {
+    "{percent.abs()}% to {if percent < 0 { start } else { end }}"
+  }
 }
 
 pub fn kind(of: Kind) -> Text {
@@ -62,14 +65,8 @@ pub fn kind(of: Kind) -> Text {
   "{of.label}, {meters(of.length)} by {meters(of.breadth)}"
 }
 
-pub fn tie_role(tie: Tie, plan: Plan) -> Text {
-  if tie.height == 0 {
-    "Staked to the ground."
-  } else if tie.height < plan.standing_height {
-    "On a short edge pole."
-  } else {
-    "On an edge pole, high enough to walk under."
-  }
+pub fn tie_role(tie: Tie) -> Text {
+  if tie.height == 0 { "Staked to the ground." } else { "On an edge pole." }
 }
 
 pub fn pole_role(pole: Pole, verdict: Verdict?) -> Text {
@@ -126,6 +123,6 @@ pub fn list(items: [Text]) -> Text {
   "{items[..items.size - 1].join(", ")} and {items[items.size - 1]}"
 }
 
-expect headroom(199.0) == "1.9 m" and headroom(199.99) == "2.0 m"
+expect headroom(199.9) == "1.9 m" and headroom(200.0) == "2.0 m"
 expect liters(0.4) == "under 1 L" and liters(2470.2) == "2,470 L"
 expect list(["a"]) == "a" and list(["a", "b", "c"]) == "a, b and c"

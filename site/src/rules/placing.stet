@@ -38,8 +38,7 @@ pub fn longest_span(plan: Plan) -> Size {
 pub fn with_pole(take plan: Plan, survey: Survey?) -> Plan {
   require plan.rig.poles.size < rig.most_poles
 
-  worst = survey?.puddles.max_by(puddle => puddle.liters)
-  wanted = worst?.deepest else plan.rig.middle().snapped()
+  wanted = survey?.puddles.max_by(puddle => puddle.liters)?.deepest else plan.rig.middle().snapped()
   spot = spots_by_distance(wanted).first_where(spot => has_room_for_pole(plan, spot)) else wanted
   headroom = survey?.fabric.headroom_at(spot.point()) else 200.0
   choices = lifts.map(lift => {

@@ -39,7 +39,7 @@ view Details(piece: Piece) {
   match piece {
     :tie(index) => {
       <HeightSlider piece={piece} least={0} most={rig.highest_tie}/>
-      <p class="note">{words.tie_role(pitch.plan.rig.ties[index], pitch.plan)}</p>
+      <p class="note">{words.tie_role(pitch.plan.rig.ties[index])}</p>
     }
     :pole(index) => {
       <HeightSlider piece={piece} least={rig.shortest_pole} most={rig.tallest_pole}/>

@@ -1,5 +1,5 @@
 import test_tabs { BrowserTab, css }
-import ../steps { handle, headline, open_settled, select, spot_of }
+import ../steps { height_slider, handle, headline, open_settled, select, spot_of }
 
 with test_tabs
 
@@ -9,23 +9,23 @@ test "lowering a tie-down drains the puddle" {
   tab = open_settled()
   select(tab, "Tie-down E")
   expect tab.is_visible("19.25 m across, 13.00 m down")
-  tab.type("Height", "0")
+  tab.type(height_slider(), "0")
   expect note(tab) == "Staked to the ground." and tab.count(css(".puddle")) == 0
   expect tab.has_text(handle("Tie-down E"), "0.00 m")
   tab.click("Undo")
-  expect tab.value("Height") == "200" and tab.count(css(".puddle")) == 1
+  expect tab.value(height_slider()) == "200" and tab.count(css(".puddle")) == 1
 }
 
 test "a pole that's lowered far enough stops touching the fabric" {
   tab = open_settled()
   for name in ["Tie-down A", "Tie-down G"] {
     select(tab, name)
-    tab.type("Height", "300")
+    tab.type(height_slider(), "300")
   }
 
   select(tab, "Pole 1")
   expect note(tab) == "Holds up the fabric." and tab.count(css(".pole.idle")) == 0
-  tab.type("Height", "150")
+  tab.type(height_slider(), "150")
   expect note(tab) == "Too short to reach the fabric." and tab.count(css(".pole.idle")) == 1
 }
 
@@ -82,7 +82,7 @@ test "the keys move, raise and remove the piece that has the focus, and undo tha
   select(tab, "Pole 1")
   for key in ["right", "right", "up", "shift+up"] { tab.press(key) }
 
-  expect spot_of(tab, "Pole 1") == "825 750" and tab.value("Height") == "465"
+  expect spot_of(tab, "Pole 1") == "825 750" and tab.value(height_slider()) == "465"
   tab.press("delete")
   expect tab.count(css("#pieces .pole")) == 0 and tab.is_visible("Pick something up")
   tab.press("ctrl+z")

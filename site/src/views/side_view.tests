@@ -1,5 +1,5 @@
 import test_tabs { BrowserTab, css }
-import ../steps { handle, open_settled }
+import ../steps { height_slider, handle, open_settled }
 
 with test_tabs
 
@@ -20,7 +20,7 @@ test "a pole's top follows the pointer up, and stops at the tallest pole" {
   tab.pointer_up()
   expect tab.has_text(handle("Pole 1"), "6.00 m")
   tab.click("Undo")
-  expect tab.value("Height") == "460" and tab.is_disabled("Undo")
+  expect tab.value(height_slider()) == "460" and tab.is_disabled("Undo")
 }
 
 test "dragging the lawn turns the view with the pointer, and changes nothing in the plan" {
@@ -40,6 +40,6 @@ test "the fabric is repainted up to the top of a pole when that's raised" {
   scale = tab.bounding_box(css("#cloth")).width / 1200.0
   expect tab.color_at(css("#cloth"), x * scale, (y - 50.0) * scale).a == 0
   tab.focus(handle("Pole 1"))
-  tab.type("Height", "600")
+  tab.type(height_slider(), "600")
   expect tab.color_at(css("#cloth"), x * scale, (y - 50.0) * scale).a > 200
 }

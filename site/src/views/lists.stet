@@ -1,0 +1,139 @@
+// The pitching plan, which is what the crew takes to the lawn.
+import extra/data_table { Query, column }
+import ../pitch
+import ../report
+import ../rules/verdict { Verdict }
+import ../words
+import ../rules/lawn
+
+// No list has more rows than the lawn has squares, so none needs a second page.
+const whole_list = Query { page_size: lawn.rows * lawn.columns }
+
+pub view Lists() {
+  <div class="lists">
+    <section class="panel list-of-tables">
+      <h2>"Tables"</h2>
+      if pitch.verdict is some(verdict) { <Tables verdict={verdict}/> } else { <Withheld/> }
+    </section>
+    <section class="panel list-of-supports">
+      <h2>"Poles and tie-downs"</h2>
+      <Supports/>
+    </section>
+    <section class="panel list-of-rain">
+      <h2>"Where the rain goes"</h2>
+      if pitch.verdict is some(verdict) { <Rain verdict={verdict}/> } else { <Withheld/> }
+    </section>
+  </div>
+}
+
+view Withheld() {
+  <p class="footnote">"There's no verdict until the fabric has settled."</p>
+}
+
+view Supports() {
+  var query = whole_list
+  live columns = [
+    column("name", "Support"),
+    column("height", "Height", numeric: true),
+    column("across", "Across", numeric: true),
+    column("down", "Down", numeric: true),
+    column("note", "Note", sortable: false),
+  ]
+  live rows = report.supports(pitch.plan, pitch.verdict)
+  live table = data_table.table(@rows, row => row.name, @columns, @query, on.query: @query = value)
+
+  <data_table.Table table={@table} label="Poles and tie-downs" cards={false}>
+    view cell(row, field) {
+      match field {
+        "name" => <b>{row.name}</b>
+        "height" => <b>{words.meters(row.height)}</b>
+        "across" => "{words.meters(row.across)}"
+        "down" => "{words.meters(row.down)}"
+        else => <span class="prose">{row.note}</span>
+      }
+    }
+  </data_table.Table>
+  <p class="footnote">
+    "Heights are from the grass, and positions from the plan's top left corner."
+  </p>
+}
+
+view Tables(verdict: Verdict) {
+  var query = whole_list
+  live columns = [
+    column("name", "Table"),
+    column("is_flagged", "Verdict"),
+    column("note", "Why", sortable: false),
+    column("headroom", "Headroom", numeric: true),
+  ]
+  live rows = report.tables(pitch.plan, verdict)
+  live table = data_table.table(
+    @rows,
+    row => "{row.number}",
+    @columns,
+    @query,
+    default_sort: "-is_flagged",
+    on.query: @query = value,
+  )
+
+  <data_table.Table
+    table={@table}
+    label="Tables"
+    empty="Add a table to see whether it stays dry."
+    cards={false}
+  >
+    view cell(row, field) {
+      match field {
+        "name" => <b>{row.name}</b>
+        "is_flagged" if row.is_flagged => <span class="badge danger">"Threatened"</span>
+        "is_flagged" => <span class="badge success">"Dry"</span>
+        "headroom" => if row.headroom is some(least) {
+          "{words.headroom(least)}"
+        } else {
+          "Open sky"
+        }
+        else => <span class="prose">{row.note}</span>
+      }
+    }
+  </data_table.Table>
+}
+
+view Rain(verdict: Verdict) {
+  var query = whole_list
+  live columns = [
+    column("place", "Rain runs"),
+    column("cells", "Cells", numeric: true),
+    column("area", "Area", sortable: false, numeric: true, has_data: false),
+    column("flow", "An hour", sortable: false, numeric: true, has_data: false),
+  ]
+  live rows = report.rain(verdict.survey)
+  live table = data_table.table(
+    @rows,
+    row => row.place,
+    @columns,
+    @query,
+    default_sort: "-cells",
+    on.query: @query = value,
+  )
+
+  <data_table.Table table={@table} label="Where the rain goes" cards={false}>
+    view cell(row, field) {
+      match field {
+        "place" => {
+          <b>{row.place}</b>
+          if not row.note.is_empty() { <small class="prose">{row.note}</small> }
+        }
+        "cells" => "{row.cells.with_commas()}"
+        "area" => "{words.area(row.cells)}"
+        else => "{words.liters(pitch.plan.rain.liters_per_hour(row.cells))}"
+      }
+    }
+  </data_table.Table>
+
+  counted = @rows.sum(row => row.cells)
+
+  <p class="footnote">
+    "That's {counted.with_commas()} of the mesh's {verdict.survey.fabric.mesh.cells.size.with_commas()} cells, "
+    "and {words.liters(pitch.plan.rain.liters_per_hour(counted))} an hour in {pitch.plan.rain.mm_per_hour} mm of rain."
+  </p>
+}
