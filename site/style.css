@@ -28,7 +28,7 @@ html, body { background: light-dark(#f3f0e8, #16181a) }
 /* The plan is as large as it can be with its verdict still in the window. */
 .workbench {
   display: grid;
-  grid-template-columns: minmax(0, clamp(38rem, (100dvh - 16.5rem) * 22 / 15, 66%)) minmax(24rem, 1fr);
+  grid-template-columns: minmax(0, clamp(38rem, (100dvh - 18rem) * 22 / 15, 66%)) minmax(24rem, 1fr);
   gap: 0.75rem;
   align-items: start;
 }

@@ -55,7 +55,7 @@ pub fn rain(survey: Survey) -> List<RainRow> {
   claim result.sum(row => row.cells) == survey.fabric.mesh.cells.size
 
   survey.counts.map((fate, cells) => RainRow {
-    place: words.fate(fate, survey.fabric.rig),
+    place: words.capitalized(words.fate(fate, survey.fabric.rig)),
     cells,
     note: puddle_note(fate, survey),
   })

@@ -35,8 +35,8 @@ pub fn outlet(place: Outlet, rig: Rig) -> Text {
 
 pub fn fate(of: Fate, rig: Rig) -> Text {
   match of {
-    :outlet(place) => "Off {outlet(place, rig)}"
-    :puddle(index) => "Into puddle {index + 1}"
+    :outlet(place) => "off {outlet(place, rig)}"
+    :puddle(index) => "into puddle {index + 1}"
   }
 }
 
@@ -116,6 +116,8 @@ fn outlets(drips: [Drip], rig: Rig) -> Text {
 
   list(names)
 }
+
+pub fn capitalized(phrase: Str) -> Text { phrase[..1].upper_ascii() + phrase[1..] }
 
 // Joins them as in "a, b and c".
 pub fn list(items: [Text]) -> Text {

@@ -26,7 +26,7 @@ pub fn sample_courses(survey: Survey) -> List<List<Size>> {
   under_water = Set.of(survey.puddles.flat_map(puddle => puddle.nodes))
   var courses = List<List<Size>>()
   for node, cell in survey.fabric.mesh.cells {
-    if (cell.column + 5 * cell.row) % 19 != 0 or under_water.has(node) { continue }
+    if (cell.column + 7 * cell.row * cell.row) % 19 != 0 or under_water.has(node) { continue }
     var course = survey.drainage.course_from(node)
     if course.find_where(at => under_water.has(at)) is some(shore) { course.truncate(shore + 1) }
     courses.push(course)
@@ -39,10 +39,7 @@ pub fn sample_courses(survey: Survey) -> List<List<Size>> {
 pub fn smoothed(points: [Point]) -> List<Point> {
   List.filled_by(points.size, i => {
     reach = min(3, min(i, points.size - 1 - i))
-    var total = Point {}
-    for point in points[i - reach..=i + reach] { total += point }
-
-    total / F64(2 * reach + 1)
+    lawn.average(points[i - reach..=i + reach])
   })
 }
 

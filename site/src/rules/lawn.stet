@@ -33,6 +33,13 @@ pub fn Point.dot(self, other: Point) -> F64 { @x * other.x + @y * other.y }
 
 pub fn Point.length(self) -> F64 { @dot(self).sqrt() }
 
+pub fn average(points: [Point]) -> Point {
+  var total = Point {}
+  for point in points { total += point }
+
+  total / F64(points.size)
+}
+
 pub fn Point.nearest_spot(self) -> Spot {
   Spot { x: @x.round().to_int_clamped(0, width), y: @y.round().to_int_clamped(0, depth) }
 }

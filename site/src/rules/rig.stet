@@ -42,9 +42,4 @@ pub fn tie_letter(index: Size) -> Text { "ABCDEFGHIJKLMNOP"[index..index + 1] }
 // The index of the next tie-down round the edge.
 pub fn Rig.tie_after(self, index: Size) -> Size { (index + 1) % @ties.size }
 
-pub fn Rig.middle(self) -> Point {
-  var total = Point {}
-  for tie in @ties { total += tie.spot.point() }
-
-  total / F64(@ties.size)
-}
+pub fn Rig.middle(self) -> Point { lawn.average(@ties.map(tie => tie.spot.point())) }

@@ -3,8 +3,11 @@ import ../editor
 import ../pitch
 import ../rules/lawn
 import ../rules/pieces
+import ../rules/survey { Survey }
 import ./ground
 import ./handles { Handles }
+import ./layers
+import ./probe
 import ./rain
 
 pub view Board() {
@@ -12,29 +15,51 @@ pub view Board() {
     <svg viewBox="0 0 {lawn.width} {lawn.depth}" role="img" aria-label="The lawn from above">
       <ground.Lawn/>
       <ground.Canopy/>
-      if pitch.verdict is some(verdict) {
-        <rain.LowPlaces survey={verdict.survey}/>
-        <rain.Splashes survey={verdict.survey}/>
-        <rain.Puddles survey={verdict.survey}/>
-      }
+      if pitch.verdict is some(verdict) { <Overlay survey={verdict.survey}/> }
     </svg>
     <svg class="moving" viewBox="0 0 {lawn.width} {lawn.depth}" aria-hidden="true">
-      if pitch.verdict is some(verdict) { <rain.Streams survey={verdict.survey}/> }
+      if layers.shown == :rain and pitch.verdict is some(verdict) {
+        <rain.Streams survey={verdict.survey}/>
+      }
     </svg>
     <svg
       id="pieces"
       viewBox="0 0 {lawn.width} {lawn.depth}"
       role="group"
       aria-label="Tie-downs, poles and tables"
-      on.pointerdown={editor.grab(event)}
-      on.pointermove={drag(event)}
+      on.pointerdown={
+        probe.follow(event)
+        editor.grab(event)
+      }
+      on.pointermove={
+        probe.follow(event)
+        drag(event)
+      }
+      on.pointerleave={probe.leave(event)}
       on.pointerup={editor.release(event)}
       on.pointercancel={editor.lose_pointer(event)}
     >
       if pitch.verdict is some(verdict) { <rain.Drips survey={verdict.survey}/> }
+      <probe.Raindrop/>
       <Handles/>
     </svg>
   </div>
+  <probe.Readout/>
+}
+
+view Overlay(survey: Survey) {
+  match layers.shown {
+    :rain => {
+      <rain.LowPlaces survey={survey}/>
+      <rain.Splashes survey={survey}/>
+      <rain.Puddles survey={survey}/>
+    }
+    :headroom => {
+      <layers.Headroom survey={survey}/>
+      <rain.LowPlaces survey={survey}/>
+    }
+    :catchments => <g><layers.Catchments survey={survey}/></g>
+  }
 }
 
 fn drag(event: PointerEvent) {

@@ -19,7 +19,7 @@ pub view Conditions() {
         </select>
       </label>
       <label>
-        "Rain"
+        "Rainfall"
         <select value={pitch.plan.rain} on.change={editor.change(edited(it => it.rain = value))}>
           for rain in Rain.all { <option value={rain.name}>{rain.label}</option> }
         </select>

@@ -34,7 +34,7 @@ fn numbers_in(tab: BrowserTab, column: Int) -> List<F64> {
 
 test "the rows of rain add up to the whole canopy, and their areas and flows follow from their cells" {
   tab = open_settled()
-  tab.type("Rain", "Downpour")
+  tab.type("Rainfall", "Downpour")
   (cells, areas, flows) = (numbers_in(tab, 2), numbers_in(tab, 3), numbers_in(tab, 4))
   expect cells.size > 5 and cells.sum() == 2884.0
   expect tab.is_visible(

@@ -37,6 +37,9 @@ pub view Puddles(survey: Survey) {
       clip-path="url(#inside-hem)"
     />
   }
+  for i, puddle in survey.puddles key i {
+    <text class="puddle-name" x={puddle.deepest.x} y={puddle.deepest.y}>"Puddle {i + 1}"</text>
+  }
 }
 
 pub view Streams(survey: Survey) {
@@ -48,6 +51,11 @@ pub view Streams(survey: Survey) {
 }
 
 pub view Drips(survey: Survey) {
+  // A tie-down's handle hides the drips that are under it, so this rings one that pours.
+  for i, tie in survey.fabric.rig.ties key i {
+    cells = survey.counts.get(:outlet(:tie(i))) else continue
+    <circle class="spout" cx={tie.spot.x} cy={tie.spot.y} r={48.0 + F64(cells).sqrt().round()}/>
+  }
   for i, drip in survey.drips key i {
     <circle
       class="drip"

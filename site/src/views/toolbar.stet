@@ -4,6 +4,7 @@ import widgets/menus
 import ../additions
 import ../rules/furniture { Kind }
 import ../words
+import ./layers
 
 pub view Toolbar() {
   <div class="toolbar">
@@ -29,5 +30,6 @@ pub view Toolbar() {
         <menus.MenuItem on.click={additions.add_table(kind)}>{words.kind(kind)}</menus.MenuItem>
       }
     </menus.Menu>
+    <layers.Switch/>
   </div>
 }
