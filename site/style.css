@@ -37,3 +37,11 @@ html, body { background: light-dark(#f3f0e8, #16181a) }
   .page { padding-inline: 0.6rem }
   .workbench { grid-template-columns: minmax(0, 1fr) }
 }
+
+@media print {
+  html, body { background: none }
+  .page { padding: 0 }
+  .panel { break-inside: avoid }
+  .workbench { grid-template-columns: minmax(0, 1fr) }
+  .aside { width: 70%; justify-self: center }
+}

@@ -37,7 +37,9 @@ pub fn preview(take next: Plan) {
 pub fn finish() {
   @grip = none
   earlier = replace(edit @before, none) else return
-  if earlier != pitch.plan { @history.record(earlier) }
+  if earlier == pitch.plan { return }
+  @history.record(earlier)
+  pitch.save()
 }
 
 pub fn cancel() {
@@ -49,6 +51,22 @@ pub fn change(take next: Plan) {
   finish()
   preview(next)
   finish()
+}
+
+// Replaces the whole plan, which can be undone like any other change.
+pub fn start_over(take next: Plan) {
+  finish()
+  select(none)
+  @before = pitch.plan
+  pitch.put_up(next)
+  finish()
+}
+
+// Undo would now erase the other tab's work, and a drag might hold a piece that has gone.
+pub fn follow_other_tab() {
+  (@grip, @before, @selection) = (none, none, none)
+  @history.clear()
+  pitch.show_saved()
 }
 
 // A drawing calls this for every press, after the piece that was pressed has selected itself. A
@@ -96,4 +114,5 @@ fn travel(is_back: Bool) {
   // If a piece has come or gone, the selected index may now mean another one.
   if pieces.counts_in(plan) != pieces.counts_in(pitch.plan) { select(none) }
   pitch.show(plan)
+  pitch.save()
 }

@@ -1,4 +1,6 @@
 // The plan that's on the screen, and the fabric that's relaxing on it.
+import storage
+import ./editor
 import ./rules/fabric { Fabric }
 import ./rules/hem { Tangle }
 import ./rules/layouts { Layout }
@@ -13,7 +15,10 @@ pub type Canopy = pitched(Fabric) | tangled(Tangle)
 const sweeps_to_watch = 4
 const sweeps_to_hurry = 250
 
-pub var plan = Layout.garden.plan()
+live saved =
+  storage.slot("plan", Layout.garden.plan(), on.outside_change: editor.follow_other_tab())
+
+pub var plan = @saved.value
 pub var canopy = canopy_for(@plan.rig)
 var sweeps_per_frame = sweeps_to_watch
 
@@ -29,6 +34,17 @@ pub fn show(take next: Plan) {
 
   @plan = next
 }
+
+// Shows another tent altogether, from before its fabric has relaxed.
+pub fn put_up(take next: Plan) {
+  @canopy = canopy_for(next.rig)
+  @sweeps_per_frame = sweeps_to_watch
+  @plan = next
+}
+
+pub fn save() { @saved.set(@plan) }
+
+pub fn show_saved() { show(@saved.value) }
 
 fn canopy_for(rig: Rig) -> Canopy {
   Canopy.pitched(Fabric(rig)) catch tangle { :tangled(tangle) }

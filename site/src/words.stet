@@ -60,6 +60,20 @@ pub fn fall(percent: Int, start: Str, end: Str) -> Text {
   }
 }
 
+// What a verdict assumes, for a reader who only has the printout.
+pub fn conditions(plan: Plan) -> Text {
+  across = fall(plan.slope.to_right, "left", "right").lower_ascii()
+  down = fall(plan.slope.to_front, "top", "bottom").lower_ascii()
+  lawn_words = if across == down {
+    "level"
+  } else {
+    "falls {list([across, down].filter(it => it != "level"))}"
+  }
+
+  "Fabric: {plan.rig.tension.label.lower_ascii()}. Lawn: {lawn_words}. "
+    + "Wind: {plan.wind.label.lower_ascii()}, which carries water {meters(plan.wind.reach)}."
+}
+
 pub fn kind(of: Kind) -> Text {
   if of.is_round { return "{of.label}, {meters(of.length)} round" }
   "{of.label}, {meters(of.length)} by {meters(of.breadth)}"

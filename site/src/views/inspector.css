@@ -8,3 +8,5 @@ h2 { overflow-wrap: anywhere }
 
 .table-controls { display: flex; gap: 0.5rem }
 .table-controls input { flex: 1; min-width: 0 }
+
+@media print { .inspector { display: none } }

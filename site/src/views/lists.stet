@@ -14,6 +14,7 @@ pub view Lists() {
     <section class="panel list-of-tables">
       <h2>"Tables"</h2>
       if pitch.verdict is some(verdict) { <Tables verdict={verdict}/> } else { <Withheld/> }
+      <p class="footnote">{words.conditions(pitch.plan)}</p>
     </section>
     <section class="panel list-of-supports">
       <h2>"Poles and tie-downs"</h2>

@@ -4,3 +4,16 @@ h1 { display: flex; align-items: center; gap: 0.5rem; margin: 0; font-size: 1.5r
 h1 :global(svg) { width: 1.7rem; height: 1.7rem; color: var(--primary-text) }
 
 .tools { display: flex; align-items: center; gap: 0.2rem; margin-inline-start: auto }
+
+.title { flex: 1 1 9rem; width: 9rem; max-width: 20rem; background: none; border-color: var(--border) }
+
+@media (max-width: 36rem) {
+  h1 { font-size: 1.3rem; width: 100% }
+  .title { max-width: none; flex-basis: 100% }
+}
+
+@media print {
+  .tools { display: none }
+  .title { border: 0; font-size: 1.2rem }
+  .title::placeholder { color: transparent }
+}

@@ -1,16 +1,50 @@
 // The page's title, and the buttons that act on the whole plan.
 import icons { Icon }
+import uploads
 import widgets/dialog
+import widgets/menus
 import widgets/shortcuts
 import ../editor
+import ../files
 import ../keys
+import ../pitch
+import ../rules/layouts { Layout }
+import ../rules/plan { Plan }
 
 pub view Masthead() {
   var is_helping = false
 
   <header>
     <h1><Icon name={icons.tent}/>"Stretch Tent Puddle Finder"</h1>
+    <input
+      class="title"
+      aria-label="Name of this plan"
+      placeholder="Name this plan"
+      maxlength="60"
+      value={pitch.plan.title}
+      on.change={editor.change(Plan { ..pitch.plan, title: value })}
+    />
     <div class="tools">
+      <menus.Menu class="ghost" aria-label="Start from a layout">
+        view label() { "Start from" <Icon name={icons.chevron_down}/> }
+        for layout in Layout.all {
+          <menus.MenuItem on.click={editor.start_over(layout.plan())}>
+            {layout.label}
+          </menus.MenuItem>
+        }
+      </menus.Menu>
+      <uploads.FileButton
+        class="ghost icon"
+        aria-label="Open a file"
+        data-tip="Open a file"
+        accept=".json"
+        multiple={false}
+        on.files={for file in value { files.open(file) }}
+      >
+        <Icon name={icons.folder_open}/>
+      </uploads.FileButton>
+      <Tool label="Save as a file" icon={icons.download} on.click={files.download()}/>
+      <Tool label="Print the plan" icon={icons.printer} on.click={Window.print()}/>
       <Tool
         label="Undo"
         icon={icons.undo_2}

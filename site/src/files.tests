@@ -1,0 +1,72 @@
+import test_tabs { BrowserTab, css, open_tab }
+import ./steps { handle, headline, open_settled, point_at_lawn, select, spot_of, wait_for_verdict }
+
+with test_tabs
+
+fn nudge(tab: BrowserTab, name: Str) {
+  select(tab, name)
+  tab.press("right")
+}
+
+fn choose_file(tab: BrowserTab, text: Str) {
+  tab.add_file("lawn.json", "application/json", text.bytes)
+  tab.type(css("input[type=file]"), "lawn.json")
+}
+
+test "a change is still there after a reload, and so is its undoing" {
+  tab = open_settled()
+  nudge(tab, "Pole 1")
+  nudge(tab, "Pole 1")
+  tab.reload()
+  expect spot_of(tab, "Pole 1") == "825 775"
+  nudge(tab, "Pole 1")
+  tab.click("Undo")
+  tab.reload()
+  expect spot_of(tab, "Pole 1") == "825 775"
+}
+
+test "another layout gets no verdict until it has settled, and can be undone" {
+  tab = open_settled()
+  select(tab, "Pole 1")
+  tab.click("Start from a layout")
+  tab.click("Three peaks")
+  expect headline(tab) == "No verdict yet" and tab.is_visible("Pick something up")
+  wait_for_verdict(tab)
+  expect headline(tab) == "Every table stays dry"
+    and tab.value("Name of this plan") == "Three peaks"
+  tab.click("Undo")
+  expect headline(tab) == "Buffet and Cake are threatened"
+}
+
+test "a plan that's saved as a file opens again" {
+  tab = open_settled()
+  tab.type("Name of this plan", "Old Rectory")
+  nudge(tab, "Cake")
+  tab.click("Save as a file")
+  [file] = tab.downloads() else panic("there should be one download")
+  expect file.name == "Old Rectory.json"
+  tab.click("Start from a layout")
+  tab.click("Drinks sail")
+  choose_file(tab, file.text())
+  expect spot_of(tab, "Cake") == "1600 775" and tab.value("Name of this plan") == "Old Rectory"
+}
+
+test "a file that isn't a whole plan is refused, and changes nothing" {
+  tab = open_settled()
+  choose_file(tab, each("guest list", `{"rig":{"ties":[{"spot":{"x":1,"y":1},"height":0}]}}`))
+  expect tab.has_text(css(".toast"), "That file isn't a plan") and tab.is_disabled("Undo")
+}
+
+test "a change in another tab shows here, ends a drag, and can't be undone from here" {
+  tab = open_settled()
+  nudge(tab, "Bar")
+  other = open_tab("/")
+  point_at_lawn(tab, 775.0, 775.0)
+  tab.pointer_down()
+  select(other, "Pole 1")
+  other.press("delete")
+  point_at_lawn(tab, 900.0, 900.0)
+  tab.pointer_up()
+  expect tab.count(handle("Pole 1")) == 0 and tab.is_disabled("Undo")
+  expect spot_of(tab, "Bar") == "1300 375"
+}
