@@ -17,7 +17,7 @@
   --dry: light-dark(#257a43, #62c485);
 }
 
-html, body { background: light-dark(#f3f0e8, #16181a) }
+html, body { background: light-dark(#f3f0e8, #0e0d0c) }
 
 .page { max-width: 105rem; margin: 0 auto; padding: 0.7rem 1.25rem 2.5rem }
 .page main, .aside { display: grid; gap: 0.75rem; grid-template-columns: minmax(0, 1fr); align-content: start }
@@ -28,14 +28,16 @@ html, body { background: light-dark(#f3f0e8, #16181a) }
 /* The plan is as large as it can be with its verdict still in the window. */
 .workbench {
   display: grid;
-  grid-template-columns: minmax(0, clamp(38rem, (100dvh - 18rem) * 22 / 15, 66%)) minmax(24rem, 1fr);
+  grid-template-columns: minmax(0, clamp(38rem, (100dvh - 18rem) * 22 / 15, 62%)) minmax(24rem, 1fr);
   gap: 0.75rem;
-  align-items: start;
 }
 
-@media screen and (max-width: 60rem) {
+.aside { grid-template-rows: auto 1fr auto }
+
+@media screen and (max-width: 66rem) {
   .page { padding-inline: 0.6rem }
   .workbench { grid-template-columns: minmax(0, 1fr) }
+  .inspector { order: -1 }
 }
 
 @media print {

@@ -92,3 +92,10 @@ test "Escape cancels a drag, and Delete is ignored during one" {
   tab.pointer_up()
   expect spot_of(tab, "Pole 1") == "775 775" and tab.is_disabled("Undo")
 }
+
+test "the page fits a phone" {
+  tab = open_settled()
+  tab.resize(360, 740)
+  tab.click(handle("Buffet"))
+  expect not tab.overflows_horizontally(css("html"))
+}

@@ -4,14 +4,14 @@ import ../rules/lawn { Point }
 import ../rules/rig { Rig }
 
 pub const width = 1200.0
-pub const height = 680.0
+pub const height = 780.0
 
 // Where the grass under the middle of the tent is drawn.
-const origin = Point { x: 600.0, y: 460.0 }
+const origin = Point { x: 600.0, y: 500.0 }
 
 // In degrees. At a `turn` of 0 the viewer stands at the bottom of the plan, and `tilt` is how far
 // down they look.
-pub data Angle { turn: F64 = -14.0, tilt: F64 = 14.0 }
+pub data Angle { turn: F64 = -14.0, tilt: F64 = 15.0 }
 
 pub fn Angle.moved_by(self, turn: F64, tilt: F64) -> Angle {
   Angle { turn: (@turn + turn).floor_mod(360.0), tilt: (@tilt + tilt).clamp(4.0, 32.0) }

@@ -8,7 +8,7 @@ pub const most_tables = 40
 
 pub table Rain | label: Str    | mm_per_hour: Int {
   drizzle      | "Drizzle"     | 1
-  steady       | "Steady rain" | 8
+  steady       | "Steady" | 8
   downpour     | "Downpour"    | 32
 }
 

@@ -18,7 +18,7 @@ pub view Cloth(camera: Camera) {
     if pitch.canopy is :pitched(fabric) { paint(pen, fabric, camera) }
   }
 
-  <canvas id="cloth" width="1200" height="680" aria-hidden="true"></canvas>
+  <canvas id="cloth" width="1200" height="780" aria-hidden="true"></canvas>
 }
 
 fn paint(pen: CanvasRenderingContext2D, fabric: Fabric, camera: Camera) {

@@ -15,7 +15,7 @@ pub view Lawn() {
     </pattern>
   </defs>
   <rect fill="url(#mown)" width={lawn.width} height={lawn.depth}/>
-  <g class="scale" transform="translate(40 {lawn.depth - 36})">
+  <g class="scale" transform="translate({lawn.width - 330} {lawn.depth - 36})">
     <path d="M0 -14V0H200V-14"/>
     <text x="216" y="2">"2 m"</text>
   </g>

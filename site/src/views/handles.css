@@ -21,3 +21,9 @@ text { text-anchor: middle; dominant-baseline: central; font-weight: 700; pointe
 .handle:hover .body { filter: brightness(1.12) }
 .handle:focus-visible .body { stroke: var(--picked) }
 .handle[aria-pressed="true"] .body { stroke: var(--picked); stroke-width: 13 }
+
+/* On a phone the whole lawn is a few inches wide, so the rigging is drawn larger. */
+@media screen and (max-width: 36rem) {
+  :is(.tie, .pole) > *, .alarm > * { scale: 1.6 }
+  .name { font-size: 44px }
+}

@@ -1,10 +1,11 @@
 .lists { display: grid; grid-template-columns: repeat(2, minmax(0, 1fr)); gap: 0.75rem; align-items: start }
 .list-of-tables { grid-column: 1 / -1 }
-section { --background: var(--card); display: grid; grid-template-columns: minmax(0, 1fr); gap: 0.5rem; padding: 0.8rem 1rem }
+section { display: grid; grid-template-columns: minmax(0, 1fr); gap: 0.5rem; padding: 0.8rem 1rem }
 h2, p { margin: 0 }
 
-b { font-weight: 600 }
-.prose { display: block; white-space: normal; min-width: 11rem }
+section :global(:is(tr, th)) { --row-background: var(--card); background: var(--card) }
+b { font-weight: 600; white-space: nowrap }
+.prose { display: block; white-space: normal }
 small, .footnote { color: var(--muted-foreground); font-size: 0.85rem }
 
 @media (max-width: 70rem), print {

@@ -43,7 +43,7 @@ view Supports() {
   live rows = report.supports(pitch.plan, pitch.verdict)
   live table = data_table.table(@rows, row => row.name, @columns, @query, on.query: @query = value)
 
-  <data_table.Table table={@table} label="Poles and tie-downs" cards={false}>
+  <data_table.Table table={@table} label="Poles and tie-downs">
     view cell(row, field) {
       match field {
         "name" => <b>{row.name}</b>
@@ -77,12 +77,7 @@ view Tables(verdict: Verdict) {
     on.query: @query = value,
   )
 
-  <data_table.Table
-    table={@table}
-    label="Tables"
-    empty="Add a table to see whether it stays dry."
-    cards={false}
-  >
+  <data_table.Table table={@table} label="Tables" empty="Add a table to see whether it stays dry.">
     view cell(row, field) {
       match field {
         "name" => <b>{row.name}</b>
@@ -117,7 +112,7 @@ view Rain(verdict: Verdict) {
     on.query: @query = value,
   )
 
-  <data_table.Table table={@table} label="Where the rain goes" cards={false}>
+  <data_table.Table table={@table} label="Where the rain goes">
     view cell(row, field) {
       match field {
         "place" => {

@@ -52,7 +52,7 @@ pub view SideView() {
       for i in 0..pitch.plan.rig.poles.size { <Top piece={:pole(i)} mark="{i + 1}"/> }
     </svg>
     <div class="caption">
-      <span>"Drag a marker to set its height, or the lawn to walk round"</span>
+      <span>"Drag a marker to raise it, or the lawn to turn"</span>
       <Walk label="Walk round to the left" icon={icons.rotate_cw} turn={-30.0}/>
       <Walk label="Walk round to the right" icon={icons.rotate_ccw} turn={30.0}/>
     </div>
