@@ -99,3 +99,8 @@ test "the page fits a phone" {
   tab.click(handle("Buffet"))
   expect not tab.overflows_horizontally(css("html"))
 }
+
+test "random use never breaks the page" {
+  set_time_limit(3m)
+  open_settled().run_random_steps(60)
+}

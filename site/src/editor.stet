@@ -23,6 +23,7 @@ pub live selected = if @selection is some(piece) and piece.is_in(pitch.plan) {
   none
 }
 
+pub live is_changing = @grip is not none or @before is not none
 pub live can_undo = @history.can_undo()
 pub live can_redo = @history.can_redo()
 

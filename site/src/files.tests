@@ -70,3 +70,11 @@ test "a change in another tab shows here, ends a drag, and can't be undone from 
   expect tab.count(handle("Pole 1")) == 0 and tab.is_disabled("Undo")
   expect spot_of(tab, "Bar") == "1300 375"
 }
+
+test "the page says so if the plan that it kept can't be read" {
+  tab = open_tab("/")
+  expect tab.count(css(".toast")) == 0
+  tab.store(:local, "plan", "damaged", is_heard: false)
+  tab.reload()
+  expect tab.has_text(css(".toast"), "couldn't be read") and spot_of(tab, "Pole 1") == "775 775"
+}

@@ -34,7 +34,7 @@ pub fn press_on_page(event: KeyEvent) {
   match action {
     :undo => editor.undo()
     :redo => editor.redo()
-    :let_go => if editor.grip is not none {
+    :let_go => if editor.is_changing {
       editor.cancel()
     } else if not event.in_text_field {
       editor.select(none)

@@ -1,5 +1,6 @@
 // The plan that's on the screen, and the fabric that's relaxing on it.
 import storage
+import widgets/toasts
 import ./editor
 import ./rules/fabric { Fabric }
 import ./rules/hem { Tangle }
@@ -53,6 +54,12 @@ fn canopy_for(rig: Rig) -> Canopy {
 fn relax_for_a_frame() {
   sweeps = @sweeps_per_frame
   if edit @canopy is :pitched(fabric) { fabric.relax(sweeps) }
+}
+
+task report_unreadable_plan {
+  if @saved.is_unreadable {
+    toasts.show("The plan that was kept in this browser couldn't be read, so this is a sample.", kind: :warning, duration: 0s)
+  }
 }
 
 task relax {

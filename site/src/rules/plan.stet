@@ -6,10 +6,10 @@ import ./rig { Rig }
 
 pub const most_tables = 40
 
-pub table Rain | label: Str    | mm_per_hour: Int {
-  drizzle      | "Drizzle"     | 1
-  steady       | "Steady" | 8
-  downpour     | "Downpour"    | 32
+pub table Rain | label: Str | mm_per_hour: Int {
+  drizzle      | "Drizzle"  | 1
+  steady       | "Steady"   | 8
+  downpour     | "Downpour" | 32
 }
 
 // `reach` is how far water splashes or blows from where it would have fallen.

@@ -105,3 +105,14 @@ test "Backspace in a table's name doesn't remove the table" {
   tab.press_in("Name", "backspace")
   expect tab.count(css("#pieces .furniture")) == 6
 }
+
+test "Escape in the middle of a slide puts the height back" {
+  tab = open_settled()
+  select(tab, "Pole 1")
+  tab.point_at(height_slider(), 20.0, 8.0)
+  tab.pointer_down()
+  expect not tab.has_text(handle("Pole 1"), "4.60 m")
+  tab.press("escape")
+  tab.pointer_up()
+  expect tab.has_text(handle("Pole 1"), "4.60 m") and tab.is_disabled("Undo")
+}

@@ -34,7 +34,7 @@ pub view SideView() {
       viewBox="0 0 {camera.width} {camera.height}"
       role="group"
       aria-label="The tops of the poles"
-      on.pointerdown={if event.target_is_self { @walker = event.id } else { editor.grab(event) }}
+      on.pointerdown={press(event)}
       on.pointermove={drag(event)}
       on.pointerup={
         @walker = none
@@ -103,6 +103,11 @@ view Top(piece: Piece, mark: Str) {
     />
     <text y="-26">{mark}</text>
   </g>
+}
+
+fn press(event: PointerEvent) {
+  if not event.target_is_self { return editor.grab(event) }
+  if event.button == 0 { @walker = event.id }
 }
 
 fn drag(event: PointerEvent) {
