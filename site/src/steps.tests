@@ -1,8 +1,17 @@
 // What page tests do and read again and again.
+import json
 import test_tabs { BrowserTab, becomes_true, css, open_tab }
+import ./rules/plan { Plan }
 
 pub fn open_settled() -> BrowserTab {
   tab = open_tab("/")
+  wait_for_verdict(tab)
+  tab
+}
+
+pub fn open_with(plan: Plan) -> BrowserTab {
+  tab = open_tab("/")
+  tab.store(:local, "plan", json.encode(plan))
   wait_for_verdict(tab)
   tab
 }

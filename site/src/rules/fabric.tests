@@ -1,5 +1,5 @@
 import ./rig { Tension }
-import ./samples { pole, settled, square_rig, tie }
+import ./samples { pole, round_rig, settled, square_rig, tie }
 
 fn height_at(fabric: Fabric, x: F64, y: F64) -> F64 {
   fabric.headroom_at(Point { x, y }) else panic("there's no fabric there")
@@ -9,13 +9,7 @@ test "a round canopy sags as the textbook says" {
   // A round membrane's middle is sag × radius² / 4 below its edge. The tie-downs are 7 m from the
   // middle, and the hem curves in to 6.7 m.
   tension = each(Tension.all)
-  ties = List.filled_by(16, i => {
-    angle = (F64(i) * 22.5).to_radians()
-    spot = Point { x: 1100.0 + 700.0 * angle.cos(), y: 750.0 + 700.0 * angle.sin() }.nearest_spot()
-    tie(spot.x, spot.y, 300)
-  })
-
-  dip = 300.0 - height_at(settled(Rig { ties, tension }), 1100.0, 750.0)
+  dip = 300.0 - height_at(settled(Rig { ..round_rig(), tension }), 1100.0, 750.0)
   expect tension.sag * 6.7 * 6.7 / 4.0 < dip / 100.0 < tension.sag * 7.1 * 7.1 / 4.0
 }
 

@@ -1,7 +1,7 @@
 // Short ways to write the rigs and the ground that tests use.
 import ./drainage { Place, Way }
 import ./fabric { Fabric }
-import ./lawn { Spot }
+import ./lawn { Point, Spot }
 import ./rig { Pole, Rig, Tie }
 
 pub fn tie(x: Int, y: Int, height: Int = 200) -> Tie { Tie { spot: Spot { x, y }, height } }
@@ -11,6 +11,17 @@ pub fn pole(x: Int, y: Int, height: Int) -> Pole { Pole { spot: Spot { x, y }, h
 // Ten meters each way, with its middle at (1000, 700).
 pub fn square_rig(poles: List<Pole> = []) -> Rig {
   Rig { ties: [tie(500, 200), tie(1500, 200), tie(1500, 1200), tie(500, 1200)], poles }
+}
+
+// Sixteen tie-downs, 3 m high and 7 m from (1100, 750).
+pub fn round_rig() -> Rig {
+  ties = List.filled_by(16, i => {
+    angle = (F64(i) * 22.5).to_radians()
+    spot = Point { x: 1100.0 + 700.0 * angle.cos(), y: 750.0 + 700.0 * angle.sin() }.nearest_spot()
+    Tie { spot, height: 300 }
+  })
+
+  Rig { ties }
 }
 
 pub fn settled(rig: Rig) -> Fabric {

@@ -69,3 +69,17 @@ test "every kind of table is flagged under every drip point" {
     for i, drip in some_drips { expect verdict.threats[i].drips.has(drip) }
   }
 }
+
+test "any rigging is either refused as tangled, or settles and gets a verdict" (
+  corners: [rig.Tie; 4],
+  poles: [rig.Pole; 2],
+  tension: rig.Tension,
+  slope: lawn.Slope,
+  table_spot: Spot,
+) {
+  set_time_limit(2m)
+  pitched = Rig { ties: corners[..each(3, 4)], poles: poles[..], tension }
+  _ = Fabric(pitched) catch _ { return }
+  tables = [Table { name: "Buffet", kind: :buffet, spot: table_spot }]
+  expect judge(settled(pitched), Plan { rig: pitched, tables, slope }) is not none
+}

@@ -1,5 +1,10 @@
 import test_tabs { BrowserTab, css, open_tab }
-import ../steps { height_slider, column_of, open_settled, select }
+import ../rules/furniture { Table }
+import ../rules/lawn { Spot }
+import ../rules/plan { Plan }
+import ../rules/rig { Rig }
+import ../rules/samples { round_rig, square_rig, tie }
+import ../steps { headline, open_with, height_slider, column_of, open_settled, select }
 
 with test_tabs
 
@@ -51,4 +56,57 @@ test "until the fabric settles, only the supports are listed" {
   tab = open_tab("/")
   expect column_of(tab, "tables", 1).is_empty() and column_of(tab, "rain", 1).is_empty()
   expect column_of(tab, "supports", 5)[0] == "No verdict."
+}
+
+fn cake(name: Str, x: Int, y: Int) -> Table { Table { name, kind: :cake, spot: Spot { x, y } } }
+
+// The number that follows a phrase in a sentence.
+fn number_after(sentence: Str, phrase: Str) -> F64 {
+  rest = sentence.cut_text(phrase).1 else panic("the phrase isn't there")
+  rest.replace(",", "").cut(' ').0.to_float() else panic("no number follows it")
+}
+
+test "a round canopy's figures match the textbook's" {
+  // The hem encloses 145.2 m², as a circle of radius 6.8 m would. So the fabric is a bowl that's
+  // 0.05 × 6.8² / 4 = 58 cm deep, and holds half of its area times that, which is 42,000 L.
+  tab = open_with(Plan { rig: round_rig(), tables: [cake("Cake", 1100, 750)] })
+  (summary, puddle) = (tab.texts(css(".banner p"))[0], column_of(tab, "rain", 1)[0])
+  expect number_after(summary, "the canopy's ").is_near(145.2, 1.0)
+  expect number_after(summary, "stand under ") == number_after(summary, "the canopy's ")
+  expect number_after(summary, "holding ").is_near(42_000.0, 2000.0)
+  expect number_after(puddle, "Holds ") == number_after(summary, "holding ")
+  expect number_after(puddle, " L, ").is_near(58.0, 2.0)
+
+  // The hem dips 3 cm between tie-downs, so the bottom of the bowl is just under 2.42 m.
+  expect column_of(tab, "tables", 4)[0] is "2.3 m" | "2.4 m"
+}
+
+test "a table under the one low corner gets most of the rain, and the others say why they're flagged" {
+  // There are 1,360 cells, or 85 m², which catch 680 L an hour.
+  rig = Rig { ties: square_rig().ties[..2] + [tie(1500, 1200, 0)] + square_rig().ties[3..] }
+  tables = [
+    cake("Under", 1475, 1175), cake("Outside", 2000, 300), cake("Edge", 900, 350),
+    cake("Inside", 800, 600),
+  ]
+  tab = open_with(Plan { rig, tables, standing_height: 150 })
+  notes = column_of(tab, "tables", 3)
+  expect headline(tab) == "Under, Outside and Edge are threatened"
+  expect notes[0].starts_with("Not fully under the canopy. Splashed from tie-down C")
+  expect 600.0 < number_after(notes[0], ", ") <= 680.0
+  expect notes[1..] == [
+    "Not fully under the canopy.",
+    "So near the edge that rain blows in.",
+    "Stays dry. Only 1.3 m of headroom.",
+  ]
+  expect column_of(tab, "tables", 4)[1] == "Open sky"
+  expect tab.is_visible(
+    "That's 1,360 of the mesh's 1,360 cells, and 680 L an hour in 8 mm of rain."
+  )
+}
+
+test "the most tables that a plan can have are all listed" {
+  tables = List.filled_by(40, i => cake("Cake", 100 + 50 * i, 100))
+  tab = open_with(Plan { rig: square_rig(), tables })
+  expect column_of(tab, "tables", 2).size == 40 and tab.is_disabled("Add a table")
+  expect headline(tab) == "40 of the 40 tables are threatened"
 }
