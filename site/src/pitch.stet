@@ -58,7 +58,11 @@ fn relax_for_a_frame() {
 
 task report_unreadable_plan {
   if @saved.is_unreadable {
-    toasts.show("The plan that was kept in this browser couldn't be read, so this is a sample.", kind: :warning, duration: 0s)
+    toasts.show(
+      "The plan that was kept in this browser couldn't be read, so this is a sample.",
+      kind: :warning,
+      duration: 0s,
+    )
   }
 }
 
