@@ -35,6 +35,18 @@ test "a level canopy with no pole is one big puddle" {
   expect 0.4 * box_liters < puddle.liters < 0.55 * box_liters
 }
 
+test "a puddle overflows on the downhill side" {
+  slopes = [
+    Slope { to_front: -2 },
+    Slope { to_right: 2 },
+    Slope { to_front: 2 },
+    Slope { to_right: -2 },
+  ]
+  for span, slope in slopes {
+    expect survey_of(square_rig(), slope).puddles[0].overflow.outlet == :span(span)
+  }
+}
+
 test "a tall middle pole sheds all the rain, about equally on each side" {
   survey = survey_of(square_rig([pole(1000, 700, 500)]))
   expect survey.puddles.is_empty()

@@ -43,3 +43,13 @@ test "the fabric is repainted up to the top of a pole when that's raised" {
   tab.type(height_slider(), "600")
   expect tab.color_at(css("#cloth"), x * scale, (y - 50.0) * scale).a > 200
 }
+
+test "a tie-down on the downhill side of a sloping lawn is drawn lower" {
+  tab = open_settled()
+  (left, right) = (top_of(tab, "Tie-down H").1, top_of(tab, "Tie-down D").1)
+  tab.type("Lawn, across", "10")
+
+  // Each is 9 m from the lawn's middle, so it moves 90 cm, and a centimeter is about half a unit.
+  expect (left - top_of(tab, "Tie-down H").1).is_near(47.0, 4.0)
+  expect (top_of(tab, "Tie-down D").1 - right).is_near(47.0, 4.0)
+}
