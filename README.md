@@ -34,6 +34,7 @@ The shape is approximate, and hasn't been compared with a real tent.
 - The lawn is 22 m by 15 m, and may slope by up to 10% each way. The mesh's cells are 25 cm squares, and pieces snap to their corners. A plan has 3 to 16 tie-downs, and up to 12 poles and 40 tables.
 - The fabric has one tension all over, and sags under its own wet weight. Its hem is a rope that curves in by 6% of each span. A pole can only push, so one that's too short does nothing.
 - Standing water's weight is left out. A real puddle stretches the fabric and grows, so treat any puddle as a fault.
+- A puddle overflows at one place, which is its lowest lip, even if another is nearly as low.
 - Water falls off where it first reaches the hem, and doesn't cling and run along it. An outlet is the hem within 1.25 m of a tie-down, or the rest of a span.
 - Wind only widens the splash, by the same distance in every direction. The page says nothing about whether a tent is safe in wind.
 - Low headroom is noted beside a table, but doesn't count as a threat. Headroom is shown rounded down to 10 cm.

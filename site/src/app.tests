@@ -104,3 +104,11 @@ test "random use never breaks the page" {
   set_time_limit(3m)
   open_settled().run_random_steps(60)
 }
+
+test "the help opens and closes" {
+  tab = open_tab("/")
+  tab.click("Help")
+  expect tab.is_visible("Turn a table")
+  tab.click("Close")
+  expect not tab.is_visible("Turn a table")
+}

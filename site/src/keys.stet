@@ -18,8 +18,8 @@ pub const always: List<Command<PageAction>> = [
 pub const on_a_piece: List<Command<PieceAction>> = [
   Command { id: :move(-1, 0), label: "Move left", keys: "left" },
   Command { id: :move(1, 0), label: "Move right", keys: "right" },
-  Command { id: :move(0, -1), label: "Move back", keys: "up" },
-  Command { id: :move(0, 1), label: "Move forward", keys: "down" },
+  Command { id: :move(0, -1), label: "Move up the plan", keys: "up" },
+  Command { id: :move(0, 1), label: "Move down the plan", keys: "down" },
   Command { id: :lift(1), label: "Raise", keys: "shift+up" },
   Command { id: :lift(-1), label: "Lower", keys: "shift+down" },
   Command { id: :turn, label: "Turn a table", keys: "r" },

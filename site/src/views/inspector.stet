@@ -19,6 +19,9 @@ pub view Inspector() {
         "Drag a lettered tie-down, a numbered pole or a table across the lawn. "
         "Select one to set its height or its name here."
       </p>
+      <p class="muted">
+        "The rain follows as you go. Point at the fabric to see where a drop ends up."
+      </p>
     }
   </section>
 }

@@ -68,7 +68,7 @@ view Tool(label: Str, icon: icons.Drawing, ...button) {
 }
 
 view Help(on.close) {
-  <dialog.Dialog aria-label="Help" on.close={on.close()}>
+  <dialog.Dialog class="help" aria-label="Help" on.close={on.close()}>
     <h2>"Keeping the buffet dry"</h2>
     <p>
       "Rain pools wherever the fabric sags lower than everything round it. Put a pole under a "
@@ -79,10 +79,10 @@ view Help(on.close) {
       "The shape is approximate. It leaves out the weight of standing water, which makes a real "
       "puddle grow, so treat any puddle as a fault. It says nothing about whether a tent is safe in wind."
     </p>
-    <h3>"Keys"</h3>
-    <shortcuts.Sheet commands={keys.always}/>
-    <h3>"Keys for the selected piece on the plan"</h3>
-    <shortcuts.Sheet commands={keys.on_a_piece}/>
+    <div class="keys">
+      <div><h3>"On a selected piece"</h3><shortcuts.Sheet commands={keys.on_a_piece}/></div>
+      <div><h3>"Anywhere"</h3><shortcuts.Sheet commands={keys.always}/></div>
+    </div>
     <footer><button on.click={on.close()}>"Close"</button></footer>
   </dialog.Dialog>
 }
