@@ -11,9 +11,9 @@ var selection: Piece? = none
 // The plan from before a change that's still under way, such as a drag.
 var before: Plan? = none
 
-// A piece that's being dragged. `grabbed_at` is where in its drawing the pointer went down, and
-// `start` is the plan at that moment.
-pub data Grip { piece: Piece, pointer: Int, grabbed_at: Point, start: Plan }
+// A piece that's being dragged. `grabbed_at` is where in its drawing the pointer went down,
+// `window_y` is how far down the window that was, and `start` is the plan at that moment.
+pub data Grip { piece: Piece, pointer: Int, grabbed_at: Point, window_y: F64, start: Plan }
 
 pub var grip: Grip? = none
 
@@ -77,12 +77,18 @@ pub fn grab(event: PointerEvent) {
   finish()
   if event.target_is_self { return select(none) }
   piece = @selected else return
-  @grip = Grip { piece, pointer: event.id, grabbed_at: pointer_of(event), start: pitch.plan }
+  @grip = Grip {
+    piece,
+    pointer: event.id,
+    grabbed_at: pointer_of(event),
+    window_y: event.client_y,
+    start: pitch.plan,
+  }
 }
 
 fn pointer_of(event: PointerEvent) -> Point { Point { x: event.x, y: event.y } }
 
-// How many pixels the pointer has moved since it went down.
+// How many pixels the pointer has moved across its drawing since it went down.
 pub fn Grip.pull(self, event: PointerEvent) -> Point { pointer_of(event) - @grabbed_at }
 
 pub fn grip_of(event: PointerEvent) -> Grip? {

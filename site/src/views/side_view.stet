@@ -115,7 +115,9 @@ fn drag(event: PointerEvent) {
     @angle = @angle.moved_by(-event.dx * degrees_per_pixel, event.dy * degrees_per_pixel)
   } else if editor.grip_of(event) is some(grip)
       and grip.piece.height_in(grip.start) is some(start) {
-    rise = -grip.pull(event).y * (camera.width / event.width) / @lens.rise
+    // On a phone this view moves as the panels above it change, so the pull is measured in the
+    // window.
+    rise = (grip.window_y - event.client_y) * (camera.width / event.width) / @lens.rise
     editor.preview(
       pieces.raised_to(pitch.plan, grip.piece, pieces.nearest_height(F64(start) + rise))
     )

@@ -53,3 +53,17 @@ test "a tie-down on the downhill side of a sloping lawn is drawn lower" {
   expect (left - top_of(tab, "Tie-down H").1).is_near(47.0, 4.0)
   expect (top_of(tab, "Tie-down D").1 - right).is_near(47.0, 4.0)
 }
+
+test "on a phone, a marker isn't thrown off when the panels above it change height" {
+  tab = open_settled()
+  tab.resize(390, 1500)
+  (x, y) = top_of(tab, "Pole 1")
+  before = tab.bounding_box(css("#tops"))
+  tab.point_at(css("#tops"), x, y - 25.0)
+  tab.pointer_down()
+
+  // The pointer moves a little to the side, and stays as high in the window as it was.
+  shift = (tab.bounding_box(css("#tops")).y - before.y) * 1200.0 / before.width
+  tab.point_at(css("#tops"), x + 20.0, y - 25.0 - shift)
+  expect shift != 0.0 and tab.has_text(handle("Pole 1"), "4.60 m")
+}
