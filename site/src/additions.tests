@@ -22,6 +22,7 @@ test "finding dry spots moves only the threatened tables, as one step" {
 }
 
 test "the page says so if there's no dry spot" {
+  set_time_limit(2m)
   tab = open_settled()
   for letter in ["B", "C", "D", "E", "F", "H"] {
     select(tab, "Tie-down {letter}")

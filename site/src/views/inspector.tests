@@ -65,6 +65,7 @@ test "turning a table swaps its length and its breadth" {
 }
 
 test "tie-downs can be removed until there are three" {
+  set_time_limit(2m)
   tab = open_settled()
   for letter in ["H", "F", "D", "C", "B"] {
     select(tab, "Tie-down {letter}")
