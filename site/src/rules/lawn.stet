@@ -14,6 +14,9 @@ pub const rows = depth / square_size
 pub type Across = Int where 0 <= it <= width
 pub type Along = Int where 0 <= it <= depth
 
+pub type Column = Int where 0 <= it < columns
+pub type Row = Int where 0 <= it < rows
+
 // A place on the lawn, to the centimeter.
 pub data Spot { x: Across, y: Along }
 pub Spot is Json

@@ -4,7 +4,7 @@ import ./hem { Knot, Tangle }
 import ./lawn { Point }
 import ./rig { Rig }
 
-pub data Cell { column: Int, row: Int }
+pub data Cell { column: lawn.Column, row: lawn.Row }
 
 pub type Mesh {
   pub readonly cells: List<Cell>,
@@ -13,6 +13,19 @@ pub type Mesh {
   row_crossings: List<List<Crossing>>,
   column_crossings: List<List<Crossing>>,
 }
+  claim not @cells.is_empty()
+  claim is_index_of(@cell_by_square, @cells)
+
+// Each cell is found at its own square and no other, so no square has two.
+spec fn is_index_of(cell_by_square: [Size?], cells: [Cell]) -> Bool {
+  cell_by_square.size == lawn.rows * lawn.columns
+    and (every node, cell in cells { cell_by_square[square_of(cell)] == node })
+    and every square, found in cell_by_square {
+      if found is some(node) { node < cells.size and square_of(cells[node]) == square }
+    }
+}
+
+spec fn square_of(cell: Cell) -> Int { cell.row * lawn.columns + cell.column }
 
 // The hem crosses a row or a column at `position`, part of the way from one knot to the next.
 data Crossing { position: F64, knot: Size, along: F64 }
@@ -39,7 +52,12 @@ pub fn Mesh.new(rig: Rig) -> Mesh {
   var cells = List<Cell>()
   var cell_by_square: List<Size?> = List.filled(lawn.rows * lawn.columns, none)
   for row, crossings in row_crossings {
+    invariant is_index_of(cell_by_square, cells) and every cell in cells { cell.row < row }
+
     for column in 0..lawn.columns {
+      invariant is_index_of(cell_by_square, cells)
+      invariant every cell in cells { square_of(cell) < row * lawn.columns + column }
+
       x = lawn.square_center(column, row).x
       if crossings.count(crossing => crossing.position < x) % 2 == 0 { continue }
       cell_by_square[row * lawn.columns + column] = cells.size
@@ -75,6 +93,11 @@ pub fn Mesh.point_of(self, node: Size) -> Point {
 }
 
 pub fn Mesh.cell_at(self, column: Int, row: Int) -> Size? {
+  claim if result is some(node) { node < @cells.size }
+  claim every node, cell in @cells {
+    (result == node) == (cell.column == column and cell.row == row)
+  }
+
   if not (0 <= column < lawn.columns and 0 <= row < lawn.rows) { return none }
   @cell_by_square[row * lawn.columns + column]
 }

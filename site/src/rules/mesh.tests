@@ -1,4 +1,4 @@
-import ./samples { square_rig, tie }
+import ./samples { Sketch, square_rig, tie }
 
 test "there's a cell for each square whose center is inside the hem" {
   // Each scallop is 60 cm deep. It's 890 cm wide at the first row's centers, and 612 at the
@@ -29,6 +29,30 @@ test "where a cell has no neighbor, it meets the hem within a square" {
       :hem(from, to, along, gap) = side else continue
       meeting = mesh.point_of(from) * (1.0 - along) + mesh.point_of(to) * along
       expect gap <= 25.0 and (meeting - cell.center()).length().is_near(gap, 0.001)
+    }
+  }
+}
+
+// Whether the hem winds round the center of a square. This is exact, since it counts in half
+// centimeters, and it looks to the right where the mesh looks to the left.
+fn winds_round(knots: [Knot], column: Int, row: Int) -> Bool {
+  corners = knots.map(knot => (2 * knot.spot.x - 50 * column - 25, 2 * knot.spot.y - 50 * row - 25))
+  var turns = 0
+  for i, (x, y) in corners {
+    (next_x, next_y) = corners[(i + 1) % corners.size]
+    side = x * next_y - y * next_x
+    if y < 0 < next_y and side >= 0 { turns += 1 }
+    if next_y < 0 < y and side <= 0 { turns -= 1 }
+  }
+
+  turns != 0
+}
+
+test "on any canopy, the cells are the squares that the hem winds round" (sketch: Sketch) {
+  mesh = Mesh(sketch.rig()) catch _ { return }
+  for row in 0..lawn.rows {
+    for column in 0..lawn.columns {
+      expect (mesh.cell_at(column, row) is not none) == winds_round(mesh.knots, column, row)
     }
   }
 }

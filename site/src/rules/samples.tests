@@ -2,7 +2,7 @@
 import ./drainage { Place, Way }
 import ./fabric { Fabric }
 import ./lawn { Point, Spot }
-import ./rig { Pole, Rig, Tie }
+import ./rig { Pole, Rig, Tension, Tie }
 
 pub fn tie(x: Int, y: Int, height: Int = 200) -> Tie { Tie { spot: Spot { x, y }, height } }
 
@@ -22,6 +22,25 @@ pub fn round_rig() -> Rig {
   })
 
   Rig { ties }
+}
+
+pub type Nudge = Int where -4 <= it <= 4
+pub data Corner { right: Nudge, down: Nudge, lift: Nudge }
+
+// A rig for a test to draw. It's small, so that it settles quickly, and its tie-downs are nearly
+// level, so that it often holds water.
+pub data Sketch { corners: [Corner; 6], pole: Corner, tension: Tension, is_reversed: Bool }
+
+pub fn Sketch.rig(self) -> Rig {
+  homes = [(300, 300), (800, 300), (1300, 300), (1300, 900), (800, 900), (300, 900)]
+  var ties = List.filled_by(homes.size, i => {
+    corner = @corners[i]
+    tie(homes[i].0 + 25 * corner.right, homes[i].1 + 25 * corner.down, 220 + 2 * corner.lift)
+  })
+
+  if @is_reversed { ties.reverse() }
+  middle = pole(800 + 50 * @pole.right, 600 + 25 * @pole.down, 240 + 10 * @pole.lift)
+  Rig { ties, poles: [middle], tension: @tension }
 }
 
 pub fn settled(rig: Rig) -> Fabric {
