@@ -17,7 +17,7 @@ pub type Fabric {
   pub readonly heights: List<F64>,
   pub readonly sweeps: Int,
 }
-  claim @heights.size == @nodes.size
+  claim @heights.size == @nodes.size == @mesh.node_count()
 
 // The fabric always starts level, so that a rig gets the same answer however it was arrived at.
 // Fails with a Tangle if no fabric fits the tie-downs.
@@ -32,7 +32,13 @@ pub fn Fabric.new(rig: Rig) -> Fabric {
   Fabric { rig, mesh: Frozen.of(mesh), nodes: Frozen.of(nodes), heights, sweeps: 0 }
 }
 
-pub fn Fabric.is_settled(self) -> Bool { net.is_settled(@nodes, @heights) }
+pub fn Fabric.is_settled(self) -> Bool {
+  claim if result {
+    every height in @heights { not height.is_nan() }
+  }
+
+  net.is_settled(@nodes, @heights)
+}
 
 pub fn Fabric.is_relaxing(self) -> Bool { @sweeps < most_sweeps and not @is_settled() }
 

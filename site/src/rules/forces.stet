@@ -12,6 +12,8 @@ const square = F64(lawn.square_size)
 const smallest_gap = 2.5
 
 pub fn nodes_of(rig: Rig, mesh: Mesh) -> List<Node> {
+  claim result.size == mesh.node_count()
+
   springs = springs_of(mesh)
   cell_weight = rig.tension.sag / 100.0 * square * square
   var nodes = List<Node>()

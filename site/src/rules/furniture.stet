@@ -31,7 +31,12 @@ pub fn Table.half_depth(self) -> Int {
 
 // Whether a spot is on the table, or no further than `reach` from its edge.
 pub fn Table.is_near(self, spot: Spot, reach: lawn.Across) -> Bool {
+  claim result == is_within(self, spot, reach)
   claim if is_under(self, spot) { result }
+  claim if result {
+    (spot.x - @spot.x).abs() <= @half_width() + reach
+      and (spot.y - @spot.y).abs() <= @half_depth() + reach
+  }
 
   radius = if @kind.is_round { @kind.length / 2 } else { 0 }
   across = max((spot.x - @spot.x).abs() - (@half_width() - radius), 0)
@@ -50,6 +55,17 @@ pub spec fn is_under(table: Table, spot: Spot) -> Bool {
   } else {
     x <= table.kind.length and y <= table.kind.breadth
   }
+}
+
+// Whether a spot is no further than `reach` from the nearest part of a table. Like `is_under`, it's
+// kept apart from the code that it checks.
+pub spec fn is_within(table: Table, spot: Spot, reach: Int) -> Bool {
+  (x, y) = (spot.x - table.spot.x, spot.y - table.spot.y)
+  (long, short) = (table.kind.length / 2, table.kind.breadth / 2)
+  if table.kind.is_round { return x * x + y * y <= (long + reach) * (long + reach) }
+  (along, beside) = if table.is_turned { (y, x) } else { (x, y) }
+  (past_end, past_side) = (along - along.clamp(-long, long), beside - beside.clamp(-short, short))
+  past_end * past_end + past_side * past_side <= reach * reach
 }
 
 test "reach is measured from a table's nearest edge or corner" {

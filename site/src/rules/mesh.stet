@@ -1,7 +1,7 @@
 // The mesh has a cell for each square of lawn whose center is inside the hem. Its nodes are
 // numbered with the cells first, and then the hem's knots.
 import ./hem { Knot, Tangle }
-import ./lawn { Point }
+import ./lawn { Point, Spot }
 import ./rig { Rig }
 
 pub data Cell { column: lawn.Column, row: lawn.Row }
@@ -85,6 +85,11 @@ fn crossings_of(points: [Point], row: Int) -> List<Crossing> {
 }
 
 pub fn Cell.center(self) -> Point { lawn.square_center(@column, @row) }
+
+// Its center, to the centimeter.
+pub fn Cell.spot(self) -> Spot { Spot { x: middle_of(@column), y: middle_of(@row) } }
+
+fn middle_of(line: Int) -> Int { line * lawn.square_size + lawn.square_size.ceil_div(2) }
 
 pub fn Mesh.node_count(self) -> Size { @cells.size + @knots.size }
 

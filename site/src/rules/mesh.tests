@@ -56,3 +56,7 @@ test "on any canopy, the cells are the squares that the hem winds round" (sketch
     }
   }
 }
+
+test "a cell's spot is the nearest to its center" (cell: Cell) {
+  expect cell.spot() == cell.center().nearest_spot()
+}

@@ -13,6 +13,15 @@ pub fn square_rig(poles: List<Pole> = []) -> Rig {
   Rig { ties: [tie(500, 200), tie(1500, 200), tie(1500, 1200), tie(500, 1200)], poles }
 }
 
+// Fifteen meters by ten, with a pole in the middle and a puddle on each side of it.
+pub fn two_puddle_rig() -> Rig {
+  spots = [
+    (350, 250), (1100, 250), (1850, 250), (1850, 750),
+    (1850, 1250), (1100, 1250), (350, 1250), (350, 750),
+  ]
+  Rig { ties: spots[..].map(((x, y)) => tie(x, y, 220)), poles: [pole(1100, 750, 400)] }
+}
+
 // Sixteen tie-downs, 3 m high and 7 m from (1100, 750).
 pub fn round_rig() -> Rig {
   ties = List.filled_by(16, i => {

@@ -1,5 +1,7 @@
 // What threatens one table.
+import ./fabric { Fabric }
 import ./furniture { Table }
+import ./mesh { Mesh }
 import ./plan { Plan }
 import ./survey { Drip, Survey }
 import ./lawn
@@ -25,12 +27,14 @@ pub fn Threats.is_flagged(self) -> Bool {
 }
 
 pub fn threats_to(table: Table, survey: Survey, plan: Plan) -> Threats {
-  claim result.drips == survey.drips.filter(drip => table.is_near(drip.spot, plan.wind.reach))
+  claim are_threats_to(result, table, survey, plan)
+  claim result.is_flagged() == is_threatened(table, survey, plan)
   claim every drip in survey.drips {
     if furniture.is_under(table, drip.spot) { result.is_flagged() }
   }
 
-  above = cells_above(table, survey)
+  above = cells_above(table, survey.fabric.mesh)
+  prove every node in above { not survey.fabric.heights[node].is_nan() }
   headroom = above.map(cell => survey.fabric.heights[cell]).min()
   Threats {
     drips: survey.drips.filter(drip => table.is_near(drip.spot, plan.wind.reach)),
@@ -41,25 +45,105 @@ pub fn threats_to(table: Table, survey: Survey, plan: Plan) -> Threats {
   }
 }
 
-fn cells_above(table: Table, survey: Survey) -> List<Size> {
+// A table is threatened if the wind can carry a drip to it or blow rain in from the hem, if a
+// puddle hangs over it, or if it's in the open.
+pub spec fn is_threatened(table: Table, survey: Survey, plan: Plan) -> Bool {
+  mesh = survey.fabric.mesh
+  (any drip in survey.drips { table.is_near(drip.spot, plan.wind.reach) })
+    or (any puddle in survey.puddles {
+      any node in puddle.nodes { is_over(table, mesh, node) }
+    })
+    or not is_sheltered(table, mesh, plan)
+}
+
+// There's fabric over the table's middle, and all of the hem is beyond the wind's reach.
+spec fn is_sheltered(table: Table, mesh: Mesh, plan: Plan) -> Bool {
+  mesh.cell_over(table.spot.point()) is not none
+    and every knot in mesh.knots { not table.is_near(knot.spot, plan.wind.reach) }
+}
+
+// Every threat is found, and nothing that isn't one.
+pub spec fn are_threats_to(found: Threats, table: Table, survey: Survey, plan: Plan) -> Bool {
+  found.drips == survey.drips.filter(drip => table.is_near(drip.spot, plan.wind.reach))
+    and are_puddles_over(found.puddles, table, survey)
+    and is_headroom_over(found.headroom, table, survey.fabric)
+    and found.is_low == (found.headroom is some(least) and least < F64(plan.standing_height))
+}
+
+spec fn are_puddles_over(found: [Size], table: Table, survey: Survey) -> Bool {
+  (every index in found { index < survey.puddles.size }) and every index, puddle in survey.puddles {
+    found.has(index) == any node in puddle.nodes { is_over(table, survey.fabric.mesh, node) }
+  }
+}
+
+// The headroom is the height of the lowest cell over the table.
+spec fn is_headroom_over(headroom: F64?, table: Table, fabric: Fabric) -> Bool {
+  (every node, height in fabric.heights {
+    if is_over(table, fabric.mesh, node) { headroom is some(least) and least <= height }
+  })
+    and if headroom is some(least) {
+      any node, height in fabric.heights { is_over(table, fabric.mesh, node) and least == height }
+    }
+}
+
+spec fn is_over(table: Table, mesh: Mesh, node: Int) -> Bool {
+  0 <= node < mesh.cells.size and table.is_near(mesh.cells[node].spot(), margin)
+}
+
+fn cells_above(table: Table, mesh: Mesh) -> List<Size> {
+  claim every node in result { is_over(table, mesh, node) }
+  claim every node in 0..mesh.cells.size {
+    if is_over(table, mesh, node) { result.has(node) }
+  }
+
+  (top, bottom) = squares_near(table.spot.y, table.half_depth())
+  (left, right) = squares_near(table.spot.x, table.half_width())
+  prove every node, cell in mesh.cells {
+    if is_over(table, mesh, node) { top <= cell.row < bottom and left <= cell.column < right }
+  }
+
   var cells = List<Size>()
-  for row in squares_near(table.spot.y, table.half_depth()) {
-    for column in squares_near(table.spot.x, table.half_width()) {
-      cell = survey.fabric.mesh.cell_at(column, row) else continue
-      if table.is_near(lawn.square_center(column, row).nearest_spot(), margin) { cells.push(cell) }
+  for row in top..bottom {
+    invariant every node in cells { is_over(table, mesh, node) }
+    invariant every node, cell in mesh.cells {
+      if is_over(table, mesh, node) and cell.row < row { cells.has(node) }
+    }
+
+    for column in left..right {
+      invariant every node in cells { is_over(table, mesh, node) }
+      invariant every node, cell in mesh.cells {
+        if is_over(table, mesh, node)
+            and (cell.row < row or (cell.row == row and cell.column < column)) {
+          cells.has(node)
+        }
+      }
+
+      node = mesh.cell_at(column, row) else continue
+      if table.is_near(mesh.cells[node].spot(), margin) { cells.push(node) }
     }
   }
 
   cells
 }
 
-fn squares_near(middle: Int, half_size: Int) -> List<Int> {
-  first = (middle - half_size - margin).floor_div(lawn.square_size)
-  last = (middle + half_size + margin).floor_div(lawn.square_size)
-  List.filled_by(last - first + 1, i => first + i)
+// The first row or column that may be over a table, and the one after the last.
+fn squares_near(middle: Int, half_size: Int) -> (Int, Int) {
+  (
+    (middle - half_size - margin).floor_div(lawn.square_size),
+    (middle + half_size + margin).floor_div(lawn.square_size) + 1,
+  )
 }
 
 fn puddles_among(cells: [Size], survey: Survey) -> List<Size> {
+  claim every index in result { index < survey.puddles.size }
+  claim result.is_empty() == every puddle in survey.puddles {
+    every node in puddle.nodes { not cells.has(node) }
+  }
+
+  claim every index, puddle in survey.puddles {
+    result.has(index) == any node in puddle.nodes { cells.has(node) }
+  }
+
   among = Set.of(cells)
   var found = List<Size>()
   for index, puddle in survey.puddles {
@@ -70,7 +154,13 @@ fn puddles_among(cells: [Size], survey: Survey) -> List<Size> {
 }
 
 fn cover_of(table: Table, survey: Survey, plan: Plan) -> Cover {
+  claim (result == :covered) == is_sheltered(table, survey.fabric.mesh, plan)
+
   mesh = survey.fabric.mesh
+  prove every knot in mesh.knots {
+    if table.is_near(knot.spot, margin) { table.is_near(knot.spot, plan.wind.reach) }
+  }
+
   if mesh.cell_over(table.spot.point()) is none { return :uncovered }
   if mesh.knots.any(knot => table.is_near(knot.spot, margin)) { return :uncovered }
   if mesh.knots.any(knot => table.is_near(knot.spot, plan.wind.reach)) { return :near_edge }
