@@ -7,9 +7,19 @@ pub data Pool { places: List<Size>, level: Micrometers, exit: Size }
 
 // Hollows that join as they fill make one pool.
 pub fn pools_of(drainage: Drainage) -> List<Pool> {
+  // No place is in two pools.
+  claim are_apart(result)
+  claim every pool in result { is_pool_on(drainage, pool) }
+
   var tide = Tide(drainage.places)
   var pools = List<Pool>()
   while tide.shore.pop((a, b) => a < b) is some((level, lip)) {
+    invariant is_tide_on(drainage.places, tide) and are_apart(pools)
+    invariant every pool in pools { is_pool_on(drainage, pool) }
+    invariant every pool in pools {
+      every at in pool.places { tide.exits[at] is not none }
+    }
+
     // Overflow takes the same way down as rain does, unless that leads back into the hollow.
     exit = tide.exits[drainage.next[lip]] else tide.exits[lip] else panic("the shore has no exit")
     tide.exits[lip] = exit
@@ -22,14 +32,42 @@ pub fn pools_of(drainage: Drainage) -> List<Pool> {
   pools
 }
 
+spec fn are_apart(pools: [Pool]) -> Bool {
+  every later, pool in pools {
+    every earlier in 0..later {
+      every at in pool.places { not pools[earlier].places.has(at) }
+    }
+  }
+}
+
+// Water stops somewhere in the pool, which covers only what's inside the edge and no higher than
+// its level. Its overflow leaves at the edge.
+pub spec fn is_pool_on(drainage: Drainage, pool: Pool) -> Bool {
+  places = drainage.places
+  (every at in pool.places {
+    at < places.size and not is_edge(places, at) and places[at].height <= pool.level
+  })
+    and (any at in pool.places { drainage.next[at] == at })
+    and is_edge(places, pool.exit)
+}
+
 // A place has an exit once the tide has reached it. `shore` has those that it has yet to rise over.
 type Tide { neighbors: List<List<Size>>, exits: List<Size?>, shore: Heap<(Micrometers, Size)> }
 
 fn Tide.new(places: [Place]) -> Tide {
+  claim is_tide_on(places, result)
+
   var neighbors = places.map(place => place.ways.map(way => way.to))
   var exits: List<Size?> = List.filled(places.size, none)
   var edge = List<(Micrometers, Size)>()
   for at, place in places {
+    invariant exits.size == places.size
+    invariant every other, exit in exits {
+      if exit is some(it) { is_edge(places, it) } else { other >= at or not is_edge(places, other) }
+    }
+
+    invariant every (level, other) in edge { other < places.size and places[other].height == level }
+
     for way in place.ways {
       if places[way.to].ways.is_empty() { neighbors[way.to].push(at) }
     }
@@ -45,10 +83,20 @@ fn Tide.new(places: [Place]) -> Tide {
 
 // Returns the places that the tide covers as it rises over this one.
 fn Tide.pour_over(edit self, places: [Place], lip: Size, exit: Size) -> List<Size> {
+  proved require is_tide_on(places, self) and is_edge(places, exit) and lip < places.size
+  claim is_tide_on(places, self) and has_covered(old @exits, @exits, result)
+  claim every at in result { places[at].height <= places[lip].height }
+
   var covered = List<Size>()
   var spreading: List<Size> = [lip]
   while spreading.pop() is some(from) {
+    invariant is_tide_on(places, self) and has_covered(old @exits, @exits, covered)
+    invariant every at in covered { places[at].height <= places[lip].height }
+
     for to in @neighbors[from] {
+      invariant is_tide_on(places, self) and has_covered(old @exits, @exits, covered)
+      invariant every at in covered { places[at].height <= places[lip].height }
+
       if @exits[to] is not none { continue }
       @exits[to] = exit
       if places[to].height > places[lip].height {
@@ -61,4 +109,27 @@ fn Tide.pour_over(edit self, places: [Place], lip: Size, exit: Size) -> List<Siz
   }
 
   covered
+}
+
+// The tide reached each of these places for the first time, and hasn't drawn back from any other.
+spec fn has_covered(before: [Size?], after: [Size?], covered: [Size]) -> Bool {
+  before.size == after.size
+    and (every at in covered {
+      at < before.size and before[at] is none and after[at] is not none
+    })
+    and every at, exit in before { exit is none or after[at] is not none }
+}
+
+spec fn is_edge(places: [Place], at: Int) -> Bool {
+  0 <= at < places.size and places[at].ways.is_empty()
+}
+
+// The tide has reached all of the edge, every exit is on the edge, and each place on the shore has
+// its own height.
+spec fn is_tide_on(places: [Place], tide: Tide) -> Bool {
+  tide.exits.size == places.size
+    and (every at, exit in tide.exits {
+      if exit is some(edge) { is_edge(places, edge) } else { not is_edge(places, at) }
+    })
+    and every (level, at) in tide.shore.items() { at < places.size and places[at].height == level }
 }

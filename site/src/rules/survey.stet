@@ -48,6 +48,12 @@ pub type Survey {
         end < @fates.size and index < @puddles.size and @puddles[index].nodes.has(end)
     }
   }
+  // No two puddles share a cell.
+  claim every later, puddle in @puddles {
+    every earlier in 0..later {
+      every node in puddle.nodes { not @puddles[earlier].nodes.has(node) }
+    }
+  }
   // There's a drip wherever a cell's water leaves the hem, and wherever a puddle overflows.
   claim every end in @drainage.ends[..@fates.size] {
     end < @fates.size or any drip in @drips { is_drip_from(@fabric.mesh, end, drip) }
