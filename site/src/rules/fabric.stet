@@ -1,5 +1,6 @@
 // The fabric on one rig, as it relaxes into its shape.
 import ./forces
+import ./hem
 import ./lawn { Point }
 import ./mesh { Mesh }
 import ./net { Node }
@@ -18,6 +19,12 @@ pub type Fabric {
   pub readonly sweeps: Int,
 }
   claim @heights.size == @nodes.size == @mesh.node_count()
+  // The mesh is the one that's cut for this rig, and the nodes have this rig's forces.
+  claim Mesh(@rig) returns cut and identical(@mesh.value, cut)
+  claim identical(@nodes.value, forces.nodes_of(@rig, @mesh))
+  // Whatever those two do, the fabric is tied to each tie-down and lies over each pole.
+  claim hem.is_tied_to(@rig, @mesh.knots) and forces.are_tied_to(@rig, @mesh, @nodes)
+  claim every pole in @rig.poles { forces.rests_on(pole, @mesh, @nodes) }
 
 // The fabric always starts level, so that a rig gets the same answer however it was arrived at.
 // Fails with a Tangle if no fabric fits the tie-downs.
@@ -33,11 +40,26 @@ pub fn Fabric.new(rig: Rig) -> Fabric {
 }
 
 pub fn Fabric.is_settled(self) -> Bool {
-  claim if result {
-    every height in @heights { not height.is_nan() }
-  }
+  claim if result { meets_its_rigging(self) }
 
   net.is_settled(@nodes, @heights)
+}
+
+// To within 0.01 mm, the fabric is at each tie-down's height, and neither a pole nor the grass
+// comes through it.
+spec fn meets_its_rigging(fabric: Fabric) -> Bool {
+  (every i, knot in fabric.mesh.knots {
+    if knot.is_tied() {
+      (fabric.heights[fabric.mesh.cells.size + i] - F64(fabric.rig.ties[knot.span].height)).abs()
+        <= 0.001
+    }
+  })
+    and (every pole in fabric.rig.poles {
+      every cell in forces.cells_on(pole, fabric.mesh) {
+        fabric.heights[cell] >= F64(pole.height) - 0.001
+      }
+    })
+    and every height in fabric.heights { height >= -0.001 }
 }
 
 pub fn Fabric.is_relaxing(self) -> Bool { @sweeps < most_sweeps and not @is_settled() }

@@ -52,3 +52,12 @@ test "the largest and slackest canopy settles, to within 2 cm of its final shape
 
   for i, height in fabric.heights { expect height.is_near(later[i], 2.0) }
 }
+
+test "a pole holds up the four cells round it, and a shorter one in the same place changes nothing" {
+  (tall, short) = (pole(1000, 700, 450), pole(1000, 700, 300))
+  fabric = settled(square_rig(each([tall, short], [short, tall])[..]))
+  cells = forces.cells_on(tall, fabric.mesh).map(node => fabric.mesh.cells[node])
+  expect cells.map(cell => (cell.column, cell.row)) == [(39, 27), (40, 27), (39, 28), (40, 28)]
+  expect fabric.heights == settled(square_rig([tall])).heights
+  expect fabric.heights.count(height => height == 450.0) == 4
+}

@@ -17,8 +17,21 @@ pub data Knot { spot: Spot, span: Size, along: F64, radius: F64, spacing: F64 }
 
 pub fn Knot.is_tied(self) -> Bool { @along == 0.0 }
 
+// Each tie-down has a knot tied to it, and a knot is only tied where its tie-down stands.
+pub spec fn is_tied_to(rig: Rig, knots: [Knot]) -> Bool {
+  (every knot in knots { is_on(rig, knot) }) and every span in 0..rig.ties.size {
+    any knot in knots { knot.span == span and knot.is_tied() }
+  }
+}
+
+spec fn is_on(rig: Rig, knot: Knot) -> Bool {
+  knot.span < rig.ties.size and if knot.is_tied() { knot.spot == rig.ties[knot.span].spot }
+}
+
 // Fails with a Tangle unless the knots make a simple loop.
 pub fn knots_of(rig: Rig) -> List<Knot> {
+  claim if succeeds { is_tied_to(rig, result) }
+
   for first, tie in rig.ties {
     second = rig.tie_after(first)
     if (rig.ties[second].spot.point() - tie.spot.point()).length() < shortest_span {
@@ -35,13 +48,25 @@ pub fn knots_of(rig: Rig) -> List<Knot> {
 
 // The knots, even if they're tangled.
 pub fn outline(rig: Rig) -> List<Knot> {
+  claim is_tied_to(rig, result)
+
   var knots = List<Knot>()
-  for span in 0..rig.ties.size { knots.extend(span_knots(rig, span)) }
+  for span in 0..rig.ties.size {
+    invariant every knot in knots { is_on(rig, knot) }
+    invariant every done in 0..span {
+      any knot in knots { knot.span == done and knot.is_tied() }
+    }
+
+    knots.extend(span_knots(rig, span))
+  }
 
   knots
 }
 
 fn span_knots(rig: Rig, span: Size) -> List<Knot> {
+  claim result.size > 0 and result[0].is_tied()
+  claim every knot in result { knot.span == span and is_on(rig, knot) }
+
   start = rig.ties[span].spot.point()
   chord = rig.ties[rig.tie_after(span)].spot.point() - start
   inward = Point { x: -chord.y, y: chord.x } * if is_clockwise(rig) { 1.0 } else { -1.0 }
@@ -52,7 +77,8 @@ fn span_knots(rig: Rig, span: Size) -> List<Knot> {
   List.filled_by(count, step => {
     along = F64(step) / F64(count)
     point = start + chord * along + inward * (4.0 * scallop * along * (1.0 - along))
-    Knot { spot: point.nearest_spot(), span, along, radius, spacing }
+    spot = if along == 0.0 { rig.ties[span].spot } else { point.nearest_spot() }
+    Knot { spot, span, along, radius, spacing }
   })
 }
 

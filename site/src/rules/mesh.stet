@@ -43,6 +43,8 @@ pub fn Side.gap(self) -> F64 {
 
 // Fails with a Tangle if no fabric fits the tie-downs.
 pub fn Mesh.new(rig: Rig) -> Mesh {
+  claim if succeeds { hem.is_tied_to(rig, result.knots) }
+
   knots = hem.knots_of(rig)
   points = knots.map(knot => knot.spot.point())
   mirrored = points.map(point => Point { x: point.y, y: point.x })

@@ -33,8 +33,19 @@ pub fn Node.free_height(self, heights: [F64]) -> F64 {
 pub fn Node.is_at_rest(self, height: F64, heights: [F64]) -> Bool {
   // No height that has blown up to NaN can pass for a settled one.
   claim if result { not height.is_nan() }
+  claim if result and @pulls.is_empty() and @droop == 0.0 and @floor >= 0.0 {
+    (height - @floor).abs() <= 0.001
+  }
 
-  (height - max(@free_height(heights), @floor)).abs() <= tolerance
+  claim if result and 0.0 <= @floor <= 1000.0 { height >= @floor - 0.001 }
+
+  rest = max(@free_height(heights), @floor)
+  prove if height < @floor and rest >= @floor and 0.0 <= @floor <= 1000.0 {
+    height - rest <= height - @floor
+  }
+
+  prove if height < -1.0 and 0.0 <= @floor <= 1000.0 { height - @floor <= -1.0 }
+  (height - rest).abs() <= tolerance
 }
 
 pub fn is_settled(nodes: [Node], heights: [F64]) -> Bool {

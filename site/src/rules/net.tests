@@ -29,3 +29,9 @@ test "one node that's a millimeter out of place unsettles the net" {
   heights[each(0..11)] += each(0.1, -0.1, F64.nan())
   expect not is_settled(rope(0.0), heights)
 }
+
+test "a node is at rest within 0.005 mm of where it would hang, and no further" {
+  (node, sign) = (Node { pulls: [Pull { from: 0, share: 1.0 }], droop: 2.0 }, each(1.0, -1.0))
+  expect node.is_at_rest(98.0 + sign * 0.00049, [100.0])
+  expect not node.is_at_rest(98.0 + sign * 0.00051, [100.0])
+}
