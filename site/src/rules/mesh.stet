@@ -138,6 +138,13 @@ pub fn Mesh.sides_of(self, cell: Cell) -> [Side; 4] {
 }
 
 fn Mesh.side_of(self, cell: Cell, right: Int, down: Int) -> Side {
+  claim match result {
+    :cell(other) => @cell_at(cell.column + right, cell.row + down) == other
+    :hem(from, to, _, _) => @cell_at(cell.column + right, cell.row + down) is none
+      and from >= @cells.size
+      and to >= @cells.size
+  }
+
   if @cell_at(cell.column + right, cell.row + down) is some(other) { return :cell(other) }
   if down == 0 {
     @hem_beside(@row_crossings[cell.row], cell.center().x, right)

@@ -29,6 +29,7 @@ pub data Puddle {
 // `fates` has one for each cell.
 pub type Survey {
   pub readonly fabric: Fabric,
+  pub readonly slope: Slope,
   pub readonly drainage: Drainage,
   pub readonly fates: List<Fate>,
   pub readonly counts: Map<Fate, Size>,
@@ -36,6 +37,7 @@ pub type Survey {
   pub readonly drips: List<Drip>,
 }
   claim @fabric.is_settled()
+  claim terrain.is_ground_of(@drainage.places, @fabric, @slope)
   claim @fates.size == @fabric.mesh.cells.size <= @drainage.ends.size
   claim fates.are_counts_of(@counts, @fates)
   // A cell whose water reaches the hem drains to the outlet there. Any other drains to the puddle
@@ -72,7 +74,7 @@ pub spec fn is_drip_from(mesh: Mesh, node: Int, drip: Drip) -> Bool {
 
 pub fn Survey.of(fabric: Fabric, slope: Slope) -> Survey? {
   claim (result is not none) == fabric.is_settled()
-  claim if result is some(survey) { identical(survey.fabric, fabric) }
+  claim if result is some(survey) { identical(survey.fabric, fabric) and survey.slope == slope }
 
   if not fabric.is_settled() { return none }
   drainage = Drainage(terrain.places_of(fabric, slope))
@@ -86,6 +88,7 @@ pub fn Survey.of(fabric: Fabric, slope: Slope) -> Survey? {
 
   Survey {
     fabric,
+    slope,
     drainage,
     counts: fates.tally(cell_fates),
     fates: cell_fates,

@@ -13,11 +13,21 @@ pub fn judge(fabric: Fabric, plan: Plan) -> Verdict? {
   // An unsettled mesh gets no verdict, and nor does one that settled on some other rigging.
   claim (result is not none) == (fabric.is_settled() and fabric.rig == plan.rig)
   claim if result is some(verdict) { identical(verdict.survey.fabric, fabric) }
+  claim if result is some(verdict) { verdict.survey.slope == plan.slope }
+  claim if result is some(verdict) { judges_each_table(verdict, plan) }
   claim if result is some(verdict) { flags_every_wet_table(verdict, plan) }
 
   if fabric.rig != plan.rig { return none }
   survey = try Survey.of(fabric, plan.slope)
   Verdict { threats: plan.tables.map(table => threats.threats_to(table, survey, plan)), survey }
+}
+
+// Each table gets its own threats, and is flagged just when it's threatened.
+spec fn judges_each_table(verdict: Verdict, plan: Plan) -> Bool {
+  verdict.threats.size == plan.tables.size and every i, table in plan.tables {
+    threats.are_threats_to(verdict.threats[i], table, verdict.survey, plan)
+      and verdict.threats[i].is_flagged() == threats.is_threatened(table, verdict.survey, plan)
+  }
 }
 
 // A table is flagged if the rain from any cell, or the overflow from any puddle, leaves the hem
