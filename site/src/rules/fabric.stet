@@ -42,7 +42,14 @@ pub fn Fabric.new(rig: Rig) -> Fabric {
 pub fn Fabric.is_settled(self) -> Bool {
   claim if result { meets_its_rigging(self) }
 
-  net.is_settled(@nodes, @heights)
+  is_at_rest = net.is_settled(@nodes, @heights)
+
+  // This step makes the proof much quicker.
+  prove if is_at_rest {
+    every i, node in @nodes.value { @heights[i] >= node.floor - 0.001 >= -0.001 }
+  }
+
+  is_at_rest
 }
 
 // To within 0.01 mm, the fabric is at each tie-down's height, and neither a pole nor the grass

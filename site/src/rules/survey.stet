@@ -61,6 +61,43 @@ pub type Survey {
     end < @fates.size or any drip in @drips { is_drip_from(@fabric.mesh, end, drip) }
   }
   claim every puddle in @puddles { @drips.has(puddle.overflow) }
+  // There's no other drip, and each counts the cells that feed it.
+  claim every drip in @drips {
+    if drip.is_overflow {
+      any puddle in @puddles { puddle.overflow == drip }
+    } else {
+      is_fed_by(@drainage.ends[..@fates.size], @fabric, drip)
+    }
+  }
+  claim every index, puddle in @puddles {
+    puddle.overflow.is_overflow
+      and puddle.overflow.cells == @fates.count(fate => fate == :puddle(index))
+  }
+  // A puddle covers only cells, and never the hem.
+  claim every puddle in @puddles {
+    every node in puddle.nodes { node < @fates.size }
+  }
+
+spec fn is_fed_by(ends: [Size], fabric: Fabric, drip: Drip) -> Bool {
+  not drip.is_overflow and any node in ends {
+    is_drip_from(fabric.mesh, node, drip)
+      and is_outlet_of(fabric, node, drip.outlet)
+      and drip.cells == ends.count(end => end == node)
+  }
+}
+
+// The puddle is the pool, and overflows at the knot where that leaves the edge.
+spec fn is_puddle_for(pool: Pool, fabric: Fabric, puddle: Puddle) -> Bool {
+  puddle.nodes == pool.places
+    and identical(puddle.level, terrain.to_cm(pool.level))
+    and is_drip_from(fabric.mesh, pool.exit, puddle.overflow)
+    and is_outlet_of(fabric, pool.exit, puddle.overflow.outlet)
+}
+
+spec fn has_puddles_for(pools: [Pool], survey: Survey) -> Bool {
+  pools.size == survey.puddles.size
+    and every i, pool in pools { is_puddle_for(pool, survey.fabric, survey.puddles[i]) }
+}
 
 spec fn is_outlet_of(fabric: Fabric, node: Int, outlet: Outlet) -> Bool {
   knot = node - fabric.mesh.cells.size
@@ -75,6 +112,7 @@ pub spec fn is_drip_from(mesh: Mesh, node: Int, drip: Drip) -> Bool {
 pub fn Survey.of(fabric: Fabric, slope: Slope) -> Survey? {
   claim (result is not none) == fabric.is_settled()
   claim if result is some(survey) { identical(survey.fabric, fabric) and survey.slope == slope }
+  claim if result is some(survey) { has_puddles_for(flood.pools_of(survey.drainage), survey) }
 
   if not fabric.is_settled() { return none }
   drainage = Drainage(terrain.places_of(fabric, slope))
@@ -109,6 +147,8 @@ fn drips_of(fabric: Fabric, ends: [Size]) -> List<Drip> {
     end < fabric.mesh.cells.size or any drip in result { is_drip_from(fabric.mesh, end, drip) }
   }
 
+  claim every drip in result { is_fed_by(ends, fabric, drip) }
+
   var drips = List<Drip>()
   for node, cells in fates.tally(ends) {
     if node >= fabric.mesh.cells.size { drips.push(drip_at(fabric, node, cells)) }
@@ -129,7 +169,8 @@ fn outlet_of(rig: Rig, knot: Knot) -> Outlet {
 }
 
 fn puddle_of(fabric: Fabric, drainage: Drainage, pool: Pool, cells: Size) -> Puddle {
-  claim result.nodes == pool.places
+  claim is_puddle_for(pool, fabric, result)
+  claim result.overflow.is_overflow and result.overflow.cells == cells
 
   bottom = pool.places.min_by(at => drainage.places[at].height) else panic("a pool is empty")
   total_depth = terrain.to_cm(pool.places.sum(at => pool.level - drainage.places[at].height))

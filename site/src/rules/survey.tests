@@ -1,4 +1,4 @@
-import ./samples { pole, settled, square_rig, tie }
+import ./samples { Sketch, pole, settled, square_rig, tie }
 
 fn survey_of(rig: Rig, slope: Slope = Slope {}) -> Survey {
   Survey.of(settled(rig), slope) else panic("a settled fabric has a survey")
@@ -110,5 +110,41 @@ test "on any canopy, the drips and the puddles share out every cell" (
 
   for index, puddle in survey.puddles {
     expect survey.share_of(:puddle(index)) > 0.0 and puddle.depth >= 0.0
+  }
+}
+
+test "an outlet is the hem within 1.25 m of a tie-down, or the rest of a span" {
+  // The knots are 25 cm apart along the span, so with the curve, the fifth is 128 cm from its end.
+  knots = Mesh(square_rig()).knots
+  outlets = [0, 4, 5, 35, 36, 40, 155, 156].map(knot => outlet_of(square_rig(), knots[knot]))
+  expect outlets
+    == [Outlet.tie(0), :tie(0), :span(0), :span(0), :tie(1), :tie(1), :span(3), :tie(0)]
+}
+
+test "on a canopy that holds water, each puddle's figures follow from the fabric under it" (
+  sketch: Sketch,
+  tilt: Bool,
+) {
+  slope = Slope { to_right: if tilt { 1 } else { 0 } }
+  survey = survey_of(sketch.rig(), slope)
+  mesh = survey.fabric.mesh
+  levels = List.filled_by(mesh.node_count(), node => {
+    survey.fabric.heights[node] - if tilt { (mesh.point_of(node).x - 1100.0) / 100.0 } else { 0.0 }
+  })
+
+  for puddle in survey.puddles {
+    depths = puddle.nodes.map(node => puddle.level - levels[node])
+    bottom = mesh.cell_over(puddle.deepest.point()) else panic("the deepest place is on the fabric")
+    expect puddle.depth.is_near(depths.max() else 0.0, 0.001)
+    expect puddle.depth.is_near(puddle.level - levels[bottom], 0.001)
+
+    // A centimeter of water on a cell is 0.625 L.
+    expect puddle.liters.is_near(0.625 * depths.sum(), 0.1)
+
+    // The water stands as high as the lowest place round its shore.
+    shore = puddle.nodes.flat_map(node => survey.drainage.places[node].ways.map(way => way.to))
+    under_water = Set.of(puddle.nodes)
+    lip = shore.filter(node => not under_water.has(node)).map(node => levels[node]).min()
+    expect puddle.level.is_near(lip else 0.0, 0.001)
   }
 }
