@@ -1,8 +1,10 @@
 // The rows of the pitching plan's three lists.
 import fields
 import ./rules/fates { Fate }
+import ./rules/lawn { Spot }
 import ./rules/pieces { Piece }
 import ./rules/plan { Plan }
+import ./rules/rig { tie_letter }
 import ./rules/survey { Survey }
 import ./rules/verdict { Verdict }
 import ./words
@@ -18,6 +20,18 @@ pub RainRow is fields.Fields
 
 // Heights and positions don't depend on the fabric, so they're listed even with no verdict.
 pub fn supports(plan: Plan, verdict: Verdict?) -> List<SupportRow> {
+  claim result.size == plan.rig.poles.size + plan.rig.ties.size
+  claim every i, pole in plan.rig.poles {
+    describes(result[i], "Pole {i + 1}", pole.height, pole.spot)
+      and result[i].note == words.pole_role(pole, verdict)
+  }
+
+  claim every i, tie in plan.rig.ties {
+    row = result[plan.rig.poles.size + i]
+    describes(row, "Tie-down {tie_letter(i)}", tie.height, tie.spot)
+      and row.note == words.tie_role(tie)
+  }
+
   var rows = List<SupportRow>()
   for i, pole in plan.rig.poles {
     rows.push(support(:pole(i), plan, words.pole_role(pole, verdict)))
@@ -26,6 +40,10 @@ pub fn supports(plan: Plan, verdict: Verdict?) -> List<SupportRow> {
   for i, tie in plan.rig.ties { rows.push(support(:tie(i), plan, words.tie_role(tie))) }
 
   rows
+}
+
+spec fn describes(row: SupportRow, name: [u8], height: Int, spot: Spot) -> Bool {
+  row.name.bytes == name and row.height == height and row.across == spot.x and row.down == spot.y
 }
 
 fn support(piece: Piece, plan: Plan, note: Str) -> SupportRow {
@@ -40,6 +58,8 @@ pub fn tables(plan: Plan, verdict: Verdict) -> List<TableRow> {
     i < verdict.threats.size
       and row.name == plan.tables[i].name
       and row.is_flagged == verdict.threats[i].is_flagged()
+      and identical(row.headroom, verdict.threats[i].headroom)
+      and row.note == words.threats(verdict.threats[i], plan).join(" ")
   }
 
   List.filled_by(plan.tables.size, i => TableRow {
@@ -54,6 +74,18 @@ pub fn tables(plan: Plan, verdict: Verdict) -> List<TableRow> {
 pub fn rain(survey: Survey) -> List<RainRow> {
   claim result.sum(row => row.cells) == survey.fabric.mesh.cells.size
 
+  // Each fate has a row of its own, with the number of cells that have that fate.
+  claim result.size == survey.counts.size
+  claim every i, fate in survey.counts.keys() {
+    result[i].cells == survey.fates.count(other => other == fate)
+      and result[i].place == words.capitalized(words.fate(fate, survey.fabric.rig))
+      and match fate {
+        :outlet(_) => result[i].note.is_empty()
+        :puddle(index) => index < survey.puddles.size
+          and result[i].note == words.puddle(survey.puddles[index], survey.fabric.rig)
+      }
+  }
+
   survey.counts.map((fate, cells) => RainRow {
     place: words.capitalized(words.fate(fate, survey.fabric.rig)),
     cells,
@@ -63,7 +95,5 @@ pub fn rain(survey: Survey) -> List<RainRow> {
 
 fn puddle_note(fate: Fate, survey: Survey) -> Text {
   :puddle(index) = fate else return ""
-  puddle = survey.puddles[index]
-  overflow = words.outlet(puddle.overflow.outlet, survey.fabric.rig)
-  "Holds {words.liters(puddle.liters)}, {words.depth(puddle.depth)} deep, then overflows at {overflow}."
+  words.puddle(survey.puddles[index], survey.fabric.rig)
 }

@@ -5,7 +5,7 @@ import ./rules/hem { Tangle }
 import ./rules/lawn { Spot }
 import ./rules/plan { Plan }
 import ./rules/rig { Pole, Rig, Tie, tie_letter }
-import ./rules/survey { Drip }
+import ./rules/survey { Drip, Puddle }
 import ./rules/threats { Threats }
 import ./rules/verdict { Verdict }
 
@@ -38,6 +38,11 @@ pub fn fate(of: Fate, rig: Rig) -> Text {
     :outlet(place) => "off {outlet(place, rig)}"
     :puddle(index) => "into puddle {index + 1}"
   }
+}
+
+pub fn puddle(of: Puddle, rig: Rig) -> Text {
+  overflow = outlet(of.overflow.outlet, rig)
+  "Holds {liters(of.liters)}, {depth(of.depth)} deep, then overflows at {overflow}."
 }
 
 pub fn tangle(problem: Tangle) -> Text {
@@ -94,6 +99,10 @@ pub fn pole_role(pole: Pole, verdict: Verdict?) -> Text {
 
 // A sentence for each thing that's wrong with a table's place.
 pub fn threats(found: Threats, plan: Plan) -> List<Text> {
+  // A threatened table is never said to stay dry, and no table is left with nothing said.
+  claim result.has("Stays dry.") == not found.is_flagged()
+  claim not result.is_empty()
+
   var sentences = List<Text>()
   if not found.is_flagged() { sentences.push("Stays dry.") }
   if found.cover == :uncovered { sentences.push("Not fully under the canopy.") }

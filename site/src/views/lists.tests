@@ -1,9 +1,9 @@
 import test_tabs { BrowserTab, css, open_tab }
 import ../rules/furniture { Table }
-import ../rules/lawn { Spot }
+import ../rules/lawn { Slope, Spot }
 import ../rules/plan { Plan }
 import ../rules/rig { Rig }
-import ../rules/samples { round_rig, square_rig, tie }
+import ../rules/samples { pole, round_rig, square_rig, tie, two_puddle_rig }
 import ../steps { headline, open_with, height_slider, column_of, open_settled, select }
 
 with test_tabs
@@ -109,4 +109,36 @@ test "the most tables that a plan can have are all listed" {
   tab = open_with(Plan { rig: square_rig(), tables })
   expect column_of(tab, "tables", 2).size == 40 and tab.is_disabled("Add a table")
   expect headline(tab) == "40 of the 40 tables are threatened"
+}
+
+test "each of several poles is listed with its own height, place and note" {
+  poles = [pole(900, 600, 420), pole(950, 600, 150), pole(100, 125, 305)]
+  tab = open_with(Plan { rig: square_rig(poles[..]) })
+  expect column_of(tab, "supports", 1)[..4] == ["Pole 1", "Pole 2", "Pole 3", "Tie-down A"]
+  expect column_of(tab, "supports", 2)[..4] == ["4.20 m", "1.50 m", "3.05 m", "2.00 m"]
+  expect column_of(tab, "supports", 3)[..4] == ["9.00 m", "9.50 m", "1.00 m", "5.00 m"]
+  expect column_of(tab, "supports", 4)[..4] == ["6.00 m", "6.00 m", "1.25 m", "2.00 m"]
+  expect column_of(tab, "supports", 5)[..3]
+    == ["Holds up the fabric.", "Too short to reach the fabric.", "Not under the fabric."]
+}
+
+test "each of two puddles has its own row and its own label, and threatens the table under it" {
+  // The pole is left of the middle, so the puddle on the right is much the larger. The lawn falls
+  // to the front, so both overflow there: the right one between E and F, and the left between F and
+  // G.
+  rig = Rig { ..two_puddle_rig(), poles: [pole(1000, 750, 400)] }
+  tables = [cake("Left", 550, 1000), cake("Middle", 1000, 625), cake("Right", 1550, 900)]
+  tab = open_with(Plan { rig, tables, slope: Slope { to_front: 1 } })
+  expect headline(tab) == "Left and Right are threatened"
+  expect column_of(tab, "tables", 3) == ["Under puddle 2.", "Under puddle 1.", "Stays dry."]
+  expect tab.texts(css(".list-of-rain tbody b"))[..2] == ["Into puddle 1", "Into puddle 2"]
+  expect column_of(tab, "rain", 2)[..2] == ["1,230", "832"]
+  expect tab.texts(css(".list-of-rain small")) == [
+    "Holds 1,520 L, 10 cm deep, then overflows at edge E–F.",
+    "Holds 131 L, 3 cm deep, then overflows at edge F–G.",
+  ]
+  expect tab.has_text(css(".banner p"), "Rain pools in 2 puddles, holding 1,651 L.")
+  expect tab.count(css(".puddle")) == 2 and tab.count(css(".drip.overflow")) == 2
+  expect tab.texts(css(".puddle-name[x='1563'][y='913']")) == ["Puddle 1"]
+  expect tab.texts(css(".puddle-name[x='538'][y='1063']")) == ["Puddle 2"]
 }
