@@ -1,5 +1,5 @@
 import ./rig { Tension }
-import ./samples { pole, round_rig, settled, square_rig, tie }
+import ./samples { Sketch, pole, round_rig, settled, square_rig, tie }
 
 fn height_at(fabric: Fabric, x: F64, y: F64) -> F64 {
   fabric.headroom_at(Point { x, y }) else panic("there's no fabric there")
@@ -60,4 +60,45 @@ test "a pole holds up the four cells round it, and a shorter one in the same pla
   expect cells.map(cell => (cell.column, cell.row)) == [(39, 27), (40, 27), (39, 28), (40, 28)]
   expect fabric.heights == settled(square_rig([tall])).heights
   expect fabric.heights.count(height => height == 450.0) == 4
+}
+
+test "each tension gives its own sag" {
+  // These are sag × 6.8² / 4, plus the few centimeters by which the hem dips.
+  dips = Tension.all.map(
+    tension => 300.0 - height_at(settled(Rig { ..round_rig(), tension }), 1100.0, 750.0)
+  )
+  expect dips[0].is_near(24.0, 1.0) and dips[1].is_near(60.0, 2.0) and dips[2].is_near(107.0, 3.0)
+}
+
+test "the hem's rope is as taut as its curve says, and carries the fabric's weight to the tie-downs" {
+  // The rope's tension is its radius, 1000 / (8 × 0.06). The fabric weighs 0.0005 × 850,000, and
+  // each of the eight ends of rope takes an eighth, so it leaves its tie-down at a slope of 2.55%.
+  fabric = settled(square_rig())
+  first_knot = fabric.heights[fabric.mesh.knot_node(each(1, 39, 41, -1))]
+  expect ((200.0 - first_knot) / 25.0).is_near(0.0255, 0.001)
+}
+
+test "each cell hangs from points that balance round it, so that flat fabric has no kink at the hem" (
+  sketch: Sketch,
+) {
+  fabric = Fabric(sketch.rig()) catch _ { return }
+  for node, cell in fabric.mesh.cells {
+    // A cell that's almost on the hem has a weaker spring than would balance.
+    if fabric.mesh.sides_of(cell).any(side => side.gap() < 2.5) { continue }
+    var balance = Point {}
+    for pull in fabric.nodes[node].pulls { balance += fabric.mesh.point_of(pull.from) * pull.share }
+
+    expect (balance - cell.center()).length() < 0.001
+  }
+}
+
+test "a pole holds the fabric as soon as its cap touches any of it" {
+  // Beside a tall pole the fabric is steep, so a cap there touches only its lowest cells.
+  tall = pole(1000, 700, 500)
+  fabric = settled(square_rig([tall]))
+  lowest = height_at(fabric, 1110.0, 710.0).to_int_clamped()
+  for (height, contact) in [(lowest - 1, Contact.too_short), (lowest + 1, Contact.holds_fabric)] {
+    beside = pole(1100, 700, height)
+    expect settled(square_rig([tall, beside])).contact_of(beside) == contact
+  }
 }

@@ -30,7 +30,9 @@ spec fn is_on(rig: Rig, knot: Knot) -> Bool {
 
 // Fails with a Tangle unless the knots make a simple loop.
 pub fn knots_of(rig: Rig) -> List<Knot> {
-  claim if succeeds { is_tied_to(rig, result) }
+  claim if succeeds {
+    is_tied_to(rig, result) and is_simple(result.map(knot => knot.spot))
+  }
 
   for first, tie in rig.ties {
     second = rig.tie_after(first)
@@ -94,13 +96,40 @@ fn twice_area(spots: [Spot]) -> Int {
   total
 }
 
+// No two segments of the loop meet, unless they're neighbors.
+spec fn is_simple(spots: [Spot]) -> Bool {
+  every later in 0..spots.size {
+    every earlier in 0..later { not do_clash(spots, earlier, later) }
+  }
+}
+
+spec fn do_clash(spots: [Spot], earlier: Int, later: Int) -> Bool {
+  next = if later == spots.size - 1 { 0 } else { later + 1 }
+  0 <= earlier
+    and earlier + 1 < later < spots.size
+    and next != earlier
+    and do_meet(spots[earlier], spots[earlier + 1], spots[later], spots[next])
+}
+
 fn crosses_itself(spots: [Spot]) -> Bool {
+  claim result == not is_simple(spots)
+
   for later in 2..spots.size {
+    invariant every done in 0..later {
+      every earlier in 0..done { not do_clash(spots, earlier, done) }
+    }
+
     next = (later + 1) % spots.size
+    prove next == if later == spots.size - 1 { 0 } else { later + 1 }
 
     // Neighboring segments always share a knot, and the last one is next to the first.
     for earlier in (if next == 0 { 1 } else { 0 })..later - 1 {
-      if do_meet(spots[earlier], spots[earlier + 1], spots[later], spots[next]) { return true }
+      invariant every done in 0..earlier { not do_clash(spots, done, later) }
+
+      if do_meet(spots[earlier], spots[earlier + 1], spots[later], spots[next]) {
+        prove do_clash(spots, earlier, later)
+        return true
+      }
     }
   }
 

@@ -37,3 +37,32 @@ test "neighboring tie-downs have to be a meter apart, even the last and the firs
   )
   expect knots_of(Rig { ties: square_rig().ties + [tie(500, 300)] }).size > 0
 }
+
+test "a meter is measured to the centimeter" {
+  expect knots_of(Rig { ties: square_rig().ties + [tie(500, 299)] }) fails Tangle.ties_too_close(
+    4,
+    0,
+  )
+}
+
+// The points of a segment, in steps of 1/840 of it. Two segments on a 3 by 3 grid can only meet at
+// such a point, since they cross at a fraction whose denominator is at most 8.
+fn points_on(a: Spot, b: Spot) -> Set<(Int, Int)> {
+  Set.of(List.filled_by(841, i => (840 * a.x + i * (b.x - a.x), 840 * a.y + i * (b.y - a.y))))
+}
+
+test "two segments meet just when they share a point, even if they only touch" {
+  var segments = List<(Spot, Spot, Set<(Int, Int)>)>()
+  grid = List.filled_by(9, i => Spot { x: i % 3, y: i / 3 })
+  for a in grid {
+    for b in grid {
+      if a != b { segments.push((a, b, points_on(a, b))) }
+    }
+  }
+
+  for (a, b, first) in segments {
+    for (c, d, second) in segments {
+      expect do_meet(a, b, c, d) == first.any(it => second.has(it))
+    }
+  }
+}
