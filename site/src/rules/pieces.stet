@@ -92,6 +92,19 @@ pub fn Piece.can_leave(self, plan: Plan) -> Bool {
 }
 
 pub fn without(take plan: Plan, piece: Piece) -> Plan {
+  // Only that piece goes, and the others keep their order.
+  claim result.rig.ties
+    == if piece is :tie(i) and piece.can_leave(old plan) {
+      all_but(old plan.rig.ties, i)
+    } else {
+      old plan.rig.ties
+    }
+
+  claim result.rig.poles
+    == if piece is :pole(i) { all_but(old plan.rig.poles, i) } else { old plan.rig.poles }
+  claim result.tables
+    == if piece is :table(i) { all_but(old plan.tables, i) } else { old plan.tables }
+
   if not piece.can_leave(plan) { return plan }
   match piece {
     :tie(index) => _ = plan.rig.ties.remove(index)
@@ -100,4 +113,8 @@ pub fn without(take plan: Plan, piece: Piece) -> Plan {
   }
 
   plan
+}
+
+spec fn all_but<T>(items: [T], index: Int) -> [T] {
+  if 0 <= index < items.size { items[..index] + items[index + 1..] } else { items }
 }

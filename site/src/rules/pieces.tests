@@ -19,3 +19,9 @@ test "the last three tie-downs can't be removed" {
   expect triangle.rig.ties.map(tie => tie.spot.x) == [550, 1700, 500]
   expect without(triangle, :tie(0)) == triangle
 }
+
+test "turning a long table twice puts it back, and a round one doesn't turn" {
+  plan = Layout.peaks.plan()
+  expect turned(plan, :table(0)).tables[0].is_turned
+  expect turned(turned(plan, :table(0)), :table(0)) == plan and turned(plan, :table(1)) == plan
+}

@@ -5,7 +5,7 @@ import ./lawn { Slope, Spot }
 import ./plan { Plan, most_tables }
 import ./rig { Pole, Rig, Tie }
 import ./survey { Survey }
-import ./threats { threats_to }
+import ./threats { is_threatened, threats_to }
 import ./pieces
 
 // The room that's left between two tables, and round a pole.
@@ -73,6 +73,11 @@ pub fn with_table(take plan: Plan, kind: Kind) -> Plan {
 pub fn dry_spot(plan: Plan, index: Size, survey: Survey) -> Spot? {
   claim if result is some(spot) {
     is_comfortable(Table { ..plan.tables[index], spot }, survey, plan)
+  }
+
+  // A table is never sent to where it would get wet.
+  claim if result is some(spot) {
+    not is_threatened(Table { ..plan.tables[index], spot }, survey, plan)
   }
 
   table = plan.tables[index]

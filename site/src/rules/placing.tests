@@ -1,5 +1,5 @@
 import ./layouts { Layout }
-import ./samples { settled }
+import ./samples { pole, settled, two_puddle_rig }
 
 fn survey_of(plan: Plan) -> Survey {
   Survey.of(settled(plan.rig), plan.slope) else panic("it has settled")
@@ -43,4 +43,52 @@ test "there's no dry spot under a canopy that's too low to stand in" {
   for edit tie in low.rig.ties { tie.height = min(tie.height, 240) }
 
   expect dry_spot(low, 0, survey_of(low)) is none
+}
+
+test "a dry spot has room to stand all over the table, and is clear of poles and other tables" {
+  var plan = Plan { ..Layout.garden.plan(), standing_height: each(200, 230) }
+  survey = survey_of(plan)
+
+  // Each table starts on the pole, so they all want the same place.
+  for edit table in plan.tables { table.spot = Spot { x: 775, y: 775 } }
+
+  for index in 0..3 {
+    plan.tables[index].spot = dry_spot(plan, index, survey) else panic("there's room for three")
+    table = plan.tables[index]
+    expect (threats_to(table, survey, plan).headroom else 0.0) >= F64(plan.standing_height)
+    expect not table.is_near(plan.rig.poles[0].spot, 40)
+    expect plan.tables[..index].all(other => are_apart(other, table))
+  }
+}
+
+test "a table isn't put on a pole, even if that's the nearest dry spot" {
+  cake = Table { name: "Cake", kind: :cake, spot: Spot { x: 775, y: 775 } }
+  plan = Plan { ..Layout.garden.plan(), tables: [cake] }
+
+  // The cake's radius is 55 cm and the pole needs 40, so the nearest free corner is a meter away.
+  spot = dry_spot(plan, 0, survey_of(plan)) else panic("there's room")
+  expect squared_distance(spot, cake.spot) == 100 * 100
+}
+
+test "a new pole goes under the larger of two puddles" {
+  x = each(1000, 1200)
+  plan = Plan { rig: Rig { ..two_puddle_rig(), poles: [pole(x, 750, 400)] } }
+  added = with_pole(plan, survey_of(plan)).rig.poles[1]
+  expect if x == 1000 { added.spot.x > 1500 } else { added.spot.x < 700 }
+}
+
+test "a new pole is the shortest that drains the puddle, on the lawn's own slope" {
+  plan = Plan { ..Layout.garden.plan(), slope: Slope { to_right: each(-3, 0, 1) } }
+  var after = with_pole(plan, survey_of(plan))
+  expect survey_of(after).puddles.is_empty()
+  lift = F64(after.rig.poles[1].height)
+    - (survey_of(plan).fabric.headroom_at(after.rig.poles[1].spot.point()) else 0.0)
+  after.rig.poles[1].height -= 50
+  expect lift < 125.0 or not survey_of(after).puddles.is_empty()
+}
+
+test "with no puddle to prop up, a new pole keeps a meter from the others" {
+  plan = Layout.peaks.plan()
+  added = with_pole(plan, survey_of(plan)).rig.poles[3]
+  expect squared_distance(added.spot, plan.rig.poles[1].spot) == 100 * 100
 }

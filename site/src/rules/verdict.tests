@@ -83,3 +83,16 @@ test "any rigging is either refused as tangled, or settles and gets a verdict" (
   tables = [Table { name: "Buffet", kind: :buffet, spot: table_spot }]
   expect judge(settled(pitched), Plan { rig: pitched, tables, slope }) is not none
 }
+
+test "there's room to stand where the fabric is at the standing height or above" {
+  // Only the four cells on the pole are that high. The tie-downs are too, but they aren't cells.
+  rig = square_rig([pole(1000, 700, 200)])
+  verdict = judge(settled(rig), Plan { rig }) else panic("it has settled")
+  expect [0, 200, 201].map(height => verdict.standing_cells(height)) == [1360, 4, 0]
+}
+
+test "a table that's within half a square of the hem isn't fully covered" {
+  // The hem is at x = 1440 here, and the table's radius is 55.
+  expect threats_at(staked_rig(), 1372, 700).cover == :uncovered
+  expect threats_at(staked_rig(), 1371, 700).cover == :near_edge
+}
