@@ -1,3 +1,4 @@
+import random
 import ./furniture { Kind, Table }
 import ./lawn { Spot }
 import ./plan { Wind }
@@ -95,4 +96,40 @@ test "a table that's within half a square of the hem isn't fully covered" {
   // The hem is at x = 1440 here, and the table's radius is 55.
   expect threats_at(staked_rig(), 1372, 700).cover == :uncovered
   expect threats_at(staked_rig(), 1371, 700).cover == :near_edge
+}
+
+// The most tie-downs and poles, on a star that can fill the lawn and have deep notches.
+fn star_rig(edit dice: random.Rng) -> Rig {
+  highest = [0, 30, 400][dice.below(3)]
+  ties = List.filled_by(rig.most_ties, i => {
+    angle = (F64(i) * 22.5).to_radians()
+    reach = 0.3 + 0.7 * dice.float()
+    point = lawn.Point {
+      x: 1100.0 + 1100.0 * reach * angle.cos(),
+      y: 750.0 + 750.0 * reach * angle.sin(),
+    }
+
+    rig.Tie { spot: point.nearest_spot(), height: dice.below(highest + 1) }
+  })
+
+  poles = List.filled_by(dice.below(rig.most_poles + 1), _ => {
+    pole(dice.below(2201), dice.below(1501), 150 + dice.below(451))
+  })
+
+  Rig { ties, poles, tension: rig.Tension.all[dice.below(3)] }
+}
+
+test "a ragged canopy, even one that lies on the grass, settles and accounts for all its rain" (
+  seed: u64,
+  slope: lawn.Slope,
+) {
+  set_time_limit(2m)
+  var dice = random.new(seed)
+  pitched = star_rig(edit dice)
+  _ = Fabric(pitched) catch _ { return }
+  survey =
+    (judge(settled(pitched), Plan { rig: pitched, slope }) else panic("it has settled")).survey
+  expect survey.drips.sum(drip => drip.cells) == survey.fabric.mesh.cells.size
+  expect survey.puddles.all(puddle => puddle.overflow.cells > 0 and puddle.liters >= 0.0)
+  expect survey.fabric.sweeps < fabric.most_sweeps / 2
 }
