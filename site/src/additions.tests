@@ -1,5 +1,6 @@
 import test_tabs { css }
-import ./steps { height_slider, handle, headline, open_settled, select, spot_of }
+import ./rules/layouts { Layout }
+import ./steps { open_with, height_slider, handle, headline, open_settled, select, spot_of }
 
 with test_tabs
 
@@ -59,4 +60,14 @@ test "poles can be added up to the limit" {
   for _ in 0..11 { tab.click("Add a pole") }
 
   expect tab.count(css("#pieces .pole")) == 12 and tab.is_disabled("Add a pole")
+}
+
+test "two tables that are wet in the same place aren't sent to the same dry spot" {
+  var plan = Layout.garden.plan()
+  plan.tables = [plan.tables[5], plan.tables[5]]
+  plan.tables[1].name = "Cheese"
+  tab = open_with(plan)
+  tab.click("Find dry spots")
+  expect headline(tab) == "No table is threatened, but the fabric holds water"
+  expect spot_of(tab, "Cake") != spot_of(tab, "Cheese")
 }

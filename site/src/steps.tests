@@ -1,6 +1,7 @@
 // What page tests do and read again and again.
 import json
-import test_tabs { BrowserTab, becomes_true, css, open_tab }
+import test_tabs { BoundingBox, BrowserTab, becomes_true, css, open_tab }
+import ./rules/lawn { Point }
 import ./rules/plan { Plan }
 
 pub fn open_settled() -> BrowserTab {
@@ -35,6 +36,22 @@ pub fn spot_of(tab: BrowserTab, name: Str) -> Text {
 
 // Puts the pointer over a place on the lawn, given in centimeters.
 pub fn point_at_lawn(tab: BrowserTab, x: F64, y: F64) { tab.point_at(css("#pieces"), x, y) }
+
+// The box round each shape that's drawn, in centimeters on the lawn.
+pub fn boxes_of(tab: BrowserTab, selector: Str) -> List<BoundingBox> {
+  board = tab.bounding_box(css("#pieces"))
+  scale = 2200.0 / board.width
+  tab.bounding_boxes(css(selector)).map(box => BoundingBox {
+    x: (box.x - board.x) * scale,
+    y: (box.y - board.y) * scale,
+    width: box.width * scale,
+    height: box.height * scale,
+  })
+}
+
+pub fn distance(box: BoundingBox, x: F64, y: F64) -> F64 {
+  Point { x: box.x + box.width / 2.0 - x, y: box.y + box.height / 2.0 - y }.length()
+}
 
 // The cells of one column of a list, counting from 1.
 pub fn column_of(tab: BrowserTab, list: Str, column: Int) -> List<Text> {

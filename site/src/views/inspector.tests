@@ -1,5 +1,8 @@
-import test_tabs { BrowserTab, css }
-import ../steps { height_slider, handle, headline, open_settled, select, spot_of }
+import test_tabs { BrowserTab, css, open_tab }
+import ../rules/layouts { Layout }
+import ../steps {
+  open_with, height_slider, handle, headline, open_settled, select, spot_of, wait_for_verdict,
+}
 
 with test_tabs
 
@@ -116,4 +119,22 @@ test "Escape in the middle of a slide puts the height back" {
   tab.press("escape")
   tab.pointer_up()
   expect tab.has_text(handle("Pole 1"), "4.60 m") and tab.is_disabled("Undo")
+}
+
+test "lowering the last of several poles changes the fabric, and only that pole's note" {
+  tab = open_with(Layout.peaks.plan())
+  select(tab, "Pole 3")
+  tab.type(height_slider(), "150")
+  wait_for_verdict(tab)
+  expect note(tab) == "Too short to reach the fabric." and tab.count(css(".pole.idle")) == 1
+  select(tab, "Pole 1")
+  expect note(tab) == "Holds up the fabric."
+}
+
+test "a table has no verdict while the fabric is settling" {
+  tab = open_tab("/")
+  select(tab, "Bar")
+  expect note(tab) == "No verdict." and tab.count(css(".dry, .flagged")) == 0
+  wait_for_verdict(tab)
+  expect note(tab) == "Stays dry."
 }

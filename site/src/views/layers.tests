@@ -1,5 +1,8 @@
 import test_tabs { css }
-import ../steps { column_of, open_settled, point_at_lawn }
+import ../rules/plan { Plan }
+import ../rules/rig { Rig }
+import ../rules/samples { round_rig }
+import ../steps { boxes_of, column_of, distance, open_settled, open_with, point_at_lawn }
 
 with test_tabs
 
@@ -36,4 +39,27 @@ test "pointing at the fabric reads its headroom, and follows a raindrop" {
   expect tab.count(css(".raindrop")) == 1
   point_at_lawn(tab, 50.0, 50.0)
   expect tab.count(css(".raindrop")) == 0 and tab.is_visible("Lower than 2.00 m")
+}
+
+test "a raindrop starts under the pointer, and ends at the bottom of its puddle" {
+  tab = open_with(Plan { rig: round_rig() })
+  point_at_lawn(tab, 1510.0, 760.0)
+  course = boxes_of(tab, ".raindrop .course")[0]
+  expect distance(boxes_of(tab, ".raindrop circle")[0], 1512.5, 762.5) < 2.0
+  expect course.x.is_near(1100.0, 25.0) and (course.x + course.width).is_near(1512.5, 10.0)
+}
+
+test "the headroom's bands start where the key says, and the low places are hatched there too" {
+  // The bottom of this bowl is 1.93 m up, and it rises by 0.09 × r² / 4. That's 2 m at a radius of
+  // 1.7 m, and 2.5 m at 5 m.
+  tab = open_with(Plan { rig: Rig { ..round_rig(), tension: :slack } })
+  tab.click(css(".segmented button", text: "Headroom"))
+  expect boxes_of(tab, ".low")[0].width.is_near(340.0, 50.0)
+
+  // A band's outline has a hole in it where the fabric is lower.
+  outlines = List.filled_by(6, i => {
+    (tab.attribute(css(".band:nth-child({i + 1})"), "d") else "").bytes.count(byte => byte == 'M')
+  })
+
+  expect outlines == [1, 1, 2, 2, 0, 0]
 }

@@ -1,6 +1,7 @@
 import test_tabs { BrowserTab, css, open_tab }
 import ../rules/furniture { Table }
 import ../rules/lawn { Slope, Spot }
+import ../rules/layouts { Layout }
 import ../rules/plan { Plan }
 import ../rules/rig { Rig }
 import ../rules/samples { pole, round_rig, square_rig, tie, two_puddle_rig }
@@ -28,6 +29,7 @@ test "the threatened tables are listed first, and are the ones marked on the pla
   expect column_of(tab, "tables", 3)[0].starts_with("Splashed from edge F–G and tie-down G, ")
   expect column_of(tab, "tables", 3)[1] == "Under puddle 1."
   expect tab.texts(css("#pieces .flagged .name")) == ["Buffet", "Cake"]
+  expect tab.texts(css("#pieces .dry .name")) == ["Bar", "Table 1", "Table 2", "Table 3"]
   expect tab.count(css(".side-view .flagged")) == 2
 }
 
@@ -141,4 +143,23 @@ test "each of two puddles has its own row and its own label, and threatens the t
   expect tab.count(css(".puddle")) == 2 and tab.count(css(".drip.overflow")) == 2
   expect tab.texts(css(".puddle-name[x='1563'][y='913']")) == ["Puddle 1"]
   expect tab.texts(css(".puddle-name[x='538'][y='1063']")) == ["Puddle 2"]
+}
+
+test "a buffet with only its end under the puddle is threatened, and has that end's headroom" {
+  buffet = Table { name: "Buffet", kind: :buffet, spot: Spot { x: 1200, y: 850 } }
+  tab = open_with(Plan { ..Layout.garden.plan(), tables: [buffet] })
+  expect column_of(tab, "tables", 3) == ["Under puddle 1."]
+    and column_of(tab, "tables", 4) == ["2.0 m"]
+  expect tab.is_visible("Fabric: firm. Lawn: level. Wind: breezy, which carries water 0.75 m.")
+}
+
+test "the banner is only green if there's no puddle and no table is threatened" {
+  (height, x) = (each(150, 500), each(1000, 2000))
+  tab = open_with(Plan {
+    rig: square_rig([pole(1000, 700, height)]),
+    tables: [cake("Cake", x, 700)],
+  })
+
+  is_dry = height == 500 and x == 1000
+  expect tab.count(css(if is_dry { ".banner.good" } else { ".banner.bad" })) == 1
 }

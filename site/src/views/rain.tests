@@ -1,27 +1,11 @@
-import test_tabs { BoundingBox, BrowserTab, css }
-import ../rules/lawn { Point }
+import test_tabs { css }
+import ../rules/lawn { Slope }
 import ../rules/plan { Plan }
 import ../rules/rig { Rig }
-import ../rules/samples { round_rig, square_rig, tie }
-import ../steps { open_with }
+import ../rules/samples { round_rig, square_rig, tie, two_puddle_rig }
+import ../steps { boxes_of, distance, open_with }
 
 with test_tabs
-
-// The box round each shape that's drawn, in centimeters on the lawn.
-fn boxes_of(tab: BrowserTab, selector: Str) -> List<BoundingBox> {
-  board = tab.bounding_box(css("#pieces"))
-  scale = 2200.0 / board.width
-  tab.bounding_boxes(css(selector)).map(box => BoundingBox {
-    x: (box.x - board.x) * scale,
-    y: (box.y - board.y) * scale,
-    width: box.width * scale,
-    height: box.height * scale,
-  })
-}
-
-fn distance(box: BoundingBox, x: F64, y: F64) -> F64 {
-  Point { x: box.x + box.width / 2.0 - x, y: box.y + box.height / 2.0 - y }.length()
-}
 
 test "the largest drip is drawn at the one low corner, and each drip has its splash" {
   rig = Rig { ties: square_rig().ties[..3] + [tie(500, 1200, 0)] }
@@ -41,4 +25,31 @@ test "the bottom of a bowl is hatched as too low, under a puddle that fills it" 
   (low, puddle) = (boxes_of(tab, ".low")[0], boxes_of(tab, ".puddle")[0])
   expect distance(low, 1100.0, 750.0) < 10.0 and low.width.is_near(540.0, 60.0)
   expect distance(puddle, 1100.0, 750.0) < 50.0 and puddle.width > 1300.0
+}
+
+test "each of two puddles is drawn in its own hollow, with its overflow on the hem beside it" {
+  tab = open_with(Plan { rig: two_puddle_rig(), slope: Slope { to_front: 1 } })
+  (puddles, overflows) = (boxes_of(tab, ".puddle"), boxes_of(tab, ".drip.overflow"))
+  [left, right] = puddles.sorted_by(box => box.x.to_int_clamped()) else panic("there should be two")
+  expect 350.0 < left.x
+    and left.x + left.width < 1100.0 < right.x
+    and right.x + right.width < 1850.0
+
+  // The lawn falls to the front, where the hem curves in to 1205.
+  expect overflows.size == 2
+  for i, box in overflows {
+    expect puddles[i].x < box.x < puddles[i].x + puddles[i].width
+    expect (box.y + box.height / 2.0).is_near(1225.0, 25.0)
+  }
+
+  pools = tab.bounding_boxes(css(".side-view .pool"))
+  expect pools.size == 2 and not pools[0].overlaps(pools[1])
+}
+
+test "the tie-down that takes the most rain has the largest ring" {
+  tab = open_with(Plan { rig: Rig { ties: square_rig().ties[..3] + [tie(500, 1200, 0)] } })
+  largest = boxes_of(tab, ".spout").max_by(box => box.width) else panic("there are no rings")
+
+  // Its radius is 48, plus the square root of most of the 1,360 cells.
+  expect distance(largest, 500.0, 1200.0) < 2.0 and largest.width.is_near(168.0, 4.0)
 }

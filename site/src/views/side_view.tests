@@ -1,5 +1,6 @@
 import test_tabs { BrowserTab, css }
-import ../steps { height_slider, handle, open_settled }
+import ../rules/layouts { Layout }
+import ../steps { height_slider, handle, open_settled, open_with }
 
 with test_tabs
 
@@ -66,4 +67,14 @@ test "on a phone, a marker isn't thrown off when the panels above it change heig
   shift = (tab.bounding_box(css("#tops")).y - before.y) * 1200.0 / before.width
   tab.point_at(css("#tops"), x + 20.0, y - 25.0 - shift)
   expect shift != 0.0 and tab.has_text(handle("Pole 1"), "4.60 m")
+}
+
+test "the table that's drawn red is the threatened one" {
+  // Of these two, the buffet is to the left and gets splashed.
+  var plan = Layout.garden.plan()
+  plan.tables.truncate(2)
+  tab = open_with(plan)
+  wet = tab.bounding_box(css(".side-view .furniture.flagged"))
+  dry = tab.bounding_box(css(".side-view .furniture:not(.flagged)"))
+  expect wet.x + wet.width < dry.x
 }
