@@ -60,3 +60,9 @@ test "on any canopy, the cells are the squares that the hem winds round" (sketch
 test "a cell's spot is the nearest to its center" (cell: Cell) {
   expect cell.spot() == cell.center().nearest_spot()
 }
+
+test "a canopy in the lawn's corner has no cell just off the lawn" {
+  mesh = Mesh(Rig { ties: [tie(0, 0), tie(200, 0), tie(200, 200), tie(0, 200)] })
+  expect mesh.cell_over(Point { x: 5.0, y: 5.0 }) is not none
+  expect mesh.cell_over(each(Point { x: -5.0, y: 5.0 }, Point { x: 5.0, y: -5.0 })) is none
+}

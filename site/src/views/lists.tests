@@ -163,3 +163,10 @@ test "the banner is only green if there's no puddle and no table is threatened" 
   is_dry = height == 500 and x == 1000
   expect tab.count(css(if is_dry { ".banner.good" } else { ".banner.bad" })) == 1
 }
+
+test "a cake under the second puddle is threatened, and its headroom of 2.09 m is rounded down" {
+  tab = open_with(Plan { rig: two_puddle_rig(), tables: [cake("Cake", 1550, 750)] })
+  expect headline(tab) == "Cake is threatened"
+  expect column_of(tab, "tables", 3) == ["Under puddle 2."]
+    and column_of(tab, "tables", 4) == ["2.0 m"]
+}
