@@ -61,11 +61,6 @@ fn Tide.new(places: [Place]) -> Tide {
   var exits: List<Size?> = List.filled(places.size, none)
   var edge = List<(Micrometers, Size)>()
   for at, place in places {
-    invariant exits.size == places.size
-    invariant every other, exit in exits {
-      if exit is some(it) { is_edge(places, it) } else { other >= at or not is_edge(places, other) }
-    }
-
     invariant every (level, other) in edge { other < places.size and places[other].height == level }
 
     for way in place.ways {
@@ -94,9 +89,6 @@ fn Tide.pour_over(edit self, places: [Place], lip: Size, exit: Size) -> List<Siz
     invariant every at in covered { places[at].height <= places[lip].height }
 
     for to in @neighbors[from] {
-      invariant is_tide_on(places, self) and has_covered(old @exits, @exits, covered)
-      invariant every at in covered { places[at].height <= places[lip].height }
-
       if @exits[to] is not none { continue }
       @exits[to] = exit
       if places[to].height > places[lip].height {

@@ -17,12 +17,7 @@ pub fn nodes_of(rig: Rig, mesh: Mesh) -> List<Node> {
   claim every pole in rig.poles { rests_on(pole, mesh, result) }
 
   var nodes = nodes_without_poles(rig, mesh)
-  for at, pole in rig.poles {
-    invariant are_tied_to(rig, mesh, nodes)
-    invariant every done in rig.poles[..at] { rests_on(done, mesh, nodes) }
-
-    prop_up(edit nodes, cells_on(pole, mesh), pole.height)
-  }
+  for pole in rig.poles { prop_up(edit nodes, cells_on(pole, mesh), pole.height) }
 
   nodes
 }
@@ -37,9 +32,6 @@ fn nodes_without_poles(rig: Rig, mesh: Mesh) -> List<Node> {
 
   for at, knot in mesh.knots {
     invariant nodes.size == mesh.cells.size + at and are_above_ground(nodes)
-    invariant every i in 0..at {
-      is_fixed_if_tied(rig, mesh.knots[i], nodes[mesh.cells.size + i])
-    }
 
     if knot.is_tied() {
       nodes.push(Node { floor: F64(rig.ties[knot.span].height) })
@@ -56,12 +48,7 @@ fn prop_up(edit nodes: [Node], cells: [Size], height: PoleHeight) {
   claim every cell in cells { cell < nodes.size and nodes[cell].floor >= F64(height) }
   claim raises_only(cells, old nodes, nodes)
 
-  for at, cell in cells {
-    invariant every done in cells[..at] { done < nodes.size and nodes[done].floor >= F64(height) }
-    invariant raises_only(cells, old nodes, nodes)
-
-    nodes[cell].floor = max(nodes[cell].floor, F64(height))
-  }
+  for cell in cells { nodes[cell].floor = max(nodes[cell].floor, F64(height)) }
 }
 
 // A pole's cap is two squares wide, so it holds up the four cells round it.

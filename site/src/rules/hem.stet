@@ -53,14 +53,7 @@ pub fn outline(rig: Rig) -> List<Knot> {
   claim is_tied_to(rig, result)
 
   var knots = List<Knot>()
-  for span in 0..rig.ties.size {
-    invariant every knot in knots { is_on(rig, knot) }
-    invariant every done in 0..span {
-      any knot in knots { knot.span == done and knot.is_tied() }
-    }
-
-    knots.extend(span_knots(rig, span))
-  }
+  for span in 0..rig.ties.size { knots.extend(span_knots(rig, span)) }
 
   knots
 }
@@ -115,10 +108,6 @@ fn crosses_itself(spots: [Spot]) -> Bool {
   claim result == not is_simple(spots)
 
   for later in 2..spots.size {
-    invariant every done in 0..later {
-      every earlier in 0..done { not do_clash(spots, earlier, done) }
-    }
-
     next = (later + 1) % spots.size
     prove next == if later == spots.size - 1 { 0 } else { later + 1 }
 

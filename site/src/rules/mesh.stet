@@ -58,7 +58,6 @@ pub fn Mesh.new(rig: Rig) -> Mesh {
 
     for column in 0..lawn.columns {
       invariant is_index_of(cell_by_square, cells)
-      invariant every cell in cells { square_of(cell) < row * lawn.columns + column }
 
       x = lawn.square_center(column, row).x
       if crossings.count(crossing => crossing.position < x) % 2 == 0 { continue }

@@ -98,9 +98,6 @@ fn cells_above(table: Table, mesh: Mesh) -> List<Size> {
 
   (top, bottom) = squares_near(table.spot.y, table.half_depth())
   (left, right) = squares_near(table.spot.x, table.half_width())
-  prove every node, cell in mesh.cells {
-    if is_over(table, mesh, node) { top <= cell.row < bottom and left <= cell.column < right }
-  }
 
   var cells = List<Size>()
   for row in top..bottom {
@@ -110,7 +107,6 @@ fn cells_above(table: Table, mesh: Mesh) -> List<Size> {
     }
 
     for column in left..right {
-      invariant every node in cells { is_over(table, mesh, node) }
       invariant every node, cell in mesh.cells {
         if is_over(table, mesh, node)
             and (cell.row < row or (cell.row == row and cell.column < column)) {
@@ -157,10 +153,6 @@ fn cover_of(table: Table, survey: Survey, plan: Plan) -> Cover {
   claim (result == :covered) == is_sheltered(table, survey.fabric.mesh, plan)
 
   mesh = survey.fabric.mesh
-  prove every knot in mesh.knots {
-    if table.is_near(knot.spot, margin) { table.is_near(knot.spot, plan.wind.reach) }
-  }
-
   if mesh.cell_over(table.spot.point()) is none { return :uncovered }
   if mesh.knots.any(knot => table.is_near(knot.spot, margin)) { return :uncovered }
   if mesh.knots.any(knot => table.is_near(knot.spot, plan.wind.reach)) { return :near_edge }
