@@ -17,15 +17,24 @@ A web page that shows where the rain will pool on a stretch tent, where it will 
 ## The rules
 
 **Every cell drains to exactly one edge outlet or one puddle, and the counts cover the whole canopy.**
-It's proved that water only moves to a neighbor that's no higher, never goes round in a circle, and stops only where no neighbor is lower. Each cell is given the outlet where its water reaches the hem, or else a puddle that covers the place where it stops. Each count is the number of cells with that fate, and the counts add up to the mesh's cells, as do the rows that the list is given. That every hollow has a puddle is checked on every call. Cutting the mesh, reading the cells' heights and neighbors from it, choosing among the ways down, dividing the hem into outlets and filling the puddles are only tested.
+
+- *Proved:* No square of lawn has two cells. Water can step from a cell to each one that touches it, and to no other cell. It only moves to a neighbor that's no higher, never goes round in a circle, and stops only where no neighbor is lower. Each cell is given the outlet where its water reaches the hem, or else the puddle that covers the place where it stops. No two puddles share a cell, and none covers the hem or a cell that's above its water. Each count is the number of cells with that fate, and the counts add up to the mesh's cells. The rain list is given one row for each fate, with that fate's own count and that puddle's own figures.
+- *Checked on every call:* Every hollow has a puddle.
+- *Only tested:* Which squares are inside the hem, which bits of hem are beside a cell, which of the ways down water takes, how the hem is divided into outlets, and how far a puddle fills, with its depth and its liters. The cutting and the filling are compared with slow models on generated inputs.
 
 **A table under a drip point is always flagged.**
-It's proved that a table is flagged if the rain from any cell, or the overflow from any puddle, leaves the hem straight above it, and that its row in the list carries that flag. Finding where a puddle overflows is only tested. So are the other reasons for a flag: being within the wind's reach of a drip or of the edge, being under a puddle, and not being under the canopy. That a dry table isn't flagged is only tested too.
+
+- *Proved:* There's a drip wherever the rain from a cell or the overflow from a puddle leaves the hem, and nowhere else. A table under one is flagged. More exactly, a table is flagged just when a drip or a knot of the hem is within the wind's reach of it, a puddle's cell is over it, or no cell is over its middle. A cell counts as over a table if its center is within 13 cm of it. Each table is told of just the puddles that are over it, and its headroom is that of the lowest cell over it. Its row in the list is given its own flag, headroom and reasons, and those include "Stays dry." just when it isn't flagged. A spot that's found for "Find dry spots" is never one where the table would be flagged.
+- *Only tested:* Where on the hem a puddle overflows, which is compared with a slow model. Also where a cell's center is, finding the cell over a table's middle, whether a flag is worded as near the edge or not under the canopy, and that a dry spot is found, has room to stand and is clear of other pieces.
 
 **An unsettled mesh gets no verdict.**
-It's proved that a verdict is given just when every node of the mesh is at rest, and the mesh was made for the rigging in the plan. A node is at rest within 0.005 mm of where its forces balance. That measurement, the forces themselves, and that the fabric does come to rest are only tested.
 
-The proofs are about calls that return, and none covers what the views draw. Page tests read back the lists, the verdict and the drawings, and compare a round canopy's sag and its puddle with the textbook's.
+- *Proved:* A verdict is given just when the fabric was made for the plan's rigging, and every node is at rest. A fabric's mesh and forces are always those that the code works out for its own rigging, and the rain is traced on that fabric's heights plus the plan's slope. A hem is refused if any two stretches of it meet, other than neighbors. Once it has settled, it's at each tie-down's place and height, and neither the grass nor a pole comes through it, all to within 0.01 mm.
+- *Only tested:* That a node at rest is within 0.005 mm of where its forces balance, the forces themselves, and the arithmetic of the slope. Also which cells are on a pole, whether two stretches of hem meet, that sound rigging is accepted, and that its fabric does come to rest.
+
+It's also proved that the list of supports is given each pole and tie-down with its own name, height and place, and that removing a piece leaves the other pieces as they were.
+
+The proofs are about calls that return. None covers how a figure is rounded or worded, what the views draw, or that the page passes the plan that's on the screen. Page tests read back the lists, the verdict and the drawings, and compare a round canopy's sag and its puddle with the textbook's.
 
 ## What it assumes
 
