@@ -90,7 +90,7 @@ fn twice_area(spots: [Spot]) -> Int {
 }
 
 // No two segments of the loop meet, unless they're neighbors.
-spec fn is_simple(spots: [Spot]) -> Bool {
+pub spec fn is_simple(spots: [Spot]) -> Bool {
   every later in 0..spots.size {
     every earlier in 0..later { not do_clash(spots, earlier, later) }
   }

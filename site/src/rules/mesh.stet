@@ -15,6 +15,8 @@ pub type Mesh {
 }
   claim not @cells.is_empty()
   claim is_index_of(@cell_by_square, @cells)
+  // No mesh is cut for a hem that crosses itself.
+  claim hem.is_simple(@knots.map(knot => knot.spot))
 
 // Each cell is found at its own square and no other, so no square has two.
 spec fn is_index_of(cell_by_square: [Size?], cells: [Cell]) -> Bool {
