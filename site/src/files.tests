@@ -1,4 +1,4 @@
-import test_tabs { BrowserTab, css, open_tab }
+import test_tabs { BrowserTab, css, open_blank_tab, open_tab }
 import ./steps { handle, headline, open_settled, point_at_lawn, select, spot_of, wait_for_verdict }
 
 with test_tabs
@@ -77,4 +77,27 @@ test "the page says so if the plan that it kept can't be read" {
   tab.store(:local, "plan", "damaged", is_heard: false)
   tab.reload()
   expect tab.has_text(css(".toast"), "couldn't be read") and spot_of(tab, "Pole 1") == "775 775"
+}
+
+test "a plan's name is kept if the page is reloaded straight after it's typed" {
+  tab = open_settled()
+  tab.type("Name of this plan", "Old Rectory")
+  tab.reload()
+  expect tab.value("Name of this plan") == "Old Rectory"
+}
+
+fn open_on_touch_screen() -> BrowserTab {
+  tab = open_blank_tab()
+  tab.add_touch_screen()
+  tab.visit("/")
+  wait_for_verdict(tab)
+  tab
+}
+
+test "a table's name is kept if a finger then taps another table" {
+  tab = open_on_touch_screen()
+  tab.tap(handle("Cake"))
+  tab.type("Name", "Cheese")
+  tab.tap(handle("Bar"))
+  expect headline(tab) == "Buffet and Cheese are threatened"
 }
