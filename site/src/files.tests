@@ -101,3 +101,36 @@ test "a table's name is kept if a finger then taps another table" {
   tab.tap(handle("Bar"))
   expect headline(tab) == "Buffet and Cheese are threatened"
 }
+
+// Each field that shows while this piece is selected, with something new to put in it.
+fn entries_with(piece: Str) -> List<(Text, Text)> {
+  [
+    ("Name of this plan", "Old Rectory"),
+    ("Fabric", "Slack"),
+    ("Rainfall", "Drizzle"),
+    ("Wind", "Gusty"),
+    ("Lawn, across", "3"),
+    ("Lawn, down", "-2"),
+    ("Room to stand", "180"),
+    if piece == "Cake" { ("Name", "Top table") } else { ("Height", "300") },
+  ]
+}
+
+test "whatever is put in any field is kept, even if the field is never left" {
+  set_time_limit(3m)
+  piece = each("Cake", "Pole 1")
+  tab = open_tab("/")
+  select(tab, piece)
+
+  // A field that's added later has to be tried too. The lists' own selects aren't part of the plan.
+  fields = tab.count(css("input:not([type=file]), select, textarea"))
+  expect fields - tab.count(css(".lists select")) == entries_with(piece).size
+  for (field, entry) in entries_with(piece) {
+    before = tab.value(field)
+    tab.type(field, entry)
+    entered = tab.value(field)
+    tab.reload()
+    select(tab, piece)
+    expect entered != before and tab.value(field) == entered
+  }
+}
