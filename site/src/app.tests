@@ -40,6 +40,17 @@ test "the verdict follows a pole while it's still being dragged" {
   expect headline(tab) == "Buffet is threatened"
 }
 
+test "a piece can be dragged straight after the plan is named, and each is a step to undo" {
+  tab = open_settled()
+  tab.type("Name of this plan", "Old Rectory")
+  pick_up(tab, 775.0, 775.0)
+  point_at_lawn(tab, 1400.0, 775.0)
+  tab.pointer_up()
+  expect spot_of(tab, "Pole 1") == "1400 775"
+  tab.click("Undo")
+  expect spot_of(tab, "Pole 1") == "775 775" and tab.value("Name of this plan") == "Old Rectory"
+}
+
 test "a press that moves nothing selects the piece, and leaves nothing to undo" {
   tab = open_settled()
   pick_up(tab, 775.0, 775.0)

@@ -35,6 +35,18 @@ pub fn preview(take next: Plan) {
   pitch.show(next)
 }
 
+// Shows what's been typed so far. It's saved at once, since a field can be removed or the page
+// closed with no warning. All the typing is still one step to undo.
+pub fn type_in(take next: Plan) {
+  preview(next)
+  pitch.save()
+}
+
+// The press that starts a drag also takes the focus from a field, and that mustn't end the drag.
+pub fn leave_field() {
+  if @grip is none { finish() }
+}
+
 pub fn finish() {
   @grip = none
   earlier = replace(edit @before, none) else return
@@ -45,7 +57,9 @@ pub fn finish() {
 
 pub fn cancel() {
   @grip = none
-  if replace(edit @before, none) is some(earlier) { pitch.show(earlier) }
+  earlier = replace(edit @before, none) else return
+  pitch.show(earlier)
+  pitch.save()
 }
 
 pub fn change(take next: Plan) {

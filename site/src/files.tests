@@ -1,5 +1,7 @@
 import test_tabs { BrowserTab, css, open_blank_tab, open_tab }
-import ./steps { handle, headline, open_settled, point_at_lawn, select, spot_of, wait_for_verdict }
+import ./steps {
+  handle, headline, height_slider, open_settled, point_at_lawn, select, spot_of, wait_for_verdict,
+}
 
 with test_tabs
 
@@ -112,15 +114,15 @@ fn entries_with(piece: Str) -> List<(Text, Text)> {
     ("Lawn, across", "3"),
     ("Lawn, down", "-2"),
     ("Room to stand", "180"),
-    if piece == "Cake" { ("Name", "Top table") } else { ("Height", "300") },
+    if piece == "#table-0" { ("Name", "Top table") } else { (height_slider(), "300") },
   ]
 }
 
 test "whatever is put in any field is kept, even if the field is never left" {
   set_time_limit(3m)
-  piece = each("Cake", "Pole 1")
+  piece = each("#table-0", "#pole-0")
   tab = open_tab("/")
-  select(tab, piece)
+  tab.focus(css(piece))
 
   // A field that's added later has to be tried too. The lists' own selects aren't part of the plan.
   fields = tab.count(css("input:not([type=file]), select, textarea"))
@@ -130,7 +132,7 @@ test "whatever is put in any field is kept, even if the field is never left" {
     tab.type(field, entry)
     entered = tab.value(field)
     tab.reload()
-    select(tab, piece)
+    tab.focus(css(piece))
     expect entered != before and tab.value(field) == entered
   }
 }

@@ -34,11 +34,8 @@ pub fn press_on_page(event: KeyEvent) {
   match action {
     :undo => editor.undo()
     :redo => editor.redo()
-    :let_go => if editor.is_changing {
-      editor.cancel()
-    } else if not event.in_text_field {
-      editor.select(none)
-    }
+    :let_go if event.in_text_field => {}
+    :let_go => if editor.is_changing { editor.cancel() } else { editor.select(none) }
   }
 }
 

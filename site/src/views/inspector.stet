@@ -70,12 +70,7 @@ view HeightSlider(piece: Piece, least: Int, most: Int) {
 
 view TableDetails(index: Size, table: Table) {
   <div class="table-controls">
-    <input
-      aria-label="Name"
-      maxlength={furniture.longest_name}
-      value={table.name}
-      on.change={rename(index, value)}
-    />
+    <NameField index={index} name={table.name}/>
     if not table.kind.is_round {
       <button on.click={editor.change(pieces.turned(pitch.plan, :table(index)))}>
         <Icon name={icons.rotate_cw}/>"Turn"
@@ -91,9 +86,32 @@ view TableDetails(index: Size, table: Table) {
   </p>
 }
 
+view NameField(index: Size, name: Str) {
+  // Unlike a name, what's being typed may be blank or end in a space.
+  var typed: Text? = none
+
+  fn leave() {
+    @typed = none
+    editor.leave_field()
+  }
+
+  <input
+    aria-label="Name"
+    maxlength={furniture.longest_name}
+    value={@typed else name}
+    on.input={
+      @typed = value
+      rename(index, value)
+    }
+    on.change={leave()}
+    on.blur={leave()}
+  />
+}
+
+// While the field is blank, the table has its old name.
 fn rename(index: Size, typed: Str) {
-  name = Name.of(unicode.trim(typed)) else return
+  name = Name.of(unicode.trim(typed)) else return editor.cancel()
   var plan = copy pitch.plan
   plan.tables[index].name = name
-  editor.change(plan)
+  editor.type_in(plan)
 }

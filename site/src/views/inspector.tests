@@ -59,6 +59,29 @@ test "a name that's half typed stays with its table when another is picked up" {
   expect headline(tab) == "Buffet and Cheese are threatened" and tab.value("Name") == "Bar"
 }
 
+test "a name is one step to undo, however many keys it took, and Escape doesn't lose it" {
+  field = each("Name", "Name of this plan")
+  tab = open_tab("/")
+  select(tab, "Cake")
+  before = tab.value(field)
+  tab.type(field, "Top table")
+  tab.press("escape")
+  tab.focus(css("#table-5"))
+  expect tab.value(field) == "Top table"
+  tab.click("Undo")
+  expect tab.value(field) == before and tab.is_disabled("Undo")
+}
+
+test "a name that's rubbed out a letter at a time comes back whole" {
+  tab = open_tab("/")
+  select(tab, "Cake")
+  for rest in ["Cak", "Ca", "C", ""] { tab.type("Name", rest) }
+
+  expect tab.value("Name") == ""
+  tab.reload()
+  expect tab.count(handle("Cake")) == 1
+}
+
 test "turning a table swaps its length and its breadth" {
   tab = open_settled()
   select(tab, "Bar")

@@ -22,7 +22,9 @@ pub view Masthead() {
       placeholder="Name this plan"
       maxlength="60"
       value={pitch.plan.title}
-      on.change={editor.change(Plan { ..pitch.plan, title: value })}
+      on.input={editor.type_in(Plan { ..pitch.plan, title: value })}
+      on.change={editor.leave_field()}
+      on.blur={editor.leave_field()}
     />
     <div class="tools">
       <menus.Menu class="ghost" aria-label="Start from a layout">

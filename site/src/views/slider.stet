@@ -23,7 +23,7 @@ pub view Slider(
       value={amount}
       on.input={on.slide(value)}
       on.change={editor.finish()}
-      on.blur={if editor.grip is none { editor.finish() }}
+      on.blur={editor.leave_field()}
     />
     <span class="reading">{reading}</span>
   </label>
