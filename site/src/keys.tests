@@ -1,6 +1,6 @@
 // These use only the keys that a person has. `tab.focus` would jump to where they may never get.
 import test_tabs { BrowserTab, css, open_tab }
-import ./steps { handle }
+import ./steps { handle, open_settled }
 
 with test_tabs
 
@@ -25,4 +25,18 @@ test "a table can be renamed with the keyboard alone" {
   expect tab_to(tab, css(".table-controls input"))
   tab.type("Name", "Cheese")
   expect tab.attribute(css("#table-5"), "aria-label") == "Cheese"
+}
+
+test "Enter leads from every piece to its own controls, and Escape leads back" {
+  set_time_limit(2m)
+  tab = open_settled()
+  expect tab_to(tab, handle("Buffet"))
+  for _ in 0..tab.count(css("#pieces .handle")) {
+    name = tab.attribute(css(".handle:focus"), "aria-label") else panic("a piece has a name")
+    tab.press("enter")
+    expect tab.count(css(".inspector :focus")) == 1 and tab.texts(css(".inspector h2")) == [name]
+    tab.press("escape")
+    expect tab.is_focused(handle(name)) and tab.attribute(handle(name), "aria-pressed") == "true"
+    tab.press("tab")
+  }
 }
