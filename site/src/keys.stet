@@ -6,12 +6,16 @@ import ./rules/lawn { Point }
 import ./rules/pieces { Piece }
 
 pub type PageAction = undo | redo | let_go
-pub type PieceAction = move(right: Int, down: Int) | lift(Int) | turn | remove
+pub type PieceAction = move(right: Int, down: Int) | lift(Int) | turn | adjust | remove
 
 pub const always: List<Command<PageAction>> = [
   Command { id: :undo, label: "Undo", keys: "mod+z" },
   Command { id: :redo, label: "Redo", keys: "mod+shift+z" },
-  Command { id: :let_go, label: "Cancel a drag, or select nothing", keys: "escape" },
+  Command {
+    id: :let_go,
+    label: "Cancel a drag, go back to the piece, or select nothing",
+    keys: "escape",
+  },
 ]
 
 // These only work while a piece has the focus, so that sliders and scrolling keep their keys.
@@ -23,6 +27,7 @@ pub const on_a_piece: List<Command<PieceAction>> = [
   Command { id: :lift(1), label: "Raise", keys: "shift+up" },
   Command { id: :lift(-1), label: "Lower", keys: "shift+down" },
   Command { id: :turn, label: "Turn a table", keys: "r" },
+  Command { id: :adjust, label: "Set its name or height", keys: "enter" },
   Command { id: :remove, label: "Remove", keys: "delete" },
   Command { id: :remove, label: "Remove", keys: "backspace" },
 ]
@@ -40,10 +45,8 @@ pub fn press_on_page(event: KeyEvent) {
 }
 
 pub fn press_on_piece(event: KeyEvent, piece: Piece) {
-  if event.key is "Enter" | " " {
-    event.prevent_default()
-    return editor.select(piece)
-  }
+  if event.key is "Enter" | " " { editor.select(piece) }
+  if event.key == " " { return event.prevent_default() }
 
   // When a piece is removed, the next one takes over its element and the focus, but isn't selected.
   action = @listener.press(event, on_a_piece) else return
@@ -59,6 +62,16 @@ pub fn press_on_piece(event: KeyEvent, piece: Piece) {
       editor.change(pieces.raised_to(pitch.plan, piece, height + steps * pieces.height_step))
     }
     :turn => editor.change(pieces.turned(pitch.plan, piece))
+    // Tab can't get there, since each piece on the way selects itself.
+    :adjust => Window.focus_match(".inspector input", 0)
     :remove => editor.remove(piece)
   }
+}
+
+// Escape leads from the inspector back to its piece, unless there's a slide for it to cancel.
+pub fn escape_inspector(event: KeyEvent) {
+  piece = editor.selected else return
+  if editor.is_changing and not event.in_text_field { return }
+  event.stop_propagation()
+  Window.focus(piece.id())
 }

@@ -2,6 +2,7 @@
 import icons { Icon }
 import unicode
 import ../editor
+import ../keys
 import ../pitch
 import ../rules/furniture { Name, Table }
 import ../rules/pieces { Piece }
@@ -10,7 +11,12 @@ import ../words
 import ./slider { Slider }
 
 pub view Inspector() {
-  <section class="panel inspector" aria-label="Selected piece" tabindex="-1">
+  <section
+    class="panel inspector"
+    aria-label="Selected piece"
+    tabindex="-1"
+    on.keydown.escape={keys.escape_inspector(event)}
+  >
     if editor.selected is some(piece) {
       <Details key="{piece}" piece={piece}/>
     } else {
