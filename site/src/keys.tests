@@ -40,3 +40,28 @@ test "Enter leads from every piece to its own controls, and Escape leads back" {
     tab.press("tab")
   }
 }
+
+test "a raindrop can be followed with the keyboard alone" {
+  tab = open_settled()
+  expect tab_to(tab, css(".board > svg:first-child"))
+  for _ in 0..16 { tab.press("right") }
+
+  expect tab.has_text(
+    css(".readout"),
+    "2.0 m of headroom. Rain that lands here runs into puddle 1.",
+  )
+  tab.press("tab")
+  expect tab.count(css(".raindrop")) == 0
+}
+
+test "the side view can be tilted with the keyboard alone" {
+  tab = open_settled()
+  marker = css("[aria-label='Top of Tie-down F']")
+  before = tab.attribute(marker, "transform")
+  expect tab_to(tab, css("[aria-label='Look from higher up']"))
+  tab.press("enter")
+  expect tab.attribute(marker, "transform") != before
+  tab.press("tab")
+  tab.press("enter")
+  expect tab.attribute(marker, "transform") == before
+}
