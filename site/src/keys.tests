@@ -1,6 +1,6 @@
 // These use only the keys that a person has. `tab.focus` would jump to where they may never get.
 import test_tabs { BrowserTab, css, open_tab }
-import ./steps { handle, open_settled }
+import ./steps { handle, open_settled, point_at_lawn }
 
 with test_tabs
 
@@ -52,6 +52,34 @@ test "a raindrop can be followed with the keyboard alone" {
   )
   tab.press("tab")
   expect tab.count(css(".raindrop")) == 0
+}
+
+test "the arrow keys find out just what the pointer would, wherever they go" {
+  set_time_limit(2m)
+  tab = open_settled()
+  expect tab_to(tab, css(".board > svg:first-child"))
+
+  // The drop starts on the square at the lawn's middle. This walk leaves the fabric, runs into the
+  // lawn's edge and comes back.
+  var column = 44, row = 30
+  var readings = List<(Int, Int, List<Text>, Text?)>()
+  for (key, right, down, steps) in [
+    ("left", -1, 0, 14), ("up", 0, -1, 33), ("down", 0, 1, 20), ("right", 1, 0, 9),
+  ] {
+    for _ in 0..steps { tab.press(key) }
+
+    (column, row) = (column + right * steps, max(row + down * steps, 0))
+    readings.push((column, row, tab.texts(css(".readout")), course(tab)))
+  }
+
+  for (x, y, readout, path) in readings {
+    point_at_lawn(tab, F64(x) * 25.0 + 12.5, F64(y) * 25.0 + 12.5)
+    expect tab.texts(css(".readout")) == readout and course(tab) == path
+  }
+}
+
+fn course(tab: BrowserTab) -> Text? {
+  if tab.count(css(".course")) == 0 { none } else { tab.attribute(css(".course"), "d") }
 }
 
 test "the side view can be tilted with the keyboard alone" {
