@@ -32,6 +32,14 @@ pub const on_a_piece: List<Command<PieceAction>> = [
   Command { id: :remove, label: "Remove", keys: "backspace" },
 ]
 
+// These work while the lawn itself has the focus. Each is a direction for the raindrop.
+const on_the_lawn: List<Command<Point>> = [
+  Command { id: Point { x: -1.0 }, label: "Left", keys: "left" },
+  Command { id: Point { x: 1.0 }, label: "Right", keys: "right" },
+  Command { id: Point { y: -1.0 }, label: "Up the plan", keys: "up" },
+  Command { id: Point { y: 1.0 }, label: "Down the plan", keys: "down" },
+]
+
 var listener = shortcuts.Listener()
 
 pub fn press_on_page(event: KeyEvent) {
@@ -43,6 +51,8 @@ pub fn press_on_page(event: KeyEvent) {
     :let_go => if editor.is_changing { editor.cancel() } else { editor.select(none) }
   }
 }
+
+pub fn direction_of(event: KeyEvent) -> Point? { @listener.press(event, on_the_lawn) }
 
 pub fn press_on_piece(event: KeyEvent, piece: Piece) {
   if event.key is "Enter" | " " { editor.select(piece) }

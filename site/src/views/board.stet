@@ -12,10 +12,19 @@ import ./rain
 
 pub view Board() {
   <div class="board">
-    <svg viewBox="0 0 {lawn.width} {lawn.depth}" role="img" aria-label="The lawn from above">
+    <svg
+      viewBox="0 0 {lawn.width} {lawn.depth}"
+      role="application"
+      tabindex="0"
+      aria-label="The lawn from above, where the arrow keys move a raindrop"
+      on.focus={probe.start_in_middle()}
+      on.keydown={probe.step(event)}
+      on.blur={probe.put_away()}
+    >
       <ground.Lawn/>
       <ground.Canopy/>
       if pitch.verdict is some(verdict) { <Overlay survey={verdict.survey}/> }
+      <probe.Sight/>
     </svg>
     <svg class="moving" viewBox="0 0 {lawn.width} {lawn.depth}" aria-hidden="true">
       if layers.shown == :rain and pitch.verdict is some(verdict) {

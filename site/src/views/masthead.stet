@@ -81,6 +81,7 @@ view Help(on.close) {
       "The shape is approximate. It leaves out the weight of standing water, which makes a real "
       "puddle grow, so treat any puddle as a fault. It says nothing about whether a tent is safe in wind."
     </p>
+    <p>"To follow a raindrop, point at the fabric, or Tab to the lawn and use the arrow keys."</p>
     <div class="keys">
       <div><h3>"On a selected piece"</h3><shortcuts.Sheet commands={keys.on_a_piece}/></div>
       <div><h3>"Anywhere"</h3><shortcuts.Sheet commands={keys.always}/></div>

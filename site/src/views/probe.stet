@@ -1,11 +1,14 @@
-// Follows one raindrop from wherever the pointer is.
+// Follows one raindrop from wherever the pointer is, or the arrow keys have put it.
 import ../drawing/paths
 import ../drawing/water
 import ../editor
+import ../keys
 import ../pitch
 import ../rules/lawn { Point }
 import ../words
 import ./layers { Legend }
+
+const middle = lawn.square_center(lawn.columns / 2, lawn.rows / 2)
 
 var pointer: Point? = none
 
@@ -22,6 +25,24 @@ pub fn follow(event: PointerEvent) {
 // A finger leaves as soon as it's lifted, so the place that it tapped stays marked.
 pub fn leave(event: PointerEvent) {
   if not event.touch { @pointer = none }
+}
+
+pub fn start_in_middle() { @pointer = middle }
+
+pub fn put_away() { @pointer = none }
+
+pub fn step(event: KeyEvent) {
+  direction = keys.direction_of(event) else return
+  square = (@pointer else middle) / F64(lawn.square_size) + direction
+  @pointer = lawn.square_center(
+    square.x.floor().to_int_clamped(0, lawn.columns - 1),
+    square.y.floor().to_int_clamped(0, lawn.rows - 1),
+  )
+}
+
+// This shows where the keys have got to, even where there's no fabric for a drop to land on.
+pub view Sight() {
+  if @pointer is some(point) { <circle class="sight" cx={point.x} cy={point.y} r="28"/> }
 }
 
 pub view Raindrop() {

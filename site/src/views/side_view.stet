@@ -55,16 +55,18 @@ pub view SideView() {
       <span>"Drag a marker to raise it, or the lawn to turn"</span>
       <Walk label="Walk round to the left" icon={icons.rotate_cw} turn={-30.0}/>
       <Walk label="Walk round to the right" icon={icons.rotate_ccw} turn={30.0}/>
+      <Walk label="Look from higher up" icon={icons.chevron_up} tilt={6.0}/>
+      <Walk label="Look from lower down" icon={icons.chevron_down} tilt={-6.0}/>
     </div>
   </section>
 }
 
-view Walk(label: Str, icon: icons.Drawing, turn: F64) {
+view Walk(label: Str, icon: icons.Drawing, turn: F64 = 0.0, tilt: F64 = 0.0) {
   <button
     class="ghost icon small"
     aria-label={label}
     data-tip={label}
-    on.click={@angle = @angle.moved_by(turn, 0.0)}
+    on.click={@angle = @angle.moved_by(turn, tilt)}
   >
     <Icon name={icon}/>
   </button>
