@@ -1,5 +1,7 @@
 import test_tabs { BrowserTab, css }
 import ../rules/layouts { Layout }
+import ../rules/plan { Plan }
+import ../rules/samples { pole, square_rig }
 import ../steps { height_slider, handle, open_settled, open_with }
 
 with test_tabs
@@ -77,4 +79,11 @@ test "the table that's drawn red is the threatened one" {
   wet = tab.bounding_box(css(".side-view .furniture.flagged"))
   dry = tab.bounding_box(css(".side-view .furniture:not(.flagged)"))
   expect wet.x + wet.width < dry.x
+}
+
+test "a tall pole at the back of a small tent keeps its marker in the picture" {
+  tab = open_with(Plan { rig: square_rig([pole(1000, 300, 600)]) })
+  tab.type("Lawn, down", "10")
+  marker = tab.bounding_box(css("[aria-label='Top of Pole 1'] .body"))
+  expect marker.y >= tab.bounding_box(css("#tops")).y
 }
