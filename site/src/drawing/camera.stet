@@ -1,13 +1,21 @@
 // Looking at the tent from one side. There's no perspective, so a meter of pole is the same size
 // wherever it stands.
-import ../rules/lawn { Point }
+import ../rules/lawn { Point, Slope }
 import ../rules/rig { Rig }
 
 pub const width = 1200.0
 pub const height = 780.0
 
-// Where the grass under the middle of the tent is drawn.
+// Where the grass under the middle of the tent is drawn, if the lawn is level.
 const origin = Point { x: 600.0, y: 500.0 }
+
+// How far from there the rigging may be drawn, which leaves room for its markers.
+const room_beside = 560.0
+const room_above = 450.0
+const room_below = 275.0
+
+// A tent is drawn no larger than one of this radius.
+const least_radius = 800.0
 
 // In degrees. At a `turn` of 0 the viewer stands at the bottom of the plan, and `tilt` is how far
 // down they look.
@@ -28,12 +36,23 @@ pub type Camera {
   pub readonly rise: F64,
 }
 
-// The picture is scaled so that the tent fits from any side.
-pub fn Camera.new(rig: Rig, angle: Angle) -> Camera {
+// The picture is scaled so that every support fits from any side.
+pub fn Camera.new(rig: Rig, slope: Slope, angle: Angle) -> Camera {
   middle = rig.middle()
-  radius = rig.ties.map(tie => (tie.spot.point() - middle).length()).max() else 0.0
-  scale = 560.0 / max(radius, 800.0)
   (turn, tilt) = (angle.turn.to_radians(), angle.tilt.to_radians())
+  supports = rig.ties.map(tie => (tie.spot.point(), F64(tie.height)))
+    + rig.poles.map(pole => (pole.spot.point(), F64(pole.height)))
+
+  var cm_per_unit = least_radius / room_beside
+  for (point, length) in supports {
+    (radius, ground) = ((point - middle).length(), slope.ground_at(point))
+    above = radius * tilt.sin() + (ground + length) * tilt.cos()
+    below = radius * tilt.sin() - ground * tilt.cos()
+    needed = max(radius / room_beside, max(above / room_above, below / room_below))
+    cm_per_unit = max(cm_per_unit, needed)
+  }
+
+  scale = 1.0 / cm_per_unit
   Camera {
     middle,
     right: Point { x: turn.cos(), y: -turn.sin() },

@@ -1,7 +1,7 @@
 import ../rules/samples { square_rig }
 
 fn seen(angle: Angle, x: F64, y: F64, level: F64) -> (F64, F64) {
-  point = Camera(square_rig(), angle).see(Point { x, y }, level)
+  point = Camera(square_rig(), Slope {}, angle).see(Point { x, y }, level)
   (point.x.round(), point.y.round())
 }
 
@@ -21,11 +21,12 @@ test "from the right of the plan, its top is on the right" {
 test "every support is in the picture from its foot to its marker, from any angle" (
   ties: [rig.Tie; 3],
   poles: [rig.Pole; 2],
-  slope: lawn.Slope,
+  slope: Slope,
   turn: u16,
   tilt: i8,
 ) {
-  camera = Camera(Rig { ties: ties[..], poles: poles[..] }, Angle {}.moved_by(F64(turn), F64(tilt)))
+  camera =
+    Camera(Rig { ties: ties[..], poles: poles[..] }, slope, Angle {}.moved_by(F64(turn), F64(tilt)))
   supports =
     ties[..].map(it => (it.spot, F64(it.height))) + poles[..].map(it => (it.spot, F64(it.height)))
   for (spot, length) in supports {

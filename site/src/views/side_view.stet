@@ -16,7 +16,7 @@ var angle = Angle {}
 // The pointer that's dragging the view round.
 var walker: Int? = none
 
-live lens = Camera(pitch.plan.rig, @angle)
+live lens = Camera(pitch.plan.rig, pitch.plan.slope, @angle)
 
 pub view SideView() {
   <section class="panel side-view" aria-label="The tent from the side">
@@ -118,8 +118,9 @@ fn drag(event: PointerEvent) {
   } else if editor.grip_of(event) is some(grip)
       and grip.piece.height_in(grip.start) is some(start) {
     // On a phone this view moves as the panels above it change, so the pull is measured in the
-    // window.
-    rise = (grip.window_y - event.client_y) * (camera.width / event.width) / @lens.rise
+    // window. The picture may shrink as a pole grows, so it's measured at the scale it began with.
+    first_lens = Camera(grip.start.rig, grip.start.slope, @angle)
+    rise = (grip.window_y - event.client_y) * (camera.width / event.width) / first_lens.rise
     editor.preview(
       pieces.raised_to(pitch.plan, grip.piece, pieces.nearest_height(F64(start) + rise))
     )
