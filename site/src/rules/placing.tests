@@ -1,5 +1,5 @@
 import ./layouts { Layout }
-import ./samples { pole, settled, two_puddle_rig }
+import ./samples { pole, settled, tie, two_puddle_rig }
 
 fn survey_of(plan: Plan) -> Survey {
   Survey.of(settled(plan.rig), plan.slope) else panic("it has settled")
@@ -91,4 +91,23 @@ test "with no puddle to prop up, a new pole keeps a meter from the others" {
   plan = Layout.peaks.plan()
   added = with_pole(plan, survey_of(plan)).rig.poles[3]
   expect squared_distance(added.spot, plan.rig.poles[1].spot) == 100 * 100
+}
+
+// A tent round three sides of a courtyard, which is open from this far down the plan.
+fn courtyard(back: Int = 600, left: Int = 700, right: Int = 1500) -> Plan {
+  ties = [
+    tie(100, 50), tie(2100, 50), tie(2100, 1400), tie(right, 1400),
+    tie(right, back), tie(left, back), tie(left, 1400), tie(100, 1400),
+  ]
+  Plan { rig: Rig { ties, tension: :tight }, slope: Slope { to_front: 10 } }
+}
+
+test "a new pole isn't stood in an open courtyard" {
+  plan = with_pole(courtyard(), survey_of(courtyard()))
+  expect settled(plan.rig).contact_of(plan.rig.poles[0]) == :holds_fabric
+}
+
+test "a new table isn't put out in an open courtyard" {
+  plan = with_table(courtyard(), :cake)
+  expect threats_to(plan.tables[0], survey_of(plan), plan).cover == :covered
 }
