@@ -2,10 +2,11 @@
 import ./fabric { Fabric, most_sweeps }
 import ./furniture { Kind, Table }
 import ./lawn { Slope, Spot }
+import ./mesh { Mesh }
 import ./plan { Plan, most_tables }
 import ./rig { Pole, Rig, Tie }
 import ./survey { Survey }
-import ./threats { is_threatened, threats_to }
+import ./threats { cover_of, is_threatened, threats_to }
 import ./pieces
 
 // The room that's left between two tables, and round a pole.
@@ -39,7 +40,9 @@ pub fn with_pole(take plan: Plan, survey: Survey?) -> Plan {
   require plan.rig.poles.size < rig.most_poles
 
   wanted = survey?.puddles.max_by(puddle => puddle.liters)?.deepest else plan.rig.middle().snapped()
-  spot = spots_by_distance(wanted).first_where(spot => has_room_for_pole(plan, spot)) else wanted
+  free = spots_by_distance(wanted).filter(spot => has_room_for_pole(plan, spot))
+  spot =
+    best_of(free, plan.rig, (mesh, spot) => mesh.cell_over(spot.point()) is not none) else wanted
   headroom = survey?.fabric.headroom_at(spot.point()) else 200.0
   choices = lifts.map(lift => {
     height = pieces.nearest_height(headroom + lift).clamp(rig.shortest_pole, rig.tallest_pole)
@@ -64,9 +67,19 @@ pub fn with_table(take plan: Plan, kind: Kind) -> Plan {
 
   middle = plan.rig.middle().snapped()
   table = Table { name: unused_name(plan, kind), kind, spot: middle }
-  free = spots_by_distance(middle).first_where(spot => has_room(plan, Table { ..table, spot }))
-  plan.tables.push(Table { ..table, spot: free else middle })
+  free = spots_by_distance(middle).filter(spot => has_room(plan, Table { ..table, spot }))
+  best = best_of(free, plan.rig, (mesh, spot) => {
+    cover_of(Table { ..table, spot }, mesh, plan) == :covered
+  })
+
+  plan.tables.push(Table { ..table, spot: best else middle })
   plan
+}
+
+// The first spot that's under the fabric, or else just the first.
+fn best_of(spots: [Spot], pitched: Rig, is_under: fn(Mesh, Spot) -> Bool) -> Spot? {
+  mesh = Mesh(pitched) catch _ { return spots.first() }
+  spots.first_where(spot => is_under(mesh, spot)) else spots.first()
 }
 
 // The nearest free place where a table is dry and there's room to stand at it.

@@ -39,7 +39,7 @@ pub fn threats_to(table: Table, survey: Survey, plan: Plan) -> Threats {
   Threats {
     drips: survey.drips.filter(drip => table.is_near(drip.spot, plan.wind.reach)),
     puddles: puddles_among(above, survey),
-    cover: cover_of(table, survey, plan),
+    cover: cover_of(table, survey.fabric.mesh, plan),
     headroom,
     is_low: headroom is some(least) and least < F64(plan.standing_height),
   }
@@ -149,10 +149,9 @@ fn puddles_among(cells: [Size], survey: Survey) -> List<Size> {
   found
 }
 
-fn cover_of(table: Table, survey: Survey, plan: Plan) -> Cover {
-  claim (result == :covered) == is_sheltered(table, survey.fabric.mesh, plan)
+pub fn cover_of(table: Table, mesh: Mesh, plan: Plan) -> Cover {
+  claim (result == :covered) == is_sheltered(table, mesh, plan)
 
-  mesh = survey.fabric.mesh
   if mesh.cell_over(table.spot.point()) is none { return :uncovered }
   if mesh.knots.any(knot => table.is_near(knot.spot, margin)) { return :uncovered }
   if mesh.knots.any(knot => table.is_near(knot.spot, plan.wind.reach)) { return :near_edge }
