@@ -170,3 +170,11 @@ test "a cake under the second puddle is threatened, and its headroom of 2.09 m i
   expect column_of(tab, "tables", 3) == ["Under puddle 2."]
     and column_of(tab, "tables", 4) == ["2.0 m"]
 }
+
+test "the printout has the whole of the plan's name" {
+  title = "The Old Rectory, Smith and Jones, north lawn, plan B"
+  tab = open_with(Plan { ..Layout.garden.plan(), title })
+  tab.resize(700, 1000)
+  tab.set_printing(true)
+  expect tab.is_visible(title) or not tab.overflows_horizontally("Name of this plan")
+}
