@@ -178,3 +178,17 @@ test "the printout has the whole of the plan's name" {
   tab.set_printing(true)
   expect tab.is_visible(title) or not tab.overflows_horizontally("Name of this plan")
 }
+
+test "nothing is cut off the printout, even with the longest names" {
+  letter = each("W", "i ")
+  var plan = Plan { ..Layout.garden.plan(), title: letter.repeat(60 / letter.size) }
+  for edit table in plan.tables { table.name = letter.repeat(24 / letter.size) }
+
+  tab = open_with(plan)
+  tab.resize(700, 1000)
+  tab.set_printing(true)
+
+  // Paper can't scroll, as a field or a list can.
+  expect not tab.is_visible(css("input, textarea")) and not tab.overflows_horizontally(css("html"))
+  for box in tab.bounding_boxes(css("h1, h2, p, td")) { expect box.x + box.width <= 700.0 }
+}
