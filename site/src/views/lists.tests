@@ -176,7 +176,7 @@ test "the printout has the whole of the plan's name" {
   tab = open_with(Plan { ..Layout.garden.plan(), title })
   tab.resize(700, 1000)
   tab.set_printing(true)
-  expect tab.is_visible(title) or not tab.overflows_horizontally("Name of this plan")
+  expect tab.is_visible(title)
 }
 
 test "nothing is cut off the printout, even with the longest names" {

@@ -6,6 +6,7 @@ h1 :global(svg) { width: 1.7rem; height: 1.7rem; color: var(--primary-text) }
 .tools { display: flex; align-items: center; gap: 0.2rem; margin-inline-start: auto }
 
 .title { flex: 1 1 9rem; width: 9rem; max-width: 20rem; background: none; border-color: var(--border) }
+.printed-title { display: none; min-width: 0; margin: 0; font-size: 1.2rem; overflow-wrap: anywhere }
 
 .help { width: min(46rem, 94vw); max-width: none }
 .help p { color: inherit; max-width: none }
@@ -17,7 +18,6 @@ h1 :global(svg) { width: 1.7rem; height: 1.7rem; color: var(--primary-text) }
 }
 
 @media print {
-  .tools { display: none }
-  .title { border: 0; font-size: 1.2rem }
-  .title::placeholder { color: transparent }
+  .tools, .title { display: none }
+  .printed-title { display: block }
 }

@@ -26,6 +26,7 @@ pub view Masthead() {
       on.change={editor.leave_field()}
       on.blur={editor.leave_field()}
     />
+    <p class="printed-title">{pitch.plan.title}</p>
     <div class="tools">
       <menus.Menu class="ghost" aria-label="Start from a layout">
         view label() { "Start from" <Icon name={icons.chevron_down}/> }
