@@ -1,4 +1,5 @@
 import test_tabs { css }
+import ../rules/layouts { Layout }
 import ../rules/plan { Plan }
 import ../rules/rig { Rig }
 import ../rules/samples { round_rig }
@@ -62,4 +63,18 @@ test "the headroom's bands start where the key says, and the low places are hatc
   })
 
   expect outlines == [1, 1, 2, 2, 0, 0]
+}
+
+test "the two catchments that meet across the three peaks have different colors" {
+  tab = open_with(Layout.peaks.plan())
+  tab.click("Catchments")
+  patches = List.filled_by(tab.count(css(".patch")), i => css(".patch:nth-of-type({i + 1})"))
+
+  // These are the counts for edge B–C and for tie-down G.
+  fills = patches
+    .filter(
+      patch => (tab.attribute(patch, "d") else "").bytes.count(byte => byte == 'M') is 247 | 349
+    )
+    .map(patch => tab.attribute(patch, "fill"))
+  expect fills.size == 2 and fills[0] != fills[1]
 }
