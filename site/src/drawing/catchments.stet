@@ -4,7 +4,7 @@ import ../rules/lawn { Point }
 import ../rules/survey { Survey }
 
 // `path` has a square for each cell, and `label_at` is the center of one near the middle.
-pub data Patch { fate: Fate, cells: Size, path: Text, label_at: Point }
+pub data Patch { fate: Fate, cells: Size, hue: Int, path: Text, label_at: Point }
 
 pub fn patches_of(survey: Survey) -> List<Patch> {
   var centers = Map<Fate, List<Point>>()
@@ -15,6 +15,7 @@ pub fn patches_of(survey: Survey) -> List<Patch> {
   centers.map((fate, points) => Patch {
     fate,
     cells: points.size,
+    hue: hue_of(fate),
     path: points.map(center => square_round(center)).join(""),
     label_at: most_central(points),
   })
@@ -29,7 +30,7 @@ fn most_central(points: [Point]) -> Point {
 }
 
 // Puddles are blue. Outlets take turns at the other hues, in order round the edge.
-pub fn hue_of(fate: Fate) -> Int {
+fn hue_of(fate: Fate) -> Int {
   hues = [35, 150, 345, 85, 285, 10, 175, 55, 315]
   match fate {
     :puddle(index) => 210 + index % 3 * 14

@@ -54,7 +54,7 @@ pub view Catchments(survey: Survey) {
     <path
       class="patch"
       d={patch.path}
-      fill="hsl({catchments.hue_of(patch.fate)} 58% 60%)"
+      fill="hsl({patch.hue} 58% 60%)"
       clip-path="url(#inside-hem)"
     />
   }
