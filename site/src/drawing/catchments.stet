@@ -12,13 +12,17 @@ pub fn patches_of(survey: Survey) -> List<Patch> {
     centers.get_or_insert(fate, []).push(survey.fabric.mesh.cells[node].center())
   }
 
-  centers.map((fate, points) => Patch {
-    fate,
-    cells: points.size,
-    hue: hue_of(fate),
-    path: points.map(center => square_round(center)).join(""),
-    label_at: most_central(points),
-  })
+  borders = borders_of(survey)
+  var patches = List<Patch>()
+  for fate, points in centers {
+    taken = patches.filter_map(it => if borders.has((fate, it.fate)) { some(it.hue) } else { none })
+    hue = hues_for(fate).min_by(hue => taken.count(other => other == hue))
+      else panic("a fate has hues")
+    path = points.map(center => square_round(center)).join("")
+    patches.push(Patch { fate, cells: points.size, hue, path, label_at: most_central(points) })
+  }
+
+  patches
 }
 
 // It's a little small, which leaves a line between neighbors.
@@ -29,12 +33,28 @@ fn most_central(points: [Point]) -> Point {
   points.min_by(point => (point - middle).length()) else middle
 }
 
-// Puddles are blue. Outlets take turns at the other hues, in order round the edge.
-fn hue_of(fate: Fate) -> Int {
-  hues = [35, 150, 345, 85, 285, 10, 175, 55, 315]
-  match fate {
-    :puddle(index) => 210 + index % 3 * 14
-    :outlet(:tie(index)) => hues[2 * index % hues.size]
-    :outlet(:span(index)) => hues[(2 * index + 1) % hues.size]
+// Each pair of fates whose cells touch, in both orders.
+fn borders_of(survey: Survey) -> Set<(Fate, Fate)> {
+  var borders = Set<(Fate, Fate)>()
+  for cell, fate in survey.fates {
+    for way in survey.drainage.places[cell].ways {
+      if survey.fates.get(way.to) is some(other) and other != fate { borders.add((fate, other)) }
+    }
   }
+
+  borders
+}
+
+// A fate's hues, with its first choice first. Puddles are blue. Outlets take turns at the other
+// hues, in order round the edge.
+fn hues_for(fate: Fate) -> List<Int> {
+  blues: List<Int> = [210, 224, 238, 196, 252]
+  others: List<Int> = [35, 150, 345, 85, 285, 10, 175, 55, 315]
+  (hues, first) = match fate {
+    :puddle(index) => (blues, Int(index))
+    :outlet(:tie(index)) => (others, 2 * index)
+    :outlet(:span(index)) => (others, 2 * index + 1)
+  }
+
+  List.filled_by(hues.size, i => hues[(first + i) % hues.size])
 }
