@@ -40,6 +40,7 @@ pub fn Fabric.new(rig: Rig) -> Fabric {
 }
 
 pub fn Fabric.is_settled(self) -> Bool {
+  claim result == every i, node in @nodes.value { node.is_at_rest(@heights[i], @heights) }
   claim if result { meets_its_rigging(self) }
 
   is_at_rest = net.is_settled(@nodes, @heights)

@@ -102,3 +102,10 @@ test "a pole holds the fabric as soon as its cap touches any of it" {
     expect settled(square_rig([tall, beside])).contact_of(beside) == contact
   }
 }
+
+test "a fabric that runs out of sweeps is given up on, and doesn't pass for settled" {
+  var fabric = Fabric(square_rig())
+  fabric.sweeps = 4990
+  fabric.relax(100)
+  expect fabric.sweeps == 5000 and not fabric.is_relaxing() and not fabric.is_settled()
+}

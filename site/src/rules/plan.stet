@@ -43,4 +43,4 @@ pub fn Rain.liters_per_hour(self, cells: Int) -> F64 {
   lawn.square_meters(cells) * F64(@mm_per_hour)
 }
 
-expect Rain.steady.liters_per_hour(48) == 24.0
+expect Rain.all.map(rain => rain.liters_per_hour(48)) == [3.0, 24.0, 96.0]
