@@ -1,5 +1,10 @@
 import test_tabs { css }
+import ./rules/furniture { Table }
+import ./rules/lawn { Spot }
 import ./rules/layouts { Layout }
+import ./rules/plan { Plan, most_tables }
+import ./rules/rig { Rig }
+import ./rules/samples { tie }
 import ./steps { open_with, height_slider, handle, headline, open_settled, select, spot_of }
 
 with test_tabs
@@ -70,4 +75,27 @@ test "two tables that are wet in the same place aren't sent to the same dry spot
   tab.click("Find dry spots")
   expect headline(tab) == "No table is threatened, but the fabric holds water"
   expect spot_of(tab, "Cake") != spot_of(tab, "Cheese")
+}
+
+// The largest tent, which is nearly all puddle.
+fn lawn_sized_rig() -> Rig {
+  spots = [
+    (0, 0), (1100, 0), (2200, 0), (2200, 750), (2200, 1500), (1100, 1500), (0, 1500), (0, 750),
+  ]
+  Rig { ties: spots[..].map(((x, y)) => tie(x, y, 400)) }
+}
+
+test "finding that there's no dry spot for forty tables doesn't freeze the page" {
+  // The limit is what's tested. It allows each search 10 s, which leaves room for a busy machine.
+  set_time_limit(60s)
+  table = Table { name: "Guests", kind: :dining, spot: Spot { x: 0, y: 0 } }
+  tab = open_with(Plan {
+    rig: lawn_sized_rig(),
+    tables: List.filled(most_tables, table),
+    wind: :gusty,
+  })
+
+  for _ in 0..6 { tab.click("Find dry spots") }
+
+  expect headline(tab) == "40 of the 40 tables are threatened" and tab.is_disabled("Undo")
 }
