@@ -4,7 +4,7 @@ import ./rules/lawn { Spot }
 import ./rules/layouts { Layout }
 import ./rules/plan { Plan, most_tables }
 import ./rules/rig { Rig }
-import ./rules/samples { tie }
+import ./rules/samples { pole, tie }
 import ./steps { open_with, height_slider, handle, headline, open_settled, select, spot_of }
 
 with test_tabs
@@ -98,4 +98,23 @@ test "finding that there's no dry spot for forty tables doesn't freeze the page"
   for _ in 0..6 { tab.click("Find dry spots") }
 
   expect headline(tab) == "40 of the 40 tables are threatened" and tab.is_disabled("Undo")
+}
+
+test "no remedy freezes the largest plan, whatever is wrong with it" {
+  // The tent is all puddle, has a ring of puddles, or is dry but too crowded.
+  set_time_limit(60s)
+  rig = each(
+    lawn_sized_rig(),
+    Rig { ..lawn_sized_rig(), poles: [pole(1100, 750, 450)] },
+    Rig { ..lawn_sized_rig(), poles: [pole(700, 750, 600), pole(1500, 750, 600)], tension: :tight },
+  )
+  tables = List.filled_by(most_tables, i => {
+    Table { name: "Guests", kind: Kind.all[i % 4], spot: Spot { x: 0, y: 0 }, is_turned: i % 8 < 2 }
+  })
+
+  tab = open_with(Plan { rig, tables, wind: :gusty })
+  for _ in 0..8 { tab.click("Find dry spots") }
+
+  tab.click("Add a pole")
+  expect tab.count(css("#pieces .pole")) == rig.poles.size + 1
 }
