@@ -95,9 +95,14 @@ pub fn dry_spot(plan: Plan, index: Size, survey: Survey) -> Spot? {
 
   table = plan.tables[index]
   others = pieces.without(plan, :table(index))
+  under_water = Set.of(survey.puddles.flat_map(puddle => puddle.nodes))
   spots_by_distance(table.spot).first_where(spot => {
-    (survey.fabric.headroom_at(spot.point()) else 0.0) >= F64(plan.standing_height)
+    // Judging a spot in full is slow, so the quick ways to rule one out come first.
+    survey.fabric.mesh.cell_over(spot.point()) is some(cell)
+      and survey.fabric.heights[cell] >= F64(plan.standing_height)
+      and not under_water.has(cell)
       and has_room(others, Table { ..table, spot })
+      and cover_of(Table { ..table, spot }, survey.fabric.mesh, plan) == :covered
       and is_comfortable(Table { ..table, spot }, survey, plan)
   })
 }
