@@ -7,12 +7,22 @@ A web page that shows where the rain will pool on a stretch tent, where it will 
     stet prove          # proves the claims
     stet release        # writes the site to site/dist
 
+## Questions for the owner
+
+The spec doesn't settle these.
+
+1. **Should a table that can't be used count as threatened?** One with 0.5 m of headroom, or with a pole through it, is listed as "Dry", and the banner can be green. Its row mentions the headroom, but not the pole. Either could be flagged instead.
+2. **Should a puddle overflow at every lip that's as low?** On a level square tent, all four edges are alike, but only one is shown pouring. Tables by the other three are still flagged, as near the edge. Showing each lip within a centimeter or so would mean dividing the flow.
+3. **Is a film of water a puddle?** Fabric that lies flat on level grass, or a dip 1 mm deep, is reported as a puddle of "under 1 L". A least depth would hide these, but a real puddle grows from one.
+4. **Should the browser keep more than one plan?** "Start from" and "Open a file" replace the plan in every tab. Only Undo brings it back, and only in that tab until it's reloaded. The page could ask first, or keep a plan for each lawn.
+5. **Should "Prop up a puddle" refuse when it can't help?** It always adds its best pole, and now and then that leaves a larger puddle elsewhere. The verdict says so, and it can be undone.
+
 ## Using it
 
 - **Drag** the lettered tie-downs, the numbered poles and the tables across the lawn. Set a height with the slider, or by dragging a marker in the side view. Help lists the keys.
-- **Look** at the rain, the headroom or the catchments. Hatching marks where it's too low to stand. Point at the fabric to follow one raindrop.
+- **Look** at the rain, the headroom or the catchments. Hatching marks where it's too low to stand. To follow one raindrop, point at the fabric, or Tab to the lawn and use the arrow keys.
 - **Put it right** by hand, or with "Prop up a puddle" and "Find dry spots". Any change can be undone.
-- **Take it with you.** The lists below the plan give each pole's height, each table's verdict and where all the rain goes, and they print with the drawings. The plan is kept in the browser, and can be saved as a file.
+- **Take it with you.** The lists below the plan give each pole's height, each table's verdict and where all the rain goes, and they print with the drawings. The plan is kept in the browser as you work, and can be saved as a file.
 
 ## The rules
 
@@ -44,6 +54,7 @@ The shape is approximate, and hasn't been compared with a real tent.
 - The fabric has one tension all over, and sags under its own wet weight. Its hem is a rope that curves in by 6% of each span. A pole can only push, so one that's too short does nothing.
 - Standing water's weight is left out. A real puddle stretches the fabric and grows, so treat any puddle as a fault.
 - A puddle overflows at one place, which is its lowest lip, even if another is nearly as low.
+- A gap in the fabric that's narrower than a cell may be treated as closed.
 - Water falls off where it first reaches the hem, and doesn't cling and run along it. An outlet is the hem within 1.25 m of a tie-down, or the rest of a span.
 - Wind only widens the splash, by the same distance in every direction. The page says nothing about whether a tent is safe in wind.
 - Low headroom is noted beside a table, but doesn't count as a threat. Headroom is shown rounded down to 10 cm.
