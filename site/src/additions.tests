@@ -4,7 +4,7 @@ import ./rules/lawn { Spot }
 import ./rules/layouts { Layout }
 import ./rules/plan { Plan, most_tables }
 import ./rules/rig { Rig }
-import ./rules/samples { pole, tie }
+import ./rules/samples { oblong_rig, pole, tie }
 import ./steps { open_with, height_slider, handle, headline, open_settled, select, spot_of }
 
 with test_tabs
@@ -16,6 +16,28 @@ test "propping up the puddle and moving the buffet leaves everything dry" {
   tab.click("Find dry spots")
   expect headline(tab) == "Every table stays dry"
   expect not tab.is_visible("Find dry spots") and not tab.is_visible("Prop up a puddle")
+}
+
+test "if no pole helps, propping up says so, and leaves the plan, the selection and Undo alone" {
+  tab = open_with(Plan { rig: oblong_rig() })
+  select(tab, "Tie-down B")
+  tab.press("right")
+  tab.click("Undo")
+  kept = tab.stored(:local, "plan")
+  expect tab.has_text(css(".banner p"), "holding 19 L.")
+
+  tab.click("Prop up a puddle")
+  expect tab.texts(css(".banner p"))[0].contains("holding 19 L.")
+  expect tab.has_text(css(".toast"), "No pole was found that helps. Try lowering a tie-down.")
+  expect tab.count(css("#pieces .pole")) == 1 and tab.stored(:local, "plan") == kept
+  expect tab.texts(css(".inspector h2")) == ["Tie-down B"]
+  expect tab.is_disabled("Undo") and tab.is_enabled("Redo")
+}
+
+test "the toolbar adds a pole even where none helps" {
+  tab = open_with(Plan { rig: oblong_rig() })
+  tab.click("Add a pole")
+  expect tab.is_focused(handle("Pole 2")) and tab.count(css(".toast")) == 0
 }
 
 test "finding dry spots moves only the threatened tables, as one step" {

@@ -22,6 +22,15 @@ pub fn two_puddle_rig() -> Rig {
   Rig { ties: spots[..].map(((x, y)) => tie(x, y, 220)), poles: [pole(1100, 750, 400)] }
 }
 
+// Twenty meters by ten. It holds 19 L near its low corner, and a pole there dams the way out.
+pub fn oblong_rig() -> Rig {
+  ties = [
+    tie(100, 250, 220), tie(1100, 250, 260), tie(2100, 250, 100),
+    tie(2100, 1250, 260), tie(1100, 1250, 260), tie(100, 1250, 220),
+  ]
+  Rig { ties, poles: [pole(2000, 450, 450)] }
+}
+
 // Sixteen tie-downs, 3 m high and 7 m from (1100, 750).
 pub fn round_rig() -> Rig {
   ties = List.filled_by(16, i => {
