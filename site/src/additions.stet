@@ -23,6 +23,12 @@ pub fn add_pole() {
   add(:pole(pitch.plan.rig.poles.size), placing.with_pole(pitch.plan, pitch.verdict?.survey))
 }
 
+pub fn prop_up_puddle() {
+  verdict = pitch.verdict else return
+  next = placing.with_prop(pitch.plan, verdict.survey) else return
+  add(:pole(pitch.plan.rig.poles.size), next)
+}
+
 pub fn add_table(kind: Kind) {
   add(:table(pitch.plan.tables.size), placing.with_table(pitch.plan, kind))
 }

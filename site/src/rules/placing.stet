@@ -36,7 +36,7 @@ pub fn longest_span(plan: Plan) -> Size {
 }
 
 // The pole goes under the puddle that holds most, or else near the middle of the tent.
-pub fn with_pole(take plan: Plan, survey: Survey?) -> Plan {
+pub fn with_pole(take plan: Plan, survey: read Survey?) -> Plan {
   require plan.rig.poles.size < rig.most_poles
 
   wanted = survey?.puddles.max_by(puddle => puddle.liters)?.deepest else plan.rig.middle().snapped()
@@ -55,11 +55,29 @@ pub fn with_pole(take plan: Plan, survey: Survey?) -> Plan {
   plan
 }
 
+// The plan with one more pole, if one is found that helps. `survey` is of the plan as it is.
+pub fn with_prop(take plan: Plan, survey: Survey) -> Plan? {
+  require plan.rig.poles.size < rig.most_poles
+
+  // The tent then has no puddle, or holds less water in all.
+  claim if result is some(next) {
+    survey_when_settled(next.rig, next.slope) is some(after)
+      and (after.puddles.is_empty() or after.liters() < survey.liters())
+  }
+
+  with_pole(plan, survey)
+}
+
 fn liters_held(pitched: Rig, slope: Slope) -> Int? {
+  survey_when_settled(pitched, slope)?.liters().ceil().to_int()
+}
+
+fn survey_when_settled(pitched: Rig, slope: Slope) -> Survey? {
+  claim if result is some(survey) { survey.fabric.rig == pitched and survey.slope == slope }
+
   var fabric = Fabric(pitched) catch _ { return none }
   fabric.relax(most_sweeps)
-  survey = try Survey.of(fabric, slope)
-  survey.puddles.sum(puddle => puddle.liters).ceil().to_int()
+  Survey.of(fabric, slope)
 }
 
 pub fn with_table(take plan: Plan, kind: Kind) -> Plan {

@@ -1,5 +1,5 @@
 import ./layouts { Layout }
-import ./samples { pole, settled, tie, two_puddle_rig }
+import ./samples { oblong_rig, pole, settled, tie, two_puddle_rig }
 
 fn survey_of(plan: Plan) -> Survey {
   Survey.of(settled(plan.rig), plan.slope) else panic("it has settled")
@@ -91,6 +91,26 @@ test "with no puddle to prop up, a new pole keeps a meter from the others" {
   plan = Layout.peaks.plan()
   added = with_pole(plan, survey_of(plan)).rig.poles[3]
   expect squared_distance(added.spot, plan.rig.poles[1].spot) == 100 * 100
+}
+
+test "propping up a puddle adds one pole and leaves less water, or else does nothing" (
+  lifts: [samples.Nudge; 6],
+  shift: samples.Corner,
+  tension: rig.Tension,
+  fall: samples.Nudge,
+) {
+  set_time_limit(2m)
+  var plan = Plan { rig: Rig { ..oblong_rig(), tension }, slope: Slope { to_right: fall / 2 } }
+  for i, lift in lifts { plan.rig.ties[i].height += 10 * lift }
+
+  plan.rig.poles = [pole(1900 + 25 * shift.right, 500 + 25 * shift.down, 450 + 25 * shift.lift)]
+  before = survey_of(plan)
+  if before.puddles.is_empty() { return }
+  var next = with_prop(plan, before) else return
+  after = survey_of(next)
+  expect after.puddles.is_empty()
+    or after.puddles.sum(puddle => puddle.liters) < before.puddles.sum(puddle => puddle.liters)
+  expect next.rig.poles.pop() is not none and next == plan
 }
 
 // A tent round three sides of a courtyard, which is open from this far down the plan.

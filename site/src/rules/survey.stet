@@ -135,6 +135,9 @@ pub fn Survey.of(fabric: Fabric, slope: Slope) -> Survey? {
   }
 }
 
+// All the water that the canopy holds when its puddles are full.
+pub fn Survey.liters(self) -> F64 { @puddles.sum(puddle => puddle.liters) }
+
 fn fates_of(fabric: Fabric, pools: [Pool], ends: [Size]) -> List<Fate> {
   ends.map(end => {
     if end >= fabric.mesh.cells.size { return Fate.outlet(drip_at(fabric, end, 0).outlet) }

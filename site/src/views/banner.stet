@@ -19,7 +19,7 @@ pub view Banner() {
 view Remedies(verdict: Verdict) {
   <div class="remedies">
     if not verdict.survey.puddles.is_empty() and additions.can_add_pole {
-      <button class="small" on.click={additions.add_pole()}>"Prop up a puddle"</button>
+      <button class="small" on.click={additions.prop_up_puddle()}>"Prop up a puddle"</button>
     }
     if verdict.flagged_count() > 0 {
       <button class="small" on.click={additions.move_flagged_tables()}>"Find dry spots"</button>
@@ -74,7 +74,7 @@ fn tables_sentence(verdict: Verdict) -> Text {
 fn puddles_sentence(verdict: Verdict) -> Text {
   puddles = verdict.survey.puddles
   if puddles.is_empty() { return "All the rain runs off." }
-  "Rain pools in {puddles.size.with_noun("puddle", "puddles")}, holding {words.liters(puddles.sum(puddle => puddle.liters))}."
+  "Rain pools in {puddles.size.with_noun("puddle", "puddles")}, holding {words.liters(verdict.survey.liters())}."
 }
 
 fn standing_sentence(verdict: Verdict) -> Text {
