@@ -15,7 +15,6 @@ The spec doesn't settle these.
 2. **Should a puddle overflow at every lip that's as low?** On a level square tent, all four edges are alike, but only one is shown pouring. Tables by the other three are still flagged, as near the edge. Showing each lip within a centimeter or so would mean dividing the flow.
 3. **Is a film of water a puddle?** Fabric that lies flat on level grass, or a dip 1 mm deep, is reported as a puddle of "under 1 L". A least depth would hide these, but a real puddle grows from one.
 4. **Should the browser keep more than one plan?** "Start from" and "Open a file" replace the plan in every tab. Only Undo brings it back, and only in that tab until it's reloaded. The page could ask first, or keep a plan for each lawn.
-5. **Should "Prop up a puddle" refuse when it can't help?** It always adds its best pole, and now and then that leaves a larger puddle elsewhere. The verdict says so, and it can be undone.
 
 ## Using it
 
@@ -41,6 +40,11 @@ The spec doesn't settle these.
 
 - *Proved:* A verdict is given just when the fabric was made for the plan's rigging, and every node is at rest. A fabric's mesh and forces are always those that the code works out for its own rigging, and the rain is traced on that fabric's heights plus the plan's slope. A hem is refused if any two stretches of it meet, other than neighbors. Once it has settled, it's at each tie-down's place and height, and neither the grass nor a pole comes through it, all to within 0.01 mm.
 - *Only tested:* That a node at rest is within 0.005 mm of where its forces balance, the forces themselves, and the arithmetic of the slope. Also which cells are on a pole, whether two stretches of hem meet, that sound rigging is accepted, and that its fabric does come to rest.
+
+**"Prop up a puddle" never leaves more water on the tent than there was.** It tries five heights of pole under the largest puddle. If none helps, it says so and changes nothing. The toolbar's "+ Pole" always adds one.
+
+- *Proved:* Any plan that it offers settles, and then has no puddle or holds less water in all.
+- *Only tested:* That it finds a pole, and that the pole is all that it changes.
 
 It's also proved that the list of supports is given each pole and tie-down with its own name, height and place, and that removing a piece leaves the other pieces as they were.
 

@@ -25,8 +25,11 @@ pub fn add_pole() {
 
 pub fn prop_up_puddle() {
   verdict = pitch.verdict else return
-  next = placing.with_prop(pitch.plan, verdict.survey) else return
-  add(:pole(pitch.plan.rig.poles.size), next)
+  if placing.with_prop(pitch.plan, verdict.survey) is some(next) {
+    add(:pole(pitch.plan.rig.poles.size), next)
+  } else {
+    toasts.show("No pole was found that helps. Try lowering a tie-down.", kind: :warning)
+  }
 }
 
 pub fn add_table(kind: Kind) {

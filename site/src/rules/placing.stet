@@ -35,28 +35,21 @@ pub fn longest_span(plan: Plan) -> Size {
   lengths.find(lengths.max() else 0) else 0
 }
 
-// The pole goes under the puddle that holds most, or else near the middle of the tent.
+// This always adds a pole, which is the shortest of those that leave the least water.
 pub fn with_pole(take plan: Plan, survey: read Survey?) -> Plan {
   require plan.rig.poles.size < rig.most_poles
 
-  wanted = survey?.puddles.max_by(puddle => puddle.liters)?.deepest else plan.rig.middle().snapped()
-  free = spots_by_distance(wanted).filter(spot => has_room_for_pole(plan, spot))
-  spot =
-    best_of(free, plan.rig, (mesh, spot) => mesh.cell_over(spot.point()) is not none) else wanted
-  headroom = survey?.fabric.headroom_at(spot.point()) else 200.0
-  choices = lifts.map(lift => {
-    height = pieces.nearest_height(headroom + lift).clamp(rig.shortest_pole, rig.tallest_pole)
-    Rig { ..plan.rig, poles: plan.rig.poles + [Pole { spot, height }] }
+  choices = poles_to_try(plan, survey).map(pole => with_added(plan.rig, pole))
+  held = choices.map(choice => {
+    survey_when_settled(choice, plan.slope).map(whole_liters) else Int.max_value()
   })
 
-  // This is the shortest of those that leave the least water.
-  held = choices.map(choice => liters_held(choice, plan.slope) else Int.max_value())
   plan.rig = choices[held.find(held.min() else 0) else 0]
   plan
 }
 
 // The plan with one more pole, if one is found that helps. `survey` is of the plan as it is.
-pub fn with_prop(take plan: Plan, survey: Survey) -> Plan? {
+pub fn with_prop(plan: Plan, survey: Survey) -> Plan? {
   require plan.rig.poles.size < rig.most_poles
 
   // The tent then has no puddle, or holds less water in all.
@@ -65,12 +58,35 @@ pub fn with_prop(take plan: Plan, survey: Survey) -> Plan? {
       and (after.puddles.is_empty() or after.liters() < survey.liters())
   }
 
-  with_pole(plan, survey)
+  var best: Plan? = none, least = Int.max_value()
+  for pole in poles_to_try(plan, survey) {
+    next = Plan { ..plan, rig: with_added(plan.rig, pole) }
+    after = survey_when_settled(next.rig, next.slope) else continue
+    helps = after.puddles.is_empty() or after.liters() < survey.liters()
+    if helps and whole_liters(after) < least { (best, least) = (next, whole_liters(after)) }
+  }
+
+  best
 }
 
-fn liters_held(pitched: Rig, slope: Slope) -> Int? {
-  survey_when_settled(pitched, slope)?.liters().ceil().to_int()
+// They stand under the puddle that holds most, or else near the middle of the tent. The shortest
+// is first.
+fn poles_to_try(plan: Plan, survey: read Survey?) -> List<Pole> {
+  wanted = survey?.puddles.max_by(puddle => puddle.liters)?.deepest else plan.rig.middle().snapped()
+  free = spots_by_distance(wanted).filter(spot => has_room_for_pole(plan, spot))
+  spot =
+    best_of(free, plan.rig, (mesh, spot) => mesh.cell_over(spot.point()) is not none) else wanted
+  headroom = survey?.fabric.headroom_at(spot.point()) else 200.0
+  lifts[..].map(lift => {
+    height = pieces.nearest_height(headroom + lift).clamp(rig.shortest_pole, rig.tallest_pole)
+    Pole { spot, height }
+  })
 }
+
+fn with_added(pitched: Rig, pole: Pole) -> Rig { Rig { ..pitched, poles: pitched.poles + [pole] } }
+
+// A taller pole isn't worth a fraction of a liter.
+fn whole_liters(survey: Survey) -> Int { survey.liters().ceil().to_int_clamped() }
 
 fn survey_when_settled(pitched: Rig, slope: Slope) -> Survey? {
   claim if result is some(survey) { survey.fabric.rig == pitched and survey.slope == slope }

@@ -93,6 +93,11 @@ test "with no puddle to prop up, a new pole keeps a meter from the others" {
   expect squared_distance(added.spot, plan.rig.poles[1].spot) == 100 * 100
 }
 
+test "where the toolbar's pole helps, propping up a puddle adds that same one" {
+  plan = each(Layout.garden.plan(), Plan { rig: two_puddle_rig() })
+  expect with_prop(plan, survey_of(plan)) == with_pole(plan, survey_of(plan))
+}
+
 test "propping up a puddle adds one pole and leaves less water, or else does nothing" (
   lifts: [samples.Nudge; 6],
   shift: samples.Corner,
@@ -106,7 +111,12 @@ test "propping up a puddle adds one pole and leaves less water, or else does not
   plan.rig.poles = [pole(1900 + 25 * shift.right, 500 + 25 * shift.down, 450 + 25 * shift.lift)]
   before = survey_of(plan)
   if before.puddles.is_empty() { return }
-  var next = with_prop(plan, before) else return
+  var next = with_prop(plan, before) else {
+    // It only gives up if the toolbar's pole wouldn't have helped either.
+    expect survey_of(with_pole(plan, before)).liters() >= before.liters()
+    return
+  }
+
   after = survey_of(next)
   expect after.puddles.is_empty()
     or after.puddles.sum(puddle => puddle.liters) < before.puddles.sum(puddle => puddle.liters)
