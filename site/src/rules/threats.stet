@@ -56,6 +56,13 @@ pub spec fn is_threatened(table: Table, survey: Survey, plan: Plan) -> Bool {
     or not is_sheltered(table, mesh, plan)
 }
 
+// There's room to stand under all the fabric that's over the table, and no pole stands on it.
+pub spec fn has_room(table: Table, fabric: Fabric, plan: Plan) -> Bool {
+  (every node, height in fabric.heights {
+    if is_over(table, fabric.mesh, node) { height >= F64(plan.standing_height) }
+  }) and every pole in plan.rig.poles { not furniture.is_under(table, pole.spot) }
+}
+
 // There's fabric over the table's middle, and all of the hem is beyond the wind's reach.
 spec fn is_sheltered(table: Table, mesh: Mesh, plan: Plan) -> Bool {
   mesh.cell_over(table.spot.point()) is not none

@@ -16,6 +16,9 @@ pub fn judge(fabric: Fabric, plan: Plan) -> Verdict? {
   claim if result is some(verdict) { verdict.survey.slope == plan.slope }
   claim if result is some(verdict) { judges_each_table(verdict, plan) }
   claim if result is some(verdict) { flags_every_wet_table(verdict, plan) }
+  claim if result is some(verdict) {
+    verdict.is_all_clear() == is_fit_to_use(plan, verdict.survey)
+  }
 
   if fabric.rig != plan.rig { return none }
   survey = try Survey.of(fabric, plan.slope)
@@ -44,6 +47,18 @@ spec fn flags_every_wet_table(verdict: Verdict, plan: Plan) -> Bool {
           not furniture.is_under(table, puddle.overflow.spot)
         })
   }
+}
+
+// There's no puddle, no table is threatened, and every table has room.
+spec fn is_fit_to_use(plan: Plan, survey: Survey) -> Bool {
+  survey.puddles.is_empty() and every table in plan.tables {
+    not threats.is_threatened(table, survey, plan) and threats.has_room(table, survey.fabric, plan)
+  }
+}
+
+// Only this makes the banner green.
+pub fn Verdict.is_all_clear(self) -> Bool {
+  @survey.puddles.is_empty() and @threats.all(threats => not threats.is_flagged())
 }
 
 pub fn Verdict.flagged_count(self) -> Size { @threats.count(threats => threats.is_flagged()) }

@@ -46,10 +46,10 @@ fn current_message() -> Message {
 }
 
 fn findings(verdict: Verdict) -> Message {
-  is_dry = verdict.flagged_count() == 0 and verdict.survey.puddles.is_empty()
+  is_clear = verdict.is_all_clear()
   Message {
-    tone: if is_dry { "good" } else { "bad" },
-    icon: if is_dry { icons.umbrella } else { icons.cloud_rain },
+    tone: if is_clear { "good" } else { "bad" },
+    icon: if is_clear { icons.umbrella } else { icons.cloud_rain },
     headline: tables_sentence(verdict),
     detail: "{puddles_sentence(verdict)} {standing_sentence(verdict)}",
   }
