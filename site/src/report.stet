@@ -6,12 +6,13 @@ import ./rules/pieces { Piece }
 import ./rules/plan { Plan }
 import ./rules/rig { tie_letter }
 import ./rules/survey { Survey }
+import ./rules/threats { Status }
 import ./rules/verdict { Verdict }
 import ./words
 
 // Lengths are in centimeters.
 pub data SupportRow { name: Text, height: Int, across: Int, down: Int, note: Text }
-pub data TableRow { number: Int, name: Text, is_flagged: Bool, note: Text, headroom: F64? }
+pub data TableRow { number: Int, name: Text, status: Status, note: Text, headroom: F64? }
 pub data RainRow { place: Text, cells: Int, note: Text }
 
 pub SupportRow is fields.Fields
@@ -57,7 +58,7 @@ pub fn tables(plan: Plan, verdict: Verdict) -> List<TableRow> {
   claim every i, row in result {
     i < verdict.threats.size
       and row.name == plan.tables[i].name
-      and row.is_flagged == verdict.threats[i].is_flagged()
+      and row.status == verdict.threats[i].status()
       and identical(row.headroom, verdict.threats[i].headroom)
       and row.note == words.threats(verdict.threats[i], plan).join(" ")
   }
@@ -65,7 +66,7 @@ pub fn tables(plan: Plan, verdict: Verdict) -> List<TableRow> {
   List.filled_by(plan.tables.size, i => TableRow {
     number: i,
     name: plan.tables[i].name,
-    is_flagged: verdict.threats[i].is_flagged(),
+    status: verdict.threats[i].status(),
     note: words.threats(verdict.threats[i], plan).join(" "),
     headroom: verdict.threats[i].headroom,
   })

@@ -127,6 +127,8 @@ pub fn threats(found: Threats, plan: Plan) -> List<Text> {
     sentences.push("Only {headroom(least)} of headroom.")
   }
 
+  for index in found.poles { sentences.push("Pole {index + 1} stands in it.") }
+
   sentences
 }
 

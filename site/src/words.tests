@@ -19,6 +19,7 @@ test "a table with every kind of threat gets a sentence for each" {
     cover: :uncovered,
     headroom: 179.9,
     is_low: true,
+    poles: [0, 2],
   }
 
   expect threats(found, Plan { rig: square_rig() }) == [
@@ -28,6 +29,8 @@ test "a table with every kind of threat gets a sentence for each" {
     "Under puddle 1.",
     "Under puddle 3.",
     "Only 1.7 m of headroom.",
+    "Pole 1 stands in it.",
+    "Pole 3 stands in it.",
   ]
 }
 

@@ -1,8 +1,10 @@
-// What threatens one table.
+// What threatens one table, and whether it has room.
+import fields
 import ./fabric { Fabric }
 import ./furniture { Table }
 import ./mesh { Mesh }
 import ./plan { Plan }
+import ./rig { Pole }
 import ./survey { Drip, Survey }
 import ./lawn
 
@@ -11,24 +13,35 @@ const margin = 13
 
 pub type Cover = covered | near_edge | uncovered
 
-// `puddles` has the index of each that hangs over the table. `headroom` is the least that there is
-// above it, unless there's no fabric there.
+// The verdict on one table, from best to worst.
+pub type Status = dry | no_room | threatened
+pub Status is fields.Fields
+
+// `puddles` has the index of each that hangs over the table, and `poles` of each that stands in it.
+// `headroom` is the least that there is above it, unless there's no fabric there.
 pub data Threats {
   drips: List<Drip>,
   puddles: List<Size>,
   cover: Cover,
   headroom: F64?,
   is_low: Bool,
+  poles: List<Size>,
 }
 
-// Low headroom is a nuisance, but doesn't get anything wet.
+// A lack of room doesn't get anything wet, so it's no threat.
 pub fn Threats.is_flagged(self) -> Bool {
   not @drips.is_empty() or not @puddles.is_empty() or @cover != :covered
+}
+
+pub fn Threats.status(self) -> Status {
+  if @is_flagged() { return :threatened }
+  if @is_low or not @poles.is_empty() { :no_room } else { :dry }
 }
 
 pub fn threats_to(table: Table, survey: Survey, plan: Plan) -> Threats {
   claim are_threats_to(result, table, survey, plan)
   claim result.is_flagged() == is_threatened(table, survey, plan)
+  claim is_status_of(result.status(), table, survey, plan)
   claim every drip in survey.drips {
     if furniture.is_under(table, drip.spot) { result.is_flagged() }
   }
@@ -42,6 +55,16 @@ pub fn threats_to(table: Table, survey: Survey, plan: Plan) -> Threats {
     cover: cover_of(table, survey.fabric.mesh, plan),
     headroom,
     is_low: headroom is some(least) and least < F64(plan.standing_height),
+    poles: poles_in(table, plan.rig.poles),
+  }
+}
+
+// A threat comes before a lack of room.
+pub spec fn is_status_of(status: Status, table: Table, survey: Survey, plan: Plan) -> Bool {
+  match status {
+    :threatened => is_threatened(table, survey, plan)
+    :no_room => not is_threatened(table, survey, plan) and not has_room(table, survey.fabric, plan)
+    :dry => not is_threatened(table, survey, plan) and has_room(table, survey.fabric, plan)
   }
 }
 
@@ -75,6 +98,14 @@ pub spec fn are_threats_to(found: Threats, table: Table, survey: Survey, plan: P
     and are_puddles_over(found.puddles, table, survey)
     and is_headroom_over(found.headroom, table, survey.fabric)
     and found.is_low == (found.headroom is some(least) and least < F64(plan.standing_height))
+    and are_poles_in(found.poles, table, plan.rig.poles)
+}
+
+// They're the poles whose spots are on the table, in order.
+spec fn are_poles_in(found: [Size], table: Table, poles: [Pole]) -> Bool {
+  (every index in found { index < poles.size })
+    and (every index, pole in poles { found.has(index) == furniture.is_under(table, pole.spot) })
+    and every i in 1..found.size { found[i - 1] < found[i] }
 }
 
 spec fn are_puddles_over(found: [Size], table: Table, survey: Survey) -> Bool {
@@ -151,6 +182,18 @@ fn puddles_among(cells: [Size], survey: Survey) -> List<Size> {
   var found = List<Size>()
   for index, puddle in survey.puddles {
     if puddle.nodes.any(cell => among.has(cell)) { found.push(index) }
+  }
+
+  found
+}
+
+fn poles_in(table: Table, poles: [Pole]) -> List<Size> {
+  claim are_poles_in(result, table, poles)
+  claim result.is_empty() == every pole in poles { not furniture.is_under(table, pole.spot) }
+
+  var found = List<Size>()
+  for index, pole in poles {
+    if table.is_near(pole.spot, 0) { found.push(index) }
   }
 
   found

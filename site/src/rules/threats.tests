@@ -2,7 +2,7 @@ import ./furniture { Kind }
 import ./lawn { Spot }
 import ./layouts { Layout }
 import ./rig { Rig }
-import ./samples { settled, square_rig, two_puddle_rig }
+import ./samples { pole, settled, square_rig, two_puddle_rig }
 
 fn threats_under(rig: Rig, kind: Kind, x: Int, y: Int, is_turned: Bool = false) -> Threats {
   survey = Survey.of(settled(rig), lawn.Slope {}) else panic("it has settled")
@@ -33,4 +33,13 @@ test "the cells over a table are those whose centers are within half a square of
   turned = cells_above(Table { ..buffet, is_turned: true }, mesh).map(node => mesh.cells[node])
   expect turned.size == 4 * 14 and turned.all(it => 38 <= it.column <= 41 and 21 <= it.row <= 34)
   expect cells_above(Table { ..buffet, spot: Spot { x: 999, y: 700 } }, mesh).size == 13 * 4
+}
+
+test "a pole on a table's very edge is in it, even if it's too short to hold anything up" {
+  // The buffet runs from 850 to 1150 across, and from 655 to 745 down.
+  poles = [pole(1150, 745, 150), pole(1151, 700, 150), pole(1000, 654, 150), pole(900, 700, 500)]
+  rig = square_rig(poles[..])
+  found = threats_under(rig, :buffet, 1000, 700)
+  expect settled(rig).contact_of(poles[0]) == :too_short
+  expect found.poles == [0, 3] and found.status() == :no_room and not found.is_low
 }

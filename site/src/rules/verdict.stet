@@ -25,11 +25,12 @@ pub fn judge(fabric: Fabric, plan: Plan) -> Verdict? {
   Verdict { threats: plan.tables.map(table => threats.threats_to(table, survey, plan)), survey }
 }
 
-// Each table gets its own threats, and is flagged just when it's threatened.
+// Each table gets its own threats and status, and is flagged just when it's threatened.
 spec fn judges_each_table(verdict: Verdict, plan: Plan) -> Bool {
   verdict.threats.size == plan.tables.size and every i, table in plan.tables {
     threats.are_threats_to(verdict.threats[i], table, verdict.survey, plan)
       and verdict.threats[i].is_flagged() == threats.is_threatened(table, verdict.survey, plan)
+      and threats.is_status_of(verdict.threats[i].status(), table, verdict.survey, plan)
   }
 }
 
@@ -58,7 +59,7 @@ spec fn is_fit_to_use(plan: Plan, survey: Survey) -> Bool {
 
 // Only this makes the banner green.
 pub fn Verdict.is_all_clear(self) -> Bool {
-  @survey.puddles.is_empty() and @threats.all(threats => not threats.is_flagged())
+  @survey.puddles.is_empty() and @threats.all(threats => threats.status() == :dry)
 }
 
 pub fn Verdict.flagged_count(self) -> Size { @threats.count(threats => threats.is_flagged()) }

@@ -2,7 +2,7 @@ import test_tabs { BrowserTab, css }
 import ../rules/lawn { Spot }
 import ../rules/layouts { Layout }
 import ../rules/plan { Plan }
-import ../steps { open_with }
+import ../steps { column_of, handle, open_with }
 
 with test_tabs
 
@@ -19,4 +19,41 @@ fn peaks_with_cake_at(x: Int, y: Int) -> Plan { moved(Layout.peaks.plan(), "Cake
 test "the banner isn't green with the cake under 1.2 m of headroom, or a pole through the buffet" {
   plan = each(peaks_with_cake_at(325, 425), moved(Layout.peaks.plan(), "Buffet", 1100, 750))
   expect not is_green(open_with(plan))
+}
+
+// The name, the verdict and the reasons in each row of the list of tables.
+fn rows(tab: BrowserTab) -> List<Text> {
+  (names, verdicts, notes) =
+    (column_of(tab, "tables", 1), column_of(tab, "tables", 2), column_of(tab, "tables", 3))
+  List.filled_by(names.size, i => "{names[i]}: {verdicts[i]}: {notes[i]}")
+}
+
+test "a table under low fabric has no room, and is listed before the dry ones" {
+  tab = open_with(peaks_with_cake_at(325, 425))
+  expect rows(tab)[..2]
+    == ["Cake: No room: Stays dry. Only 1.2 m of headroom.", "Buffet: Dry: Stays dry."]
+}
+
+test "a table with a pole in it has no room, and one beside a pole is dry" {
+  tab = open_with(peaks_with_cake_at(1675, 750))
+  expect rows(tab)[0] == "Cake: No room: Stays dry. Pole 3 stands in it."
+  tab.press_in(handle("Cake"), "right")
+  expect rows(tab)[3] == "Cake: Dry: Stays dry." and is_green(tab)
+}
+
+test "a table has room once its headroom is enough to stand in" {
+  tab = open_with(peaks_with_cake_at(1425, 400))
+  expect rows(tab)[0] == "Cake: No room: Stays dry. Only 1.9 m of headroom." and not is_green(tab)
+  tab.type("Room to stand", "190")
+  expect rows(tab)[3] == "Cake: Dry: Stays dry." and is_green(tab)
+}
+
+test "a threatened table stays so if it has no room, and is listed before those that only lack room" {
+  tab = open_with(moved(Layout.garden.plan(), "Table 2", 775, 775))
+  expect rows(tab)[..4] == [
+    "Buffet: Threatened: Splashed from edge F–G and tie-down G, 160 L an hour. Only 1.4 m of headroom.",
+    "Cake: Threatened: Under puddle 1.",
+    "Table 2: No room: Stays dry. Pole 1 stands in it.",
+    "Bar: Dry: Stays dry.",
+  ]
 }

@@ -63,7 +63,7 @@ view Tables(verdict: Verdict) {
   var query = whole_list
   live columns = [
     column("name", "Table"),
-    column("is_flagged", "Verdict"),
+    column("status", "Verdict"),
     column("note", "Why", sortable: false),
     column("headroom", "Headroom", numeric: true),
   ]
@@ -73,7 +73,7 @@ view Tables(verdict: Verdict) {
     row => "{row.number}",
     @columns,
     @query,
-    default_sort: "-is_flagged",
+    default_sort: "-status",
     on.query: @query = value,
   )
 
@@ -81,8 +81,11 @@ view Tables(verdict: Verdict) {
     view cell(row, field) {
       match field {
         "name" => <b>{row.name}</b>
-        "is_flagged" if row.is_flagged => <span class="badge danger">"Threatened"</span>
-        "is_flagged" => <span class="badge success">"Dry"</span>
+        "status" => match row.status {
+          :threatened => <span class="badge danger">"Threatened"</span>
+          :no_room => <span class="badge warning">"No room"</span>
+          :dry => <span class="badge success">"Dry"</span>
+        }
         "headroom" => if row.headroom is some(least) {
           "{words.headroom(least)}"
         } else {
