@@ -12,8 +12,8 @@
 .bad { --tone: var(--wet) }
 
 .banner > :global(svg) { flex: none; width: 1.9rem; height: 1.9rem; color: var(--tone) }
-h2 { font-size: 1.2rem; overflow-wrap: anywhere }
-h2, p { margin: 0; max-width: none }
+h2 { font-size: 1.2rem }
+h2, p { margin: 0; max-width: none; overflow-wrap: anywhere }
 
 [role="status"] { flex: 1; min-width: 0 }
 .remedies { display: grid; gap: 0.3rem }

@@ -2,6 +2,7 @@
 import icons { Icon }
 import ../additions
 import ../pitch
+import ../rules/threats { Status }
 import ../rules/verdict { Verdict }
 import ../words
 
@@ -46,29 +47,51 @@ fn current_message() -> Message {
 }
 
 fn findings(verdict: Verdict) -> Message {
-  is_clear = verdict.is_all_clear()
+  (threatened, cramped) = (names_of(:threatened, verdict), names_of(:no_room, verdict))
+  is_wet = not threatened.is_empty() or not verdict.survey.puddles.is_empty()
+  var details: List<Text> = [puddles_sentence(verdict), standing_sentence(verdict)]
+  if not threatened.is_empty() and not cramped.is_empty() {
+    details.insert(0, "{no_room_sentence(cramped)}.")
+  }
+
   Message {
-    tone: if is_clear { "good" } else { "bad" },
-    icon: if is_clear { icons.umbrella } else { icons.cloud_rain },
-    headline: tables_sentence(verdict),
-    detail: "{puddles_sentence(verdict)} {standing_sentence(verdict)}",
+    tone: if verdict.is_all_clear() { "good" } else { "bad" },
+    icon: if is_wet {
+      icons.cloud_rain
+    } else if cramped.is_empty() {
+      icons.umbrella
+    } else {
+      icons.triangle_alert
+    },
+    headline: tables_sentence(threatened, cramped, verdict),
+    detail: details.join(" "),
   }
 }
 
-fn tables_sentence(verdict: Verdict) -> Text {
+fn names_of(status: Status, verdict: Verdict) -> List<Text> {
   var names = List<Text>()
   for i, threats in verdict.threats {
-    if threats.is_flagged() { names.push(pitch.plan.tables[i].name) }
+    if threats.status() == status { names.push(pitch.plan.tables[i].name) }
   }
 
-  match names.size {
+  names
+}
+
+fn tables_sentence(threatened: [Text], cramped: [Text], verdict: Verdict) -> Text {
+  match threatened.size {
+    0 if cramped.size > 3 => "{cramped.size} of the {verdict.threats.size} tables have no room"
+    0 if not cramped.is_empty() => no_room_sentence(cramped)
     0 if verdict.threats.is_empty() => "There are no tables to keep dry yet"
     0 if verdict.survey.puddles.is_empty() => "Every table stays dry"
     0 => "No table is threatened, but the fabric holds water"
-    1 => "{names[0]} is threatened"
-    2 | 3 => "{words.list(names)} are threatened"
-    else => "{names.size} of the {verdict.threats.size} tables are threatened"
+    1 => "{threatened[0]} is threatened"
+    2 | 3 => "{words.list(threatened)} are threatened"
+    else => "{threatened.size} of the {verdict.threats.size} tables are threatened"
   }
+}
+
+fn no_room_sentence(names: [Text]) -> Text {
+  "{words.list(names)} {if names.size == 1 { "has" } else { "have" }} no room"
 }
 
 fn puddles_sentence(verdict: Verdict) -> Text {

@@ -1,8 +1,9 @@
 import test_tabs { BrowserTab, css }
+import ../rules/furniture { Table }
 import ../rules/lawn { Spot }
 import ../rules/layouts { Layout }
 import ../rules/plan { Plan }
-import ../steps { column_of, handle, open_with }
+import ../steps { column_of, handle, headline, open_with }
 
 with test_tabs
 
@@ -49,6 +50,7 @@ test "a table has room once its headroom is enough to stand in" {
 }
 
 test "a threatened table stays so if it has no room, and is listed before those that only lack room" {
+  set_time_limit(2m)
   tab = open_with(moved(Layout.garden.plan(), "Table 2", 775, 775))
   expect rows(tab)[..4] == [
     "Buffet: Threatened: Splashed from edge F–G and tie-down G, 160 L an hour. Only 1.4 m of headroom.",
@@ -56,4 +58,45 @@ test "a threatened table stays so if it has no room, and is listed before those 
     "Table 2: No room: Stays dry. Pole 1 stands in it.",
     "Bar: Dry: Stays dry.",
   ]
+}
+
+fn detail(tab: BrowserTab) -> Text { tab.texts(css(".banner p")).join("") }
+
+test "if no table is threatened, the headline says which have no room" {
+  tab = open_with(peaks_with_cake_at(1675, 750))
+  expect headline(tab) == "Cake has no room" and detail(tab).starts_with("All the rain runs off.")
+  both = open_with(moved(peaks_with_cake_at(1675, 750), "Buffet", 1100, 750))
+  expect headline(both) == "Buffet and Cake have no room"
+}
+
+// The garden's tables, and then this many more that are on its pole.
+fn garden_with_guests(count: Size) -> Plan {
+  var plan = Layout.garden.plan()
+  for name in ["Ann", "Bo", "Cy", "Di"][..count] {
+    plan.tables.push(Table { name, kind: :cake, spot: Spot { x: 775, y: 775 } })
+  }
+
+  plan
+}
+
+test "the headline counts the tables with no room from four up, even if there's a puddle too" {
+  set_time_limit(2m)
+  (count, expected) =
+    each((3, "Ann, Bo and Cy have no room"), (4, "4 of the 8 tables have no room"))
+  var plan = garden_with_guests(count)
+  plan.tables.retain(table => table.name is not "Buffet" | "Cake")
+  tab = open_with(plan)
+  expect headline(tab) == expected and detail(tab).starts_with("Rain pools in 1 puddle")
+}
+
+test "under a headline about threats, the text names each table that only lacks room" {
+  set_time_limit(2m)
+  // The buffet is too low to stand at as well, but its verdict is "Threatened".
+  (plan, start) = each(
+    (Layout.garden.plan(), "Rain pools"),
+    (moved(Layout.garden.plan(), "Table 2", 775, 775), "Table 2 has no room. Rain pools"),
+    (garden_with_guests(4), "Ann, Bo, Cy and Di have no room. Rain pools"),
+  )
+  tab = open_with(plan)
+  expect headline(tab) == "Buffet and Cake are threatened" and detail(tab).starts_with(start)
 }

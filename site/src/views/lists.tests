@@ -153,15 +153,15 @@ test "a buffet with only its end under the puddle is threatened, and has that en
   expect tab.is_visible("Fabric: firm. Lawn: level. Wind: breezy, which carries water 0.75 m.")
 }
 
-test "the banner is only green if there's no puddle and no table is threatened" {
-  (height, x) = (each(150, 500), each(1000, 2000))
+test "the banner is only green if there's no puddle, no table is threatened and each has room" {
+  (height, x) = (each(150, 500), each(1000, 1100, 2000))
   tab = open_with(Plan {
     rig: square_rig([pole(1000, 700, height)]),
     tables: [cake("Cake", x, 700)],
   })
 
-  is_dry = height == 500 and x == 1000
-  expect tab.count(css(if is_dry { ".banner.good" } else { ".banner.bad" })) == 1
+  is_clear = height == 500 and x == 1100
+  expect tab.count(css(if is_clear { ".banner.good" } else { ".banner.bad" })) == 1
 }
 
 test "a cake under the second puddle is threatened, and its headroom of 2.09 m is rounded down" {
