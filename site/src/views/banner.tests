@@ -91,6 +91,7 @@ test "the headline counts the tables with no room from four up, even if there's 
 
 test "under a headline about threats, the text names each table that only lacks room" {
   set_time_limit(2m)
+
   // The buffet is too low to stand at as well, but its verdict is "Threatened".
   (plan, start) = each(
     (Layout.garden.plan(), "Rain pools"),
@@ -99,4 +100,13 @@ test "under a headline about threats, the text names each table that only lacks 
   )
   tab = open_with(plan)
   expect headline(tab) == "Buffet and Cake are threatened" and detail(tab).starts_with(start)
+}
+
+test "on the plan, each verdict has a sign of its own, and not just a color" {
+  tab = open_with(moved(Layout.garden.plan(), "Table 2", 775, 775))
+  expect tab.texts(css("#pieces .cramped .name")) == ["Table 2"]
+  expect tab.texts(css("#pieces .cramped .alarm")) == ["×"]
+  expect tab.texts(css("#pieces .flagged .alarm")) == ["!", "!"]
+  expect tab.texts(css("#pieces .dry .name")) == ["Bar", "Table 1", "Table 3"]
+  expect tab.count(css("#pieces .dry .alarm")) == 0
 }

@@ -67,15 +67,15 @@ view Height(height: Int, is_above: Bool) {
 }
 
 view TableHandle(index: Size, table: Table) {
-  live threats = pitch.verdict?.threats.get(index)
-  live is_flagged = @threats is some(found) and found.is_flagged()
+  live status = pitch.verdict?.threats.get(index)?.status()
   live is_upright = table.half_depth() > table.half_width()
 
   <Handle
     piece={:table(index)}
     class="furniture"
-    class.flagged={@is_flagged}
-    class.dry={@threats is not none and not @is_flagged}
+    class.flagged={@status == :threatened}
+    class.cramped={@status == :no_room}
+    class.dry={@status == :dry}
   >
     <rect
       class="body"
@@ -86,10 +86,15 @@ view TableHandle(index: Size, table: Table) {
       rx={if table.kind.is_round { table.half_width() } else { 10 }}
     />
     <text class="name" transform="rotate({if @is_upright { -90 } else { 0 }})">{table.name}</text>
-    if @is_flagged {
+    if @status is some(:threatened | :no_room) {
       <g class="alarm" transform="translate({table.half_width() - 12} {12 - table.half_depth()})">
-        <circle r="24"/>
-        <text>"!"</text>
+        if @status == :threatened {
+          <circle r="24"/>
+          <text>"!"</text>
+        } else {
+          <path d="M0 -32L32 0L0 32L-32 0Z"/>
+          <text>"×"</text>
+        }
       </g>
     }
   </Handle>
