@@ -11,10 +11,9 @@ A web page that shows where the rain will pool on a stretch tent, where it will 
 
 The spec doesn't settle these.
 
-1. **Should a table that can't be used count as threatened?** One with 0.5 m of headroom, or with a pole through it, is listed as "Dry", and the banner can be green. Its row mentions the headroom, but not the pole. Either could be flagged instead.
-2. **Should a puddle overflow at every lip that's as low?** On a level square tent, all four edges are alike, but only one is shown pouring. Tables by the other three are still flagged, as near the edge. Showing each lip within a centimeter or so would mean dividing the flow.
-3. **Is a film of water a puddle?** Fabric that lies flat on level grass, or a dip 1 mm deep, is reported as a puddle of "under 1 L". A least depth would hide these, but a real puddle grows from one.
-4. **Should the browser keep more than one plan?** "Start from" and "Open a file" replace the plan in every tab. Only Undo brings it back, and only in that tab until it's reloaded. The page could ask first, or keep a plan for each lawn.
+1. **Should a puddle overflow at every lip that's as low?** On a level square tent, all four edges are alike, but only one is shown pouring. Tables by the other three are still flagged, as near the edge. Showing each lip within a centimeter or so would mean dividing the flow.
+2. **Is a film of water a puddle?** Fabric that lies flat on level grass, or a dip 1 mm deep, is reported as a puddle of "under 1 L". A least depth would hide these, but a real puddle grows from one.
+3. **Should the browser keep more than one plan?** "Start from" and "Open a file" replace the plan in every tab. Only Undo brings it back, and only in that tab until it's reloaded. The page could ask first, or keep a plan for each lawn.
 
 ## Using it
 
@@ -33,8 +32,13 @@ The spec doesn't settle these.
 
 **A table under a drip point is always flagged.**
 
-- *Proved:* There's a drip wherever the rain from a cell or the overflow from a puddle leaves the hem, and nowhere else. A table under one is flagged. More exactly, a table is flagged just when a drip or a knot of the hem is within the wind's reach of it, a puddle's cell is over it, or no cell is over its middle. A cell counts as over a table if its center is within 13 cm of it. Each table is told of just the puddles that are over it, and its headroom is that of the lowest cell over it. Its row in the list is given its own flag, headroom and reasons, and those include "Stays dry." just when it isn't flagged. A spot that's found for "Find dry spots" is never one where the table would be flagged.
-- *Only tested:* Where on the hem a puddle overflows, which is compared with a slow model. Also where a cell's center is, finding the cell over a table's middle, whether a flag is worded as near the edge or not under the canopy, and that a dry spot is found, has room to stand and is clear of other pieces.
+- *Proved:* There's a drip wherever the rain from a cell or the overflow from a puddle leaves the hem, and nowhere else. A table under one is flagged. More exactly, a table is flagged just when a drip or a knot of the hem is within the wind's reach of it, a puddle's cell is over it, or no cell is over its middle. A cell counts as over a table if its center is within 13 cm of it. Each table is told of just the puddles that are over it, and its headroom is that of the lowest cell over it. Its row in the list is given its own verdict, headroom and reasons, and those include "Stays dry." just when it isn't flagged.
+- *Only tested:* Where on the hem a puddle overflows, which is compared with a slow model. Also where a cell's center is, finding the cell over a table's middle, and whether a flag is worded as near the edge or not under the canopy.
+
+**The banner is never green while a table is threatened or has no room.** A table has no room if its headroom is less than "Room to stand", or a numbered pole's spot is on it, edge included, even if that pole is too short. Its verdict is then "No room", unless it's flagged, which is "Threatened". On the plan it has a dashed outline and a cross.
+
+- *Proved:* Each table is given just the verdict that those rules say, and is told of just the poles that stand in it, in order. A plan is all clear just when it has no puddle, no table is threatened and every table has room. A spot that's found for "Find dry spots" is always one where the table would be "Dry".
+- *Only tested:* That the banner is green just when the plan is all clear, the order of the list, and that "Find dry spots" finds a spot, keeps clear of other tables and moves no table that's "Dry".
 
 **An unsettled mesh gets no verdict.**
 
@@ -61,7 +65,7 @@ The shape is approximate, and hasn't been compared with a real tent.
 - A gap in the fabric that's narrower than a cell may be treated as closed.
 - Water falls off where it first reaches the hem, and doesn't cling and run along it. An outlet is the hem within 1.25 m of a tie-down, or the rest of a span.
 - Wind only widens the splash, by the same distance in every direction. The page says nothing about whether a tent is safe in wind.
-- Low headroom is noted beside a table, but doesn't count as a threat. Headroom is shown rounded down to 10 cm.
+- A lack of room isn't a threat, and a tie-down's edge pole doesn't take up room. Headroom is shown rounded down to 10 cm.
 - Tie-downs that are under a meter from their neighbors, or an edge that crosses itself, get no verdict.
 
 ## The code

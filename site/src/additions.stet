@@ -1,4 +1,4 @@
-// The changes that the page works out for a person: new pieces, and drier places for tables.
+// The changes that the page works out for a person: new pieces, and better places for tables.
 import widgets/toasts
 import ./editor
 import ./pitch
@@ -42,12 +42,12 @@ fn add(piece: Piece, take next: Plan) {
   Window.focus(piece.id())
 }
 
-pub fn move_flagged_tables() {
+pub fn find_dry_spots() {
   verdict = pitch.verdict else return
   var next = copy pitch.plan
   var stuck = List<Text>()
   for index, threats in verdict.threats {
-    if not threats.is_flagged() { continue }
+    if threats.status() == :dry { continue }
     if placing.dry_spot(next, index, verdict.survey) is some(spot) {
       next.tables[index].spot = spot
     } else {

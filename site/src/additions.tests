@@ -49,6 +49,22 @@ test "finding dry spots moves only the threatened tables, as one step" {
   expect headline(tab) == "Buffet and Cake are threatened" and tab.is_disabled("Undo")
 }
 
+test "finding dry spots moves a table that has no room, and no dry one" {
+  // The cake is under low fabric or on a pole. The buffet is dry, but nearer to a pole than any
+  // spot that would be found for it.
+  var plan = Layout.peaks.plan()
+  plan.tables[0].spot = Spot { x: 1100, y: 700 }
+  plan.tables[3].spot = each(Spot { x: 325, y: 425 }, Spot { x: 1675, y: 750 })
+  tab = open_with(plan)
+  expect headline(tab) == "Cake has no room"
+  tab.click("Find dry spots")
+  expect headline(tab) == "Every table stays dry" and tab.count(css(".banner.good")) == 1
+  expect plan.tables[..3].all(table => spot_of(tab, table.name) == "{table.spot.x} {table.spot.y}")
+  expect not tab.is_visible("Find dry spots")
+  tab.click("Undo")
+  expect headline(tab) == "Cake has no room" and tab.is_disabled("Undo")
+}
+
 test "the page says so if there's no dry spot" {
   set_time_limit(2m)
   tab = open_settled()

@@ -13,7 +13,7 @@ test "every pole of every layout holds up the fabric" {
 
 test "the first layout has something to put right, and the others are dry" {
   first = verdict_on(:garden)
-  expect first.survey.puddles.size == 1 and first.flagged_count() == 2
+  expect first.survey.puddles.size == 1 and first.threats.count(it => it.is_flagged()) == 2
   other = verdict_on(each(Layout.all[1..]))
-  expect other.survey.puddles.is_empty() and other.flagged_count() == 0
+  expect other.is_all_clear()
 }

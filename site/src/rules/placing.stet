@@ -1,4 +1,4 @@
-// Finding a good place for a new piece, or for a table that's getting wet.
+// Finding a good place for a new piece, or for a table that's wet or has no room.
 import ./fabric { Fabric, most_sweeps }
 import ./furniture { Kind, Table }
 import ./lawn { Slope, Spot }
@@ -6,7 +6,7 @@ import ./mesh { Mesh }
 import ./plan { Plan, most_tables }
 import ./rig { Pole, Rig, Tie }
 import ./survey { Survey }
-import ./threats { cover_of, is_threatened, threats_to }
+import ./threats { cover_of, is_status_of, threats_to }
 import ./pieces
 
 // The room that's left between two tables, and round a pole.
@@ -122,9 +122,9 @@ pub fn dry_spot(plan: Plan, index: Size, survey: Survey) -> Spot? {
     is_comfortable(Table { ..plan.tables[index], spot }, survey, plan)
   }
 
-  // A table is never sent to where it would get wet.
+  // A table is never sent to where it would get wet, or have no room.
   claim if result is some(spot) {
-    not is_threatened(Table { ..plan.tables[index], spot }, survey, plan)
+    is_status_of(:dry, Table { ..plan.tables[index], spot }, survey, plan)
   }
 
   table = plan.tables[index]
@@ -142,8 +142,7 @@ pub fn dry_spot(plan: Plan, index: Size, survey: Survey) -> Spot? {
 }
 
 fn is_comfortable(table: Table, survey: Survey, plan: Plan) -> Bool {
-  threats = threats_to(table, survey, plan)
-  not threats.is_flagged() and not threats.is_low
+  threats_to(table, survey, plan).status() == :dry
 }
 
 fn unused_name(plan: Plan, kind: Kind) -> Text {

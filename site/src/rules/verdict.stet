@@ -59,10 +59,10 @@ spec fn is_fit_to_use(plan: Plan, survey: Survey) -> Bool {
 
 // Only this makes the banner green.
 pub fn Verdict.is_all_clear(self) -> Bool {
-  @survey.puddles.is_empty() and @threats.all(threats => threats.status() == :dry)
+  @survey.puddles.is_empty() and @is_every_table_dry()
 }
 
-pub fn Verdict.flagged_count(self) -> Size { @threats.count(threats => threats.is_flagged()) }
+pub fn Verdict.is_every_table_dry(self) -> Bool { @threats.all(threats => threats.status() == :dry) }
 
 pub fn Verdict.standing_cells(self, standing_height: Int) -> Size {
   @survey.fabric.heights[..@survey.fates.size].count(height => height >= F64(standing_height))

@@ -22,8 +22,8 @@ view Remedies(verdict: Verdict) {
     if not verdict.survey.puddles.is_empty() and additions.can_add_pole {
       <button class="small" on.click={additions.prop_up_puddle()}>"Prop up a puddle"</button>
     }
-    if verdict.flagged_count() > 0 {
-      <button class="small" on.click={additions.move_flagged_tables()}>"Find dry spots"</button>
+    if not verdict.is_every_table_dry() {
+      <button class="small" on.click={additions.find_dry_spots()}>"Find dry spots"</button>
     }
   </div>
 }
