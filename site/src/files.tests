@@ -1,4 +1,4 @@
-import test_tabs { BrowserTab, css, open_blank_tab, open_tab }
+import test_tabs { BrowserTab, css, open_blank_tab, open_tab, role }
 import ./steps {
   handle, headline, height_slider, open_settled, point_at_lawn, select, spot_of, wait_for_verdict,
 }
@@ -13,6 +13,11 @@ fn nudge(tab: BrowserTab, name: Str) {
 fn choose_file(tab: BrowserTab, text: Str) {
   tab.add_file("lawn.json", "application/json", text.bytes)
   tab.type(css("input[type=file]"), "lawn.json")
+}
+
+fn start_from(tab: BrowserTab, layout: Str) {
+  tab.click("Start from a layout")
+  tab.click(role(:menuitem, layout))
 }
 
 test "a change is still there after a reload, and so is its undoing" {
@@ -135,4 +140,12 @@ test "whatever is put in any field is kept, even if the field is never left" {
     tab.focus(css(piece))
     expect entered != before and tab.value(field) == entered
   }
+}
+
+test "a named plan outlasts a slip on the menu of layouts, and a reload" {
+  tab = open_tab("/")
+  tab.type("Name of this plan", "Old Rectory")
+  start_from(tab, "Three peaks")
+  tab.reload()
+  expect tab.value("Name of this plan") == "Old Rectory"
 }
