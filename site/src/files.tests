@@ -1,4 +1,8 @@
+import json
 import test_tabs { BrowserTab, css, open_blank_tab, open_tab, role }
+import ./rules/layouts { Layout }
+import ./rules/plan { Plan }
+import ./rules/samples
 import ./steps {
   handle, headline, height_slider, open_settled, point_at_lawn, select, spot_of, wait_for_verdict,
 }
@@ -148,4 +152,38 @@ test "a named plan outlasts a slip on the menu of layouts, and a reload" {
   start_from(tab, "Three peaks")
   tab.reload()
   expect tab.value("Name of this plan") == "Old Rectory"
+}
+
+// A layout, with one small change to each part of it in turn.
+fn least_work_on(layout: Layout) -> List<Plan> {
+  var plans = List.filled(10, layout.plan())
+  plans[0].title = ""
+  plans[1].rig.ties[0].height -= 5
+  plans[2].rig.poles.push(samples.pole(1000, 700, 150))
+  plans[3].rig.tension = :slack
+  plans[4].tables[0].is_turned = true
+  plans[5].tables.clear()
+  plans[6].slope.to_right = 1
+  plans[7].rain = :drizzle
+  plans[8].wind = :still
+  plans[9].standing_height = 190
+  plans
+}
+
+test "however little work a plan has in it, no layout or file replaces it unasked" {
+  set_time_limit(3m)
+  layout = each(Layout.all)
+  tab = open_tab("/")
+  for i, plan in least_work_on(layout) {
+    tab.store(:local, "plan", json.encode(plan))
+    if (i + Int(layout)) % 2 == 0 {
+      start_from(tab, Layout.all[i % 4].label)
+    } else {
+      choose_file(tab, json.encode(Layout.all[i % 4].plan()))
+    }
+
+    expect tab.stored(:local, "plan") == json.encode(plan)
+    expect tab.is_visible(css("dialog"))
+    tab.press("escape")
+  }
 }
