@@ -13,7 +13,6 @@ The spec doesn't settle these.
 
 1. **Should a puddle overflow at every lip that's as low?** On a level square tent, all four edges are alike, but only one is shown pouring. Tables by the other three are still flagged, as near the edge. Showing each lip within a centimeter or so would mean dividing the flow.
 2. **Is a film of water a puddle?** Fabric that lies flat on level grass, or a dip 1 mm deep, is reported as a puddle of "under 1 L". A least depth would hide these, but a real puddle grows from one.
-3. **Should the browser keep more than one plan?** "Start from" and "Open a file" replace the plan in every tab. Only Undo brings it back, and only in that tab until it's reloaded. The page could ask first, or keep a plan for each lawn.
 
 ## Using it
 
@@ -21,6 +20,7 @@ The spec doesn't settle these.
 - **Look** at the rain, the headroom or the catchments. Hatching marks where it's too low to stand. To follow one raindrop, point at the fabric, or Tab to the lawn and use the arrow keys.
 - **Put it right** by hand, or with "Prop up a puddle" and "Find dry spots". Any change can be undone.
 - **Take it with you.** The lists below the plan give each pole's height, each table's verdict and where all the rain goes, and they print with the drawings. The plan is kept in the browser as you work, and can be saved as a file.
+- **Start again** from a layout or a file. The browser keeps one plan, which all its tabs share, so the page first asks and offers to save the old one. It doesn't ask if that's exactly a ready-made layout.
 
 ## The rules
 

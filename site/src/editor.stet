@@ -2,6 +2,7 @@
 import extra/undo
 import ./pitch
 import ./rules/lawn { Point }
+import ./rules/layouts
 import ./rules/pieces { Piece }
 import ./rules/plan { Plan }
 
@@ -10,6 +11,9 @@ var selection: Piece? = none
 
 // The plan from before a change that's still under way, such as a drag.
 var before: Plan? = none
+
+// A plan that will replace this one, if the person agrees.
+var replacement: Plan? = none
 
 // A piece that's being dragged. `grabbed_at` is where in its drawing the pointer went down,
 // `window_y` is how far down the window that was, and `start` is the plan at that moment.
@@ -24,6 +28,7 @@ pub live selected = if @selection is some(piece) and piece.is_in(pitch.plan) {
 }
 
 pub live is_changing = @grip is not none or @before is not none
+pub live is_asking_to_replace = @replacement is not none
 pub live can_undo = @history.can_undo()
 pub live can_redo = @history.can_redo()
 
@@ -68,8 +73,18 @@ pub fn change(take next: Plan) {
   finish()
 }
 
-// Replaces the whole plan, which can be undone like any other change.
+// Only one plan is kept, and Undo doesn't outlast a reload. So this asks before it replaces the
+// whole plan, unless there's no work in that to lose.
 pub fn start_over(take next: Plan) {
+  @replacement = next
+  if layouts.is_ready_made(pitch.plan) { replace_plan() }
+}
+
+pub fn keep_plan() { @replacement = none }
+
+// This can be undone like any other change.
+pub fn replace_plan() {
+  next = @replacement.take() else return
   finish()
   select(none)
   @before = pitch.plan

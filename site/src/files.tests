@@ -58,6 +58,7 @@ test "a plan that's saved as a file opens again" {
   expect file.name == "Old Rectory.json"
   tab.click("Start from a layout")
   tab.click("Drinks sail")
+  tab.click("Replace")
   choose_file(tab, file.text())
   expect spot_of(tab, "Cake") == "1600 775" and tab.value("Name of this plan") == "Old Rectory"
 }
@@ -186,4 +187,91 @@ test "however little work a plan has in it, no layout or file replaces it unaske
     expect tab.is_visible(css("dialog"))
     tab.press("escape")
   }
+}
+
+fn question(tab: BrowserTab) -> Text { tab.texts(css("dialog h2")).join("") }
+
+test "a ready-made layout is replaced with no question, even if it was changed and changed back" {
+  tab = open_tab("/")
+  for layout in Layout.all.reversed() {
+    nudge(tab, "Cake")
+    tab.press("left")
+    start_from(tab, layout.label)
+    expect question(tab) == "" and tab.value("Name of this plan") == layout.label
+  }
+
+  choose_file(tab, json.encode(Plan { ..Layout.sail.plan(), title: "Old Rectory" }))
+  expect question(tab) == "" and tab.value("Name of this plan") == "Old Rectory"
+}
+
+test "a named plan can be kept, or saved as a file and replaced, and Undo brings it back" {
+  old_rectory = Plan { ..Layout.peaks.plan(), title: "Old Rectory" }
+  tab = open_tab("/")
+  start_from(tab, "Three peaks")
+  tab.type("Name of this plan", "Old Rectory")
+  tab.reload()
+  start_from(tab, "Drinks sail")
+  expect question(tab) == "Replace “Old Rectory”?"
+  expect tab.texts(css("dialog button")) == ["Save as a file and replace", "Replace", "Cancel"]
+  tab.click("Cancel")
+  tab.reload()
+  expect tab.value("Name of this plan") == "Old Rectory"
+
+  start_from(tab, "Drinks sail")
+  tab.click("Save as a file and replace")
+  [file] = tab.downloads() else panic("there should be one download")
+  expect file.name == "Old Rectory.json" and json.try_decode<Plan>(file.text()) == old_rectory
+  expect question(tab) == "" and tab.stored(:local, "plan") == json.encode(Layout.sail.plan())
+  tab.click("Undo")
+  expect tab.stored(:local, "plan") == json.encode(old_rectory) and tab.is_disabled("Undo")
+}
+
+test "Cancel and Escape change nothing, and the same file can then be opened after all" {
+  sail = json.encode(Layout.sail.plan())
+  tab = open_tab("/")
+  tab.type("Name of this plan", " ")
+  nudge(tab, "Cake")
+  tab.press("ctrl+z")
+  kept = tab.stored(:local, "plan")
+  choose_file(tab, sail)
+  expect question(tab) == "Replace your unnamed plan?" and tab.is_focused("Cancel")
+  tab.press("ctrl+z")
+  if each(true, false) { tab.click("Cancel") } else { tab.press("escape") }
+  expect question(tab) == "" and tab.stored(:local, "plan") == kept
+  expect tab.texts(css(".inspector h2")) == ["Cake"] and tab.is_enabled("Redo")
+
+  choose_file(tab, sail)
+  tab.click("Replace")
+  expect tab.stored(:local, "plan") == sail and tab.downloads().is_empty()
+}
+
+test "a file that isn't a plan is refused with no question, even if there's work to lose" {
+  tab = open_tab("/")
+  tab.type("Name of this plan", "Old Rectory")
+  choose_file(tab, "guest list")
+  expect tab.has_text(css(".toast"), "That file isn't a plan") and question(tab) == ""
+}
+
+test "if another tab changes the plan meanwhile, the question and the file are about its work" {
+  tab = open_tab("/")
+  tab.type("Name of this plan", "Old Rectory")
+  start_from(tab, "Drinks sail")
+  open_tab("/").type("Name of this plan", "New Rectory")
+  expect question(tab) == "Replace “New Rectory”?"
+  tab.click("Save as a file and replace")
+  expect tab.downloads().map(file => file.name) == ["New Rectory.json"]
+}
+
+test "the question fits a phone, and gives the focus back to the menu's button" {
+  tab = open_tab("/")
+  tab.resize(360, 740)
+  tab.type("Name of this plan", "W".repeat(60))
+  start_from(tab, "Drinks sail")
+  for box in tab.bounding_boxes(css("dialog :is(h2, button)")) {
+    expect box.x >= 0.0 and box.x + box.width <= 360.0
+  }
+
+  expect not tab.overflows_horizontally(css("dialog"))
+  tab.press("escape")
+  expect tab.is_focused("Start from a layout")
 }

@@ -20,6 +20,8 @@ pub fn Layout.plan(self) -> Plan {
   }
 }
 
+pub fn is_ready_made(plan: Plan) -> Bool { Layout.all.any(layout => layout.plan() == plan) }
+
 // The first screen shows this one, so it has a puddle and a wet buffet to put right.
 fn garden() -> Plan {
   ties = [

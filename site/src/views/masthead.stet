@@ -63,11 +63,34 @@ pub view Masthead() {
       <Tool label="Help" icon={icons.circle_question_mark} on.click={@is_helping = true}/>
     </div>
     if @is_helping { <Help on.close={@is_helping = false}/> }
+    if editor.is_asking_to_replace { <ReplaceQuestion/> }
   </header>
 }
 
 view Tool(label: Str, icon: icons.Drawing, ...button) {
   <button class="ghost icon" aria-label={label} data-tip={label} ...><Icon name={icon}/></button>
+}
+
+view ReplaceQuestion() {
+  live title = pitch.plan.title.trim()
+
+  <dialog.AlertDialog class="question" aria-labelledby="question" on.close={editor.keep_plan()}>
+    <h2 id="question">if @title.is_empty() { "Replace your unnamed plan?" } else { "Replace “{@title}”?" }</h2>
+    <p>"This browser keeps only one plan. Undo can bring this one back, but not after a reload."</p>
+    <footer>
+      <button
+        class="primary"
+        on.click={
+          files.download()
+          editor.replace_plan()
+        }
+      >
+        "Save as a file and replace"
+      </button>
+      <button on.click={editor.replace_plan()}>"Replace"</button>
+      <button autofocus on.click={editor.keep_plan()}>"Cancel"</button>
+    </footer>
+  </dialog.AlertDialog>
 }
 
 view Help(on.close) {
