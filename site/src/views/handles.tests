@@ -1,7 +1,11 @@
-import test_tabs { BoundingBox, BrowserTab, css }
+import json
+import test_tabs { BoundingBox, BrowserTab, css, open_tab }
 import ../rules/lawn { Spot }
 import ../rules/layouts { Layout }
-import ../steps { boxes_of, open_with }
+import ../rules/plan { Plan }
+import ../rules/rig { Rig }
+import ../rules/samples { pole, tie }
+import ../steps { boxes_of, distance, open_with }
 
 with test_tabs
 
@@ -23,4 +27,39 @@ test "a tie-down at each edge of the lawn can be read whole, on the screen and o
   tab.resize(700, 1000)
   tab.set_printing(true)
   expect cut_off(tab) == []
+}
+
+// The corners and the middles of the sides of a ring that's this far inside the lawn's edge.
+// They're out of order, so that there's no fabric to wait for.
+fn ring(inset: Int) -> List<(Int, Int)> {
+  (left, top, right, bottom) = (inset, inset, 2200 - inset, 1500 - inset)
+  [
+    (left, top), (right, bottom), (right, top), (left, bottom),
+    (1100, top), (1100, bottom), (left, 750), (right, 750),
+  ]
+}
+
+test "every support's marker and height show whole, however near an edge or a corner it stands" {
+  set_time_limit(3m)
+  (width, is_printing) = each((1280, false), (360, false), (700, true))
+  tab = open_tab("/")
+  tab.resize(width, 1000)
+  tab.set_printing(is_printing)
+  for inset in 0..=200 by 25 {
+    spots = ring(inset)
+    rig = Rig {
+      ties: spots.map(((x, y)) => tie(x, y, 400)),
+      poles: spots.map(((x, y)) => pole(x, y, 600)),
+    }
+
+    tab.store(:local, "plan", json.encode(Plan { rig }))
+    expect cut_off(tab) == []
+
+    // A marker doesn't hide its own height, and only leaves its spot if it has to.
+    (markers, heights) = (boxes_of(tab, "#pieces .body"), boxes_of(tab, "#pieces .height"))
+    for i, (x, y) in spots + spots {
+      expect not markers[i].overlaps(heights[i])
+      expect distance(markers[i], F64(x), F64(y)) < if inset < 75 { markers[i].width } else { 1.0 }
+    }
+  }
 }
