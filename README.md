@@ -66,6 +66,7 @@ The shape is approximate, and hasn't been compared with a real tent.
 - Water falls off where it first reaches the hem, and doesn't cling and run along it. An outlet is the hem within 1.25 m of a tie-down, or the rest of a span.
 - Wind only widens the splash, by the same distance in every direction. The page says nothing about whether a tent is safe in wind.
 - A lack of room isn't a threat, and a tie-down's edge pole doesn't take up room. Headroom is shown rounded down to 10 cm.
+- At the lawn's edge, a support's marker and height are drawn just far enough in to show whole. Pieces that stand close together can still overlap on the plan, and the list has every height.
 - Tie-downs that are under a meter from their neighbors, or an edge that crosses itself, get no verdict.
 
 ## The code

@@ -12,6 +12,20 @@ text { text-anchor: middle; dominant-baseline: central; font-weight: 700; pointe
 .pole .body { fill: var(--pole) }
 .pole.idle .body { fill: #8b8b8b; stroke-dasharray: 12 8 }
 
+/* Near an edge of the lawn, each part of a support moves in just far enough to show whole. The
+   handle says where those edges are, measured from its own spot. */
+:is(.tie, .pole) > * {
+  --zoom: 1;
+  --half-width: 41px;
+  --reach-x: calc(var(--half-width) * var(--zoom));
+  --reach-y: calc(41px * var(--zoom));
+  scale: var(--zoom);
+  translate:
+    clamp(var(--left) + var(--reach-x), 0px, var(--right) - var(--reach-x))
+    clamp(var(--top) + var(--reach-y), 0px, var(--bottom) - var(--reach-y));
+}
+:is(.tie, .pole) > .height { --half-width: 68px }
+
 .furniture .body { fill: #fff; fill-opacity: 0.85; stroke: #8b8b8b }
 .furniture.dry .body { stroke: #257a43 }
 .furniture.flagged .body { fill: #ffe3df; stroke: #c92f25; stroke-width: 9 }
@@ -26,6 +40,7 @@ text { text-anchor: middle; dominant-baseline: central; font-weight: 700; pointe
 
 /* On a phone the whole lawn is a few inches wide, so the rigging is drawn larger. */
 @media screen and (max-width: 36rem) {
-  :is(.tie, .pole) > *, .alarm > * { scale: 1.6 }
+  :is(.tie, .pole) > * { --zoom: 1.6 }
+  .alarm > * { scale: 1.6 }
   .name { font-size: 44px }
 }

@@ -8,6 +8,9 @@ import ../rules/pieces { Piece }
 import ../rules/rig { Pole, Tie }
 import ../words
 
+// How far a support's height reaches above or below it on a phone, where it's drawn largest.
+const label_room = 150
+
 pub view Handles() {
   for i, table in pitch.plan.tables key i { <TableHandle index={i} table={table}/> }
   for i, tie in pitch.plan.rig.ties key i { <TieHandle index={i} tie={tie}/> }
@@ -26,6 +29,10 @@ view Handle(piece: Piece, children: view(), ...g) {
     aria-label={piece.name_in(pitch.plan)}
     aria-pressed={editor.selected == piece}
     transform="translate({spot.x} {spot.y})"
+    style.--left="{-spot.x}px"
+    style.--right="{lawn.width - spot.x}px"
+    style.--top="{-spot.y}px"
+    style.--bottom="{lawn.depth - spot.y}px"
     on.focus={editor.select(piece)}
     on.pointerdown={editor.select(piece)}
     on.pointermove={}
@@ -53,12 +60,14 @@ view PoleHandle(index: Size, pole: Pole) {
     <circle class="touch" r="70"/>
     <circle class="body" r="34"/>
     <text class="mark">"{index + 1}"</text>
-    <Height height={pole.height} is_above={pole.spot.y > lawn.depth - 100}/>
+    <Height height={pole.height} is_above={pole.spot.y > lawn.depth - label_room}/>
   </Handle>
 }
 
 // A tie-down's label goes on the side that's away from the tent, if it fits there.
-fn is_label_above(y: Int) -> Bool { 100 <= y < lawn.depth / 2 or y > lawn.depth - 100 }
+fn is_label_above(y: Int) -> Bool {
+  label_room <= y < lawn.depth / 2 or y > lawn.depth - label_room
+}
 
 view Height(height: Int, is_above: Bool) {
   <text class="height" y={if is_above { -62 } else { 66 }}>
