@@ -192,3 +192,16 @@ test "nothing is cut off the printout, even with the longest names" {
   expect not tab.is_visible(css("input, textarea")) and not tab.overflows_horizontally(css("html"))
   for box in tab.bounding_boxes(css("h1, h2, p, td")) { expect box.x + box.width <= 700.0 }
 }
+
+// What the lists of tables and of rain say in place of their rows.
+fn excuses(tab: BrowserTab) -> List<Text> {
+  tab.texts(css(":is(.list-of-tables, .list-of-rain) > h2 + p"))
+}
+
+test "if the edge crosses itself, the lists of tables and of rain say so, and give no verdict" {
+  ties = [tie(250, 225), tie(1950, 1300), tie(1950, 225), tie(275, 1275)]
+  tab = open_with(Plan { ..Layout.garden.plan(), rig: Rig { ties } })
+  reason = "The fabric's edge crosses itself. Drag the tie-downs apart."
+  expect excuses(tab) == [reason, reason]
+  expect column_of(tab, "tables", 1).is_empty() and column_of(tab, "rain", 1).is_empty()
+}
