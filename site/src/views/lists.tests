@@ -1,3 +1,4 @@
+import json
 import test_tabs { BrowserTab, css, open_tab }
 import ../rules/furniture { Table }
 import ../rules/lawn { Slope, Spot }
@@ -204,4 +205,28 @@ test "if the edge crosses itself, the lists of tables and of rain say so, and gi
   reason = "The fabric's edge crosses itself. Drag the tie-downs apart."
   expect excuses(tab) == [reason, reason]
   expect column_of(tab, "tables", 1).is_empty() and column_of(tab, "rain", 1).is_empty()
+}
+
+test "the lists only say to wait while the banner does, and otherwise give the banner's reason" {
+  tab = open_tab("/")
+  waiting = "There's no verdict until the fabric has settled."
+  expect headline(tab) == "No verdict yet" and excuses(tab) == [waiting, waiting]
+
+  // Each tie-down in turn is put beside the next one, and then beyond the far side of the tent.
+  for i, corner in square_rig().ties {
+    (next, opposite) = (square_rig().ties[(i + 1) % 4].spot, square_rig().ties[(i + 2) % 4].spot)
+    beyond = Spot {
+      x: opposite.x + (next.x - corner.spot.x) / 4,
+      y: opposite.y + (next.y - corner.spot.y) / 8,
+    }
+
+    for spot in [Spot { ..next, x: next.x + 25 }, beyond] {
+      var rig = square_rig()
+      rig.ties[i].spot = spot
+      tab.store(:local, "plan", json.encode(Plan { rig }))
+      reason = tab.texts(css(".banner p")).join("")
+      expect headline(tab) == "No verdict: this can't be pitched"
+        and excuses(tab) == [reason, reason]
+    }
+  }
 }
