@@ -8,6 +8,7 @@ import ./rules/layouts { Layout }
 import ./rules/plan { Plan }
 import ./rules/rig { Rig }
 import ./rules/verdict as verdicts
+import ./words
 
 pub type Canopy = pitched(Fabric) | tangled(Tangle)
 
@@ -25,6 +26,13 @@ var sweeps_per_frame = sweeps_to_watch
 
 pub live verdict = if @canopy is :pitched(fabric) { verdicts.judge(fabric, @plan) } else { none }
 pub live is_relaxing = @canopy is :pitched(fabric) and fabric.is_relaxing()
+
+// Why there will be no verdict until the rigging is changed, if that's so.
+pub live obstacle: Text? = match @canopy {
+  :tangled(tangle) => words.tangle(tangle)
+  :pitched(_) if @is_relaxing or @verdict is not none => none
+  :pitched(_) => "The fabric didn't settle. Try moving a pole or a tie-down."
+}
 
 pub fn show(take next: Plan) {
   if next.rig != @plan.rig {

@@ -32,17 +32,17 @@ data Message { tone: Literal, icon: icons.Drawing, headline: Text, detail: Text 
 
 fn current_message() -> Message {
   if pitch.verdict is some(verdict) { return findings(verdict) }
-  (headline, detail) = match pitch.canopy {
-    :tangled(tangle) => ("No verdict: this can't be pitched", words.tangle(tangle))
-    :pitched(_) if pitch.is_relaxing => ("No verdict yet", "The fabric is still settling.")
-    :pitched(_) => ("No verdict", "The fabric didn't settle. Try moving a pole or a tie-down.")
+  headline = match pitch.canopy {
+    :tangled(_) => "No verdict: this can't be pitched"
+    :pitched(_) if pitch.is_relaxing => "No verdict yet"
+    :pitched(_) => "No verdict"
   }
 
   Message {
     tone: "unknown",
     icon: if pitch.is_relaxing { icons.hourglass } else { icons.unlink },
     headline,
-    detail,
+    detail: pitch.obstacle else "The fabric is still settling.",
   }
 }
 

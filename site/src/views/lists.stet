@@ -28,7 +28,7 @@ pub view Lists() {
 }
 
 view Withheld() {
-  <p class="footnote">"There's no verdict until the fabric has settled."</p>
+  <p class="footnote">{pitch.obstacle else "There's no verdict until the fabric has settled."}</p>
 }
 
 view Supports() {
