@@ -7,13 +7,6 @@ A web page that shows where the rain will pool on a stretch tent, where it will 
     stet prove          # proves the claims
     stet release        # writes the site to site/dist
 
-## Questions for the owner
-
-The spec doesn't settle these.
-
-1. **Should a puddle overflow at every lip that's as low?** On a level square tent, all four edges are alike, but only one is shown pouring. Tables by the other three are still flagged, as near the edge. Showing each lip within a centimeter or so would mean dividing the flow.
-2. **Is a film of water a puddle?** Fabric that lies flat on level grass, or a dip 1 mm deep, is reported as a puddle of "under 1 L". A least depth would hide these, but a real puddle grows from one.
-
 ## Using it
 
 - **Drag** the lettered tie-downs, the numbered poles and the tables across the lawn. Set a height with the slider, or by dragging a marker in the side view. Help lists the keys.
@@ -48,11 +41,11 @@ The spec doesn't settle these.
 **"Prop up a puddle" never leaves more water on the tent than there was.** It tries five heights of pole under the largest puddle. If none helps, it says so and changes nothing. The toolbar's "+ Pole" always adds one.
 
 - *Proved:* Any plan that it offers settles, and then has no puddle or holds less water in all.
-- *Only tested:* That it finds a pole, and that the pole is all that it changes.
+- *Only tested:* That it finds a pole, that the pole is all that it changes, and how the liters are worked out and added up.
 
 It's also proved that the list of supports is given each pole and tie-down with its own name, height and place, and that removing a piece leaves the other pieces as they were.
 
-The proofs are about calls that return. None covers how a figure is rounded or worded, what the views draw, or that the page passes the plan that's on the screen. Page tests read back the lists, the verdict and the drawings, and compare a round canopy's sag and its puddle with the textbook's.
+The proofs are about calls that return. None covers how a figure is rounded or worded, what the views draw, or that the page passes the plan that's on the screen. Page tests read back the lists, the verdict and the drawings, check that no plan with work in it is replaced unasked, and compare a round canopy's sag and its puddle with the textbook's.
 
 ## What it assumes
 
@@ -61,13 +54,14 @@ The shape is approximate, and hasn't been compared with a real tent.
 - The lawn is 22 m by 15 m, and may slope by up to 10% each way. The mesh's cells are 25 cm squares, and pieces snap to their corners. A plan has 3 to 16 tie-downs, and up to 12 poles and 40 tables.
 - The fabric has one tension all over, and sags under its own wet weight. Its hem is a rope that curves in by 6% of each span. A pole can only push, so one that's too short does nothing.
 - Standing water's weight is left out. A real puddle stretches the fabric and grows, so treat any puddle as a fault.
-- A puddle overflows at one place, which is its lowest lip, even if another is nearly as low.
+- A puddle overflows at one place, which is its lowest lip, even if another is as low. So on a level square tent, only one of the four edges is shown pouring.
+- There's no least depth for a puddle, since a real one grows from a film. Fabric that lies flat on level grass, or a dip 1 mm deep, is a puddle of "under 1 L".
 - A gap in the fabric that's narrower than a cell may be treated as closed.
 - Water falls off where it first reaches the hem, and doesn't cling and run along it. An outlet is the hem within 1.25 m of a tie-down, or the rest of a span.
 - Wind only widens the splash, by the same distance in every direction. The page says nothing about whether a tent is safe in wind.
 - A lack of room isn't a threat, and a tie-down's edge pole doesn't take up room. Headroom is shown rounded down to 10 cm.
 - At the lawn's edge, a support's marker and height are drawn just far enough in to show whole. Pieces that stand close together can still overlap on the plan, and the list has every height.
-- Tie-downs that are under a meter from their neighbors, or an edge that crosses itself, get no verdict.
+- Tie-downs that are under a meter from their neighbors, or an edge that crosses itself, get no verdict. The banner and the lists say why.
 
 ## The code
 
