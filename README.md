@@ -11,8 +11,9 @@ A web page that shows where the rain will pool on a stretch tent, where it will 
 
 - **Drag** the lettered tie-downs, the numbered poles and the tables across the lawn. Set a height with the slider, or by dragging a marker in the side view. Help lists the keys.
 - **Look** at the rain, the headroom or the catchments. Hatching marks where it's too low to stand. To follow one raindrop, point at the fabric, or Tab to the lawn and use the arrow keys.
-- **Put it right** by hand, or with "Prop up a puddle" and "Find dry spots". Any change can be undone.
-- **Take it with you.** The lists below the plan give each pole's height, each table's verdict and where all the rain goes, and they print with the drawings. The plan is kept in the browser as you work, and can be saved as a file.
+- **Say what you own** in "My kit", and the page checks each pitch against your sheet and your poles.
+- **Put it right** by hand, or with "Prop up a puddle", "Find dry spots" and "Use my poles". Any change to the plan can be undone.
+- **Take it with you.** The lists below the plan give each pole's height, each table's verdict, where all the rain goes, the pitch's size and the poles to load, and they print with the drawings. The plan is kept in the browser as you work, and can be saved as a file.
 - **Start again** from a layout or a file. The browser keeps one plan, which all its tabs share, so the page first asks and offers to save the old one. It doesn't ask if that's exactly a ready-made layout.
 
 ## The rules
@@ -46,6 +47,22 @@ A web page that shows where the rain will pool on a stretch tent, where it will 
 It's also proved that the list of supports is given each pole and tie-down with its own name, height and place, and that removing a piece leaves the other pieces as they were.
 
 The proofs are about calls that return. None covers how a figure is rounded or worded, what the views draw, or that the page passes the plan that's on the screen. Page tests read back the lists, the verdict and the drawings, check that no plan with work in it is replaced unasked, and compare a round canopy's sag and its puddle with the textbook's.
+
+## My kit
+
+The kit may have a sheet, whose sides are each 3 to 30 m in steps of 50 cm, and up to 10 rows of poles. A row has a shortest and a longest height, from 0.05 to 6.00 m in steps of 5 cm, and a count from 1 to 30. A bad entry is refused with its reason, and changes nothing. With no rows, poles aren't checked, and with no sheet, any pitch fits. The browser keeps the kit apart from the plan, so layouts, files and Undo never change it.
+
+**No pole is used twice or outside its range, and the page never says that you're short of poles when some sharing out would do.** Each numbered pole, and each tie-down above 0 m, needs a pole of its own. Going down the list of supports, poles first, each is served if it and all those served above it can have poles at once. That list gives each one's row or "No pole", the plan marks those with none, and the loading list gives how many of each row to bring.
+
+**The banner is never green for a pitch that the kit can't make,** which is one where a support has no pole or the sheet doesn't fit. Its text says why. With no verdict it says nothing of the kit, but the lists still check it.
+
+Seen from above, the pitch's width is that of the narrowest straight strip that holds every tie-down, and its length is how far they reach along that strip. If strips tie, the shortest counts. Both are rounded to the centimeter. The sheet fits if the length is 90% to 110% of its longer side, and the width 90% to 110% of its shorter side. While it doesn't, the plan outlines it. **This is only a rough guide.** It leaves out the heights, the pitch's shape and how far your fabric really stretches.
+
+**"Use my poles" only changes the heights of supports that have no pole.** In the list's order, it sets each to the nearest height at which it can be served along with all that are served by then, and a tie goes to the taller. It keeps to the support's own limits, changes no height by over a meter, never stakes a tie-down, and names those that it couldn't serve.
+
+**"Prop up a puddle" only adds a pole that the kit can spare,** so that it's served, as is every support that was. It tries every row that can spare one, and the pole must reach the fabric. "+ Pole" ignores the kit.
+
+**The kit alone never changes the fabric, the rain or a table's verdict.**
 
 ## What it assumes
 
