@@ -58,11 +58,11 @@ spec fn is_fit_to_use(plan: Plan, survey: Survey) -> Bool {
 }
 
 // Only this makes the banner green.
-pub fn Verdict.is_all_clear(self) -> Bool {
-  @survey.puddles.is_empty() and @is_every_table_dry()
-}
+pub fn Verdict.is_all_clear(self) -> Bool { @survey.puddles.is_empty() and @is_every_table_dry() }
 
-pub fn Verdict.is_every_table_dry(self) -> Bool { @threats.all(threats => threats.status() == :dry) }
+pub fn Verdict.is_every_table_dry(self) -> Bool {
+  @threats.all(threats => threats.status() == :dry)
+}
 
 pub fn Verdict.standing_cells(self, standing_height: Int) -> Size {
   @survey.fabric.heights[..@survey.fates.size].count(height => height >= F64(standing_height))

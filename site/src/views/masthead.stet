@@ -75,7 +75,9 @@ view ReplaceQuestion() {
   live title = pitch.plan.title.trim()
 
   <dialog.AlertDialog class="question" aria-labelledby="question" on.close={editor.keep_plan()}>
-    <h2 id="question">if @title.is_empty() { "Replace your unnamed plan?" } else { "Replace “{@title}”?" }</h2>
+    <h2 id="question">
+      if @title.is_empty() { "Replace your unnamed plan?" } else { "Replace “{@title}”?" }
+    </h2>
     <p>"This browser keeps only one plan. Undo can bring this one back, but not after a reload."</p>
     <footer>
       <button
