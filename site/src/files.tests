@@ -1,10 +1,11 @@
 import json
-import test_tabs { BrowserTab, css, open_blank_tab, open_tab, role }
+import test_tabs { BrowserTab, css, open_blank_tab, open_tab }
 import ./rules/layouts { Layout }
 import ./rules/plan { Plan }
 import ./rules/samples
 import ./steps {
-  handle, headline, height_slider, open_settled, point_at_lawn, select, spot_of, wait_for_verdict,
+  choose_file, handle, headline, height_slider, open_settled, point_at_lawn, select, spot_of,
+  start_from, wait_for_verdict,
 }
 
 with test_tabs
@@ -12,16 +13,6 @@ with test_tabs
 fn nudge(tab: BrowserTab, name: Str) {
   select(tab, name)
   tab.press("right")
-}
-
-fn choose_file(tab: BrowserTab, text: Str) {
-  tab.add_file("lawn.json", "application/json", text.bytes)
-  tab.type(css("input[type=file]"), "lawn.json")
-}
-
-fn start_from(tab: BrowserTab, layout: Str) {
-  tab.click("Start from a layout")
-  tab.click(role(:menuitem, layout))
 }
 
 test "a change is still there after a reload, and so is its undoing" {

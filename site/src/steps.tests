@@ -1,6 +1,6 @@
 // What page tests do and read again and again.
 import json
-import test_tabs { BoundingBox, BrowserTab, becomes_true, css, open_tab }
+import test_tabs { BoundingBox, BrowserTab, becomes_true, css, open_tab, role }
 import ./rules/lawn { Point }
 import ./rules/plan { Plan }
 
@@ -59,3 +59,27 @@ pub fn column_of(tab: BrowserTab, list: Str, column: Int) -> List<Text> {
 }
 
 pub fn height_slider() -> Text { css(".inspector input[type=range]") }
+
+pub fn choose_file(tab: BrowserTab, text: Str) {
+  tab.add_file("lawn.json", "application/json", text.bytes)
+  tab.type(css("input[type=file]"), "lawn.json")
+}
+
+pub fn start_from(tab: BrowserTab, layout: Str) {
+  tab.click("Start from a layout")
+  tab.click(role(:menuitem, layout))
+}
+
+// These two need "My kit" to be open.
+pub fn enter_sheet(tab: BrowserTab, one_side: Str, other_side: Str) {
+  tab.type("One side (m)", one_side)
+  tab.type("Other side (m)", other_side)
+  tab.press("enter")
+}
+
+pub fn enter_row(tab: BrowserTab, count: Str, shortest: Str, longest: Str) {
+  tab.type("Shortest (m)", shortest)
+  tab.type("Longest (m)", longest)
+  tab.type("Count", count)
+  tab.press("enter")
+}

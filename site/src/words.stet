@@ -2,6 +2,7 @@
 import ./rules/fates { Fate, Outlet }
 import ./rules/furniture { Kind }
 import ./rules/hem { Tangle }
+import ./rules/kit { PoleRow, Sheet }
 import ./rules/lawn { Spot }
 import ./rules/plan { Plan }
 import ./rules/rig { Pole, Rig, Tie, tie_letter }
@@ -10,8 +11,19 @@ import ./rules/threats { Threats }
 import ./rules/verdict { Verdict }
 
 pub const no_verdict = "No verdict."
+pub const no_sheet = "Your kit has no sheet, so any pitch fits."
 
-pub fn meters(cm: Int) -> Text { "{(F64(cm) / 100.0).to_fixed(2)} m" }
+pub fn in_meters(cm: Int) -> Text { (F64(cm) / 100.0).to_fixed(2) }
+
+pub fn meters(cm: Int) -> Text { "{in_meters(cm)} m" }
+
+fn range(least: Int, most: Int) -> Text {
+  if least == most { meters(most) } else { "{in_meters(least)}–{meters(most)}" }
+}
+
+pub fn heights(row: PoleRow) -> Text { range(row.shortest, row.longest) }
+
+pub fn sheet(of: Sheet) -> Text { "{meters(of.longer)} by {meters(of.shorter)}" }
 
 // The shape is only approximate, so this is rounded down to 10 cm.
 pub fn headroom(cm: F64) -> Text { "{((cm / 10.0).floor() / 10.0).to_fixed(1)} m" }

@@ -1,12 +1,18 @@
 // Short ways to write the rigs and the ground that tests use.
 import ./drainage { Place, Way }
 import ./fabric { Fabric }
+import ./kit { PoleRow }
 import ./lawn { Point, Spot }
 import ./rig { Pole, Rig, Tension, Tie }
 
 pub fn tie(x: Int, y: Int, height: Int = 200) -> Tie { Tie { spot: Spot { x, y }, height } }
 
 pub fn pole(x: Int, y: Int, height: Int) -> Pole { Pole { spot: Spot { x, y }, height } }
+
+// `row_of(2, 100, 400)` is two that adjust from 1 to 4 m, and `row_of(2, 400)` is two fixed ones.
+pub fn row_of(count: Int, shortest: Int, longest: Int? = none) -> PoleRow {
+  PoleRow { shortest, longest: longest else shortest, count }
+}
 
 // Ten meters each way, with its middle at (1000, 700).
 pub fn square_rig(poles: List<Pole> = []) -> Rig {

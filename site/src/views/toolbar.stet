@@ -5,8 +5,11 @@ import ../additions
 import ../rules/furniture { Kind }
 import ../words
 import ./layers
+import ./my_kit { MyKit }
 
 pub view Toolbar() {
+  var is_showing_kit = false
+
   <div class="toolbar">
     <button
       class="small"
@@ -30,6 +33,10 @@ pub view Toolbar() {
         <menus.MenuItem on.click={additions.add_table(kind)}>{words.kind(kind)}</menus.MenuItem>
       }
     </menus.Menu>
+    <button class="small" on.click={@is_showing_kit = true}>
+      <Icon name={icons.truck}/>"My kit"
+    </button>
     <layers.Switch/>
   </div>
+  if @is_showing_kit { <MyKit on.close={@is_showing_kit = false}/> }
 }

@@ -1,0 +1,44 @@
+// The kit that's kept in this browser. It isn't part of the plan, so Undo doesn't reach it.
+import storage
+import widgets/toasts
+import ./rules/kit { Kit, PoleRow, Sheet }
+
+live saved = storage.slot("kit", Kit {}, on.outside_change: stop_changing_row())
+
+pub live sheet = @saved.value.sheet
+pub live rows = @saved.value.rows
+
+// The index of the row that's being changed. It's forgotten whenever the rows may have moved.
+pub var row_to_change: Size? = none
+
+pub fn start_changing_row(index: Size) { @row_to_change = index }
+
+pub fn stop_changing_row() { @row_to_change = none }
+
+pub fn set_sheet(next: Sheet?) { @saved.set(Kit { ..@saved.value, sheet: next }) }
+
+// It replaces the row that's being changed, or else is added. Fails with a Refusal if there's no
+// room for it.
+pub fn save_row(row: PoleRow) {
+  var next = copy @saved.value
+  if @row_to_change is some(index) { next.rows[index] = row } else { next.add_row(row) }
+  stop_changing_row()
+  @saved.set(next)
+}
+
+pub fn remove_row(index: Size) {
+  var next = copy @saved.value
+  _ = next.rows.remove(index)
+  stop_changing_row()
+  @saved.set(next)
+}
+
+task report_unreadable_kit {
+  if @saved.is_unreadable {
+    toasts.show(
+      "The kit that was kept in this browser couldn't be read, so no pitch is checked against it.",
+      kind: :warning,
+      duration: 0s,
+    )
+  }
+}

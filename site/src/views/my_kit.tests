@@ -1,0 +1,140 @@
+import json
+import test_tabs { BrowserTab, css, open_tab }
+import ../rules/kit { Kit }
+import ../rules/samples { row_of }
+import ../steps { choose_file, enter_row, enter_sheet, start_from }
+
+with test_tabs
+
+fn open_kit() -> BrowserTab {
+  tab = open_tab("/")
+  tab.click("My kit")
+  tab
+}
+
+// Each is worded as in "2 of 1.00–4.00 m".
+fn rows(tab: BrowserTab) -> List<Text> {
+  heights = tab.texts(css(".my-kit tbody tr > :nth-child(2)"))
+  counts = tab.texts(css(".my-kit tbody tr > :nth-child(3)"))
+  List.filled_by(counts.size, i => "{counts[i]} of {heights[i]}")
+}
+
+fn refusal(tab: BrowserTab) -> Text { tab.texts(css(".my-kit [role=alert]")).join("") }
+
+test "a sheet can be entered, changed and removed" {
+  tab = open_kit()
+  expect tab.texts(css(".kept-sheet")) == ["Your kit has no sheet, so any pitch fits."]
+  enter_sheet(tab, "5.5", "11")
+  expect tab.texts(css(".kept-sheet")) == ["Your sheet is 11.00 m by 5.50 m."]
+
+  tab.reload()
+  tab.click("My kit")
+  tab.type("Other side (m)", "6")
+  tab.click("Save the sheet")
+  expect tab.texts(css(".kept-sheet")) == ["Your sheet is 11.00 m by 6.00 m."]
+  tab.click("Remove the sheet")
+  expect tab.texts(css(".kept-sheet")) == ["Your kit has no sheet, so any pitch fits."]
+}
+
+test "a row can be added, changed in its place and removed" {
+  tab = open_kit()
+  for count in ["1", "2", "3"] { enter_row(tab, count, "1", "4") }
+
+  tab.click("Change row 2")
+  expect tab.is_focused("Shortest (m)") and tab.value("Longest (m)") == "4.00"
+  tab.type("Shortest (m)", "4")
+  tab.click("Save row 2")
+  expect rows(tab) == ["1 of 1.00–4.00 m", "2 of 4.00 m", "3 of 1.00–4.00 m"]
+  expect tab.is_focused("Shortest (m)") and tab.value("Shortest (m)") == ""
+
+  tab.click("Change row 3")
+  tab.type("Count", "9")
+  tab.click("Cancel")
+  tab.click("Remove row 1")
+  expect rows(tab) == ["2 of 4.00 m", "3 of 1.00–4.00 m"]
+}
+
+test "each bad entry is refused with its reason, and changes nothing" {
+  tab = open_kit()
+  enter_row(tab, "2", "1.00", "4.00")
+  enter_row(tab, "2", "4.00", "4.00")
+  kept = tab.stored(:local, "kit")
+  if each(false, true) { tab.click("Change row 1") }
+
+  enter_row(tab, "1", "3.00", "2.00")
+  expect refusal(tab) == "The shortest height can't be more than the longest."
+  enter_row(tab, "0", "2.00", "3.00")
+  expect refusal(tab) == "The count must be a whole number from 1 to 30."
+  enter_row(tab, "1", "2.03", "3.00")
+  expect refusal(tab) == "Each height must be from 0.05 to 6.00 m, in steps of 0.05 m."
+  enter_sheet(tab, "10", "2.5")
+  expect refusal(tab).starts_with("Each side must be from 3 to 30 m, in steps of 0.5 m.")
+  expect rows(tab) == ["2 of 1.00–4.00 m", "2 of 4.00 m"] and tab.stored(:local, "kit") == kept
+
+  enter_sheet(tab, "10", "3")
+  enter_row(tab, "1", "2.05", "3.00")
+  expect refusal(tab) == ""
+}
+
+test "an eleventh row is refused, but any of the ten can still be changed, on a phone too" {
+  tab = open_kit()
+  tab.store(:local, "kit", json.encode(Kit { rows: List.filled(10, row_of(30, 5, 600)) }))
+  tab.resize(360, 740)
+  enter_row(tab, "1", "2", "2")
+  expect refusal(tab) == "A kit can have up to 10 rows of poles." and rows(tab).size == 10
+  expect not tab.overflows_horizontally(css("dialog"))
+  tab.click("Change row 10")
+  enter_row(tab, "1", "2", "2")
+  expect rows(tab)[8..] == ["30 of 0.05–6.00 m", "1 of 2.00 m"]
+}
+
+// As the page saved it before there was a kit.
+const old_file = `{"title":"Old Rectory","rig":{"ties":[{"spot":{"x":500,"y":200},"height":400},`
+  + `{"spot":{"x":1500,"y":200},"height":120},{"spot":{"x":1000,"y":1200},"height":0}],`
+  + `"poles":[],"tension":"firm"},"tables":[],"slope":{"to_right":0,"to_front":0},`
+  + `"rain":"steady","wind":"breezy","standing_height":200}`
+
+test "the kit is no part of the plan, so a layout, Undo, a reload and a file all leave it alone" {
+  tab = open_kit()
+  enter_row(tab, "2", "1.00", "4.00")
+  enter_row(tab, "2", "4.00", "4.00")
+  tab.click("Close")
+  expect tab.is_disabled("Undo")
+
+  for step, title in ["Three peaks", "Garden wedding", "Garden wedding", "Old Rectory"] {
+    match step {
+      0 => start_from(tab, "Three peaks")
+      1 => tab.click("Undo")
+      2 => tab.reload()
+      else => choose_file(tab, old_file)
+    }
+
+    expect tab.value("Name of this plan") == title and not tab.is_visible(css("dialog"))
+    tab.click("My kit")
+    expect rows(tab) == ["2 of 1.00–4.00 m", "2 of 4.00 m"]
+    tab.press("escape")
+  }
+
+  tab.click("Save as a file")
+  expect tab.downloads().map(file => file.text()) == [old_file]
+}
+
+test "two tabs share the kit, and a row that moves in one isn't overwritten from the other" {
+  (tab, other) = (open_kit(), open_kit())
+  enter_row(tab, "1", "1", "1")
+  enter_row(other, "2", "2", "2")
+  tab.click("Change row 1")
+  other.click("Remove row 1")
+  expect tab.is_visible("Add a row") and tab.value("Count") == ""
+  enter_sheet(other, "20", "10")
+  enter_row(tab, "3", "3", "3")
+  expect rows(other) == ["2 of 2.00 m", "3 of 3.00 m"] and rows(tab) == rows(other)
+  expect tab.texts(css(".kept-sheet")) == ["Your sheet is 20.00 m by 10.00 m."]
+}
+
+test "the page says so if the kit that it kept can't be read" {
+  tab = open_tab("/")
+  tab.store(:local, "kit", "damaged", is_heard: false)
+  tab.reload()
+  expect tab.has_text(css(".toast"), "The kit that was kept in this browser couldn't be read")
+}
