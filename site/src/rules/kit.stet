@@ -18,6 +18,8 @@ pub Sheet is Json
 pub PoleRow is Json
 pub Kit is Json
 
+pub fn PoleRow.reaches(self, height: Int) -> Bool { @shortest <= height <= @longest }
+
 // Why an entry wasn't taken.
 pub table Refusal   | reason: Str {
   bad_side          | "Each side must be from 3 to 30 m, in steps of 0.5 m."

@@ -14,6 +14,40 @@ pub fn row_of(count: Int, shortest: Int, longest: Int? = none) -> PoleRow {
   PoleRow { shortest, longest: longest else shortest, count }
 }
 
+type Rung = Int where 0 <= it <= 5
+type Few = Int where 1 <= it <= 2
+
+// A row for a test to draw. There are few heights and few poles, so that supports compete for them.
+pub data Stock { one_end: Rung, other_end: Rung, count: Few }
+
+pub fn Stock.row(self) -> PoleRow {
+  row_of(@count, 100 + 50 * min(@one_end, @other_end), 100 + 50 * max(@one_end, @other_end))
+}
+
+// A slow model, which tries every way to give each height a pole.
+pub fn can_all_have_poles(heights: [Int], rows: [PoleRow]) -> Bool {
+  height = heights.first() else return true
+  for i, row in rows {
+    if height < row.shortest or height > row.longest { continue }
+    var left: List<PoleRow> = rows
+    if row.count == 1 { _ = left.remove(i) } else { left[i].count -= 1 }
+    if can_all_have_poles(heights[1..], left) { return true }
+  }
+
+  false
+}
+
+pub fn served_slowly(heights: [Int], rows: [PoleRow]) -> List<Bool> {
+  var served = List<Int>(), answers = List<Bool>()
+  for height in heights {
+    is_served = can_all_have_poles(served + [height], rows)
+    if is_served { served.push(height) }
+    answers.push(is_served)
+  }
+
+  answers
+}
+
 // Ten meters each way, with its middle at (1000, 700).
 pub fn square_rig(poles: List<Pole> = []) -> Rig {
   Rig { ties: [tie(500, 200), tie(1500, 200), tie(1500, 1200), tie(500, 1200)], poles }
