@@ -1,7 +1,9 @@
-// The rows of the pitching plan's three lists.
+// The rows of the pitching plan's lists.
 import fields
 import ./rules/fates { Fate }
+import ./rules/kit { PoleRow }
 import ./rules/lawn { Spot }
+import ./rules/loadout { Supply }
 import ./rules/pieces { Piece }
 import ./rules/plan { Plan }
 import ./rules/rig { tie_letter }
@@ -11,16 +13,18 @@ import ./rules/verdict { Verdict }
 import ./words
 
 // Lengths are in centimeters.
-pub data SupportRow { name: Text, height: Int, across: Int, down: Int, note: Text }
+pub data SupportRow { name: Text, height: Int, across: Int, down: Int, note: Text, supply: Text, has_no_pole: Bool }
+pub data LoadingRow { number: Int, heights: Text, bring: Int, owned: Int }
 pub data TableRow { number: Int, name: Text, status: Status, note: Text, headroom: F64? }
 pub data RainRow { place: Text, cells: Int, note: Text }
 
 pub SupportRow is fields.Fields
+pub LoadingRow is fields.Fields
 pub TableRow is fields.Fields
 pub RainRow is fields.Fields
 
 // Heights and positions don't depend on the fabric, so they're listed even with no verdict.
-pub fn supports(plan: Plan, verdict: Verdict?) -> List<SupportRow> {
+pub fn supports(plan: Plan, verdict: Verdict?, owned: [PoleRow]) -> List<SupportRow> {
   claim result.size == plan.rig.poles.size + plan.rig.ties.size
   claim every i, pole in plan.rig.poles {
     describes(result[i], "Pole {i + 1}", pole.height, pole.spot)
@@ -33,12 +37,15 @@ pub fn supports(plan: Plan, verdict: Verdict?) -> List<SupportRow> {
       and row.note == words.tie_role(tie)
   }
 
+  supplies = loadout.supplies(plan.rig, owned)
   var rows = List<SupportRow>()
   for i, pole in plan.rig.poles {
-    rows.push(support(:pole(i), plan, words.pole_role(pole, verdict)))
+    rows.push(support(:pole(i), plan, words.pole_role(pole, verdict), supplies[rows.size], owned))
   }
 
-  for i, tie in plan.rig.ties { rows.push(support(:tie(i), plan, words.tie_role(tie))) }
+  for i, tie in plan.rig.ties {
+    rows.push(support(:tie(i), plan, words.tie_role(tie), supplies[rows.size], owned))
+  }
 
   rows
 }
@@ -47,10 +54,20 @@ spec fn describes(row: SupportRow, name: [u8], height: Int, spot: Spot) -> Bool 
   row.name.bytes == name and row.height == height and row.across == spot.x and row.down == spot.y
 }
 
-fn support(piece: Piece, plan: Plan, note: Str) -> SupportRow {
+fn support(piece: Piece, plan: Plan, note: Str, supply: Supply, owned: [PoleRow]) -> SupportRow {
   spot = piece.spot_in(plan)
   height = piece.height_in(plan) else panic("a support has a height")
-  SupportRow { name: piece.name_in(plan), height, across: spot.x, down: spot.y, note }
+  SupportRow { name: piece.name_in(plan), height, across: spot.x, down: spot.y, note, supply: words.supply(supply, owned), has_no_pole: supply == :no_pole }
+}
+
+pub fn loading(plan: Plan, owned: [PoleRow]) -> List<LoadingRow> {
+  counts = loadout.loading(plan.rig, owned)
+  List.filled_by(owned.size, i => LoadingRow {
+    number: i + 1,
+    heights: words.heights(owned[i]),
+    bring: counts[i],
+    owned: owned[i].count,
+  })
 }
 
 pub fn tables(plan: Plan, verdict: Verdict) -> List<TableRow> {

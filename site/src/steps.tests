@@ -1,6 +1,7 @@
 // What page tests do and read again and again.
 import json
 import test_tabs { BoundingBox, BrowserTab, becomes_true, css, open_tab, role }
+import ./rules/kit { Kit }
 import ./rules/lawn { Point }
 import ./rules/plan { Plan }
 
@@ -16,6 +17,14 @@ pub fn open_with(plan: Plan) -> BrowserTab {
   wait_for_verdict(tab)
   tab
 }
+
+pub fn open_with_kit(plan: Plan, kit: Kit) -> BrowserTab {
+  tab = open_with(plan)
+  keep_kit(tab, kit)
+  tab
+}
+
+pub fn keep_kit(tab: BrowserTab, kit: Kit) { tab.store(:local, "kit", json.encode(kit)) }
 
 pub fn wait_for_verdict(tab: BrowserTab) {
   if not becomes_true(5s, () => not tab.is_visible("No verdict yet")) { panic("it never settled") }
@@ -56,6 +65,14 @@ pub fn distance(box: BoundingBox, x: F64, y: F64) -> F64 {
 // The cells of one column of a list, counting from 1.
 pub fn column_of(tab: BrowserTab, list: Str, column: Int) -> List<Text> {
   tab.texts(css(".list-of-{list} tbody tr > :nth-child({column})"))
+}
+
+// The supports that the list gives "No pole". The plan has to mark just the same ones.
+pub fn without_poles(tab: BrowserTab) -> List<Text> {
+  names = tab.texts(css(".list-of-supports tbody tr:has(.badge) > :first-child"))
+  expect tab.texts(css("#pieces .no-pole")) == List.filled(names.size, Text("No pole"))
+  expect names.all(name => tab.has_text(handle(name), "No pole"))
+  names
 }
 
 pub fn height_slider() -> Text { css(".inspector input[type=range]") }

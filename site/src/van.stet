@@ -1,12 +1,15 @@
 // The kit that's kept in this browser. It isn't part of the plan, so Undo doesn't reach it.
 import storage
 import widgets/toasts
+import ./pitch
 import ./rules/kit { Kit, PoleRow, Sheet }
+import ./rules/loadout
 
 live saved = storage.slot("kit", Kit {}, on.outside_change: stop_changing_row())
 
 pub live sheet = @saved.value.sheet
 pub live rows = @saved.value.rows
+pub live without_poles = loadout.without_poles(pitch.plan.rig, @rows)
 
 // The index of the row that's being changed. It's forgotten whenever the rows may have moved.
 pub var row_to_change: Size? = none

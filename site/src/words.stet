@@ -4,6 +4,7 @@ import ./rules/furniture { Kind }
 import ./rules/hem { Tangle }
 import ./rules/kit { PoleRow, Sheet }
 import ./rules/lawn { Spot }
+import ./rules/loadout { Supply }
 import ./rules/plan { Plan }
 import ./rules/rig { Pole, Rig, Tie, tie_letter }
 import ./rules/survey { Drip, Puddle }
@@ -106,6 +107,14 @@ pub fn pole_role(pole: Pole, verdict: Verdict?) -> Text {
     :holds_fabric => "Holds up the fabric."
     :too_short => "Too short to reach the fabric."
     :outside => "Not under the fabric."
+  }
+}
+
+pub fn supply(of: Supply, rows: [PoleRow]) -> Text {
+  match of {
+    :from_row(index) => "Row {index + 1}, {heights(rows[index])}"
+    :no_pole => "No pole"
+    :not_needed => "None needed"
   }
 }
 

@@ -11,6 +11,8 @@ text { text-anchor: middle; dominant-baseline: central; font-weight: 700; pointe
 .tie .body { fill: var(--tie) }
 .pole .body { fill: var(--pole) }
 .pole.idle .body { fill: #8b8b8b; stroke-dasharray: 12 8 }
+.no-pole rect { fill: #c92f25; stroke: #fff; stroke-width: 4 }
+.no-pole text { fill: #fff; font-size: 32px }
 
 /* Near an edge of the lawn, each part of a support moves in just far enough to show whole. The
    handle says where those edges are, measured from its own spot. */

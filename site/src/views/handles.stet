@@ -6,6 +6,7 @@ import ../rules/furniture { Table }
 import ../rules/lawn
 import ../rules/pieces { Piece }
 import ../rules/rig { Pole, Tie }
+import ../van
 import ../words
 
 // How far a support's height reaches above or below it on a phone, where it's drawn largest.
@@ -27,6 +28,7 @@ view Handle(piece: Piece, children: view(), ...g) {
     role="button"
     tabindex="0"
     aria-label={piece.name_in(pitch.plan)}
+    aria-description={if van.without_poles.has(piece) { some("No pole") } else { none }}
     aria-pressed={editor.selected == piece}
     transform="translate({spot.x} {spot.y})"
     style.--left="{-spot.x}px"
@@ -48,6 +50,7 @@ view TieHandle(index: Size, tie: Tie) {
     <circle class="touch" r="70"/>
     <rect class="body" x="-30" y="-30" width="60" height="60" rx="12"/>
     <text class="mark">{rig.tie_letter(index)}</text>
+    <NoPoleSign piece={:tie(index)}/>
     <Height height={tie.height} is_above={is_label_above(tie.spot.y)}/>
   </Handle>
 }
@@ -60,8 +63,21 @@ view PoleHandle(index: Size, pole: Pole) {
     <circle class="touch" r="70"/>
     <circle class="body" r="34"/>
     <text class="mark">"{index + 1}"</text>
+    <NoPoleSign piece={:pole(index)}/>
     <Height height={pole.height} is_above={pole.spot.y > lawn.depth - label_room}/>
   </Handle>
+}
+
+// It's beside the marker, on the side that's toward the middle, so that it's never cut off.
+view NoPoleSign(piece: Piece) {
+  if not van.without_poles.has(piece) or not piece.is_in(pitch.plan) { return }
+
+  side = if piece.spot_in(pitch.plan).x < lawn.width / 2 { 1 } else { -1 }
+
+  <g class="no-pole">
+    <rect x={side * 112 - 72} y="-23" width="144" height="46" rx="10"/>
+    <text x={side * 112}>"No pole"</text>
+  </g>
 }
 
 // A tie-down's label goes on the side that's away from the tent, if it fits there.

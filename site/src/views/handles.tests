@@ -1,11 +1,12 @@
 import json
 import test_tabs { BoundingBox, BrowserTab, css, open_tab }
+import ../rules/kit { Kit }
 import ../rules/lawn { Spot }
 import ../rules/layouts { Layout }
 import ../rules/plan { Plan }
 import ../rules/rig { Rig }
-import ../rules/samples { pole, tie }
-import ../steps { boxes_of, distance, open_with }
+import ../rules/samples { pole, row_of, tie }
+import ../steps { boxes_of, distance, keep_kit, open_with }
 
 with test_tabs
 
@@ -60,6 +61,23 @@ test "every support's marker and height show whole, however near an edge or a co
     for i, (x, y) in spots + spots {
       expect not markers[i].overlaps(heights[i])
       expect distance(markers[i], F64(x), F64(y)) < if inset < 75 { markers[i].width } else { 1.0 }
+    }
+  }
+}
+
+test "the sign for no pole shows whole at any edge, and hides neither its marker nor its height" {
+  set_time_limit(3m)
+  tab = open_tab("/")
+  tab.resize(each(1280, 360), 1000)
+  keep_kit(tab, Kit { rows: [row_of(1, 100)] })
+  for inset in [0, 50, 200] {
+    rig = Rig { ties: ring(inset).map(((x, y)) => tie(x, y, 400)) }
+    tab.store(:local, "plan", json.encode(Plan { rig }))
+    (markers, heights) = (boxes_of(tab, "#pieces .body"), boxes_of(tab, "#pieces .height"))
+    signs = boxes_of(tab, "#pieces .no-pole text")
+    expect signs.size == 8 and cut_off(tab) == []
+    for i, sign in signs {
+      expect not sign.overlaps(markers[i]) and not sign.overlaps(heights[i])
     }
   }
 }

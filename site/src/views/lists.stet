@@ -3,6 +3,7 @@ import extra/data_table { Query, column }
 import ../pitch
 import ../report
 import ../rules/verdict { Verdict }
+import ../van
 import ../words
 import ../rules/lawn
 
@@ -16,10 +17,18 @@ pub view Lists() {
       if pitch.verdict is some(verdict) { <Tables verdict={verdict}/> } else { <Withheld/> }
       <p class="footnote">{words.conditions(pitch.plan)}</p>
     </section>
-    <section class="panel list-of-supports">
-      <h2>"Poles and tie-downs"</h2>
-      <Supports/>
-    </section>
+    <div class="rigging">
+      <section class="panel list-of-supports">
+        <h2>"Poles and tie-downs"</h2>
+        <Supports/>
+      </section>
+      if not van.rows.is_empty() {
+        <section class="panel list-of-loading">
+          <h2>"Loading list"</h2>
+          <Loading/>
+        </section>
+      }
+    </div>
     <section class="panel list-of-rain">
       <h2>"Where the rain goes"</h2>
       if pitch.verdict is some(verdict) { <Rain verdict={verdict}/> } else { <Withheld/> }
@@ -39,8 +48,9 @@ view Supports() {
     column("across", "Across", numeric: true),
     column("down", "Down", numeric: true),
     column("note", "Note", sortable: false),
-  ]
-  live rows = report.supports(pitch.plan, pitch.verdict)
+    column("supply", "From your kit", sortable: false),
+  ].filter(it => it.field != "supply" or not van.rows.is_empty())
+  live rows = report.supports(pitch.plan, pitch.verdict, van.rows)
   live table = data_table.table(@rows, row => row.name, @columns, @query, on.query: @query = value)
 
   <data_table.Table table={@table} label="Poles and tie-downs">
@@ -50,6 +60,8 @@ view Supports() {
         "height" => <b>{words.meters(row.height)}</b>
         "across" => "{words.meters(row.across)}"
         "down" => "{words.meters(row.down)}"
+        "supply" if row.has_no_pole => <span class="badge danger">{row.supply}</span>
+        "supply" => <span class="prose">{row.supply}</span>
         else => <span class="prose">{row.note}</span>
       }
     }
@@ -57,6 +69,23 @@ view Supports() {
   <p class="footnote">
     "Heights are from the grass, and positions from the plan's top left corner."
   </p>
+}
+
+view Loading() {
+  live columns = [
+    column("number", "Row", sortable: false),
+    column("heights", "Height", sortable: false),
+    column("bring", "Bring", sortable: false, numeric: true),
+    column("owned", "You own", sortable: false, numeric: true),
+  ]
+  live rows = report.loading(pitch.plan, van.rows)
+  live table = data_table.table(@rows, row => "{row.number}", @columns)
+
+  <data_table.Table table={@table} label="Loading list" cards={false}>
+    view cell(row, field) {
+      if field == "bring" { <b>"{row.bring}"</b> } else { "{@table.cell_text(row, field)}" }
+    }
+  </data_table.Table>
 }
 
 view Tables(verdict: Verdict) {

@@ -1,0 +1,48 @@
+// What a rig takes from a kit.
+import ./kit { PoleRow }
+import ./pieces { Piece }
+import ./rig { Rig }
+import ./sharing { Shares }
+
+// A stake needs no pole, and with no rows in the kit, nothing does.
+pub type Supply = from_row(Size) | no_pole | not_needed
+
+// The list of supports has the poles, and then the tie-downs.
+pub fn support_at(rig: Rig, index: Size) -> Piece {
+  if index < rig.poles.size { :pole(index) } else { :tie(index - rig.poles.size) }
+}
+
+pub fn heights_of(rig: Rig) -> List<Int> {
+  var heights = List<Int>()
+  for pole in rig.poles { heights.push(pole.height) }
+  for tie in rig.ties { heights.push(tie.height) }
+
+  heights
+}
+
+pub fn shares_of(rig: Rig, rows: [PoleRow]) -> Shares { sharing.share_out(heights_of(rig), rows) }
+
+// It has an entry for each support, in the list's order.
+pub fn supplies(rig: Rig, rows: [PoleRow]) -> List<Supply> {
+  (heights, shares) = (heights_of(rig), shares_of(rig, rows))
+  List.filled_by(heights.size, i => match shares[i] {
+    some(row) => :from_row(row)
+    none if heights[i] == 0 or rows.is_empty() => :not_needed
+    none => :no_pole
+  })
+}
+
+pub fn without_poles(rig: Rig, rows: [PoleRow]) -> List<Piece> {
+  var found = List<Piece>()
+  for i, supply in supplies(rig, rows) {
+    if supply == :no_pole { found.push(support_at(rig, i)) }
+  }
+
+  found
+}
+
+// How many of each row to bring.
+pub fn loading(rig: Rig, rows: [PoleRow]) -> List<Size> {
+  shares = shares_of(rig, rows)
+  List.filled_by(rows.size, row => sharing.taken_from(row, shares))
+}
