@@ -2,6 +2,7 @@
 import storage
 import widgets/toasts
 import ./pitch
+import ./rules/footprint
 import ./rules/kit { Kit, PoleRow, Sheet }
 import ./rules/loadout
 
@@ -10,6 +11,14 @@ live saved = storage.slot("kit", Kit {}, on.outside_change: stop_changing_row())
 pub live sheet = @saved.value.sheet
 pub live rows = @saved.value.rows
 pub live without_poles = loadout.without_poles(pitch.plan.rig, @rows)
+pub live pitch_size = footprint.measure(pitch.plan.rig.ties)
+
+// The sheet, if there is one and it doesn't fit.
+pub live misfit: Sheet? = if @sheet is some(sheet) and not @pitch_size.fits(sheet) {
+  sheet
+} else {
+  none
+}
 
 // The index of the row that's being changed. It's forgotten whenever the rows may have moved.
 pub var row_to_change: Size? = none

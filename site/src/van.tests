@@ -1,10 +1,11 @@
-import test_tabs { css }
+import test_tabs { BrowserTab, css }
 import ./rules/layouts { Layout }
 import ./rules/plan { Plan }
 import ./rules/rig { Rig }
 import ./rules/samples { peaks_rows, row_of, tie }
 import ./steps {
-  column_of, enter_row, headline, height_slider, open_with, open_with_kit, select, without_poles,
+  column_of, enter_row, enter_sheet, headline, height_slider, open_with, open_with_kit, select,
+  without_poles,
 }
 
 with test_tabs
@@ -51,4 +52,41 @@ test "with no verdict the lists still check the poles, on the screen and on pape
     expect tab.is_visible(css(".list-of-supports .badge")) and tab.is_visible(css(".no-pole"))
     expect tab.is_visible(css(".list-of-loading tbody b"))
   }
+}
+
+fn sheet_list(tab: BrowserTab) -> List<Text> { tab.texts(css(".list-of-sheet p")) }
+
+test "the lists give the pitch's size and whether the sheet fits, and the plan outlines a misfit" {
+  ties = [tie(700, 200, 300), tie(1500, 800, 100), tie(1200, 1200, 300), tie(400, 600, 100)]
+  tab = open_with(Plan { rig: Rig { ties } })
+  expect sheet_list(tab)
+    == ["The pitch is 10.00 m by 5.00 m.", "Your kit has no sheet, so any pitch fits."]
+
+  tab.click("My kit")
+  for (one_side, other_side, does_fit) in [
+    ("5", "10", true), ("11", "5.5", true), ("9", "5", false), ("15", "10", false),
+  ] {
+    enter_sheet(tab, one_side, other_side)
+    expect tab.texts(css(".list-of-sheet .badge"))
+      == [if does_fit { "Fits" } else { "Doesn't fit" }]
+    expect tab.count(css(".sheet-outline")) == if does_fit { 0 } else { 1 }
+  }
+
+  tab.click("Close")
+  expect sheet_list(tab)[0]
+    == "The pitch is 10.00 m by 5.00 m, and your sheet makes 13.50–16.50 m by 9.00–11.00 m."
+
+  // From the middle at (950, 700), that's 7.5 m each way along the pitch and 5 m across it.
+  expect tab.attribute(css(".sheet-outline .dashes"), "d") == "M1250 1550L50 650L650 -150L1850 750Z"
+  expect tab.texts(css(".sheet-key")) == ["Your sheet, 15.00 m by 10.00 m"]
+}
+
+test "with no verdict the sheet is still checked and outlined, on paper too" {
+  ties = [tie(200, 200), tie(1900, 1300), tie(1900, 200), tie(200, 1300)]
+  kit = Kit { sheet: Sheet { longer: 1500, shorter: 1000 } }
+  tab = open_with_kit(Plan { rig: Rig { ties } }, kit)
+  tab.set_printing(true)
+  expect headline(tab) == "No verdict: this can't be pitched"
+  expect sheet_list(tab)[0].starts_with("The pitch is 17.00 m by 11.00 m, and")
+  expect tab.is_visible("Doesn't fit") and tab.is_visible(css(".sheet-outline"))
 }

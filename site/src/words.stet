@@ -1,5 +1,6 @@
 // How the page words its measurements and findings.
 import ./rules/fates { Fate, Outlet }
+import ./rules/footprint { Footprint, stretch_of }
 import ./rules/furniture { Kind }
 import ./rules/hem { Tangle }
 import ./rules/kit { PoleRow, Sheet }
@@ -116,6 +117,14 @@ pub fn supply(of: Supply, rows: [PoleRow]) -> Text {
     :no_pole => "No pole"
     :not_needed => "None needed"
   }
+}
+
+pub fn pitch_size(size: Footprint, owned: Sheet?) -> Text {
+  start = "The pitch is {meters(size.length)} by {meters(size.width)}"
+  of = owned else return "{start}."
+  (shortest, longest) = stretch_of(of.longer)
+  (narrowest, widest) = stretch_of(of.shorter)
+  "{start}, and your sheet makes {range(shortest, longest)} by {range(narrowest, widest)}."
 }
 
 // A sentence for each thing that's wrong with a table's place.

@@ -24,6 +24,7 @@ pub view Board() {
       <ground.Lawn/>
       <ground.Canopy/>
       if pitch.verdict is some(verdict) { <Overlay survey={verdict.survey}/> }
+      <ground.SheetOutline/>
       <probe.Sight/>
     </svg>
     <svg class="moving" viewBox="0 0 {lawn.width} {lawn.depth}" aria-hidden="true">

@@ -9,3 +9,9 @@
 .contours { fill: none; stroke: #6b5633; stroke-opacity: 0.26; stroke-width: 2.5 }
 .hem { fill: none; stroke: #5d4a2b; stroke-width: 6; stroke-linejoin: round }
 .tangled { fill: #fff4; stroke: var(--wet); stroke-width: 8; stroke-dasharray: 24 16 }
+
+.edging { fill: none; stroke: #fff; stroke-width: 16 }
+.dashes { fill: none; stroke: #5b2a86; stroke-width: 8; stroke-dasharray: 36 18 }
+.sheet-key text { fill: #fff; font-size: 34px; font-weight: 600 }
+
+@media screen and (max-width: 36rem) { .sheet-key text { font-size: 54px } }

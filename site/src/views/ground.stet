@@ -5,6 +5,8 @@ import ../pitch
 import ../rules/fabric { Fabric }
 import ../rules/hem
 import ../rules/lawn
+import ../van
+import ../words
 
 pub view Lawn() {
   <defs>
@@ -32,6 +34,22 @@ pub view Canopy() {
   } else {
     <path class="tangled" d={@outline}/>
   }
+}
+
+// A sheet can be larger than the lawn, so it has a key that's always in view.
+pub view SheetOutline() {
+  sheet = van.misfit else return
+  outline = paths.ring(van.pitch_size.corners_of(sheet))
+
+  <g class="sheet-outline">
+    <path class="edging" d={outline}/>
+    <path class="dashes" d={outline}/>
+  </g>
+  <g class="sheet-key" transform="translate(30 {lawn.depth - 40})">
+    <path class="edging" d="M0 0H90"/>
+    <path class="dashes" d="M0 0H90"/>
+    <text x="110" y="12">"Your sheet, {words.sheet(sheet)}"</text>
+  </g>
 }
 
 view Relief(fabric: Fabric) {

@@ -18,6 +18,10 @@ pub view Lists() {
       <p class="footnote">{words.conditions(pitch.plan)}</p>
     </section>
     <div class="rigging">
+      <section class="panel list-of-sheet">
+        <h2>"Sheet"</h2>
+        <SheetFit/>
+      </section>
       <section class="panel list-of-supports">
         <h2>"Poles and tie-downs"</h2>
         <Supports/>
@@ -38,6 +42,22 @@ pub view Lists() {
 
 view Withheld() {
   <p class="footnote">{pitch.obstacle else "There's no verdict until the fabric has settled."}</p>
+}
+
+view SheetFit() {
+  <p>{words.pitch_size(van.pitch_size, van.sheet)}</p>
+  if van.sheet is some(sheet) {
+    <p>
+      if van.misfit is none {
+        <span class="badge success">"Fits"</span>
+      } else {
+        <span class="badge danger">"Doesn't fit"</span>
+      }
+    </p>
+    <p class="footnote">"Your sheet is {words.sheet(sheet)}. This is only a rough guide."</p>
+  } else {
+    <p class="footnote">{words.no_sheet}</p>
+  }
 }
 
 view Supports() {
