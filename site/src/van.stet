@@ -10,6 +10,7 @@ live saved = storage.slot("kit", Kit {}, on.outside_change: stop_changing_row())
 
 pub live sheet = @saved.value.sheet
 pub live rows = @saved.value.rows
+pub live can_make_pitch = loadout.can_make(pitch.plan.rig, @saved.value)
 pub live without_poles = loadout.without_poles(pitch.plan.rig, @rows)
 pub live pitch_size = footprint.measure(pitch.plan.rig.ties)
 

@@ -6,6 +6,7 @@ import ./rules/hem { Tangle }
 import ./rules/kit { PoleRow, Sheet }
 import ./rules/lawn { Spot }
 import ./rules/loadout { Supply }
+import ./rules/pieces { Piece }
 import ./rules/plan { Plan }
 import ./rules/rig { Pole, Rig, Tie, tie_letter }
 import ./rules/survey { Drip, Puddle }
@@ -118,6 +119,8 @@ pub fn supply(of: Supply, rows: [PoleRow]) -> Text {
     :not_needed => "None needed"
   }
 }
+
+pub fn names_of(pieces: [Piece], plan: Plan) -> Text { list(pieces.map(piece => piece.name_in(plan))) }
 
 pub fn pitch_size(size: Footprint, owned: Sheet?) -> Text {
   start = "The pitch is {meters(size.length)} by {meters(size.width)}"

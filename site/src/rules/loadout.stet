@@ -1,5 +1,6 @@
 // What a rig takes from a kit.
-import ./kit { PoleRow }
+import ./footprint
+import ./kit { Kit, PoleRow }
 import ./pieces { Piece }
 import ./rig { Rig }
 import ./sharing { Shares }
@@ -45,4 +46,11 @@ pub fn without_poles(rig: Rig, rows: [PoleRow]) -> List<Piece> {
 pub fn loading(rig: Rig, rows: [PoleRow]) -> List<Size> {
   shares = shares_of(rig, rows)
   List.filled_by(rows.size, row => sharing.taken_from(row, shares))
+}
+
+// The banner is only green if this is true.
+pub fn can_make(rig: Rig, kit: Kit) -> Bool {
+  if supplies(rig, kit.rows).has(:no_pole) { return false }
+  sheet = kit.sheet else return true
+  footprint.measure(rig.ties).fits(sheet)
 }

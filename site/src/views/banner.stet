@@ -4,6 +4,7 @@ import ../additions
 import ../pitch
 import ../rules/threats { Status }
 import ../rules/verdict { Verdict }
+import ../van
 import ../words
 
 // This goes below the plan, since its height can change in the middle of a drag.
@@ -49,23 +50,40 @@ fn current_message() -> Message {
 fn findings(verdict: Verdict) -> Message {
   (threatened, cramped) = (names_of(:threatened, verdict), names_of(:no_room, verdict))
   is_wet = not threatened.is_empty() or not verdict.survey.puddles.is_empty()
-  var details: List<Text> = [puddles_sentence(verdict), standing_sentence(verdict)]
+  is_only_the_kit = verdict.is_all_clear() and not van.can_make_pitch
+  var details = kit_sentences() + [puddles_sentence(verdict), standing_sentence(verdict)]
   if not threatened.is_empty() and not cramped.is_empty() {
     details.insert(0, "{no_room_sentence(cramped)}.")
   }
 
   Message {
-    tone: if verdict.is_all_clear() { "good" } else { "bad" },
+    tone: if verdict.is_all_clear() and van.can_make_pitch { "good" } else { "bad" },
     icon: if is_wet {
       icons.cloud_rain
-    } else if cramped.is_empty() {
+    } else if cramped.is_empty() and van.can_make_pitch {
       icons.umbrella
     } else {
       icons.triangle_alert
     },
-    headline: tables_sentence(threatened, cramped, verdict),
+    headline: if is_only_the_kit {
+      "Your kit can't make this pitch"
+    } else {
+      tables_sentence(threatened, cramped, verdict)
+    },
     detail: details.join(" "),
   }
+}
+
+// Why the kit can't make the pitch, if it can't.
+fn kit_sentences() -> List<Text> {
+  var sentences = List<Text>()
+  if not van.without_poles.is_empty() {
+    sentences.push("No pole for {words.names_of(van.without_poles, pitch.plan)}.")
+  }
+
+  if van.misfit is some(sheet) { sentences.push(words.pitch_size(van.pitch_size, sheet)) }
+
+  sentences
 }
 
 fn names_of(status: Status, verdict: Verdict) -> List<Text> {

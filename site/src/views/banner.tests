@@ -1,9 +1,12 @@
 import test_tabs { BrowserTab, css }
 import ../rules/furniture { Table }
+import ../rules/kit { Kit, Sheet }
 import ../rules/lawn { Spot }
 import ../rules/layouts { Layout }
 import ../rules/plan { Plan }
-import ../steps { column_of, handle, headline, open_with }
+import ../rules/rig { Rig }
+import ../rules/samples { peaks_rows, row_of, tie }
+import ../steps { column_of, handle, headline, keep_kit, open_with, open_with_kit }
 
 with test_tabs
 
@@ -109,4 +112,63 @@ test "on the plan, each verdict has a sign of its own, and not just a color" {
   expect tab.texts(css("#pieces .flagged .alarm")) == ["!", "!"]
   expect tab.texts(css("#pieces .dry .name")) == ["Bar", "Table 1", "Table 3"]
   expect tab.count(css("#pieces .dry .alarm")) == 0
+}
+
+test "a pitch that outgrows the sheet loses its green banner, until the sheet is removed" {
+  tab = open_with_kit(Layout.peaks.plan(), Kit { sheet: Sheet { longer: 2000, shorter: 1000 } })
+  expect is_green(tab) and tab.has_text(css(".list-of-sheet"), "The pitch is 19.50 m by 11.00 m")
+  expect not detail(tab).contains("The pitch") and tab.count(css(".sheet-outline")) == 0
+
+  tab.press_in(handle("Tie-down B"), "up")
+  expect column_of(tab, "tables", 2) == ["Dry", "Dry", "Dry", "Dry"]
+  expect tab.count(css(".sheet-outline")) == 1
+  expect headline(tab) == "Your kit can't make this pitch" and not is_green(tab)
+  expect detail(tab).starts_with(
+    "The pitch is 19.87 m by 11.24 m, and your sheet makes 18.00–22.00 m by 9.00–11.00 m."
+  )
+
+  tab.click("My kit")
+  tab.click("Remove the sheet")
+  tab.click("Close")
+  expect is_green(tab) and headline(tab) == "Every table stays dry"
+}
+
+test "the banner names each support that has no pole, even if there are no tables" {
+  var plan = Layout.sail.plan()
+  if each(false, true) { plan.tables.clear() }
+  tab = open_with_kit(plan, Kit { rows: [row_of(2, 100, 400), row_of(2, 400)] })
+  expect is_green(tab) and not detail(tab).contains("No pole")
+  keep_kit(tab, Kit { rows: [row_of(2, 100, 400), row_of(1, 400)] })
+  expect headline(tab) == "Your kit can't make this pitch" and not is_green(tab)
+  expect detail(tab).starts_with("No pole for Tie-down D. All the rain runs off.")
+}
+
+test "the banner gives both reasons if poles are short and the sheet doesn't fit" {
+  kit = Kit { sheet: Sheet { longer: 3000, shorter: 3000 }, rows: peaks_rows() }
+  expect detail(open_with_kit(Layout.peaks.plan(), kit)).starts_with(
+    "No pole for Pole 2, Tie-down A, Tie-down E and Tie-down H. The pitch is 19.50 m by 11.00 m"
+  )
+}
+
+test "a threat keeps the headline, and the kit changes neither the fabric, the rain nor a table" {
+  tab = open_with(Layout.garden.plan())
+  figures = css(":is(.list-of-tables, .list-of-rain) tbody tr")
+  (before, contours) = (tab.texts(figures), tab.attribute(css(".contours"), "d"))
+  keep_kit(tab, Kit { sheet: Sheet { longer: 1500, shorter: 1000 }, rows: [row_of(1, 100)] })
+  expect headline(tab) == "Buffet and Cake are threatened"
+  expect detail(tab).contains(
+    "The pitch is 17.93 m by 11.93 m, and your sheet makes 13.50–16.50 m by 9.00–11.00 m."
+  )
+
+  expect before.size > 10 and tab.texts(figures) == before
+  expect contours is not none and tab.attribute(css(".contours"), "d") == contours
+}
+
+test "with no verdict, the banner says nothing of the kit" {
+  ties = [tie(250, 225), tie(1950, 1300), tie(1950, 225), tie(275, 1275)]
+  kit = Kit { sheet: Sheet { longer: 300, shorter: 300 }, rows: [row_of(3, 200)] }
+  tab = open_with_kit(Plan { rig: Rig { ties } }, kit)
+  expect headline(tab) == "No verdict: this can't be pitched"
+  expect detail(tab) == "The fabric's edge crosses itself. Drag the tie-downs apart."
+  expect tab.count(css(".banner button")) == 0
 }
