@@ -1,4 +1,5 @@
-// The changes that the page works out for a person: new pieces, and better places for tables.
+// The changes that the page works out for a person: new pieces, better places for tables, and
+// heights that suit the kit.
 import widgets/toasts
 import ./editor
 import ./pitch
@@ -6,7 +7,9 @@ import ./rules/furniture { Kind }
 import ./rules/pieces { Piece }
 import ./rules/placing
 import ./rules/plan { Plan, most_tables }
+import ./rules/refit
 import ./rules/rig
+import ./van
 import ./words
 
 pub live can_add_tie = pitch.plan.rig.ties.size < rig.most_ties
@@ -59,6 +62,16 @@ pub fn find_dry_spots() {
   if not stuck.is_empty() {
     toasts.show(
       "There's no free, dry spot with room to stand for {words.list(stuck)}.",
+      kind: :warning,
+    )
+  }
+}
+
+pub fn use_my_poles() {
+  editor.change(refit.with_own_poles(pitch.plan, van.rows))
+  if not van.without_poles.is_empty() {
+    toasts.show(
+      "No spare pole is near the height of {words.names_of(van.without_poles, pitch.plan)}.",
       kind: :warning,
     )
   }

@@ -1,11 +1,15 @@
 import test_tabs { css }
 import ./rules/furniture { Table }
+import ./rules/kit { Kit }
 import ./rules/lawn { Spot }
 import ./rules/layouts { Layout }
 import ./rules/plan { Plan, most_tables }
 import ./rules/rig { Rig }
-import ./rules/samples { oblong_rig, pole, tie }
-import ./steps { open_with, height_slider, handle, headline, open_settled, select, spot_of }
+import ./rules/samples { oblong_rig, peaks_rows, pole, row_of, tie }
+import ./steps {
+  column_of, handle, headline, height_slider, open_settled, open_with, open_with_kit, select,
+  spot_of, without_poles,
+}
 
 with test_tabs
 
@@ -113,6 +117,30 @@ test "two tables that are wet in the same place aren't sent to the same dry spot
   tab.click("Find dry spots")
   expect headline(tab) == "No table is threatened, but the fabric holds water"
   expect spot_of(tab, "Cake") != spot_of(tab, "Cheese")
+}
+
+test "using my poles sets the heights that it can, names the rest, and is one step to undo" {
+  tab = open_with_kit(Layout.peaks.plan(), Kit { rows: peaks_rows() })
+  before = column_of(tab, "supports", 2)
+  tab.click(css(".banner button", text: "Use my poles"))
+  expect column_of(tab, "supports", 2).join(" ").replace(" m", "")
+    == "4.00 5.00 4.00 1.00 2.60 1.50 2.60 0.60 2.60 1.50 2.60"
+  expect tab.has_text(css(".toast"), "No spare pole is near the height of Tie-down E and Tie-down H.")
+  expect column_of(tab, "loading", 3) == ["2", "0", "1", "3", "2", "1"]
+
+  // A second press finds nothing to change, so it isn't a step.
+  tab.click(css(".banner button", text: "Use my poles"))
+  tab.click("Undo")
+  expect column_of(tab, "supports", 2) == before and tab.is_disabled("Undo")
+}
+
+test "using my poles is offered with no verdict too, and only until every support has a pole" {
+  ties = [tie(250, 225), tie(1950, 1300), tie(1950, 225), tie(275, 1275)]
+  tab = open_with_kit(Plan { rig: Rig { ties } }, Kit { rows: [row_of(3, 200), row_of(1, 250)] })
+  tab.click("Use my poles")
+  expect column_of(tab, "supports", 2) == ["2.00 m", "2.00 m", "2.00 m", "2.50 m"]
+  expect without_poles(tab) == [] and tab.count(css(".toast")) == 0
+  expect not tab.is_visible("Use my poles")
 }
 
 // The largest tent, which is nearly all puddle.

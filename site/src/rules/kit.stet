@@ -20,6 +20,8 @@ pub Kit is Json
 
 pub fn PoleRow.reaches(self, height: Int) -> Bool { @shortest <= height <= @longest }
 
+pub fn PoleRow.nearest_to(self, height: Int) -> Int { height.clamp(@shortest, @longest) }
+
 // Why an entry wasn't taken.
 pub table Refusal   | reason: Str {
   bad_side          | "Each side must be from 3 to 30 m, in steps of 0.5 m."

@@ -20,6 +20,6 @@ h2, p { margin: 0; max-width: none; overflow-wrap: anywhere }
 
 @media (max-width: 36rem) {
   .banner { flex-wrap: wrap }
-  .remedies { display: flex; width: 100% }
+  .remedies { display: flex; flex-wrap: wrap; width: 100% }
 }
 @media print { .remedies { display: none } }

@@ -26,6 +26,9 @@ view Remedies(verdict: Verdict) {
     if not verdict.is_every_table_dry() {
       <button class="small" on.click={additions.find_dry_spots()}>"Find dry spots"</button>
     }
+    if not van.without_poles.is_empty() {
+      <button class="small" on.click={additions.use_my_poles()}>"Use my poles"</button>
+    }
   </div>
 }
 

@@ -2,6 +2,7 @@
 .list-of-tables { grid-column: 1 / -1 }
 .rigging { display: grid; grid-template-columns: minmax(0, 1fr); gap: 0.75rem }
 section { display: grid; grid-template-columns: minmax(0, 1fr); gap: 0.5rem; padding: 0.8rem 1rem }
+header { display: flex; align-items: center; justify-content: space-between; gap: 0.5rem }
 h2, p { margin: 0 }
 
 section :global(:is(tr, th)) { --row-background: var(--card); background: var(--card) }
@@ -17,3 +18,5 @@ small, .footnote { color: var(--muted-foreground); font-size: 0.85rem }
 @media (max-width: 70rem), print {
   .lists { grid-template-columns: minmax(0, 1fr) }
 }
+
+@media print { header button { display: none } }

@@ -1,5 +1,6 @@
 // The pitching plan, which is what the crew takes to the lawn.
 import extra/data_table { Query, column }
+import ../additions
 import ../pitch
 import ../report
 import ../rules/verdict { Verdict }
@@ -23,7 +24,13 @@ pub view Lists() {
         <SheetFit/>
       </section>
       <section class="panel list-of-supports">
-        <h2>"Poles and tie-downs"</h2>
+        <header>
+          <h2>"Poles and tie-downs"</h2>
+          // The banner has this button too, but only while there's a verdict.
+          if not van.without_poles.is_empty() {
+            <button class="small" on.click={additions.use_my_poles()}>"Use my poles"</button>
+          }
+        </header>
         <Supports/>
       </section>
       if not van.rows.is_empty() {
