@@ -4,6 +4,7 @@ import widgets/toasts
 import ./editor
 import ./pitch
 import ./rules/furniture { Kind }
+import ./rules/loadout
 import ./rules/pieces { Piece }
 import ./rules/placing
 import ./rules/plan { Plan, most_tables }
@@ -28,7 +29,9 @@ pub fn add_pole() {
 
 pub fn prop_up_puddle() {
   verdict = pitch.verdict else return
-  if placing.with_prop(pitch.plan, verdict.survey) is some(next) {
+  if loadout.are_all_poles_in_use(pitch.plan.rig, van.rows) {
+    toasts.show("There's no spare pole in your kit.", kind: :warning)
+  } else if placing.with_prop(pitch.plan, verdict.survey, van.rows) is some(next) {
     add(:pole(pitch.plan.rig.poles.size), next)
   } else {
     toasts.show("No pole was found that helps. Try lowering a tie-down.", kind: :warning)

@@ -7,8 +7,8 @@ import ./rules/plan { Plan, most_tables }
 import ./rules/rig { Rig }
 import ./rules/samples { oblong_rig, peaks_rows, pole, row_of, tie }
 import ./steps {
-  column_of, handle, headline, height_slider, open_settled, open_with, open_with_kit, select,
-  spot_of, without_poles,
+  column_of, handle, headline, height_slider, keep_kit, open_settled, open_with, open_with_kit,
+  select, spot_of, without_poles,
 }
 
 with test_tabs
@@ -36,6 +36,31 @@ test "if no pole helps, propping up says so, and leaves the plan, the selection 
   expect tab.count(css("#pieces .pole")) == 1 and tab.stored(:local, "plan") == kept
   expect tab.texts(css(".inspector h2")) == ["Tie-down B"]
   expect tab.is_disabled("Undo") and tab.is_enabled("Redo")
+}
+
+test "propping up needs a spare pole, and the toolbar doesn't" {
+  rows = [row_of(8, 100, 300), row_of(1, 460)][..]
+  tab = open_with_kit(Layout.garden.plan(), Kit { rows })
+  tab.click("Prop up a puddle")
+  expect tab.has_text(css(".toast"), "There's no spare pole in your kit.")
+  expect tab.has_text(css(".banner p"), "holding 587 L.") and tab.is_disabled("Undo")
+
+  keep_kit(tab, Kit { rows: rows + [row_of(1, 400)] })
+  tab.click("Prop up a puddle")
+  expect column_of(tab, "supports", 1)[1] == "Pole 2"
+    and column_of(tab, "supports", 2)[1] == "4.00 m"
+  expect tab.has_text(css(".banner p"), "All the rain runs off.") and without_poles(tab) == []
+  tab.click("Add a pole")
+  expect tab.is_focused(handle("Pole 3")) and without_poles(tab).size == 1
+}
+
+test "a spare pole that wouldn't reach the fabric isn't added" {
+  spare = row_of(1, each(150, 50))
+  rows = [row_of(1, 460), row_of(6, 200, 300), row_of(2, 100, 120), spare]
+  tab = open_with_kit(Layout.garden.plan(), Kit { rows })
+  tab.click("Prop up a puddle")
+  expect tab.has_text(css(".toast"), "No pole was found that helps. Try lowering a tie-down.")
+  expect tab.is_disabled("Undo")
 }
 
 test "the toolbar adds a pole even where none helps" {
@@ -125,7 +150,10 @@ test "using my poles sets the heights that it can, names the rest, and is one st
   tab.click(css(".banner button", text: "Use my poles"))
   expect column_of(tab, "supports", 2).join(" ").replace(" m", "")
     == "4.00 5.00 4.00 1.00 2.60 1.50 2.60 0.60 2.60 1.50 2.60"
-  expect tab.has_text(css(".toast"), "No spare pole is near the height of Tie-down E and Tie-down H.")
+  expect tab.has_text(
+    css(".toast"),
+    "No spare pole is near the height of Tie-down E and Tie-down H.",
+  )
   expect column_of(tab, "loading", 3) == ["2", "0", "1", "3", "2", "1"]
 
   // A second press finds nothing to change, so it isn't a step.
@@ -183,4 +211,24 @@ test "no remedy freezes the largest plan, whatever is wrong with it" {
 
   tab.click("Add a pole")
   expect tab.count(css("#pieces .pole")) == rig.poles.size + 1
+}
+
+// It has as many supports as a plan can take with a prop, and is nearly all puddle.
+fn crowded_rig() -> Rig {
+  var plan = Plan { rig: lawn_sized_rig() }
+  for span in 0..8 { plan = placing.with_tie(plan, 2 * span) }
+
+  Rig { ..plan.rig, poles: List.filled_by(11, i => pole(100 + 200 * i, 300, 150 + 5 * i)) }
+}
+
+test "neither remedy freezes the largest plan with the largest kit" {
+  set_time_limit(2m)
+  rows = List.filled_by(10, i => row_of(30, 150 + 35 * i, 180 + 35 * i))
+  tab = open_with_kit(Plan { rig: crowded_rig() }, Kit { rows })
+  tab.click("Prop up a puddle")
+  expect tab.count(css("#pieces .pole")) == 12 and without_poles(tab) == []
+
+  keep_kit(tab, Kit { rows: List.filled_by(10, i => row_of(1, 310 + 5 * i, 350 + 5 * i)) })
+  tab.click(css(".banner button", text: "Use my poles"))
+  expect column_of(tab, "loading", 3) == List.filled(10, Text("1"))
 }

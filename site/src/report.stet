@@ -13,7 +13,16 @@ import ./rules/verdict { Verdict }
 import ./words
 
 // Lengths are in centimeters.
-pub data SupportRow { name: Text, height: Int, across: Int, down: Int, note: Text, supply: Text, has_no_pole: Bool }
+pub data SupportRow {
+  name: Text,
+  height: Int,
+  across: Int,
+  down: Int,
+  note: Text,
+  supply: Text,
+  has_no_pole: Bool,
+}
+
 pub data LoadingRow { number: Int, heights: Text, bring: Int, owned: Int }
 pub data TableRow { number: Int, name: Text, status: Status, note: Text, headroom: F64? }
 pub data RainRow { place: Text, cells: Int, note: Text }
@@ -57,7 +66,15 @@ spec fn describes(row: SupportRow, name: [u8], height: Int, spot: Spot) -> Bool 
 fn support(piece: Piece, plan: Plan, note: Str, supply: Supply, owned: [PoleRow]) -> SupportRow {
   spot = piece.spot_in(plan)
   height = piece.height_in(plan) else panic("a support has a height")
-  SupportRow { name: piece.name_in(plan), height, across: spot.x, down: spot.y, note, supply: words.supply(supply, owned), has_no_pole: supply == :no_pole }
+  SupportRow {
+    name: piece.name_in(plan),
+    height,
+    across: spot.x,
+    down: spot.y,
+    note,
+    supply: words.supply(supply, owned),
+    has_no_pole: supply == :no_pole,
+  }
 }
 
 pub fn loading(plan: Plan, owned: [PoleRow]) -> List<LoadingRow> {

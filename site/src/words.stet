@@ -120,7 +120,9 @@ pub fn supply(of: Supply, rows: [PoleRow]) -> Text {
   }
 }
 
-pub fn names_of(pieces: [Piece], plan: Plan) -> Text { list(pieces.map(piece => piece.name_in(plan))) }
+pub fn names_of(pieces: [Piece], plan: Plan) -> Text {
+  list(pieces.map(piece => piece.name_in(plan)))
+}
 
 pub fn pitch_size(size: Footprint, owned: Sheet?) -> Text {
   start = "The pitch is {meters(size.length)} by {meters(size.width)}"

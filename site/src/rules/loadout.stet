@@ -48,6 +48,22 @@ pub fn loading(rig: Rig, rows: [PoleRow]) -> List<Size> {
   List.filled_by(rows.size, row => sharing.taken_from(row, shares))
 }
 
+pub fn are_all_poles_in_use(rig: Rig, rows: [PoleRow]) -> Bool {
+  not rows.is_empty() and loading(rig, rows) == rows.map(row => row.count)
+}
+
+// Whether the last numbered pole of `after`, which `before` lacks, is served, as is every support
+// that was.
+pub fn can_spare(before: Rig, after: Rig, rows: [PoleRow]) -> Bool {
+  (shares, added) = (shares_of(after, rows), before.poles.size)
+  for index, share in shares_of(before, rows) {
+    now = if index < added { index } else { index + 1 }
+    if share is not none and shares[now] is none { return false }
+  }
+
+  shares[added] is not none
+}
+
 // The banner is only green if this is true.
 pub fn can_make(rig: Rig, kit: Kit) -> Bool {
   if supplies(rig, kit.rows).has(:no_pole) { return false }

@@ -1,10 +1,12 @@
 // Finding a good place for a new piece, or for a table that's wet or has no room.
 import ./fabric { Fabric, most_sweeps }
 import ./furniture { Kind, Table }
+import ./kit { PoleRow }
 import ./lawn { Slope, Spot }
+import ./loadout
 import ./mesh { Mesh }
 import ./plan { Plan, most_tables }
-import ./rig { Pole, Rig, Tie }
+import ./rig { Pole, PoleHeight, Rig, Tie }
 import ./survey { Survey }
 import ./threats { cover_of, is_status_of, threats_to }
 import ./pieces
@@ -48,8 +50,9 @@ pub fn with_pole(take plan: Plan, survey: read Survey?) -> Plan {
   plan
 }
 
-// The plan with one more pole, if one is found that helps. `survey` is of the plan as it is.
-pub fn with_prop(plan: Plan, survey: Survey) -> Plan? {
+// The plan with one more pole, if one is found that helps. `survey` is of the plan as it is, and
+// `rows` are the kit's.
+pub fn with_prop(plan: Plan, survey: Survey, rows: [PoleRow]) -> Plan? {
   require plan.rig.poles.size < rig.most_poles
 
   // The tent then has no puddle, or holds less water in all.
@@ -59,9 +62,11 @@ pub fn with_prop(plan: Plan, survey: Survey) -> Plan? {
   }
 
   var best: Plan? = none, least = Int.max_value()
-  for pole in poles_to_try(plan, survey) {
+  for pole in nearest_in_kit(poles_to_try(plan, survey), rows) {
     next = Plan { ..plan, rig: with_added(plan.rig, pole) }
+    if not rows.is_empty() and not loadout.can_spare(plan.rig, next.rig, rows) { continue }
     after = survey_when_settled(next.rig, next.slope) else continue
+    if after.fabric.contact_of(pole) != :holds_fabric { continue }
     helps = after.puddles.is_empty() or after.liters() < survey.liters()
     if helps and whole_liters(after) < least { (best, least) = (next, whole_liters(after)) }
   }
@@ -81,6 +86,20 @@ fn poles_to_try(plan: Plan, survey: read Survey?) -> List<Pole> {
     height = pieces.nearest_height(headroom + lift).clamp(rig.shortest_pole, rig.tallest_pole)
     Pole { spot, height }
   })
+}
+
+// The nearest that each row comes to each of the poles that are wanted, with the shortest first.
+fn nearest_in_kit(wanted: [Pole], rows: [PoleRow]) -> List<Pole> {
+  if rows.is_empty() { return wanted }
+  var poles = List<Pole>()
+  for pole in wanted {
+    for row in rows {
+      height = PoleHeight.of(row.nearest_to(pole.height)) else continue
+      if not poles.has(Pole { ..pole, height }) { poles.push(Pole { ..pole, height }) }
+    }
+  }
+
+  poles.sorted_by(pole => pole.height)
 }
 
 fn with_added(pitched: Rig, pole: Pole) -> Rig { Rig { ..pitched, poles: pitched.poles + [pole] } }

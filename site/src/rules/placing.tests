@@ -1,5 +1,5 @@
 import ./layouts { Layout }
-import ./samples { oblong_rig, pole, settled, tie, two_puddle_rig }
+import ./samples { oblong_rig, pole, row_of, settled, tie, two_puddle_rig }
 
 fn survey_of(plan: Plan) -> Survey {
   Survey.of(settled(plan.rig), plan.slope) else panic("it has settled")
@@ -95,7 +95,7 @@ test "with no puddle to prop up, a new pole keeps a meter from the others" {
 
 test "where the toolbar's pole helps, propping up a puddle adds that same one" {
   plan = each(Layout.garden.plan(), Plan { rig: two_puddle_rig() })
-  expect with_prop(plan, survey_of(plan)) == with_pole(plan, survey_of(plan))
+  expect with_prop(plan, survey_of(plan), []) == with_pole(plan, survey_of(plan))
 }
 
 test "propping up a puddle adds one pole and leaves less water, or else does nothing" (
@@ -111,7 +111,7 @@ test "propping up a puddle adds one pole and leaves less water, or else does not
   plan.rig.poles = [pole(1900 + 25 * shift.right, 500 + 25 * shift.down, 450 + 25 * shift.lift)]
   before = survey_of(plan)
   if before.puddles.is_empty() { return }
-  var next = with_prop(plan, before) else {
+  var next = with_prop(plan, before, []) else {
     // It only gives up if the toolbar's pole wouldn't have helped either.
     expect survey_of(with_pole(plan, before)).liters() >= before.liters()
     return
@@ -121,6 +121,32 @@ test "propping up a puddle adds one pole and leaves less water, or else does not
   expect after.puddles.is_empty()
     or after.puddles.sum(puddle => puddle.liters) < before.puddles.sum(puddle => puddle.liters)
   expect next.rig.poles.pop() is not none and next == plan
+}
+
+// The height of the pole that props up the garden's puddle, where the fabric is 2.1 m high.
+fn garden_prop(rows: [PoleRow]) -> Int? {
+  plan = Layout.garden.plan()
+  with_prop(plan, survey_of(plan), rows).map(next => next.rig.poles[1].height)
+}
+
+test "a prop comes from whichever row helps, however far that is from the five usual heights" {
+  height = each(215, 400, 600)
+  expect garden_prop([row_of(9, 100), row_of(9, 150), row_of(1, 460), row_of(9, height)]) == height
+}
+
+test "a prop can be a pole that a tie-down gives up for a spare one that's too short" {
+  rows = [row_of(1, 100, 400), row_of(1, 460), row_of(6, 200, 280), row_of(2, 100)]
+  expect garden_prop(rows) is none
+  expect garden_prop(rows + [row_of(1, 120)]) is some(height) and 300 <= height <= 400
+}
+
+test "a prop never takes a tie-down's pole, though poles are served first" {
+  expect garden_prop([row_of(8, 100, 400), row_of(1, 460), row_of(1, 50)]) is none
+}
+
+test "a support that has no pole doesn't stop a prop, and a kit with every height changes nothing" {
+  expect garden_prop([row_of(1, 400)]) == 400
+  expect garden_prop([row_of(30, 5, 600)]) == garden_prop([])
 }
 
 // A tent round three sides of a courtyard, which is open from this far down the plan.

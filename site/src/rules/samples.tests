@@ -16,7 +16,10 @@ pub fn row_of(count: Int, shortest: Int, longest: Int? = none) -> PoleRow {
 
 // "Three peaks" can't be made with these as it stands.
 pub fn peaks_rows() -> List<PoleRow> {
-  [row_of(2, 400), row_of(1, 450), row_of(1, 500), row_of(3, 200, 300), row_of(2, 150), row_of(1, 100)]
+  [
+    row_of(2, 400), row_of(1, 450), row_of(1, 500), row_of(3, 200, 300), row_of(2, 150),
+    row_of(1, 100),
+  ]
 }
 
 type Rung = Int where 0 <= it <= 5
