@@ -46,13 +46,20 @@ pub fn supports(plan: Plan, verdict: Verdict?, owned: [PoleRow]) -> List<Support
       and row.note == words.tie_role(tie)
   }
 
+  claim every i, supply in loadout.supplies(plan.rig, owned) { tells_of(result[i], supply, owned) }
+
   supplies = loadout.supplies(plan.rig, owned)
   var rows = List<SupportRow>()
   for i, pole in plan.rig.poles {
+    invariant rows.size == i and every j, row in rows { tells_of(row, supplies[j], owned) }
+
     rows.push(support(:pole(i), plan, words.pole_role(pole, verdict), supplies[rows.size], owned))
   }
 
   for i, tie in plan.rig.ties {
+    invariant rows.size == plan.rig.poles.size + i
+    invariant every j, row in rows { tells_of(row, supplies[j], owned) }
+
     rows.push(support(:tie(i), plan, words.tie_role(tie), supplies[rows.size], owned))
   }
 
@@ -61,6 +68,10 @@ pub fn supports(plan: Plan, verdict: Verdict?, owned: [PoleRow]) -> List<Support
 
 spec fn describes(row: SupportRow, name: [u8], height: Int, spot: Spot) -> Bool {
   row.name.bytes == name and row.height == height and row.across == spot.x and row.down == spot.y
+}
+
+spec fn tells_of(row: SupportRow, supply: Supply, owned: [PoleRow]) -> Bool {
+  row.supply == words.supply(supply, owned) and row.has_no_pole == (supply == :no_pole)
 }
 
 fn support(piece: Piece, plan: Plan, note: Str, supply: Supply, owned: [PoleRow]) -> SupportRow {
@@ -78,6 +89,11 @@ fn support(piece: Piece, plan: Plan, note: Str, supply: Supply, owned: [PoleRow]
 }
 
 pub fn loading(plan: Plan, owned: [PoleRow]) -> List<LoadingRow> {
+  claim result.size == owned.size
+  claim every i, row in result {
+    row.number == i + 1 and row.bring == loadout.loading(plan.rig, owned)[i]
+  }
+
   counts = loadout.loading(plan.rig, owned)
   List.filled_by(owned.size, i => LoadingRow {
     number: i + 1,

@@ -72,6 +72,10 @@ fn square_to(direction: Point) -> Point { Point { x: -direction.y, y: direction.
 pub fn stretch_of(side: kit.Side) -> (Int, Int) { (side * 9 / 10, side * 11 / 10) }
 
 pub fn Footprint.fits(self, sheet: Sheet) -> Bool {
+  claim result
+    == (90 * sheet.longer <= 100 * @length <= 110 * sheet.longer
+      and 90 * sheet.shorter <= 100 * @width <= 110 * sheet.shorter)
+
   (shortest, longest) = stretch_of(sheet.longer)
   (narrowest, widest) = stretch_of(sheet.shorter)
   shortest <= @length <= longest and narrowest <= @width <= widest

@@ -61,6 +61,16 @@ pub fn with_prop(plan: Plan, survey: Survey, rows: [PoleRow]) -> Plan? {
       and (after.puddles.is_empty() or after.liters() < survey.liters())
   }
 
+  // The new pole reaches the fabric, and with any rows in the kit, it's one that can be spared.
+  claim if result is some(next) {
+    next.rig.poles.last() is some(pole)
+      and next.rig.poles == plan.rig.poles + [pole]
+      and next.rig.ties == plan.rig.ties
+      and survey_when_settled(next.rig, next.slope) is some(after)
+      and after.fabric.contact_of(pole) == :holds_fabric
+      and (rows.is_empty() or loadout.is_spared(plan.rig, next.rig, rows))
+  }
+
   var best: Plan? = none, least = Int.max_value()
   for pole in nearest_in_kit(poles_to_try(plan, survey), rows) {
     next = Plan { ..plan, rig: with_added(plan.rig, pole) }
