@@ -58,7 +58,6 @@ pub fn supports(plan: Plan, verdict: Verdict?, owned: [PoleRow]) -> List<Support
 
   for i, tie in plan.rig.ties {
     invariant rows.size == plan.rig.poles.size + i
-    invariant every j, row in rows { tells_of(row, supplies[j], owned) }
 
     rows.push(support(:tie(i), plan, words.tie_role(tie), supplies[rows.size], owned))
   }

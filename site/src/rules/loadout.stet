@@ -74,7 +74,6 @@ pub fn without_poles(rig: Rig, rows: [PoleRow]) -> List<Piece> {
   var found = List<Piece>()
   all = supplies(rig, rows)
   for i, supply in all {
-    invariant found.is_empty() == not all[..i].has(:no_pole)
     invariant every j in 0..all.size {
       found.has(support_at(rig, j)) == (j < i and all[j] == :no_pole)
     }

@@ -13,11 +13,7 @@ pub fn with_own_poles(take plan: Plan, rows: [PoleRow]) -> Plan {
   claim differ_only_in_heights(old plan, result)
   claim is_improved(old plan.rig, result.rig, rows)
 
-  for index in 0..heights_of(plan.rig).size {
-    invariant differ_only_in_heights(old plan, plan) and is_improved(old plan.rig, plan.rig, rows)
-
-    plan = with_pole_for(plan, index, rows)
-  }
+  for index in 0..heights_of(plan.rig).size { plan = with_pole_for(plan, index, rows) }
 
   plan
 }

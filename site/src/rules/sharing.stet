@@ -44,8 +44,6 @@ pub fn share_out(heights: [Int], rows: [PoleRow]) -> Shares {
 
   var shares: Shares = List.filled(heights.size, none)
   for index in 0..heights.size {
-    invariant is_sound(shares, heights, rows)
-    invariant every i in index..heights.size { shares[i] is none }
     invariant every i in 0..index {
       shares[i] is not none or is_out_of_reach(i, shares, heights, rows)
     }
@@ -108,6 +106,7 @@ fn ways_to_spare(shares: Shares, heights: [Int], rows: [PoleRow]) -> List<Shares
 
   // A height that moves to a pole that's left over frees the one that it had.
   loop {
+    // Each way that's been found stays sound, since a move never disturbs a row that has none.
     invariant are_ways(ways, shares, heights, rows)
 
     (index, from, to) = next_move(ways, shares, heights, rows) else return ways

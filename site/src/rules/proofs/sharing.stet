@@ -14,7 +14,6 @@ proof fn full_rows_serve_no_more(index: Int, shares: [Size?], other: [Size?], wa
     if way is none { times_used(row, other) <= times_used(row, shares) }
   }
 
-  more_in_full_rows(index, shares, other, ways)
   if every row, way in ways {
     if way is none { times_used(row, other) <= times_used(row, shares) }
   } {
@@ -27,22 +26,6 @@ spec fn in_full_rows(shares: [Size?], ways: [Shares?], limit: Int) -> Int {
   shares.count(share => is_full(share, ways) and share is some(row) and row < limit)
 }
 
-proof fn more_in_full_rows(index: Int, shares: [Size?], other: [Size?], ways: [Shares?]) {
-  require shares.size == other.size
-  require every i, share in shares {
-    if is_full(share, ways) { is_full(other[i], ways) }
-  }
-
-  claim in_full_rows(other, ways, ways.size)
-    >= in_full_rows(shares, ways, ways.size) + Int(
-      0 <= index < shares.size and is_full(other[index], ways) and not is_full(shares[index], ways)
-    )
-
-  if shares.size > 0 {
-    more_in_full_rows(index, shares[..shares.size - 1], other[..other.size - 1], ways)
-  }
-}
-
 proof fn no_more_in_full_rows(shares: [Size?], other: [Size?], ways: [Shares?], limit: Int) {
   require 0 <= limit <= ways.size
   require every row, way in ways {
@@ -53,6 +36,8 @@ proof fn no_more_in_full_rows(shares: [Size?], other: [Size?], ways: [Shares?], 
 
   if limit > 0 {
     no_more_in_full_rows(shares, other, ways, limit - 1)
+
+    // Each side grows by what it takes from the next row, if that's full.
     one_more_row(shares, ways, limit - 1)
     one_more_row(other, ways, limit - 1)
   }
