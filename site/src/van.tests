@@ -4,9 +4,10 @@ import ./rules/plan { Plan }
 import ./rules/rig { Rig }
 import ./rules/samples { peaks_rows, row_of, tie }
 import ./steps {
-  column_of, enter_row, enter_sheet, headline, height_slider, open_with, open_with_kit, select,
-  without_poles,
+  column_of, enter_row, enter_sheet, headline, height_slider, open_with, open_with_kit,
+  point_at_lawn, select, without_poles,
 }
+import ./rules/lawn
 
 with test_tabs
 
@@ -52,6 +53,15 @@ test "with no verdict the lists still check the poles, on the screen and on pape
     expect tab.is_visible(css(".list-of-supports .badge")) and tab.is_visible(css(".no-pole"))
     expect tab.is_visible(css(".list-of-loading tbody b"))
   }
+}
+
+test "a table can be picked up through a sign for no pole" {
+  var plan = Layout.garden.plan()
+  plan.tables[5].spot = lawn.Spot { x: 900, y: 775 }
+  tab = open_with_kit(plan, Kit { rows: [row_of(1, 100)] })
+  point_at_lawn(tab, 900.0, 775.0)
+  tab.pointer_down()
+  expect tab.texts(css(".inspector h2")) == ["Cake"]
 }
 
 fn sheet_list(tab: BrowserTab) -> List<Text> { tab.texts(css(".list-of-sheet p")) }

@@ -11,6 +11,7 @@ text { text-anchor: middle; dominant-baseline: central; font-weight: 700; pointe
 .tie .body { fill: var(--tie) }
 .pole .body { fill: var(--pole) }
 .pole.idle .body { fill: #8b8b8b; stroke-dasharray: 12 8 }
+.no-pole { pointer-events: none }
 .no-pole rect { fill: #c92f25; stroke: #fff; stroke-width: 4 }
 .no-pole text { fill: #fff; font-size: 32px }
 

@@ -49,13 +49,13 @@ view SheetInKit() {
     if van.sheet is some(sheet) { "Your sheet is {words.sheet(sheet)}." } else { {words.no_sheet} }
   </p>
   <form class="sheet-form" on.submit={save()}>
+    <p class="danger" role="alert">{@refusal}</p>
     <label>"One side (m)" <input inputmode="decimal" value={edit @one_side}/></label>
     <label>"Other side (m)" <input inputmode="decimal" value={edit @other_side}/></label>
     <button>"Save the sheet"</button>
     if van.sheet is not none {
       <button type="button" class="ghost" on.click={remove()}>"Remove the sheet"</button>
     }
-    <p class="danger" role="alert">{@refusal}</p>
   </form>
 }
 
@@ -115,7 +115,8 @@ view RowButtons(number: Size) {
   </button>
 }
 
-// It adds a row, or changes the one that was chosen.
+// It adds a row, or changes the one that was chosen. A refusal goes above the fields, since what's
+// below them may be off a phone's screen.
 view RowForm() {
   live row = if van.row_to_change is some(index) { van.rows.get(index) } else { none }
 
@@ -140,6 +141,7 @@ view RowForm() {
   }
 
   <form class="row-form" on.submit={save()}>
+    <p class="danger" role="alert">{@refusal}</p>
     <label>"Shortest (m)" <input inputmode="decimal" value={edit @shortest}/></label>
     <label>"Longest (m)" <input inputmode="decimal" value={edit @longest}/></label>
     <label>"Count" <input inputmode="numeric" value={edit @count}/></label>
@@ -149,7 +151,6 @@ view RowForm() {
     } else {
       <button>"Add a row"</button>
     }
-    <p class="danger" role="alert">{@refusal}</p>
     <p class="muted">"For poles that don't adjust, give the same height twice."</p>
   </form>
 }

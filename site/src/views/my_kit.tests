@@ -83,6 +83,8 @@ test "an eleventh row is refused, but any of the ten can still be changed, on a 
   enter_row(tab, "1", "2", "2")
   expect refusal(tab) == "A kit can have up to 10 rows of poles." and rows(tab).size == 10
   expect not tab.overflows_horizontally(css("dialog"))
+  (frame, reason) = (tab.bounding_box(css("dialog")), tab.bounding_box(css(".row-form .danger")))
+  expect frame.y <= reason.y and reason.y + reason.height <= frame.y + frame.height
   tab.click("Change row 10")
   enter_row(tab, "1", "2", "2")
   expect rows(tab)[8..] == ["30 of 0.05–6.00 m", "1 of 2.00 m"]
