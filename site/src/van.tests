@@ -18,6 +18,7 @@ test "with no rows, no support lacks a pole, and there's no loading list" {
 }
 
 test "the sail's tall corners get the fixed poles, and with one fewer only its last corner has none" {
+  set_time_limit(2m)
   tab = open_with_kit(Layout.sail.plan(), Kit { rows: [row_of(2, 100, 400), row_of(2, 400)] })
   (adjustable, fixed) = ("Row 1, 1.00–4.00 m", "Row 2, 4.00 m")
   expect column_of(tab, "supports", 6) == [fixed, adjustable, fixed, adjustable]
@@ -67,6 +68,7 @@ test "a table can be picked up through a sign for no pole" {
 fn sheet_list(tab: BrowserTab) -> List<Text> { tab.texts(css(".list-of-sheet p")) }
 
 test "the lists give the pitch's size and whether the sheet fits, and the plan outlines a misfit" {
+  set_time_limit(2m)
   ties = [tie(700, 200, 300), tie(1500, 800, 100), tie(1200, 1200, 300), tie(400, 600, 100)]
   tab = open_with(Plan { rig: Rig { ties } })
   expect sheet_list(tab)

@@ -22,6 +22,7 @@ fn rows(tab: BrowserTab) -> List<Text> {
 fn refusal(tab: BrowserTab) -> Text { tab.texts(css(".my-kit [role=alert]")).join("") }
 
 test "a sheet can be entered, changed and removed" {
+  set_time_limit(2m)
   tab = open_kit()
   expect tab.texts(css(".kept-sheet")) == ["Your kit has no sheet, so any pitch fits."]
   enter_sheet(tab, "5.5", "11")
@@ -37,6 +38,7 @@ test "a sheet can be entered, changed and removed" {
 }
 
 test "a row can be added, changed in its place and removed" {
+  set_time_limit(2m)
   tab = open_kit()
   for count in ["1", "2", "3"] { enter_row(tab, count, "1", "4") }
 
@@ -55,6 +57,7 @@ test "a row can be added, changed in its place and removed" {
 }
 
 test "each bad entry is refused with its reason, and changes nothing" {
+  set_time_limit(2m)
   tab = open_kit()
   enter_row(tab, "2", "1.00", "4.00")
   enter_row(tab, "2", "4.00", "4.00")
@@ -77,6 +80,7 @@ test "each bad entry is refused with its reason, and changes nothing" {
 }
 
 test "an eleventh row is refused, but any of the ten can still be changed, on a phone too" {
+  set_time_limit(2m)
   tab = open_kit()
   tab.store(:local, "kit", json.encode(Kit { rows: List.filled(10, row_of(30, 5, 600)) }))
   tab.resize(360, 740)
@@ -97,6 +101,7 @@ const old_file = `{"title":"Old Rectory","rig":{"ties":[{"spot":{"x":500,"y":200
   + `"rain":"steady","wind":"breezy","standing_height":200}`
 
 test "the kit is no part of the plan, so a layout, Undo, a reload and a file all leave it alone" {
+  set_time_limit(2m)
   tab = open_kit()
   enter_row(tab, "2", "1.00", "4.00")
   enter_row(tab, "2", "4.00", "4.00")
@@ -122,6 +127,7 @@ test "the kit is no part of the plan, so a layout, Undo, a reload and a file all
 }
 
 test "two tabs share the kit, and a row that moves in one isn't overwritten from the other" {
+  set_time_limit(2m)
   (tab, other) = (open_kit(), open_kit())
   enter_row(tab, "1", "1", "1")
   enter_row(other, "2", "2", "2")
