@@ -32,14 +32,14 @@ A web page that shows where the rain will pool on a stretch tent, where it will 
 **The banner is never green while a table is threatened or has no room.** A table has no room if its headroom is less than "Room to stand", or a numbered pole's spot is on it, edge included, even if that pole is too short. Its verdict is then "No room", unless it's flagged, which is "Threatened". On the plan it has a dashed outline and a cross.
 
 - *Proved:* Each table is given just the verdict that those rules say, and is told of just the poles that stand in it, in order. A plan is all clear just when it has no puddle, no table is threatened and every table has room. A spot that's found for "Find dry spots" is always one where the table would be "Dry".
-- *Only tested:* That the banner is green just when the plan is all clear, the order of the list, and that "Find dry spots" finds a spot, keeps clear of other tables and moves no table that's "Dry".
+- *Only tested:* That the banner is green just when the plan is all clear and the kit can make it, the order of the list, and that "Find dry spots" finds a spot, keeps clear of other tables and moves no table that's "Dry".
 
 **An unsettled mesh gets no verdict.**
 
 - *Proved:* A verdict is given just when the fabric was made for the plan's rigging, and every node is at rest. A fabric's mesh and forces are always those that the code works out for its own rigging, and the rain is traced on that fabric's heights plus the plan's slope. A hem is refused if any two stretches of it meet, other than neighbors. Once it has settled, it's at each tie-down's place and height, and neither the grass nor a pole comes through it, all to within 0.01 mm.
 - *Only tested:* That a node at rest is within 0.005 mm of where its forces balance, the forces themselves, and the arithmetic of the slope. Also which cells are on a pole, whether two stretches of hem meet, that sound rigging is accepted, and that its fabric does come to rest.
 
-**"Prop up a puddle" never leaves more water on the tent than there was.** It tries five heights of pole under the largest puddle. If none helps, it says so and changes nothing. The toolbar's "+ Pole" always adds one.
+**"Prop up a puddle" never leaves more water on the tent than there was.** It tries five heights of pole under the largest puddle, or the nearest to them that the kit has. If none helps, it says so and changes nothing. The toolbar's "+ Pole" always adds one.
 
 - *Proved:* Any plan that it offers settles, and then has no puddle or holds less water in all.
 - *Only tested:* That it finds a pole, that the pole is all that it changes, and how the liters are worked out and added up.
@@ -52,17 +52,29 @@ The proofs are about calls that return. None covers how a figure is rounded or w
 
 The kit may have a sheet, whose sides are each 3 to 30 m in steps of 50 cm, and up to 10 rows of poles. A row has a shortest and a longest height, from 0.05 to 6.00 m in steps of 5 cm, and a count from 1 to 30. A bad entry is refused with its reason, and changes nothing. With no rows, poles aren't checked, and with no sheet, any pitch fits. The browser keeps the kit apart from the plan, so layouts, files and Undo never change it.
 
-**No pole is used twice or outside its range, and the page never says that you're short of poles when some sharing out would do.** Each numbered pole, and each tie-down above 0 m, needs a pole of its own. Going down the list of supports, poles first, each is served if it and all those served above it can have poles at once. That list gives each one's row or "No pole", the plan marks those with none, and the loading list gives how many of each row to bring.
+**No pole is used twice or outside its range, and the page never says that you're short of poles when some sharing out would do.** Each numbered pole, and each tie-down above 0 m, needs a pole of its own. Going down the list of supports, poles first, each is served if it and all those served above it can have poles at once. That list gives each one's row or "No pole", the plan marks those with none, and the loading list gives how many of each row to bring. If the poles can be shared out in several ways, the lists show one of them.
+
+- *Proved:* Each support that's served has a row whose range includes its height, and no row is used more often than its count. A support only has "No pole" if it needs one, and no sharing out at all could serve it along with those served above it. So some support has "No pole" just when no sharing out would serve them all. The list is given each support's own row, and the loading list the number of supports that use each row.
+- *Only tested:* The marks on the plan, and the names in the banner.
 
 **The banner is never green for a pitch that the kit can't make,** which is one where a support has no pole or the sheet doesn't fit. Its text says why. With no verdict it says nothing of the kit, but the lists still check it.
 
 Seen from above, the pitch's width is that of the narrowest straight strip that holds every tie-down, and its length is how far they reach along that strip. If strips tie, the shortest counts. Both are rounded to the centimeter. The sheet fits if the length is 90% to 110% of its longer side, and the width 90% to 110% of its shorter side. While it doesn't, the plan outlines it. **This is only a rough guide.** It leaves out the heights, the pitch's shape and how far your fabric really stretches.
 
-**"Use my poles" only changes the heights of supports that have no pole.** In the list's order, it sets each to the nearest height at which it can be served along with all that are served by then, and a tie goes to the taller. It keeps to the support's own limits, changes no height by over a meter, never stakes a tie-down, and names those that it couldn't serve.
+- *Proved:* The kit is said to make a pitch just when it has no rows or some sharing out serves every support that needs a pole, and it has no sheet or the measured size is within those percentages.
+- *Only tested:* Measuring the pitch, which is compared with strips at 720 angles on generated inputs, the outline, and the banner's color and words.
 
-**"Prop up a puddle" only adds a pole that the kit can spare,** so that it's served, as is every support that was. It tries every row that can spare one, and the pole must reach the fabric. "+ Pole" ignores the kit.
+**"Use my poles" only changes the heights of supports that have no pole.** In the list's order, it sets each to the nearest height at which it can be served along with all that are served by then, and a tie goes to the taller. It keeps to the support's own limits, changes no height by over a meter, never stakes a tie-down, and names those that it couldn't serve. It's in the banner, and above the list of supports, where it's offered with no verdict too.
 
-**The kit alone never changes the fabric, the rain or a table's verdict.**
+- *Proved:* It changes nothing but heights, and no support loses its pole. A height only changes if it had no pole and now has one, and then by a meter at most, and neither to nor from the ground.
+- *Only tested:* That it finds the nearest height whenever there is one, in order, which is compared with a slow search.
+
+**"Prop up a puddle" only adds a pole that the kit can spare,** so that it's served, as is every support that was. It tries every row that can spare one, and the pole must reach the fabric. It says "There's no spare pole in your kit." if every pole is in use. If the spare ones are all too short, even for a numbered pole's least height of 1.50 m, it says that none was found that helps. "+ Pole" ignores the kit.
+
+- *Proved:* Any pole that it adds holds up the fabric. If the kit has rows, that pole is served, and so is every support that was.
+- *Only tested:* That it tries every row, and which message it gives.
+
+**The kit alone never changes the fabric, the rain or a table's verdict.** The code that works those out is never given the kit. That's tested on the page, as are the entries that are refused and the keeping of the kit.
 
 ## What it assumes
 
@@ -78,16 +90,17 @@ The shape is approximate, and hasn't been compared with a real tent.
 - Wind only widens the splash, by the same distance in every direction. The page says nothing about whether a tent is safe in wind.
 - A lack of room isn't a threat, and a tie-down's edge pole doesn't take up room. Headroom is shown rounded down to 10 cm.
 - At the lawn's edge, a support's marker and height are drawn just far enough in to show whole. Pieces that stand close together can still overlap on the plan, and the list has every height.
+- A sheet's outline is cut off where it leaves the lawn, and a very large one may not show at all. The key in the plan's corner always does.
 - Tie-downs that are under a meter from their neighbors, or an edge that crosses itself, get no verdict. The banner and the lists say why.
 
 ## The code
 
 | In site/src | What it has |
 |-|-|
-| rules/ | The model and its claims, with no vars or views. It goes from `rig` through `hem`, `mesh`, `forces` and `net` to a `fabric`, then through `terrain`, `drainage` and `flood` to a `survey`, and through `threats` to a `verdict` |
+| rules/ | The model and its claims, with no vars or views. It goes from `rig` through `hem`, `mesh`, `forces` and `net` to a `fabric`, then through `terrain`, `drainage` and `flood` to a `survey`, and through `threats` to a `verdict`. Apart from that, a `kit` goes through `sharing` and `footprint` to a `loadout`, and `refit` changes heights to suit it |
 | drawing/ | The geometry of the pictures |
-| `pitch`, `editor`, `additions`, `keys`, `files` | The page's state, and the ways to change it |
+| `pitch`, `van`, `editor`, `additions`, `keys`, `files` | The page's state, and the ways to change it |
 | `report`, `words` | The lists' rows, and the wording |
 | views/ | The markup and its styles |
 
-It uses Stet's look, icons, data tables, undo, dialog, menus, toasts, tooltips, shortcuts and file button. It leaves out extra/zoomable, since the whole lawn is always in view and a drag there moves a piece, and extra/panes, since both drawings have a fixed shape and are sized from the window. The three colorings are a row of toggles and not widgets/tabs, since they recolor one drawing and have no panels of their own.
+It uses Stet's look, icons, data tables, undo, dialog, menus, toasts, tooltips, shortcuts and file button. It leaves out extra/zoomable, since the whole lawn is always in view and a drag there moves a piece, and extra/panes, since both drawings have a fixed shape and are sized from the window. It also leaves out extra/data_table/grid for the kit's rows, since that checks a cell at a time, and a fixed pole's two heights have to change together. The three colorings are a row of toggles and not widgets/tabs, since they recolor one drawing and have no panels of their own.
