@@ -11,6 +11,7 @@ A web page that shows where the rain will pool on a stretch tent, where it will 
 
 - **Drag** the lettered tie-downs, the numbered poles and the tables across the lawn. Set a height with the slider, or by dragging a marker in the side view. Help lists the keys.
 - **Look** at the rain, the headroom or the catchments. Hatching marks where it's too low to stand. To follow one raindrop, point at the fabric, or Tab to the lawn and use the arrow keys.
+- **Hang a side wall** on any edge, to shelter the tables behind it. Select the tie-down that starts the edge, and tick its box, such as "Wall to C".
 - **Say what you own** in "My kit", and the page checks each pitch against your sheet and your poles.
 - **Put it right** by hand, or with "Prop up a puddle", "Find dry spots" and "Use my poles". Any change to the plan can be undone.
 - **Take it with you.** The lists below the plan give each pole's height, each table's verdict, where all the rain goes, the pitch's size and the poles to load, and they print with the drawings. The plan is kept in the browser as you work, and can be saved as a file.
@@ -47,6 +48,20 @@ A web page that shows where the rain will pool on a stretch tent, where it will 
 It's also proved that the list of supports is given each pole and tie-down with its own name, height and place, and that removing a piece leaves the other pieces as they were.
 
 The proofs are about calls that return. None covers how a figure is rounded or worded, what the views draw, or that the page passes the plan that's on the screen. Page tests read back the lists, the verdict and the drawings, check that no plan with work in it is replaced unasked, and compare a round canopy's sag and its puddle with the textbook's.
+
+## Side walls
+
+An edge is the hem from one tie-down to the next, and any edge can have a wall. The plan and the side view draw the walls, and the lists name them in order, which prints. They're saved with the plan, and each change is one step to undo. Layouts and older files have none, and they need nothing from the kit.
+
+**A wall shelters the tables behind it, in any wind.** Its edge's drips and overflows don't splash them, no rain blows in there, and their reasons and liters leave that water out. "Find dry spots" uses those places too, and the plan only draws that water's splash outside the hem.
+
+- It goes by where water leaves the hem, whichever outlet lists it. The point at a tie-down is walled only if both its edges are.
+- A table is behind the walls if it's fully under the canopy. One that's outside the hem, across it or within 13 cm of it gets nothing from a wall, so a table under a drip point is still flagged.
+- An open edge threatens a table even with a wall in between. A wall does nothing about a puddle or a lack of room.
+
+**A wall never changes the fabric, the puddles or "Where the rain goes", and adding one never makes a table's verdict worse.**
+
+**Adding a tie-down to a walled edge makes two walled edges. Removing one leaves a wall only if both its edges had one.**
 
 ## My kit
 
