@@ -2,6 +2,7 @@
 import ./lawn { Spot }
 import ./plan { Plan }
 import ./rig
+import ./walls
 
 // Each holds an index into one of the plan's lists.
 pub type Piece = tie(Size) | pole(Size) | table(Size)
@@ -107,7 +108,10 @@ pub fn without(take plan: Plan, piece: Piece) -> Plan {
 
   if not piece.can_leave(plan) { return plan }
   match piece {
-    :tie(index) => _ = plan.rig.ties.remove(index)
+    :tie(index) => {
+      plan.walls = walls.after_removing_tie(plan, index)
+      _ = plan.rig.ties.remove(index)
+    }
     :pole(index) => _ = plan.rig.poles.remove(index)
     :table(index) => _ = plan.tables.remove(index)
   }

@@ -10,6 +10,7 @@ import ./rig { Pole, PoleHeight, Rig, Tie }
 import ./survey { Survey }
 import ./threats { cover_of, is_status_of, threats_to }
 import ./pieces
+import ./walls
 
 // The room that's left between two tables, and round a pole.
 const aisle = 60
@@ -25,7 +26,9 @@ pub fn with_tie(take plan: Plan, span: Size) -> Plan {
   (start, end) = (plan.rig.ties[span], plan.rig.ties[plan.rig.tie_after(span)])
   spot = ((start.spot.point() + end.spot.point()) / 2.0).snapped()
   height = pieces.nearest_height(F64(start.height + end.height) / 2.0).clamp(0, rig.highest_tie)
+  hung = walls.after_adding_tie(plan, span)
   plan.rig.ties.insert(span + 1, Tie { spot, height })
+  plan.walls = hung
   plan
 }
 

@@ -24,15 +24,18 @@ pub const highest_standing = 250
 
 pub type StandingHeight = Int where lowest_standing <= it <= highest_standing
 
+// `walls` has each edge with a side wall, as the index of the tie-down that starts it. They're no
+// part of the rigging, so the code that shapes the fabric and traces the rain never sees them.
 pub data Plan {
   title: Text = "",
   rig: Rig,
+  walls: List<Size> = [],
   tables: List<Table> = [],
   slope: Slope = Slope {},
   rain: Rain = :steady,
   wind: Wind = :breezy,
   standing_height: StandingHeight = 200,
-} where tables.size <= most_tables
+} where tables.size <= most_tables and walls.all(edge => edge < rig.ties.size)
 
 pub Rain is Json
 pub Wind is Json

@@ -1,0 +1,38 @@
+// Side walls. An edge is the hem from one tie-down to the next, and has the index of the first.
+import ./plan { Plan }
+
+pub fn with_wall(take plan: Plan, edge: Size, is_hung: Bool) -> Plan {
+  plan.walls = edges_where(plan.rig.ties.size, other => if other == edge {
+    is_hung
+  } else {
+    plan.walls.has(other)
+  })
+
+  plan
+}
+
+// The walls once a new tie-down has split an edge. Both halves are as the whole was.
+pub fn after_adding_tie(plan: Plan, split: Size) -> List<Size> {
+  edges_where(
+    plan.rig.ties.size + 1,
+    edge => plan.walls.has(if edge <= split { edge } else { edge - 1 }),
+  )
+}
+
+// The walls once a tie-down has gone. Its two edges become one, which needs both their walls.
+pub fn after_removing_tie(plan: Plan, gone: Size) -> List<Size> {
+  edges_where(plan.rig.ties.size - 1, edge => {
+    start = if edge < gone { edge } else { edge + 1 }
+    plan.walls.has(start) and (plan.rig.tie_after(start) != gone or plan.walls.has(gone))
+  })
+}
+
+// They're kept in order, so that plans with the same walls are equal.
+fn edges_where(count: Size, has_wall: fn(Size) -> Bool) -> List<Size> {
+  var edges = List<Size>()
+  for edge in 0..count {
+    if has_wall(edge) { edges.push(edge) }
+  }
+
+  edges
+}
