@@ -75,6 +75,14 @@ pub fn without_poles(tab: BrowserTab) -> List<Text> {
   names
 }
 
+// Ticks or unticks the wall on the edge from one tie-down to the next.
+pub fn switch_wall(tab: BrowserTab, from: Str, to: Str) {
+  select(tab, "Tie-down {from}")
+  tab.click("Wall to {to}")
+}
+
+pub fn listed_walls(tab: BrowserTab) -> Text { tab.texts(css(".lists .walls")).join("") }
+
 pub fn height_slider() -> Text { css(".inspector input[type=range]") }
 
 pub fn choose_file(tab: BrowserTab, text: Str) {

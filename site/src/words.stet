@@ -44,8 +44,14 @@ pub fn depth(cm: F64) -> Text {
 pub fn outlet(place: Outlet, rig: Rig) -> Text {
   match place {
     :tie(index) => "tie-down {tie_letter(index)}"
-    :span(index) => "edge {tie_letter(index)}–{tie_letter(rig.tie_after(index))}"
+    :span(index) => "edge {edge(index, rig)}"
   }
+}
+
+fn edge(index: Size, rig: Rig) -> Text { "{tie_letter(index)}–{tie_letter(rig.tie_after(index))}" }
+
+pub fn walls(plan: Plan) -> Text {
+  "Walls: {list(plan.walls.map(index => edge(index, plan.rig)))}."
 }
 
 pub fn fate(of: Fate, rig: Rig) -> Text {

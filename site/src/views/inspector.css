@@ -7,6 +7,8 @@ header button { align-self: center }
 h2, p { margin: 0 }
 h2 { overflow-wrap: anywhere }
 
+.tie-controls { display: flex; align-items: center; justify-content: space-between; gap: 0.5rem }
+
 .table-controls { display: flex; gap: 0.5rem }
 .table-controls input { flex: 1; min-width: 0 }
 

@@ -7,6 +7,7 @@ import ../pitch
 import ../rules/furniture { Name, Table }
 import ../rules/pieces { Piece }
 import ../rules/rig
+import ../rules/walls
 import ../words
 import ./slider { Slider }
 
@@ -48,7 +49,10 @@ view Details(piece: Piece) {
   match piece {
     :tie(index) => {
       <HeightSlider piece={piece} least={0} most={rig.highest_tie}/>
-      <p class="note">{words.tie_role(pitch.plan.rig.ties[index])}</p>
+      <div class="tie-controls">
+        <p class="note">{words.tie_role(pitch.plan.rig.ties[index])}</p>
+        <WallBox edge={index}/>
+      </div>
     }
     :pole(index) => {
       <HeightSlider piece={piece} least={rig.shortest_pole} most={rig.tallest_pole}/>
@@ -72,6 +76,17 @@ view HeightSlider(piece: Piece, least: Int, most: Int) {
     reading={words.meters(height)}
     on.slide={editor.preview(pieces.raised_to(pitch.plan, piece, value))}
   />
+}
+
+view WallBox(edge: Size) {
+  <label>
+    <input
+      type="checkbox"
+      checked={pitch.plan.walls.has(edge)}
+      on.change={editor.change(walls.with_wall(pitch.plan, edge, checked))}
+    />
+    "Wall to {rig.tie_letter(pitch.plan.rig.tie_after(edge))}"
+  </label>
 }
 
 view TableDetails(index: Size, table: Table) {

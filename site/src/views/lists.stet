@@ -32,6 +32,7 @@ pub view Lists() {
           }
         </header>
         <Supports/>
+        if not pitch.plan.walls.is_empty() { <p class="walls">{words.walls(pitch.plan)}</p> }
       </section>
       if not van.rows.is_empty() {
         <section class="panel list-of-loading">
