@@ -1,10 +1,12 @@
 // Side walls, as a person hangs them on the page.
 import test_tabs { BrowserTab, css }
 import ./rules/kit { Kit }
+import ./rules/lawn { Spot }
 import ./rules/layouts { Layout }
+import ./rules/plan { Plan }
 import ./rules/samples { row_of }
 import ./steps {
-  choose_file, column_of, handle, headline, listed_walls, open_with, open_with_kit, select,
+  choose_file, column_of, handle, headline, listed_walls, open_with, open_with_kit, select, spot_of,
   start_from, switch_wall, wait_for_verdict,
 }
 
@@ -102,4 +104,81 @@ test "the box has room in the inspector, which stays the same height" {
   before = tab.bounding_box(css(".inspector")).height
   select(tab, "Tie-down A")
   expect tab.bounding_box(css(".inspector")).height == before
+}
+
+fn with_table_at(layout: Layout, name: Str, x: Int, y: Int) -> Plan {
+  var plan = layout.plan()
+  for edit table in plan.tables {
+    if table.name == name { table.spot = Spot { x, y } }
+  }
+
+  plan
+}
+
+// A table's verdict and its reasons, as the list gives them.
+fn row_for(tab: BrowserTab, name: Str) -> Text {
+  row = column_of(tab, "tables", 1).find(name) else panic("there's no such table")
+  "{column_of(tab, "tables", 2)[row]}: {column_of(tab, "tables", 3)[row]}"
+}
+
+fn is_green(tab: BrowserTab) -> Bool { tab.count(css(".banner.good")) == 1 }
+
+test "a wall keeps the buffet behind it dry, and the rain goes where it went" {
+  tab = open_with(with_table_at(:peaks, "Buffet", 950, 350))
+  expect row_for(tab, "Buffet") == "Threatened: Splashed from edge B–C, 69 L an hour."
+  rain = tab.texts(css(".list-of-rain"))
+
+  switch_wall(tab, "B", "C")
+  expect row_for(tab, "Buffet") == "Dry: Stays dry." and is_green(tab)
+  expect listed_walls(tab) == "Walls: B–C." and tab.texts(css(".list-of-rain")) == rain
+  tab.click("Undo")
+  expect row_for(tab, "Buffet") == "Threatened: Splashed from edge B–C, 69 L an hour."
+  expect listed_walls(tab) == "" and not is_green(tab)
+}
+
+test "a gust blows rain in round the end of a wall, until the next edge has one too" {
+  tab = open_with(with_table_at(:peaks, "Buffet", 950, 350))
+  switch_wall(tab, "B", "C")
+  tab.type("Wind", "Gusty")
+  expect row_for(tab, "Buffet") == "Threatened: So near the edge that rain blows in."
+  switch_wall(tab, "A", "B")
+  expect is_green(tab)
+}
+
+test "a wall makes no headroom, and a table's liters leave out just the wall's water" {
+  tab = open_with(Layout.garden.plan())
+  switch_wall(tab, "F", "G")
+  expect row_for(tab, "Buffet") == "No room: Stays dry. Only 1.4 m of headroom."
+  expect headline(tab) == "Cake is threatened"
+  tab.type("Wind", "Gusty")
+  expect row_for(tab, "Buffet")
+    == "Threatened: Splashed from tie-down G and edge G–H, 77 L an hour. Only 1.4 m of headroom."
+}
+
+test "a tie-down's water is kept out by the wall on the side where it leaves the hem" {
+  set_time_limit(2m)
+  tab = open_with(Plan { ..with_table_at(:garden, "Cake", 1825, 1175), wind: :gusty })
+  unsheltered = "Threatened: Splashed from tie-down E, 27 L an hour. "
+    + "Splashed from tie-down E once a puddle overflows. Under puddle 1."
+  expect row_for(tab, "Cake") == unsheltered
+
+  for (from, to, expected) in [
+    ("D", "E", unsheltered),
+    ("E", "F", "Threatened: Under puddle 1."),
+    ("D", "E", "Threatened: Splashed from tie-down E, 2 L an hour. Under puddle 1."),
+  ] {
+    switch_wall(tab, from, to)
+    expect row_for(tab, "Cake") == expected and tab.has_text(css(".banner p"), "holding 587 L.")
+  }
+}
+
+test "finding dry spots uses the places behind a wall" {
+  tab = open_with(with_table_at(:peaks, "Cake", 1950, 375))
+  tab.click("Find dry spots")
+  expect spot_of(tab, "Cake") == "1900 400"
+  tab.click("Undo")
+  switch_wall(tab, "C", "D")
+  expect row_for(tab, "Cake").starts_with("Threatened")
+  tab.click("Find dry spots")
+  expect spot_of(tab, "Cake") == "1900 375" and row_for(tab, "Cake") == "Dry: Stays dry."
 }

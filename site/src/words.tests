@@ -2,7 +2,7 @@ import ./rules/lawn { Slope }
 import ./rules/samples { square_rig }
 
 fn drip(outlet: Outlet, cells: Size, is_overflow: Bool = false) -> Drip {
-  Drip { spot: Spot { x: 0, y: 0 }, outlet, cells, is_overflow }
+  Drip { spot: Spot { x: 0, y: 0 }, part: :span(0), outlet, cells, is_overflow }
 }
 
 test "a table with every kind of threat gets a sentence for each" {

@@ -17,6 +17,13 @@ pub data Knot { spot: Spot, span: Size, along: F64, radius: F64, spacing: F64 }
 
 pub fn Knot.is_tied(self) -> Bool { @along == 0.0 }
 
+// A part of the hem is the very point at a tie-down, or all the rest of the span that one starts.
+pub type Part = tie(Size) | span(Size)
+
+pub fn Knot.part(self) -> Part {
+  if @is_tied() { :tie(@span) } else { :span(@span) }
+}
+
 // Each tie-down has a knot tied to it, and a knot is only tied where its tie-down stands.
 pub spec fn is_tied_to(rig: Rig, knots: [Knot]) -> Bool {
   (every knot in knots { is_on(rig, knot) }) and every span in 0..rig.ties.size {

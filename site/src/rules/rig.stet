@@ -42,4 +42,8 @@ pub fn tie_letter(index: Size) -> Text { "ABCDEFGHIJKLMNOP"[index..index + 1] }
 // The index of the next tie-down round the edge.
 pub fn Rig.tie_after(self, index: Size) -> Size { (index + 1) % @ties.size }
 
+pub fn Rig.tie_before(self, index: Size) -> Size {
+  if index == 0 { @ties.size - 1 } else { index - 1 }
+}
+
 pub fn Rig.middle(self) -> Point { lawn.average(@ties.map(tie => tie.spot.point())) }

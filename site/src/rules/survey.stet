@@ -3,7 +3,7 @@ import ./drainage { Drainage }
 import ./fabric { Fabric }
 import ./fates { Fate, Outlet }
 import ./flood { Pool }
-import ./hem { Knot }
+import ./hem { Knot, Part }
 import ./lawn { Slope, Spot }
 import ./mesh { Mesh }
 import ./rig { Rig }
@@ -13,7 +13,8 @@ import ./terrain
 const tie_reach = 125.0
 
 // Water falls to the lawn here from this many cells, either at once or when their puddle is full.
-pub data Drip { spot: Spot, outlet: Outlet, cells: Size, is_overflow: Bool }
+// `part` is where it leaves the hem, which may be on either side of the tie-down that's its outlet.
+pub data Drip { spot: Spot, part: Part, outlet: Outlet, cells: Size, is_overflow: Bool }
 
 // A hollow when it's full. `nodes` are the cells under water, and `level` is the water's height
 // above the middle of the lawn.
@@ -61,6 +62,10 @@ pub type Survey {
     end < @fates.size or any drip in @drips { is_drip_from(@fabric.mesh, end, drip) }
   }
   claim every puddle in @puddles { @drips.has(puddle.overflow) }
+  // Each drip is at a knot, and knows which part of the hem that is.
+  claim every drip in @drips {
+    any knot in @fabric.mesh.knots { drip.spot == knot.spot and drip.part == knot.part() }
+  }
   // There's no other drip, and each counts the cells that feed it.
   claim every drip in @drips {
     if drip.is_overflow {
@@ -106,7 +111,9 @@ spec fn is_outlet_of(fabric: Fabric, node: Int, outlet: Outlet) -> Bool {
 
 pub spec fn is_drip_from(mesh: Mesh, node: Int, drip: Drip) -> Bool {
   knot = node - mesh.cells.size
-  0 <= knot < mesh.knots.size and drip.spot == mesh.knots[knot].spot
+  0 <= knot < mesh.knots.size
+    and drip.spot == mesh.knots[knot].spot
+    and drip.part == mesh.knots[knot].part()
 }
 
 pub fn Survey.of(fabric: Fabric, slope: Slope) -> Survey? {
@@ -162,7 +169,7 @@ fn drips_of(fabric: Fabric, ends: [Size]) -> List<Drip> {
 
 fn drip_at(fabric: Fabric, node: Size, cells: Size, is_overflow: Bool = false) -> Drip {
   knot = fabric.mesh.knots[node - fabric.mesh.cells.size]
-  Drip { spot: knot.spot, outlet: outlet_of(fabric.rig, knot), cells, is_overflow }
+  Drip { spot: knot.spot, part: knot.part(), outlet: outlet_of(fabric.rig, knot), cells, is_overflow }
 }
 
 fn outlet_of(rig: Rig, knot: Knot) -> Outlet {

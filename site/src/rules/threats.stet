@@ -7,6 +7,7 @@ import ./plan { Plan }
 import ./rig { Pole }
 import ./survey { Drip, Survey }
 import ./lawn
+import ./walls
 
 // Knots and cells are a square apart, so one that's within half of that may be over the table.
 const margin = 13
@@ -49,10 +50,18 @@ pub fn threats_to(table: Table, survey: Survey, plan: Plan) -> Threats {
   above = cells_above(table, survey.fabric.mesh)
   prove every node in above { not survey.fabric.heights[node].is_nan() }
   headroom = above.map(cell => survey.fabric.heights[cell]).min()
+  cover = cover_of(table, survey.fabric.mesh, plan)
+
+  // A table that's outside the hem or across it isn't behind any wall.
+  drips = survey.drips.filter(drip => {
+    table.is_near(drip.spot, plan.wind.reach)
+      and (cover == :uncovered or not walls.is_walled(plan, drip.part))
+  })
+
   Threats {
-    drips: survey.drips.filter(drip => table.is_near(drip.spot, plan.wind.reach)),
+    drips,
     puddles: puddles_among(above, survey),
-    cover: cover_of(table, survey.fabric.mesh, plan),
+    cover,
     headroom,
     is_low: headroom is some(least) and least < F64(plan.standing_height),
     poles: poles_in(table, plan.rig.poles),
@@ -72,11 +81,17 @@ pub spec fn is_status_of(status: Status, table: Table, survey: Survey, plan: Pla
 // puddle hangs over it, or if it's in the open.
 pub spec fn is_threatened(table: Table, survey: Survey, plan: Plan) -> Bool {
   mesh = survey.fabric.mesh
-  (any drip in survey.drips { table.is_near(drip.spot, plan.wind.reach) })
+  (any drip in survey.drips { splashes(drip, table, mesh, plan) })
     or (any puddle in survey.puddles {
       any node in puddle.nodes { is_over(table, mesh, node) }
     })
     or not is_sheltered(table, mesh, plan)
+}
+
+// The wind can carry a drip to the table, unless it falls from a wall that the table is behind.
+spec fn splashes(drip: Drip, table: Table, mesh: Mesh, plan: Plan) -> Bool {
+  table.is_near(drip.spot, plan.wind.reach)
+    and not (walls.has_wall_at(plan, drip.part) and is_under_canopy(table, mesh))
 }
 
 // There's room to stand under all the fabric that's over the table, and no pole stands on it.
@@ -86,15 +101,22 @@ pub spec fn has_room(table: Table, fabric: Fabric, plan: Plan) -> Bool {
   }) and every pole in plan.rig.poles { not furniture.is_under(table, pole.spot) }
 }
 
-// There's fabric over the table's middle, and all of the hem is beyond the wind's reach.
+// The table is under the canopy, and any of the hem that's within the wind's reach is walled.
 spec fn is_sheltered(table: Table, mesh: Mesh, plan: Plan) -> Bool {
+  is_under_canopy(table, mesh) and every knot in mesh.knots {
+    if table.is_near(knot.spot, plan.wind.reach) { walls.has_wall_at(plan, knot.part()) }
+  }
+}
+
+// There's fabric over the table's middle, and none of the hem is over the table.
+spec fn is_under_canopy(table: Table, mesh: Mesh) -> Bool {
   mesh.cell_over(table.spot.point()) is not none
-    and every knot in mesh.knots { not table.is_near(knot.spot, plan.wind.reach) }
+    and every knot in mesh.knots { not table.is_near(knot.spot, margin) }
 }
 
 // Every threat is found, and nothing that isn't one.
 pub spec fn are_threats_to(found: Threats, table: Table, survey: Survey, plan: Plan) -> Bool {
-  found.drips == survey.drips.filter(drip => table.is_near(drip.spot, plan.wind.reach))
+  found.drips == survey.drips.filter(drip => splashes(drip, table, survey.fabric.mesh, plan))
     and are_puddles_over(found.puddles, table, survey)
     and is_headroom_over(found.headroom, table, survey.fabric)
     and found.is_low == (found.headroom is some(least) and least < F64(plan.standing_height))
@@ -201,9 +223,13 @@ fn poles_in(table: Table, poles: [Pole]) -> List<Size> {
 
 pub fn cover_of(table: Table, mesh: Mesh, plan: Plan) -> Cover {
   claim (result == :covered) == is_sheltered(table, mesh, plan)
+  claim (result == :uncovered) == not is_under_canopy(table, mesh)
 
   if mesh.cell_over(table.spot.point()) is none { return :uncovered }
   if mesh.knots.any(knot => table.is_near(knot.spot, margin)) { return :uncovered }
-  if mesh.knots.any(knot => table.is_near(knot.spot, plan.wind.reach)) { return :near_edge }
-  :covered
+  does_rain_blow_in = mesh.knots.any(knot => {
+    table.is_near(knot.spot, plan.wind.reach) and not walls.is_walled(plan, knot.part())
+  })
+
+  if does_rain_blow_in { :near_edge } else { :covered }
 }

@@ -2,7 +2,8 @@ import ./furniture { Kind }
 import ./lawn { Spot }
 import ./layouts { Layout }
 import ./rig { Rig }
-import ./samples { pole, settled, square_rig, two_puddle_rig }
+import ./plan { Wind }
+import ./samples { Sketch, pole, settled, square_rig, tie, two_puddle_rig }
 
 fn threats_under(rig: Rig, kind: Kind, x: Int, y: Int, is_turned: Bool = false) -> Threats {
   survey = Survey.of(settled(rig), lawn.Slope {}) else panic("it has settled")
@@ -42,4 +43,72 @@ test "a pole on a table's very edge is in it, even if it's too short to hold any
   found = threats_under(rig, :buffet, 1000, 700)
   expect settled(rig).contact_of(poles[0]) == :too_short
   expect found.poles == [0, 3] and found.status() == :no_room and not found.is_low
+}
+
+// The knots of the edges that have a wall, without a tied one that also ends an open edge.
+fn walled_slowly(mesh: Mesh, plan: Plan) -> Set<Spot> {
+  var spots = Set<Spot>()
+  for i, knot in mesh.knots {
+    previous = mesh.knots[(i - 1).floor_mod(mesh.knots.size)]
+    if plan.walls.has(knot.span) and plan.walls.has(previous.span) { spots.add(knot.spot) }
+  }
+
+  spots
+}
+
+test "walls take away just their own edges' water, and only from tables that are behind them" (
+  sketch: Sketch,
+  is_hung: [Bool; 6],
+) {
+  set_time_limit(2m)
+  rig = sketch.rig()
+  survey = Survey.of(settled(rig), lawn.Slope {}) else panic("it has settled")
+  mesh = survey.fabric.mesh
+  var plan = Plan { rig }
+  for edge, it in is_hung { plan = walls.with_wall(plan, edge, it) }
+
+  // Each table is somewhere on the line from a knot to the middle of the tent, or beyond the knot.
+  walled = walled_slowly(mesh, plan)
+  for i in 0..mesh.knots.size by 3 {
+    inward = rig.middle() - mesh.knots[i].spot.point()
+    point = mesh.knots[i].spot.point() + inward * (F64(i * 37 % 330 - 90) / inward.length())
+    table = Table { name: "Test", kind: Kind.all[i % 4], spot: point.nearest_spot() }
+    wind = Wind.all[i / 3 % 3]
+    open = threats_to(table, survey, Plan { rig, wind })
+
+    var expected = copy open
+    if open.cover != :uncovered {
+      expected.drips.retain(drip => not walled.has(drip.spot))
+      near = mesh.knots.filter(knot => table.is_near(knot.spot, wind.reach))
+      if near.all(knot => walled.has(knot.spot)) { expected.cover = :covered }
+    }
+
+    expect threats_to(table, survey, Plan { ..plan, wind }) == expected
+  }
+}
+
+test "with a wall all round, a table across the hem or outside it is still splashed" {
+  // The hem is at x = 1440 here, and the table's radius is 55.
+  rig = square_rig([pole(1000, 700, 400)])
+  survey = Survey.of(settled(rig), lawn.Slope {}) else panic("it has settled")
+  found = [1550, 1440, 1372, 1371].map(x => {
+    cake = Table { name: "Cake", kind: :cake, spot: Spot { x, y: 700 } }
+    threats_to(cake, survey, Plan { rig, walls: [0, 1, 2, 3], wind: :gusty })
+  })
+
+  expect found.map(it => it.cover) == [Cover.uncovered, :uncovered, :uncovered, :covered]
+  expect found.map(it => it.drips.is_empty()) == [false, false, false, true]
+}
+
+test "the water that pours off a tie-down's very point is only kept out by both its walls" {
+  rig = Rig { ties: [tie(500, 200, 0)] + square_rig().ties[1..] }
+  survey = Survey.of(settled(rig), lawn.Slope {}) else panic("it has settled")
+  cake = Table { name: "Cake", kind: :cake, spot: Spot { x: 625, y: 325 } }
+  choices: List<List<Size>> = [[0], [3], [0, 1, 2], [0, 3]]
+  is_splashed = choices.map(hung => {
+    threats_to(cake, survey, Plan { rig, walls: hung, wind: :gusty }).drips
+      .any(drip => drip.spot == rig.ties[0].spot)
+  })
+
+  expect is_splashed == [true, true, true, false]
 }

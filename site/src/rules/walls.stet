@@ -1,5 +1,25 @@
 // Side walls. An edge is the hem from one tie-down to the next, and has the index of the first.
+import ./hem { Part }
 import ./plan { Plan }
+
+pub fn is_walled(plan: Plan, part: Part) -> Bool {
+  claim result == has_wall_at(plan, part)
+
+  match part {
+    :span(edge) => plan.walls.has(edge)
+    :tie(index) => plan.walls.has(index) and plan.walls.has(plan.rig.tie_before(index))
+  }
+}
+
+// The point at a tie-down is walled only if the edges that start and end there both are.
+pub spec fn has_wall_at(plan: Plan, part: Part) -> Bool {
+  match part {
+    :span(edge) => plan.walls.has(edge)
+    :tie(index) => plan.walls.has(index) and every edge in 0..plan.rig.ties.size {
+      if plan.rig.tie_after(edge) == index { plan.walls.has(edge) }
+    }
+  }
+}
 
 pub fn with_wall(take plan: Plan, edge: Size, is_hung: Bool) -> Plan {
   plan.walls = edges_where(plan.rig.ties.size, other => if other == edge {
