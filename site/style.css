@@ -9,6 +9,7 @@
   --grass-mown: light-dark(#669856, #3a5e33);
   --tie: #5d4a2b;
   --pole: #22303c;
+  --wall: #3a2a14;
   --picked: #ffc21a;
   --water: #2b8fd6;
   --deep-water: #125a9e;

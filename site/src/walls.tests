@@ -4,10 +4,10 @@ import ./rules/kit { Kit }
 import ./rules/lawn { Spot }
 import ./rules/layouts { Layout }
 import ./rules/plan { Plan }
-import ./rules/samples { row_of }
+import ./rules/samples { row_of, square_rig }
 import ./steps {
-  choose_file, column_of, handle, headline, listed_walls, open_with, open_with_kit, select, spot_of,
-  start_from, switch_wall, wait_for_verdict,
+  boxes_of, choose_file, column_of, distance, headline, listed_walls, open_with, open_with_kit,
+  select, spot_of, start_from, switch_wall, wait_for_verdict,
 }
 
 with test_tabs
@@ -181,4 +181,20 @@ test "finding dry spots uses the places behind a wall" {
   expect row_for(tab, "Cake").starts_with("Threatened")
   tab.click("Find dry spots")
   expect spot_of(tab, "Cake") == "1900 375" and row_for(tab, "Cake") == "Dry: Stays dry."
+}
+
+test "the plan draws each wall along its own edge, with a key, however the fabric is colored" {
+  tab = open_with(Plan { rig: square_rig() })
+  expect tab.count(css(".board .wall")) == 0 and not tab.has_text(css(".legend"), "Wall")
+  switch_wall(tab, "D", "A")
+  switch_wall(tab, "A", "B")
+  for layer in ["Catchments", "Headroom", "Rain"] {
+    tab.click(css(".segmented button", text: layer))
+    [top, left] = boxes_of(tab, ".board .wall") else panic("there should be two")
+
+    // Each edge is 10 m long, and curves in by 60 cm.
+    expect distance(top, 1000.0, 230.0) < 5.0 and top.width > 995.0
+    expect distance(left, 530.0, 700.0) < 5.0 and left.height > 995.0
+    expect tab.has_text(css(".legend"), "Wall")
+  }
 }

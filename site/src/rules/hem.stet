@@ -65,6 +65,12 @@ pub fn outline(rig: Rig) -> List<Knot> {
   knots
 }
 
+// The index of each knot from one tie-down to the next, with both of theirs.
+pub fn along_edge(knots: [Knot], span: Size) -> List<Size> {
+  first = knots.find_where(knot => knot.span == span) else panic("every span has a knot")
+  List.filled_by(knots.count(knot => knot.span == span) + 1, step => (first + step) % knots.size)
+}
+
 fn span_knots(rig: Rig, span: Size) -> List<Knot> {
   claim result.size > 0 and result[0].is_tied()
   claim every knot in result { knot.span == span and is_on(rig, knot) }

@@ -9,6 +9,12 @@ test "the hem passes through each tie-down, and curves in between them" {
   expect knots[60].spot == Spot { x: 1440, y: 700 }
 }
 
+test "an edge runs from its own tie-down to the next, and the last goes back to the first" {
+  knots = knots_of(square_rig())
+  expect along_edge(knots, 1) == List.filled_by(41, step => 40 + step)
+  expect along_edge(knots, 3) == List.filled_by(40, step => 120 + step) + [0]
+}
+
 test "it curves inward whichever way the tie-downs go round" {
   knots = knots_of(Rig { ties: square_rig().ties.reversed() })
   expect knots[20].spot == Spot { x: 1000, y: 1140 }

@@ -169,7 +169,13 @@ fn drips_of(fabric: Fabric, ends: [Size]) -> List<Drip> {
 
 fn drip_at(fabric: Fabric, node: Size, cells: Size, is_overflow: Bool = false) -> Drip {
   knot = fabric.mesh.knots[node - fabric.mesh.cells.size]
-  Drip { spot: knot.spot, part: knot.part(), outlet: outlet_of(fabric.rig, knot), cells, is_overflow }
+  Drip {
+    spot: knot.spot,
+    part: knot.part(),
+    outlet: outlet_of(fabric.rig, knot),
+    cells,
+    is_overflow,
+  }
 }
 
 fn outlet_of(rig: Rig, knot: Knot) -> Outlet {

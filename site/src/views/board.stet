@@ -24,6 +24,7 @@ pub view Board() {
       <ground.Lawn/>
       <ground.Canopy/>
       if pitch.verdict is some(verdict) { <Overlay survey={verdict.survey}/> }
+      <ground.Walls/>
       <ground.SheetOutline/>
       <probe.Sight/>
     </svg>

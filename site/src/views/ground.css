@@ -10,6 +10,10 @@
 .hem { fill: none; stroke: #5d4a2b; stroke-width: 6; stroke-linejoin: round }
 .tangled { fill: #fff4; stroke: var(--wet); stroke-width: 8; stroke-dasharray: 24 16 }
 
+.wall path { fill: none; stroke: var(--wall) }
+.wall-line { stroke-width: 26; stroke-linejoin: round }
+.wall-bars { stroke-width: 66; stroke-dasharray: 11 39 }
+
 .edging { fill: none; stroke: #fff; stroke-width: 16 }
 .dashes { fill: none; stroke: #5b2a86; stroke-width: 8; stroke-dasharray: 36 18 }
 .sheet-key text { fill: #fff; font-size: 34px; font-weight: 600 }

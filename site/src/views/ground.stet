@@ -27,12 +27,30 @@ pub view Canopy() {
   live outline = paths.ring(hem.outline(pitch.plan.rig).map(knot => knot.spot.point()))
 
   <clipPath id="inside-hem"><path d={@outline}/></clipPath>
+  <clipPath id="outside-hem">
+    <path clip-rule="evenodd" d="M0 0H{lawn.width}V{lawn.depth}H0Z{@outline}"/>
+  </clipPath>
   if pitch.canopy is :pitched(fabric) {
     <path class="shadow" d={@outline} transform="translate(22 26)"/>
     <g clip-path="url(#inside-hem)"><Relief fabric={fabric}/></g>
     <path class="hem" d={@outline}/>
   } else {
     <path class="tangled" d={@outline}/>
+  }
+}
+
+// A wall is a thick line with bars across it, so that it needs no color to tell it from the hem.
+pub view Walls() {
+  if pitch.plan.walls.is_empty() { return }
+
+  knots = hem.outline(pitch.plan.rig)
+
+  for edge in pitch.plan.walls {
+    line = paths.line(hem.along_edge(knots, edge).map(at => knots[at].spot.point()))
+    <g class="wall">
+      <path class="wall-line" d={line}/>
+      <path class="wall-bars" d={line}/>
+    </g>
   }
 }
 

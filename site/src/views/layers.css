@@ -16,3 +16,9 @@ i { width: 0.85rem; height: 0.85rem; border-radius: 3px; print-color-adjust: exa
 .key-splash { border-radius: 50%; background: #a9dafa }
 .key-puddle { background: #7fb3d3; border: 2px solid var(--deep-water) }
 .key-low { background: repeating-linear-gradient(135deg, #d99352 0 2px, #f2ddc4 2px 5px) }
+.key-wall {
+  width: 1.5rem;
+  background:
+    linear-gradient(var(--wall) 0 0) center / 100% 36% no-repeat,
+    repeating-linear-gradient(90deg, #e8dcc3 0 3px, var(--wall) 3px 5px, #e8dcc3 5px 8px);
+}

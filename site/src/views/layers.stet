@@ -84,5 +84,6 @@ pub view Legend() {
     if @shown != :catchments {
       <li><i class="key-low"></i>"Lower than {words.meters(pitch.plan.standing_height)}"</li>
     }
+    if not pitch.plan.walls.is_empty() { <li><i class="key-wall"></i>"Wall"</li> }
   </ul>
 }

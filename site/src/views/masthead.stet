@@ -101,7 +101,7 @@ view Help(on.close) {
     <p>
       "Rain pools wherever the fabric sags lower than everything round it. Put a pole under a "
       "puddle, or lower a tie-down to give it a way out. Then keep the tables away from the low "
-      "edges, where it pours off."
+      "edges, where it pours off, or select a tie-down and hang a wall from it to shelter them."
     </p>
     <p>
       "The shape is approximate. It leaves out the weight of standing water, which makes a real "

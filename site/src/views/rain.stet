@@ -3,12 +3,20 @@ import ../drawing/paths
 import ../drawing/water
 import ../pitch
 import ../rules/survey { Puddle, Survey }
+import ../rules/walls
 
-// The lawn that the drips splash.
+// The lawn that the drips splash. One that falls from a wall only splashes outside the hem.
 pub view Splashes(survey: Survey) {
   <g class="splashes">
     for i, drip in survey.drips key i {
-      <circle cx={drip.spot.x} cy={drip.spot.y} r={pitch.plan.wind.reach}/>
+      <circle
+        cx={drip.spot.x}
+        cy={drip.spot.y}
+        r={pitch.plan.wind.reach}
+        clip-path={
+          if walls.is_walled(pitch.plan, drip.part) { some("url(#outside-hem)") } else { none }
+        }
+      />
     }
   </g>
 }

@@ -2,7 +2,7 @@ import test_tabs { css }
 import ../rules/lawn { Slope }
 import ../rules/plan { Plan }
 import ../rules/rig { Rig }
-import ../rules/samples { round_rig, square_rig, tie, two_puddle_rig }
+import ../rules/samples { pole, round_rig, square_rig, tie, two_puddle_rig }
 import ../steps { boxes_of, distance, open_with }
 
 with test_tabs
@@ -52,4 +52,19 @@ test "the tie-down that takes the most rain has the largest ring" {
 
   // Its radius is 48, plus the square root of most of the 1,360 cells.
   expect distance(largest, 500.0, 1200.0) < 2.0 and largest.width.is_near(168.0, 4.0)
+}
+
+test "the splash from a walled edge is cut off at the hem, and an open edge's isn't" {
+  // The wall runs down the right of the tent, where the hem is between 1440 and 1500.
+  tab = open_with(Plan { rig: square_rig([pole(1000, 700, 450)]), walls: [1] })
+  cut = boxes_of(tab, ".splashes circle[clip-path='url(#outside-hem)']")
+  whole = boxes_of(tab, ".splashes circle:not([clip-path])")
+  expect cut.size > 10 and cut.all(box => box.x + 75.0 > 1435.0)
+  expect whole.size > 30
+    and not whole.any(box => box.x + 75.0 > 1435.0 and 215.0 < box.y + 75.0 < 1185.0)
+
+  // What's left is the lawn with the canopy taken out of it.
+  hem = tab.attribute(css(".hem"), "d") else panic("there's no hem")
+  expect tab.attribute(css("#outside-hem path"), "d") == "M0 0H2200V1500H0Z{hem}"
+  expect tab.attribute(css("#outside-hem path"), "clip-rule") == "evenodd"
 }
