@@ -10,8 +10,9 @@
 .hem { fill: none; stroke: #5d4a2b; stroke-width: 6; stroke-linejoin: round }
 .tangled { fill: #fff4; stroke: var(--wet); stroke-width: 8; stroke-dasharray: 24 16 }
 
-.wall path { fill: none; stroke: var(--wall) }
-.wall-line { stroke-width: 26; stroke-linejoin: round }
+.wall { fill: none; stroke: var(--wall); stroke-linejoin: round }
+.wall-edging { stroke: #efe4cb; stroke-width: 42 }
+.wall-line { stroke-width: 26 }
 .wall-bars { stroke-width: 66; stroke-dasharray: 11 39 }
 
 .edging { fill: none; stroke: #fff; stroke-width: 16 }

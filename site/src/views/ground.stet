@@ -48,6 +48,7 @@ pub view Walls() {
   for edge in pitch.plan.walls {
     line = paths.line(hem.along_edge(knots, edge).map(at => knots[at].spot.point()))
     <g class="wall">
+      <path class="wall-edging" d={line}/>
       <path class="wall-line" d={line}/>
       <path class="wall-bars" d={line}/>
     </g>

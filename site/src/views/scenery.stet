@@ -89,6 +89,53 @@ pub view Poles(camera: Camera) {
   }
 }
 
+// The walls on one half of the tent. Each has seams, so that it needs no color to be seen.
+pub view Walls(camera: Camera, is_near: Bool) {
+  for i, wall in hung_walls() key i {
+    if (camera.nearness(wall[wall.size / 2].spot.point()) > 0.0) != is_near { continue }
+    <g class="wall">
+      <path class="wall-cloth" d={outline_of(camera, wall)}/>
+      <path class="seams" d={seams_of(camera, wall)}/>
+    </g>
+  }
+}
+
+// The fabric can hide a whole wall, so these are drawn over it.
+pub view WallOutlines(camera: Camera) {
+  for i, wall in hung_walls() key i {
+    <path class="wall-outline" d={outline_of(camera, wall)}/>
+  }
+}
+
+// A wall hangs to the grass from each knot along its edge.
+data Hook { spot: Spot, height: F64 }
+
+fn hung_walls() -> List<List<Hook>> {
+  if pitch.plan.walls.is_empty() { return [] }
+  knots = hem.outline(pitch.plan.rig)
+  pitch.plan.walls.map(edge => hem.along_edge(knots, edge).map(at => hook_at(knots[at], at)))
+}
+
+// While the edge is tangled there's no fabric, so a wall's top runs straight between its tie-downs.
+fn hook_at(knot: hem.Knot, index: Size) -> Hook {
+  if pitch.canopy is :pitched(fabric) {
+    return Hook { spot: knot.spot, height: fabric.heights[fabric.mesh.knot_node(index)] }
+  }
+
+  rig = pitch.plan.rig
+  (start, end) = (F64(rig.ties[knot.span].height), F64(rig.ties[rig.tie_after(knot.span)].height))
+  Hook { spot: knot.spot, height: start + knot.along * (end - start) }
+}
+
+fn outline_of(camera: Camera, wall: [Hook]) -> Text {
+  top = wall.map(hook => above(camera, hook.spot.point(), hook.height))
+  paths.ring(top + wall.reversed().map(hook => above(camera, hook.spot.point(), 0.0)))
+}
+
+fn seams_of(camera: Camera, wall: [Hook]) -> Text {
+  wall.chunks(3).map(hooks => upright(camera, hooks[0].spot, hooks[0].height)).join("")
+}
+
 pub view FallingWater(camera: Camera, survey: Survey) {
   for i, drip in survey.drips key i {
     height = survey.fabric.heights[survey.fabric.mesh.knot_nearest(drip.spot.point())]

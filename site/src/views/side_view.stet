@@ -22,8 +22,10 @@ pub view SideView() {
   <section class="panel side-view" aria-label="The tent from the side">
     <svg viewBox="0 0 {camera.width} {camera.height}" aria-hidden="true">
       <scenery.Ground camera={@lens}/>
+      <scenery.Walls camera={@lens} is_near={false}/>
       <scenery.Tables camera={@lens}/>
       <scenery.Poles camera={@lens}/>
+      <scenery.Walls camera={@lens} is_near={true}/>
       if pitch.verdict is some(verdict) {
         <scenery.FallingWater camera={@lens} survey={verdict.survey}/>
       }
@@ -45,6 +47,7 @@ pub view SideView() {
         editor.lose_pointer(event)
       }
     >
+      <scenery.WallOutlines camera={@lens}/>
       if pitch.verdict is some(verdict) {
         <scenery.WaterOnTop camera={@lens} survey={verdict.survey}/>
       }

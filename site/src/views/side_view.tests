@@ -87,3 +87,35 @@ test "a tall pole at the back of a small tent keeps its marker in the picture" {
   marker = tab.bounding_box(css("[aria-label='Top of Pole 1'] .body"))
   expect marker.y >= tab.bounding_box(css("#tops")).y
 }
+
+test "a wall hangs between its own tie-downs, from the hem to the grass" {
+  rig = square_rig([pole(1000, 700, 400)])
+  tab = open_with(Plan { rig, walls: [2] })
+  view = tab.bounding_box(css("#tops"))
+  scale = 1200.0 / view.width
+  wall = tab.bounding_box(css(".side-view .wall-cloth"))
+  (c, d) = (top_of(tab, "Tie-down C"), top_of(tab, "Tie-down D"))
+  expect ((wall.x - view.x) * scale).is_near(d.0, 5.0)
+  expect ((wall.x + wall.width - view.x) * scale).is_near(c.0, 5.0)
+
+  // D is the nearer, so its foot is lowest. It's 2 m high, and a centimeter is 0.676 units.
+  expect ((wall.y + wall.height - view.y) * scale).is_near(d.1 + 135.0, 5.0)
+  expect ((wall.y - view.y) * scale).is_near(c.1, 5.0)
+}
+
+test "a far wall is behind the tables and a near one in front, and the fabric hides no outline" {
+  tab = open_with(Plan { ..Layout.sail.plan(), walls: [0, 2] })
+  expect tab.count(css(".side-view .wall:has(~ .furniture)")) == 1
+  expect tab.count(css(".side-view .furniture ~ .wall")) == 1
+  (far, near) = (css(".side-view .wall:has(~ .furniture)"), css(".side-view .furniture ~ .wall"))
+  expect tab.bounding_box(far).y < tab.bounding_box(near).y
+  expect tab.count(css("#tops .wall-outline")) == 2
+}
+
+test "both drawings show a wall while the edge is tangled" {
+  var plan = Plan { ..Layout.sail.plan(), walls: [0, 1] }
+  plan.rig.ties[1].spot = plan.rig.ties[0].spot
+  tab = open_with(plan)
+  expect tab.is_visible("No verdict: this can't be pitched")
+  expect tab.count(css(".side-view .wall")) == 2 and tab.count(css(".board .wall")) == 2
+}
