@@ -5,6 +5,7 @@ import ./plan { Plan }
 import ./survey { Survey }
 import ./threats { Threats }
 import ./furniture
+import ./walls
 
 // `threats` has an entry for each of the plan's tables, in the same order.
 pub type Verdict { pub readonly survey: Survey, pub readonly threats: List<Threats> }
@@ -14,6 +15,10 @@ pub fn judge(fabric: Fabric, plan: Plan) -> Verdict? {
   claim (result is not none) == (fabric.is_settled() and fabric.rig == plan.rig)
   claim if result is some(verdict) { identical(verdict.survey.fabric, fabric) }
   claim if result is some(verdict) { verdict.survey.slope == plan.slope }
+  claim if result is some(verdict) {
+    Survey.of(fabric, plan.slope) is some(survey) and identical(verdict.survey, survey)
+  }
+
   claim if result is some(verdict) { judges_each_table(verdict, plan) }
   claim if result is some(verdict) { flags_every_wet_table(verdict, plan) }
   claim if result is some(verdict) {
@@ -23,6 +28,15 @@ pub fn judge(fabric: Fabric, plan: Plan) -> Verdict? {
   if fabric.rig != plan.rig { return none }
   survey = try Survey.of(fabric, plan.slope)
   Verdict { threats: plan.tables.map(table => threats.threats_to(table, survey, plan)), survey }
+}
+
+// A wall never changes the fabric, the puddles or where the rain goes, which are all in the survey.
+pub proof fn walls_leave_the_rain_alone(fabric: Fabric, before: Plan, after: Plan) {
+  require walls.differ_only_in_walls(before, after)
+
+  claim if judge(fabric, before) returns was and judge(fabric, after) returns now {
+    identical(was?.survey, now?.survey)
+  }
 }
 
 // Each table gets its own threats and status, and is flagged just when it's threatened.

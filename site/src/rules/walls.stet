@@ -22,6 +22,11 @@ pub spec fn has_wall_at(plan: Plan, part: Part) -> Bool {
 }
 
 pub fn with_wall(take plan: Plan, edge: Size, is_hung: Bool) -> Plan {
+  claim differ_only_in_walls(old plan, result)
+  claim every other in 0..result.rig.ties.size {
+    result.walls.has(other) == if other == edge { is_hung } else { old plan.walls.has(other) }
+  }
+
   plan.walls = edges_where(plan.rig.ties.size, other => if other == edge {
     is_hung
   } else {
@@ -29,6 +34,10 @@ pub fn with_wall(take plan: Plan, edge: Size, is_hung: Bool) -> Plan {
   })
 
   plan
+}
+
+pub spec fn differ_only_in_walls(before: Plan, after: Plan) -> Bool {
+  after == Plan { ..before, walls: after.walls }
 }
 
 // The walls once a new tie-down has split an edge. Both halves are as the whole was.
@@ -49,10 +58,5 @@ pub fn after_removing_tie(plan: Plan, gone: Size) -> List<Size> {
 
 // They're kept in order, so that plans with the same walls are equal.
 fn edges_where(count: Size, has_wall: fn(Size) -> Bool) -> List<Size> {
-  var edges = List<Size>()
-  for edge in 0..count {
-    if has_wall(edge) { edges.push(edge) }
-  }
-
-  edges
+  List.filled_by(count, edge => Size(edge)).filter(has_wall)
 }
