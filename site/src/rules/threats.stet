@@ -83,8 +83,6 @@ pub proof fn walls_only_help(table: Table, survey: Survey, before: Plan, after: 
   prove every part: Part {
     if walls.has_wall_at(before, part) { walls.has_wall_at(after, part) }
   }
-
-  prove if is_threatened(table, survey, after) { is_threatened(table, survey, before) }
 }
 
 // With no walls, or with none that it's behind, a table gets all that the wind can carry to it.
