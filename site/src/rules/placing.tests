@@ -182,3 +182,11 @@ test "while a tent has room, each new piece goes under it, with a verdict or wit
   expect survey.fabric.contact_of(plan.rig.poles[0]) == :holds_fabric
   expect plan.tables.all(table => threats_to(table, survey, plan).cover == :covered)
 }
+
+test "a new table may go behind a wall, where the wind would otherwise reach it" {
+  // In a gust, only the very middle of this tent is out of reach, and a table is already there.
+  rig = Rig { ties: [tie(800, 450), tie(1400, 450), tie(1400, 1050), tie(800, 1050)] }
+  plan = with_table(Plan { rig, walls: [1], wind: :gusty }, :cake)
+  expect with_table(plan, :cake).tables[1].spot == Spot { x: 1275, y: 750 }
+  expect with_table(Plan { ..plan, walls: [] }, :cake).tables[1].spot == Spot { x: 1100, y: 575 }
+}
