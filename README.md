@@ -27,7 +27,7 @@ A web page that shows where the rain will pool on a stretch tent, where it will 
 
 **A table under a drip point is always flagged.**
 
-- *Proved:* There's a drip wherever the rain from a cell or the overflow from a puddle leaves the hem, and nowhere else. A table under one is flagged. More exactly, a table is flagged just when a drip or a knot of the hem is within the wind's reach of it, a puddle's cell is over it, or no cell is over its middle. A cell counts as over a table if its center is within 13 cm of it. Each table is told of just the puddles that are over it, and its headroom is that of the lowest cell over it. Its row in the list is given its own verdict, headroom and reasons, and those include "Stays dry." just when it isn't flagged.
+- *Proved:* There's a drip wherever the rain from a cell or the overflow from a puddle leaves the hem, and nowhere else. A table under one is flagged, whatever walls there are. More exactly, a table is flagged just when a drip or a knot of the hem is within the wind's reach of it and no wall keeps that out, a puddle's cell is over it, or no cell is over its middle. A cell counts as over a table if its center is within 13 cm of it. Each table is told of just the puddles that are over it, and its headroom is that of the lowest cell over it. Its row in the list is given its own verdict, headroom and reasons, and those include "Stays dry." just when it isn't flagged.
 - *Only tested:* Where on the hem a puddle overflows, which is compared with a slow model. Also where a cell's center is, finding the cell over a table's middle, and whether a flag is worded as near the edge or not under the canopy.
 
 **The banner is never green while a table is threatened or has no room.** A table has no room if its headroom is less than "Room to stand", or a numbered pole's spot is on it, edge included, even if that pole is too short. Its verdict is then "No room", unless it's flagged, which is "Threatened". On the plan it has a dashed outline and a cross.
@@ -53,15 +53,20 @@ The proofs are about calls that return. None covers how a figure is rounded or w
 
 An edge is the hem from one tie-down to the next, and any edge can have a wall. The plan and the side view draw the walls, and the lists name them in order, which prints. They're saved with the plan, and each change is one step to undo. Layouts and older files have none, and they need nothing from the kit.
 
-**A wall shelters the tables behind it, in any wind.** Its edge's drips and overflows don't splash them, no rain blows in there, and their reasons and liters leave that water out. "Find dry spots" uses those places too, and the plan only draws that water's splash outside the hem.
+**A wall shelters the tables behind it, in any wind.** Its edge's drips and overflows don't splash them, no rain blows in there, and their reasons and liters leave that water out. "Find dry spots" and "+ Table" use those places too, and the plan only draws that water's splash outside the hem.
 
 - It goes by where water leaves the hem, whichever outlet lists it. The point at a tie-down is walled only if both its edges are.
 - A table is behind the walls if it's fully under the canopy. One that's outside the hem, across it or within 13 cm of it gets nothing from a wall, so a table under a drip point is still flagged.
 - An open edge threatens a table even with a wall in between. A wall does nothing about a puddle or a lack of room.
+- *Proved:* A table is told of just the drips and overflows within the wind's reach, less those from walled hem if it's behind the walls. A knot of the hem within reach flags such a table if it's open, and not if it's walled. With no walls, or none that it's behind, all the water within reach counts.
+- *Only tested:* Which edge each knot of the hem belongs to, the adding up of a table's liters, that "Find dry spots" finds the sheltered places, the drawings, the list of walls and the saving.
 
 **A wall never changes the fabric, the puddles or "Where the rain goes", and adding one never makes a table's verdict worse.**
 
-**Adding a tie-down to a walled edge makes two walled edges. Removing one leaves a wall only if both its edges had one.**
+- *Proved:* Hanging or taking down a wall changes that edge's wall and nothing else in the plan. On the same fabric, plans that differ only in their walls get the same puddles, drips and counts. With more walls a table's verdict is no worse, and its puddles, headroom and poles are the same.
+- *Only tested:* That the page's "Where the rain goes" stays the same.
+
+**Adding a tie-down to a walled edge makes two walled edges. Removing one leaves a wall only if both its edges had one.** That's only tested, on every choice of walls for a tent with four edges.
 
 ## My kit
 
@@ -102,6 +107,7 @@ The shape is approximate, and hasn't been compared with a real tent.
 - There's no least depth for a puddle, since a real one grows from a film. Fabric that lies flat on level grass, or a dip 1 mm deep, is a puddle of "under 1 L".
 - A gap in the fabric that's narrower than a cell may be treated as closed.
 - Water falls off where it first reaches the hem, and doesn't cling and run along it. An outlet is the hem within 1.25 m of a tie-down, or the rest of a span.
+- A wall hangs from the hem to the grass and lets nothing through, however high the hem is. Its weight and the wind's push on it are left out. A table that's fully under the canopy counts as behind every wall, even one on the far side of a notch in the tent.
 - Wind only widens the splash, by the same distance in every direction. The page says nothing about whether a tent is safe in wind.
 - A lack of room isn't a threat, and a tie-down's edge pole doesn't take up room. Headroom is shown rounded down to 10 cm.
 - At the lawn's edge, a support's marker and height are drawn just far enough in to show whole. Pieces that stand close together can still overlap on the plan, and the list has every height.
@@ -112,7 +118,7 @@ The shape is approximate, and hasn't been compared with a real tent.
 
 | In site/src | What it has |
 |-|-|
-| rules/ | The model and its claims, with no vars or views. It goes from `rig` through `hem`, `mesh`, `forces` and `net` to a `fabric`, then through `terrain`, `drainage` and `flood` to a `survey`, and through `threats` to a `verdict`. Apart from that, a `kit` goes through `sharing` and `footprint` to a `loadout`, and `refit` changes heights to suit it |
+| rules/ | The model and its claims, with no vars or views. It goes from `rig` through `hem`, `mesh`, `forces` and `net` to a `fabric`, then through `terrain`, `drainage` and `flood` to a `survey`, and through `threats`, which heeds the `walls`, to a `verdict`. Apart from that, a `kit` goes through `sharing` and `footprint` to a `loadout`, and `refit` changes heights to suit it |
 | drawing/ | The geometry of the pictures |
 | `pitch`, `van`, `editor`, `additions`, `keys`, `files` | The page's state, and the ways to change it |
 | `report`, `words` | The lists' rows, and the wording |
