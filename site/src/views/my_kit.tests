@@ -122,8 +122,10 @@ test "the kit is no part of the plan, so a layout, Undo, a reload and a file all
     tab.press("escape")
   }
 
+  // The file gains the plan's empty list of walls, and nothing from the kit.
   tab.click("Save as a file")
-  expect tab.downloads().map(file => file.text()) == [old_file]
+  expect tab.downloads().map(file => file.text())
+    == [old_file.replace(`"tables"`, `"walls":[],"tables"`)]
 }
 
 test "two tabs share the kit, and a row that moves in one isn't overwritten from the other" {
