@@ -19,35 +19,45 @@ A web page that shows where the rain will pool on a stretch tent, where it will 
 
 ## The rules
 
+The fabric is modeled as a *mesh* of *cells*, which are 25 cm squares. Its edge is the *hem*, which is followed at *knots* about 25 cm apart. Rain ends in a puddle or at an *outlet*, which is the hem by one tie-down or between two.
+
+The proofs cover the answers that the page works out, here and in the next two sections. These are only tested, for every rule:
+
+- That the page asks about the plan that's on the screen, and shows and draws the answer that it gets.
+- How figures are rounded and worded, and that a table's reasons name each drip, puddle and pole that was found for it.
+
+The proofs also don't show that a calculation always finishes.
+
 **Every cell drains to exactly one edge outlet or one puddle, and the counts cover the whole canopy.**
 
-- *Proved:* No square of lawn has two cells. Water can step from a cell to each one that touches it, and to no other cell. It only moves to a neighbor that's no higher, never goes round in a circle, and stops only where no neighbor is lower. Each cell is given the outlet where its water reaches the hem, or else the puddle that covers the place where it stops. No two puddles share a cell, and none covers the hem or a cell that's above its water. Each count is the number of cells with that fate, and the counts add up to the mesh's cells. The rain list is given one row for each fate, with that fate's own count and that puddle's own figures.
+- *Proved:* No two cells overlap. Water only runs to a neighbor that's no higher, never goes round in a circle, and stops only where no neighbor is lower. Each cell is counted once, for the outlet where its water reaches the hem, or else for the puddle where it stops. No two puddles share a cell, and none covers the hem or a cell that's above its water. "Where the rain goes" has one row for each puddle or outlet that gets rain, with its own count and figures.
 - *Checked on every call:* Every hollow has a puddle.
-- *Only tested:* Which squares are inside the hem, which bits of hem are beside a cell, which of the ways down water takes, how the hem is divided into outlets, and how far a puddle fills, with its depth and its liters. The cutting and the filling are compared with slow models on generated inputs.
+- *Only tested:* Which squares are inside the hem, which knots are beside a cell, which of the ways down water takes, and how the hem is divided into outlets. Also how far a puddle fills, its depth and its liters.
 
-**A table under a drip point is always flagged.**
+**A table under a drip point is always flagged.** Its verdict is then "Threatened". So is that of a table that's under a puddle, isn't fully under the canopy, or is within the wind's reach of a drip or a knot that no wall keeps off it.
 
-- *Proved:* There's a drip wherever the rain from a cell or the overflow from a puddle leaves the hem, and nowhere else. A table under one is flagged, whatever walls there are. More exactly, a table is flagged just when a drip or a knot of the hem is within the wind's reach of it and no wall keeps that out, a puddle's cell is over it, or no cell is over its middle. A cell counts as over a table if its center is within 13 cm of it. Each table is told of just the puddles that are over it, and its headroom is that of the lowest cell over it. Its row in the list is given its own verdict, headroom and reasons, and those include "Stays dry." just when it isn't flagged.
-- *Only tested:* Where on the hem a puddle overflows, which is compared with a slow model. Also where a cell's center is, finding the cell over a table's middle, and whether a flag is worded as near the edge or not under the canopy.
+- *Proved:* There's a drip wherever rain or a puddle's overflow leaves the hem, and nowhere else. A table under one is flagged, whatever walls there are. A table is flagged in the cases above and no others, and its row says "Stays dry." just when it isn't flagged. The puddles found for it are just those over it, and its headroom is that of the lowest cell over it. A cell counts as over a table if its center is within 13 cm of it.
+- *Only tested:* Where on the hem a puddle overflows, where a cell's center is, and finding the cell over a table's middle.
 
-**The banner is never green while a table is threatened or has no room.** A table has no room if its headroom is less than "Room to stand", or a numbered pole's spot is on it, edge included, even if that pole is too short. Its verdict is then "No room", unless it's flagged, which is "Threatened". On the plan it has a dashed outline and a cross.
+**The banner is never green while a table is threatened or has no room.** A table has no room if its headroom is less than "Room to stand", or a numbered pole's spot is on it, edge included, even if that pole is too short. Its verdict is then "No room", unless it's "Threatened". On the plan it has a dashed outline and a cross.
 
-- *Proved:* Each table is given just the verdict that those rules say, and is told of just the poles that stand in it, in order. A plan is all clear just when it has no puddle, no table is threatened and every table has room. A spot that's found for "Find dry spots" is always one where the table would be "Dry".
-- *Only tested:* That the banner is green just when the plan is all clear and the kit can make it, the order of the list, and that "Find dry spots" finds a spot, keeps clear of other tables and moves no table that's "Dry".
+- *Proved:* Each table gets the verdict that those rules say, and the poles found in it are just those that stand there, in order. A plan counts as all clear just when it has no puddle and every table is "Dry".
+- *Checked on every call:* "Find dry spots" judges a spot before it uses it, and only takes one where the table is "Dry". It's proved never to skip that check.
+- *Only tested:* That the banner is green just when the plan is all clear and the kit can make it, and the order of the list. Also that "Find dry spots" keeps clear of other tables, moves no table that's "Dry", and finds a spot. It can miss one that a second press finds (see REVIEWS.md).
 
-**An unsettled mesh gets no verdict.**
+**An unsettled mesh gets no verdict.** A mesh has settled when every cell and knot is at rest.
 
-- *Proved:* A verdict is given just when the fabric was made for the plan's rigging, and every node is at rest. A fabric's mesh and forces are always those that the code works out for its own rigging, and the rain is traced on that fabric's heights plus the plan's slope. A hem is refused if any two stretches of it meet, other than neighbors. Once it has settled, it's at each tie-down's place and height, and neither the grass nor a pole comes through it, all to within 0.01 mm.
-- *Only tested:* That a node at rest is within 0.005 mm of where its forces balance, the forces themselves, and the arithmetic of the slope. Also which cells are on a pole, whether two stretches of hem meet, that sound rigging is accepted, and that its fabric does come to rest.
+- *Proved:* There's a verdict just when the mesh was made for the plan's own rigging and has settled. The rain is traced on that mesh's heights plus the lawn's slope. A settled fabric is at each tie-down's place and height, and neither the grass nor a pole comes through it, to within 0.01 mm. No mesh is made if two stretches of hem are found to cross.
+- *Only tested:* The forces on the fabric, that "at rest" means within 0.005 mm of where they balance, and the arithmetic of the slope. Also which cells rest on a pole, finding that two stretches of hem cross, and that sound rigging is accepted and does settle.
 
 **"Prop up a puddle" never leaves more water on the tent than there was.** It tries five heights of pole under the largest puddle, or the nearest to them that the kit has. If none helps, it says so and changes nothing. The toolbar's "+ Pole" always adds one.
 
-- *Proved:* Any plan that it offers settles, and then has no puddle or holds less water in all.
+- *Checked on every call:* It settles the tent with a pole before adding it, and only adds one that leaves no puddle or less water in all. It's proved never to skip that check.
 - *Only tested:* That it finds a pole, that the pole is all that it changes, and how the liters are worked out and added up.
 
-It's also proved that the list of supports is given each pole and tie-down with its own name, height and place, and that removing a piece leaves the other pieces as they were.
+It's also proved that the list of supports has each pole and tie-down with its own name, height and place, and that removing a piece leaves the other pieces as they were.
 
-The proofs are about calls that return. None covers how a figure is rounded or worded, what the views draw, or that the page passes the plan that's on the screen. Page tests read back the lists, the verdict and the drawings, check that no plan with work in it is replaced unasked, and compare a round canopy's sag and its puddle with the textbook's.
+Other tests check that no plan with work in it is replaced unasked. They compare the mesh's cells, the puddles' levels and their overflows with slow models, and a round canopy's sag and its puddle with the textbook's.
 
 ## Side walls
 
@@ -56,9 +66,9 @@ An edge is the hem from one tie-down to the next, and any edge can have a wall. 
 **A wall shelters the tables behind it, in any wind.** Its edge's drips and overflows don't splash them, no rain blows in there, and their reasons and liters leave that water out. "Find dry spots" and "+ Table" use those places too, and the plan only draws that water's splash outside the hem.
 
 - It goes by where water leaves the hem, whichever outlet lists it. The point at a tie-down is walled only if both its edges are.
-- A table is behind the walls if it's fully under the canopy. One that's outside the hem, across it or within 13 cm of it gets nothing from a wall, so a table under a drip point is still flagged.
+- A table is behind the walls if it's fully under the canopy. One that's outside the hem, across it or within 13 cm of one of its knots gets nothing from a wall, so a table under a drip point is still flagged.
 - An open edge threatens a table even with a wall in between. A wall does nothing about a puddle or a lack of room.
-- *Proved:* A table is told of just the drips and overflows within the wind's reach, less those from walled hem if it's behind the walls. A knot of the hem within reach flags such a table if it's open, and not if it's walled. With no walls, or none that it's behind, all the water within reach counts.
+- *Proved:* For a table that's behind the walls, the drips, overflows and knots within the wind's reach count against it where the hem is open, and not where it's walled. For any other table, or with no walls, they all count.
 - *Only tested:* Which edge each knot of the hem belongs to, the adding up of a table's liters, that "Find dry spots" finds the sheltered places, the drawings, the list of walls and the saving.
 
 **A wall never changes the fabric, the puddles or "Where the rain goes", and adding one never makes a table's verdict worse.**
@@ -74,14 +84,14 @@ The kit may have a sheet, whose sides are each 3 to 30 m in steps of 50 cm, and 
 
 **No pole is used twice or outside its range, and the page never says that you're short of poles when some sharing out would do.** Each numbered pole, and each tie-down above 0 m, needs a pole of its own. Going down the list of supports, poles first, each is served if it and all those served above it can have poles at once. That list gives each one's row or "No pole", the plan marks those with none, and the loading list gives how many of each row to bring. If the poles can be shared out in several ways, the lists show one of them.
 
-- *Proved:* Each support that's served has a row whose range includes its height, and no row is used more often than its count. A support only has "No pole" if it needs one, and no sharing out at all could serve it along with those served above it. So some support has "No pole" just when no sharing out would serve them all. The list is given each support's own row, and the loading list the number of supports that use each row.
+- *Proved:* Each support that's served has a row whose range includes its height, and no row is used more often than its count. A support only has "No pole" if it needs one, and no sharing out at all could serve it along with those served above it. So some support has "No pole" just when no sharing out would serve them all. The list has each support's own row, and the loading list has the number of supports that use each row.
 - *Only tested:* The marks on the plan, and the names in the banner.
 
 **The banner is never green for a pitch that the kit can't make,** which is one where a support has no pole or the sheet doesn't fit. Its text says why. With no verdict it says nothing of the kit, but the lists still check it.
 
 Seen from above, the pitch's width is that of the narrowest straight strip that holds every tie-down, and its length is how far they reach along that strip. If strips tie, the shortest counts. Both are rounded to the centimeter. The sheet fits if the length is 90% to 110% of its longer side, and the width 90% to 110% of its shorter side. While it doesn't, the plan outlines it. **This is only a rough guide.** It leaves out the heights, the pitch's shape and how far your fabric really stretches.
 
-- *Proved:* The kit is said to make a pitch just when it has no rows or some sharing out serves every support that needs a pole, and it has no sheet or the measured size is within those percentages.
+- *Proved:* The kit counts as making a pitch just when its poles and its sheet both do. The poles do if there are no rows, or some sharing out serves every support that needs a pole. The sheet does if there's none, or the measured size is within those percentages.
 - *Only tested:* Measuring the pitch, which is compared with strips at 720 angles on generated inputs, the outline, and the banner's color and words.
 
 **"Use my poles" only changes the heights of supports that have no pole.** In the list's order, it sets each to the nearest height at which it can be served along with all that are served by then, and a tie goes to the taller. It keeps to the support's own limits, changes no height by over a meter, never stakes a tie-down, and names those that it couldn't serve. It's in the banner, and above the list of supports, where it's offered with no verdict too.
@@ -91,8 +101,8 @@ Seen from above, the pitch's width is that of the narrowest straight strip that 
 
 **"Prop up a puddle" only adds a pole that the kit can spare,** so that it's served, as is every support that was. It tries every row that can spare one, and the pole must reach the fabric. It says "There's no spare pole in your kit." if every pole is in use. If the spare ones are all too short, even for a numbered pole's least height of 1.50 m, it says that none was found that helps. "+ Pole" ignores the kit.
 
-- *Proved:* Any pole that it adds holds up the fabric. If the kit has rows, that pole is served, and so is every support that was.
-- *Only tested:* That it tries every row, and which message it gives.
+- *Checked on every call:* It only adds a pole that's found to reach the fabric. If the kit has rows, that pole must be served, and so must every support that was. It's proved never to skip those checks.
+- *Only tested:* Telling whether a pole reaches the fabric, that it tries every row, and which message it gives.
 
 **The kit alone never changes the fabric, the rain or a table's verdict.** The code that works those out is never given the kit. That's tested on the page, as are the entries that are refused and the keeping of the kit.
 
