@@ -1,8 +1,8 @@
 import json
-import test_tabs { BrowserTab, css, open_tab }
+import test_tabs { BrowserTab, css, open_blank_tab, open_tab, wait }
 import ../rules/kit { Kit }
 import ../rules/samples { row_of }
-import ../steps { choose_file, enter_row, enter_sheet, start_from }
+import ../steps { choose_file, enter_row, enter_sheet, keep_kit, start_from }
 
 with test_tabs
 
@@ -147,4 +147,63 @@ test "the page says so if the kit that it kept can't be read" {
   tab.store(:local, "kit", "damaged", is_heard: false)
   tab.reload()
   expect tab.has_text(css(".toast"), "The kit that was kept in this browser couldn't be read")
+}
+
+data Screen { width: Int, height: Int, is_touched: Bool }
+
+const phone = Screen { width: 390, height: 800, is_touched: true }
+const short_window = Screen { width: 1280, height: 600, is_touched: false }
+
+fn open_kit_on(screen: Screen, kit: Kit) -> BrowserTab {
+  tab = open_blank_tab()
+  if screen.is_touched { tab.add_touch_screen() }
+  tab.resize(screen.width, screen.height)
+  tab.visit("/")
+  keep_kit(tab, kit)
+  tab.click("My kit")
+  wait(1s)
+  tab
+}
+
+// Presses the middle of a button, and after a pause, whatever is then at that point of the screen.
+fn press_twice(tab: BrowserTab, screen: Screen, button: Str, pause: Duration) {
+  tab.hover(button)
+  box = tab.bounding_box(button)
+  for wait_after in [pause, 1s] {
+    frame = tab.bounding_box(css("dialog"))
+    (x, y) = (box.x + box.width / 2.0 - frame.x, box.y + box.height / 2.0 - frame.y)
+    if screen.is_touched {
+      tab.finger_down(css("dialog"), x, y)
+      tab.finger_up()
+    } else {
+      tab.point_at(css("dialog"), x, y)
+      tab.pointer_down()
+      tab.pointer_up()
+    }
+
+    wait(wait_after)
+  }
+}
+
+test "a double tap or click removes one row, and a press a second later removes another" {
+  set_time_limit(2m)
+  screen = each(phone, short_window)
+  kit = Kit { rows: [row_of(2, 400), row_of(1, 450), row_of(1, 500), row_of(4, 260)] }
+  tab = open_kit_on(screen, kit)
+  if screen.is_touched {
+    press_twice(tab, screen, "Remove row 2", 150ms)
+  } else {
+    tab.double_click("Remove row 2")
+    wait(1s)
+  }
+
+  expect rows(tab) == ["2 of 4.00 m", "1 of 5.00 m", "4 of 2.60 m"]
+  if each(false, true) {
+    tab.reload()
+    tab.click("My kit")
+    expect rows(tab) == ["2 of 4.00 m", "1 of 5.00 m", "4 of 2.60 m"]
+  }
+
+  tab.click("Remove row 2")
+  expect rows(tab) == ["2 of 4.00 m", "4 of 2.60 m"]
 }
