@@ -1,7 +1,7 @@
 import json
 import test_tabs { BrowserTab, css, open_blank_tab, open_tab, wait }
-import ../rules/kit { Kit }
-import ../rules/samples { row_of }
+import ../rules/kit { Kit, Sheet }
+import ../rules/samples { Stock, row_of }
 import ../steps { choose_file, enter_row, enter_sheet, keep_kit, start_from }
 
 with test_tabs
@@ -206,4 +206,48 @@ test "a double tap or click removes one row, and a press a second later removes 
 
   tab.click("Remove row 2")
   expect rows(tab) == ["2 of 4.00 m", "4 of 2.60 m"]
+}
+
+const screens = [
+  phone,
+  short_window,
+  Screen { width: 360, height: 640, is_touched: true },
+  Screen { width: 820, height: 1180, is_touched: true },
+  Screen { width: 1366, height: 650, is_touched: false },
+]
+
+type ScreenNumber = Int where 0 <= it < screens.size
+type RowNumber = Int where 1 <= it <= 10
+type PauseInMs = Int where 0 <= it <= 400
+type Button = remove_row | change_row | add_row | remove_sheet
+
+test "whichever button is pressed twice, on any screen, no row goes but the one that was chosen" (
+  stock: [Stock; 10],
+  one: RowNumber,
+  other: RowNumber,
+  screen_number: ScreenNumber,
+  pause: PauseInMs,
+  button: Button,
+) {
+  set_time_limit(3m)
+  (chosen, screen) = (min(one, other), screens[screen_number])
+  owned = stock[..max(one, other)].map(it => it.row())
+  tab = open_kit_on(screen, Kit { sheet: Sheet { longer: 1000, shorter: 500 }, rows: owned })
+  var expected = rows(tab)
+  label: Text = match button {
+    :remove_row => {
+      _ = expected.remove(chosen - 1)
+      "Remove row {chosen}"
+    }
+    :change_row => "Change row {chosen}"
+    :add_row => {
+      for field in ["Shortest (m)", "Longest (m)", "Count"] { tab.type(field, "6") }
+      if expected.size < 10 { expected.push("6 of 6.00 m") }
+      "Add a row"
+    }
+    :remove_sheet => "Remove the sheet"
+  }
+
+  press_twice(tab, screen, label, Duration.from_ms(pause))
+  expect tab.is_visible(css(".my-kit")) and rows(tab) == expected
 }
