@@ -62,7 +62,11 @@ view SheetInKit() {
 data Line { number: Size, heights: Text, count: Int }
 Line is fields.Fields
 
+// This is longer than the pause in a double tap or click, and well short of a second.
+const double_press_ms = 750.0
+
 view Rows() {
+  var removed_at: F64? = none
   live columns = [
     column("number", "Row", sortable: false),
     column("heights", "Height", sortable: false),
@@ -75,6 +79,14 @@ view Rows() {
 
   live table = data_table.table(@lines, line => "{line.number}", @columns)
 
+  // The next row slides under the finger, where the rest of a double press would remove it too.
+  fn remove(index: Size, pressed_at: F64) {
+    focus_row_form()
+    if @removed_at is some(last) and pressed_at - last < double_press_ms { return }
+    @removed_at = pressed_at
+    van.remove_row(index)
+  }
+
   <data_table.Table
     table={@table}
     label="Poles that you own"
@@ -83,7 +95,7 @@ view Rows() {
   >
     view cell(line, field) {
       if field == "actions" {
-        <RowButtons number={line.number}/>
+        <RowButtons number={line.number} on.remove={remove(line.number - 1, value.time_stamp)}/>
       } else {
         "{@table.cell_text(line, field)}"
       }
@@ -92,7 +104,7 @@ view Rows() {
 }
 
 // Both take the focus to the form, since a button that's removed would lose it.
-view RowButtons(number: Size) {
+view RowButtons(number: Size, on.remove: PointerEvent) {
   <button
     class="ghost icon small"
     aria-label="Change row {number}"
@@ -103,14 +115,7 @@ view RowButtons(number: Size) {
   >
     <Icon name={icons.pencil}/>
   </button>
-  <button
-    class="ghost icon small"
-    aria-label="Remove row {number}"
-    on.click={
-      van.remove_row(number - 1)
-      focus_row_form()
-    }
-  >
+  <button class="ghost icon small" aria-label="Remove row {number}" on.click={on.remove(event)}>
     <Icon name={icons.trash_2}/>
   </button>
 }

@@ -208,6 +208,14 @@ test "a double tap or click removes one row, and a press a second later removes 
   expect rows(tab) == ["2 of 4.00 m", "4 of 2.60 m"]
 }
 
+test "two quick clicks remove one row, even if the browser doesn't count them as a double click" {
+  screen = Screen { width: 1366, height: 650, is_touched: false }
+  owned = List.filled_by(5, i => row_of(i + 1, 100))
+  tab = open_kit_on(screen, Kit { sheet: Sheet { longer: 1000, shorter: 500 }, rows: owned })
+  press_twice(tab, screen, "Remove row 1", 3ms)
+  expect rows(tab) == ["2 of 1.00 m", "3 of 1.00 m", "4 of 1.00 m", "5 of 1.00 m"]
+}
+
 const screens = [
   phone,
   short_window,
