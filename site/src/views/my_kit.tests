@@ -1,7 +1,8 @@
 import json
+import random
 import test_tabs { BrowserTab, css, open_blank_tab, open_tab, wait }
 import ../rules/kit { Kit, Sheet }
-import ../rules/samples { Stock, row_of }
+import ../rules/samples { row_of }
 import ../steps { choose_file, enter_row, enter_sheet, keep_kit, start_from }
 
 with test_tabs
@@ -224,38 +225,35 @@ const screens = [
   Screen { width: 1366, height: 650, is_touched: false },
 ]
 
-type ScreenNumber = Int where 0 <= it < screens.size
-type RowNumber = Int where 1 <= it <= 10
-type PauseInMs = Int where 0 <= it <= 400
 type Button = remove_row | change_row | add_row | remove_sheet
 
-test "whichever button is pressed twice, on any screen, no row goes but the one that was chosen" (
-  stock: [Stock; 10],
-  one: RowNumber,
-  other: RowNumber,
-  screen_number: ScreenNumber,
-  pause: PauseInMs,
-  button: Button,
-) {
+// Opening a tab is slow, so each one gets a run of drawn kits. Their rows are often alike.
+test "whichever button is pressed twice, on any screen, no row goes but the one that was chosen" {
   set_time_limit(3m)
-  (chosen, screen) = (min(one, other), screens[screen_number])
-  owned = stock[..max(one, other)].map(it => it.row())
-  tab = open_kit_on(screen, Kit { sheet: Sheet { longer: 1000, shorter: 500 }, rows: owned })
-  var expected = rows(tab)
-  label: Text = match button {
-    :remove_row => {
-      _ = expected.remove(chosen - 1)
-      "Remove row {chosen}"
+  screen = each(screens)
+  tab = open_kit_on(screen, Kit {})
+  var rng = random.new(screen.height)
+  for button in Button.all + List.filled(6, Button.remove_row) {
+    owned =
+      List.filled_by(1 + rng.below(10), _ => row_of(1 + rng.below(2), 100 + 50 * rng.below(3)))
+    keep_kit(tab, Kit { sheet: Sheet { longer: 1000, shorter: 500 }, rows: owned })
+    chosen = 1 + rng.below(owned.size)
+    var expected = rows(tab)
+    label: Text = match button {
+      :remove_row => {
+        _ = expected.remove(chosen - 1)
+        "Remove row {chosen}"
+      }
+      :change_row => "Change row {chosen}"
+      :add_row => {
+        for field in ["Shortest (m)", "Longest (m)", "Count"] { tab.type(field, "6") }
+        if expected.size < 10 { expected.push("6 of 6.00 m") }
+        "Add a row"
+      }
+      :remove_sheet => "Remove the sheet"
     }
-    :change_row => "Change row {chosen}"
-    :add_row => {
-      for field in ["Shortest (m)", "Longest (m)", "Count"] { tab.type(field, "6") }
-      if expected.size < 10 { expected.push("6 of 6.00 m") }
-      "Add a row"
-    }
-    :remove_sheet => "Remove the sheet"
-  }
 
-  press_twice(tab, screen, label, Duration.from_ms(pause))
-  expect tab.is_visible(css(".my-kit")) and rows(tab) == expected
+    press_twice(tab, screen, label, Duration.from_ms(rng.below(401)))
+    expect tab.is_visible(css(".my-kit")) and rows(tab) == expected
+  }
 }
