@@ -1,7 +1,7 @@
 import json
 import random
 import test_tabs { BrowserTab, css, open_blank_tab, open_tab, wait }
-import ../rules/kit { Kit, Sheet }
+import ../rules/kit { Kit, PoleRow, Sheet }
 import ../rules/samples { row_of }
 import ../steps { choose_file, enter_row, enter_sheet, keep_kit, start_from }
 
@@ -255,5 +255,35 @@ test "whichever button is pressed twice, on any screen, no row goes but the one 
 
     press_twice(tab, screen, label, Duration.from_ms(rng.below(401)))
     expect tab.is_visible(css(".my-kit")) and rows(tab) == expected
+  }
+}
+
+type Edit = save_sheet | add_row | change_row | remove_row
+
+test "a tab that has missed a change to the kit takes no row but the one that was chosen" {
+  set_time_limit(2m)
+  (first, chosen, unseen) = (row_of(1, 100), row_of(2, 200), row_of(3, 300))
+  newest = each([first, chosen, unseen][..], [chosen, unseen][..], [chosen][..])
+  tab = open_kit()
+  for edit_made in Edit.all {
+    keep_kit(tab, Kit { rows: [first, chosen] })
+    if edit_made == :change_row { tab.click("Change row 2") }
+    tab.store(:local, "kit", json.encode(Kit { rows: newest }), is_heard: false)
+    match edit_made {
+      :save_sheet => enter_sheet(tab, "10", "5")
+      :add_row | :change_row => enter_row(tab, "4", "4", "4")
+      :remove_row => tab.click("Remove row 2")
+    }
+
+    // If the chosen row has moved, the tab just catches up.
+    expected: List<PoleRow> = match edit_made {
+      :add_row => newest + [row_of(4, 400)]
+      :change_row if newest[0] == first => [first, row_of(4, 400), unseen]
+      :remove_row if newest[0] == first => [first, unseen]
+      else => newest
+    }
+
+    expect json.try_decode<Kit>(tab.stored(:local, "kit") else "")?.rows == expected
+    expect rows(tab).size == expected.size and tab.is_visible("Add a row")
   }
 }
