@@ -82,6 +82,11 @@ An edge is the hem from one tie-down to the next, and any edge can have a wall. 
 
 The kit may have a sheet, whose sides are each 3 to 30 m in steps of 50 cm, and up to 10 rows of poles. A row has a shortest and a longest height, from 0.05 to 6.00 m in steps of 5 cm, and a count from 1 to 30. A bad entry is refused with its reason, and changes nothing. With no rows, poles aren't checked, and with no sheet, any pitch fits. The browser keeps the kit apart from the plan, so layouts, files and Undo never change it.
 
+**No row leaves the kit unless you chose that row.** For three quarters of a second after a row is removed, the trash buttons do nothing, so a double tap or click removes just one. If a tab changes or removes a row that another has moved unseen, it only catches up.
+
+- *Proved:* Adding, changing or removing a row leaves the other rows and the sheet as they were. A row is only changed or removed if the one in its place has the heights and the count of the one that was chosen.
+- *Only tested:* Double presses, on five screens, and that each edit is made to the newest kit that's saved.
+
 **No pole is used twice or outside its range, and the page never says that you're short of poles when some sharing out would do.** Each numbered pole, and each tie-down above 0 m, needs a pole of its own. Going down the list of supports, poles first, each is served if it and all those served above it can have poles at once. That list gives each one's row or "No pole", the plan marks those with none, and the loading list gives how many of each row to bring. If the poles can be shared out in several ways, the lists show one of them.
 
 - *Proved:* Each support that's served has a row whose range includes its height, and no row is used more often than its count. A support only has "No pole" if it needs one, and no sharing out at all could serve it along with those served above it. So some support has "No pole" just when no sharing out would serve them all. The list has each support's own row, and the loading list has the number of supports that use each row.

@@ -28,22 +28,26 @@ pub fn start_changing_row(index: Size) { @row_to_change = index }
 
 pub fn stop_changing_row() { @row_to_change = none }
 
-pub fn set_sheet(next: Sheet?) { @saved.set(Kit { ..@saved.value, sheet: next }) }
+// Each edit is made to the newest kit that's saved, which may have rows that this tab hasn't seen.
+pub fn set_sheet(next: Sheet?) { @saved.change(it => it.sheet = next) }
 
 // It replaces the row that's being changed, or else is added. Fails with a Refusal if there's no
 // room for it.
 pub fn save_row(row: PoleRow) {
-  var next = copy @saved.value
-  if @row_to_change is some(index) { next.rows[index] = row } else { next.add_row(row) }
+  if @row_to_change is some(index) {
+    chosen = @rows[index]
+    @saved.change(it => it.replace_row(index, chosen, row))
+  } else {
+    @saved.change(it => it.add_row(row))
+  }
+
   stop_changing_row()
-  @saved.set(next)
 }
 
 pub fn remove_row(index: Size) {
-  var next = copy @saved.value
-  _ = next.rows.remove(index)
+  chosen = @rows[index]
+  @saved.change(it => it.remove_row(index, chosen))
   stop_changing_row()
-  @saved.set(next)
 }
 
 task report_unreadable_kit {

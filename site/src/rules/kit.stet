@@ -69,3 +69,22 @@ pub fn Kit.add_row(edit self, row: PoleRow) {
   if @rows.size == most_rows { fail Refusal.too_many_rows }
   @rows.push(row)
 }
+
+// These two are given the row that was chosen as well as its place, since another tab may have
+// moved it. If so, they change nothing.
+pub fn Kit.replace_row(edit self, index: Size, chosen: PoleRow, row: PoleRow) {
+  spec was = old @rows
+  claim @sheet == old @sheet
+  claim @rows
+    == if was.get(index) == chosen { was[..index] + [row] + was[index + 1..] } else { was }
+
+  if @rows.get(index) == chosen { @rows[index] = row }
+}
+
+pub fn Kit.remove_row(edit self, index: Size, chosen: PoleRow) {
+  spec was = old @rows
+  claim @sheet == old @sheet
+  claim @rows == if was.get(index) == chosen { was[..index] + was[index + 1..] } else { was }
+
+  if @rows.get(index) == chosen { _ = @rows.remove(index) }
+}
