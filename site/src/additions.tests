@@ -1,4 +1,5 @@
-import test_tabs { css }
+import json
+import test_tabs { BrowserTab, css }
 import ./rules/furniture { Table }
 import ./rules/kit { Kit }
 import ./rules/lawn { Spot }
@@ -104,6 +105,70 @@ test "the page says so if there's no dry spot" {
 
   tab.click("Find dry spots")
   expect tab.has_text(css(".toast"), "There's no free, dry spot with room to stand for Buffet")
+}
+
+// Each table as it's kept, as in "Bar 1450 825 turned".
+fn kept_tables(tab: BrowserTab) -> List<Text> {
+  plan = json.try_decode<Plan>(tab.stored(:local, "plan") else "") else panic("no plan is kept")
+  plan.tables.map(
+    it => "{it.name} {it.spot.x} {it.spot.y}{if it.is_turned { " turned" } else { "" }}"
+  )
+}
+
+fn messages(tab: BrowserTab) -> List<Text> {
+  tab.texts(css(".toast")).map(it => it.replace(" ×", ""))
+}
+
+test "a table takes a spot that a later one has left, so a second press changes nothing" {
+  var plan = Plan { ..Layout.garden.plan(), standing_height: 230 }
+  plan.tables[0].spot = Spot { x: 1300, y: 425 }
+  tab = open_with(plan)
+  for _ in 0..2 {
+    tab.click("Find dry spots")
+    expect kept_tables(tab) == [
+      "Buffet 1125 325", "Bar 975 725", "Table 1 625 725", "Table 2 900 525", "Table 3 925 950",
+      "Cake 1575 775",
+    ]
+    expect column_of(tab, "tables", 1)[0] == "Cake"
+    expect column_of(tab, "tables", 2)[1..] == List.filled(5, Text("Dry"))
+    expect Set.of(messages(tab))
+      == Set.of([Text("There's no free, dry spot with room to stand for Cake.")])
+  }
+
+  tab.click("Undo")
+  expect tab.stored(:local, "plan") == json.encode(plan) and tab.is_disabled("Undo")
+}
+
+// "Drinks sail", with tie-down A lowered to 1.10 m.
+fn low_sail() -> Plan {
+  var plan = Layout.sail.plan()
+  plan.rig.ties[0].height = 110
+  plan
+}
+
+test "a bar that has no spot the way that it lies is turned, in the same step to undo" {
+  tab = open_with(low_sail())
+  tab.click("Find dry spots")
+  expect kept_tables(tab) == ["Bar 1450 825 turned", "Cake 1275 900"] and messages(tab) == []
+  expect column_of(tab, "tables", 2) == ["Dry", "Dry"] and tab.count(css(".banner.good")) == 1
+  tab.click("Undo")
+  expect kept_tables(tab) == ["Bar 1000 625", "Cake 1275 900"] and tab.is_disabled("Undo")
+}
+
+test "a bar isn't turned into the spot that a later table can take as it is" {
+  tab = open_with(Plan { ..low_sail(), standing_height: 250 })
+  tab.click("Find dry spots")
+  expect kept_tables(tab) == ["Bar 1000 625", "Cake 1400 1000"]
+  expect column_of(tab, "tables", 1)[1] == "Cake" and column_of(tab, "tables", 2)[1] == "Dry"
+  expect messages(tab) == ["There's no free, dry spot with room to stand for Bar."]
+}
+
+test "a buffet that has a spot the way that it lies isn't turned" {
+  var plan = Layout.peaks.plan()
+  plan.tables[0].spot = Spot { x: 950, y: 350 }
+  tab = open_with(plan)
+  tab.click("Find dry spots")
+  expect kept_tables(tab)[0] == "Buffet 950 375"
 }
 
 test "a new tie-down follows the selected one, and the later letters move up" {
