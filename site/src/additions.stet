@@ -50,18 +50,9 @@ fn add(piece: Piece, take next: Plan) {
 
 pub fn find_dry_spots() {
   verdict = pitch.verdict else return
-  var next = copy pitch.plan
-  var stuck = List<Text>()
-  for index, threats in verdict.threats {
-    if threats.status() == :dry { continue }
-    if placing.dry_spot(next, index, verdict.survey) is some(spot) {
-      next.tables[index].spot = spot
-    } else {
-      stuck.push(next.tables[index].name)
-    }
-  }
-
-  editor.change(next)
+  next = placing.with_dry_spots(pitch.plan, verdict.survey)
+  stuck = next.stuck.map(index => next.plan.tables[index].name)
+  editor.change(next.plan)
   if not stuck.is_empty() {
     toasts.show(
       "There's no free, dry spot with room to stand for {words.list(stuck)}.",

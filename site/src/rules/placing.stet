@@ -148,6 +148,46 @@ fn best_of(spots: [Spot], pitched: Rig, is_under: fn(Mesh, Spot) -> Bool) -> Spo
   spots.first_where(spot => is_under(mesh, spot)) else spots.first()
 }
 
+// `stuck` has the index of each table that's still not dry, or still has no room.
+pub data Rearranged { plan: Plan, stuck: List<Size> }
+
+// Moves each table that isn't dry to its nearest dry spot, if it has one.
+pub fn with_dry_spots(plan: Plan, survey: Survey) -> Rearranged {
+  claim is_rearranged(plan, result.plan, result.stuck, survey)
+
+  // No search would find a spot for a table that's stuck, in the plan that's left, turned or not.
+  claim every index in result.stuck {
+    dry_spot(result.plan, index, survey) is none
+      and dry_spot(pieces.turned(result.plan, :table(index)), index, survey) is none
+  }
+
+  var moved = copy plan, stuck = List<Size>()
+  for index, table in plan.tables {
+    if is_comfortable(table, survey, plan) { continue }
+    if dry_spot(moved, index, survey) is some(spot) {
+      moved.tables[index].spot = spot
+    } else {
+      stuck.push(index)
+    }
+  }
+
+  Rearranged { plan: moved, stuck }
+}
+
+// Nothing has changed but where tables are and how they lie. A table that was dry is as it was, and
+// so is each that's stuck. Those that are stuck are just the ones that still aren't dry.
+spec fn is_rearranged(before: Plan, after: Plan, stuck: [Size], survey: Survey) -> Bool {
+  after == Plan { ..before, tables: after.tables }
+    and after.tables.size == before.tables.size
+    and (every index in stuck { index < before.tables.size })
+    and every index, was in before.tables {
+      now = after.tables[index]
+      now == Table { ..was, spot: now.spot, is_turned: now.is_turned }
+        and stuck.has(index) == not is_status_of(:dry, now, survey, before)
+        and if stuck.has(index) or is_status_of(:dry, was, survey, before) { now == was }
+    }
+}
+
 // The nearest free place where a table is dry and there's room to stand at it.
 pub fn dry_spot(plan: Plan, index: Size, survey: Survey) -> Spot? {
   claim if result is some(spot) {

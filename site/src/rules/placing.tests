@@ -1,4 +1,5 @@
 import ./layouts { Layout }
+import ./plan { Wind }
 import ./samples { oblong_rig, pole, row_of, settled, tie, two_puddle_rig }
 
 fn survey_of(plan: Plan) -> Survey {
@@ -68,6 +69,83 @@ test "a table isn't put on a pole, even if that's the nearest dry spot" {
   // The cake's radius is 55 cm and the pole needs 40, so the nearest free corner is a meter away.
   spot = dry_spot(plan, 0, survey_of(plan)) else panic("there's room")
   expect squared_distance(spot, cake.spot) == 100 * 100
+}
+
+// A slow model of a table's search, which judges every free corner of the lawn in full.
+fn nearest_slowly(plan: Plan, index: Size, is_turned: Bool, survey: Survey) -> Table? {
+  start = plan.tables[index]
+  if start.kind.is_round and is_turned != start.is_turned { return none }
+  var best: Table? = none, least = Int.max_value()
+  for y in 0..=1500 by 25 {
+    for x in 0..=2200 by 25 {
+      table = Table { ..start, spot: Spot { x, y }, is_turned }
+      distance = (x - start.spot.x).pow(2) + (y - start.spot.y).pow(2)
+      if distance >= least or plan.rig.poles.any(pole => table.is_near(pole.spot, 40)) { continue }
+      others = plan.tables[..index] + plan.tables[index + 1..]
+      if others.any(other => not are_apart(table, other)) { continue }
+      if threats_to(table, survey, plan).status() == :dry { (best, least) = (table, distance) }
+    }
+  }
+
+  best
+}
+
+// A slow model of a press. The tables are tried in order as they lie, again and again. When none
+// can move, the first that can if it's turned does, and it all begins again.
+fn rearranged_slowly(take plan: Plan, survey: Survey) -> Rearranged {
+  var left = List<Size>()
+  for index in 0..plan.tables.size {
+    if threats_to(plan.tables[index], survey, plan).status() != :dry { left.push(index) }
+  }
+
+  var may_turn = false
+  loop {
+    waiting = copy left
+    for index in waiting {
+      is_turned = plan.tables[index].is_turned != may_turn
+      plan.tables[index] = nearest_slowly(plan, index, is_turned, survey) else continue
+      left.retain(other => other != index)
+      if may_turn { break }
+    }
+
+    if left == waiting and may_turn { return Rearranged { plan, stuck: left } }
+    may_turn = left == waiting
+  }
+}
+
+type Standing = Int where 21 <= it <= 25
+data Guest { kind: Kind, right: samples.Nudge, down: samples.Nudge, is_turned: Bool }
+
+test "a press does as a slow model does, and names no table that has a spot in the plan it leaves" (
+  guests: [Guest; 4],
+  lift: samples.Nudge,
+  standing: Standing,
+  wind: Wind,
+  has_wall: Bool,
+) {
+  set_time_limit(2m)
+
+  // There's room to stand in one corner of this sail, for a table or two. They all start near it.
+  var plan = Plan { ..Layout.sail.plan(), standing_height: 10 * standing, wind }
+  plan.rig.ties[0].height = 140 + 10 * lift
+  if has_wall { plan.walls = [1] }
+  plan.tables = guests[..].map(guest => Table {
+    name: "Guests",
+    kind: guest.kind,
+    spot: Spot { x: 1300 + 75 * guest.right, y: 850 + 75 * guest.down },
+    is_turned: guest.is_turned and not guest.kind.is_round,
+  })
+
+  survey = survey_of(plan)
+  next = with_dry_spots(plan, survey)
+  for index in next.stuck {
+    expect [false, true].all(
+      is_turned => nearest_slowly(next.plan, index, is_turned, survey) is none
+    )
+  }
+
+  expect next == rearranged_slowly(plan, survey)
+  expect with_dry_spots(next.plan, survey) == next
 }
 
 test "a new pole goes under the larger of two puddles" {
