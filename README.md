@@ -42,8 +42,13 @@ The proofs also don't show that a calculation always finishes.
 **The banner is never green while a table is threatened or has no room.** A table has no room if its headroom is less than "Room to stand", or a numbered pole's spot is on it, edge included, even if that pole is too short. Its verdict is then "No room", unless it's "Threatened". On the plan it has a dashed outline and a cross.
 
 - *Proved:* Each table gets the verdict that those rules say, and the poles found in it are just those that stand there, in order. A plan counts as all clear just when it has no puddle and every table is "Dry".
-- *Checked on every call:* "Find dry spots" judges a spot before it uses it, and only takes one where the table is "Dry". It's proved never to skip that check.
-- *Only tested:* That the banner is green just when the plan is all clear and the kit can make it, and the order of the list. Also that "Find dry spots" keeps clear of other tables, moves no table that's "Dry", and finds a spot. It can miss one that a second press finds (see REVIEWS.md).
+- *Only tested:* That the banner is green just when the plan is all clear and the kit can make it, and the order of the list.
+
+**"Find dry spots" never names a table that has a spot, and never moves or turns one that's "Dry".** It takes the other tables in the order that they were added, and sends each to its nearest free, dry spot, going round again while any can move. A spot is free if it leaves 60 cm to each other table and 40 cm to each pole. When none can move as it lies, it turns the first buffet or bar that then has a spot, and starts again. It names those that are left, so a second press changes nothing.
+
+- *Proved:* It changes nothing but where tables are and how they lie. A table that was "Dry" stays as it was, and so does each that it names. It names just those that still aren't "Dry".
+- *Checked on every call:* It judges a spot before it uses it, and only takes one where the table is "Dry". It only names a table once a search of the plan that it leaves has found nothing, turned or not. It's proved never to skip those checks.
+- *Only tested:* That a search finds the nearest free, dry spot whenever there is one, the order of the moves, and that a table is only turned if it must be. Those are compared with a slow model.
 
 **An unsettled mesh gets no verdict.** A mesh has settled when every cell and knot is at rest.
 

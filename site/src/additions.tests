@@ -2,7 +2,7 @@ import json
 import test_tabs { BrowserTab, css }
 import ./rules/furniture { Table }
 import ./rules/kit { Kit }
-import ./rules/lawn { Spot }
+import ./rules/lawn { Slope, Spot }
 import ./rules/layouts { Layout }
 import ./rules/plan { Plan, most_tables }
 import ./rules/rig { Rig }
@@ -276,6 +276,25 @@ test "no remedy freezes the largest plan, whatever is wrong with it" {
 
   tab.click("Add a pole")
   expect tab.count(css("#pieces .pole")) == rig.poles.size + 1
+}
+
+test "turning many bars, with a new search after each, doesn't freeze the page" {
+  // This tent is a comb, whose teeth are too narrow for a bar to lie across.
+  set_time_limit(60s)
+  spots = [
+    (0, 0), (2200, 0), (2200, 1500), (1850, 1500), (1850, 150), (1600, 150), (1600, 1500),
+    (1200, 1500), (1200, 150), (1000, 150), (1000, 1500), (600, 1500), (600, 150), (400, 150),
+    (400, 1500), (0, 1500),
+  ]
+  tab = open_with(Plan {
+    rig: Rig { ties: spots[..].map(((x, y)) => tie(x, y, 400)), tension: :tight },
+    tables: List.filled(most_tables, Table { name: "Bar", kind: :bar, spot: Spot { x: 0, y: 0 } }),
+    slope: Slope { to_front: 10 },
+  })
+
+  tab.click("Find dry spots")
+  expect kept_tables(tab).count(it => it.ends_with("turned")) == 11
+  expect headline(tab) == "29 of the 40 tables are threatened"
 }
 
 // It has as many supports as a plan can take with a prop, and is nearly all puddle.
