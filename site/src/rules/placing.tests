@@ -1,3 +1,4 @@
+import random
 import ./layouts { Layout }
 import ./plan { Wind }
 import ./samples { oblong_rig, pole, row_of, settled, tie, two_puddle_rig }
@@ -113,39 +114,33 @@ fn rearranged_slowly(take plan: Plan, survey: Survey) -> Rearranged {
   }
 }
 
-type Standing = Int where 21 <= it <= 25
-data Guest { kind: Kind, right: samples.Nudge, down: samples.Nudge, is_turned: Bool }
+test "a press does as a slow model does, and names no table that has a spot in the plan it leaves" {
+  set_time_limit(3m)
 
-test "a press does as a slow model does, and names no table that has a spot in the plan it leaves" (
-  guests: [Guest; 4],
-  lift: samples.Nudge,
-  standing: Standing,
-  wind: Wind,
-  has_wall: Bool,
-) {
-  set_time_limit(2m)
-
-  // There's room to stand in one corner of this sail, for a table or two. They all start near it.
-  var plan = Plan { ..Layout.sail.plan(), standing_height: 10 * standing, wind }
-  plan.rig.ties[0].height = 140 + 10 * lift
-  if has_wall { plan.walls = [1] }
-  plan.tables = guests[..].map(guest => Table {
-    name: "Guests",
-    kind: guest.kind,
-    spot: Spot { x: 1300 + 75 * guest.right, y: 850 + 75 * guest.down },
-    is_turned: guest.is_turned and not guest.kind.is_round,
-  })
-
+  // There's room to stand for just a few of the tables. In about one plan in thirty, a move frees
+  // a spot for an earlier table, so this draws many for each tent.
+  (layout, standing_height) = (each(Layout.all), each(230, 250))
+  var plan = Plan { ..layout.plan(), standing_height }
   survey = survey_of(plan)
-  next = with_dry_spots(plan, survey)
-  for index in next.stuck {
-    expect [false, true].all(
-      is_turned => nearest_slowly(next.plan, index, is_turned, survey) is none
-    )
-  }
+  var rng = random.new(1)
+  for _ in 0..40 {
+    (plan.wind, plan.walls) = (Wind.all[rng.below(3)], [rng.below(4)])
+    plan.tables = List.filled_by(4 + rng.below(9), _ => {
+      kind = Kind.all[rng.below(4)]
+      spot = Spot { x: 400 + 25 * rng.below(48), y: 350 + 25 * rng.below(32) }
+      Table { name: "Guests", kind, spot, is_turned: not kind.is_round and rng.below(2) == 1 }
+    })
 
-  expect next == rearranged_slowly(plan, survey)
-  expect with_dry_spots(next.plan, survey) == next
+    next = with_dry_spots(plan, survey)
+    for index in next.stuck {
+      expect [false, true].all(
+        is_turned => nearest_slowly(next.plan, index, is_turned, survey) is none
+      )
+    }
+
+    expect next == rearranged_slowly(plan, survey)
+    expect with_dry_spots(next.plan, survey) == next
+  }
 }
 
 test "a new pole goes under the larger of two puddles" {
