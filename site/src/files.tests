@@ -266,3 +266,20 @@ test "the question fits a phone, and gives the focus back to the menu's button" 
   tab.press("escape")
   expect tab.is_focused("Start from a layout")
 }
+
+fn warning(tab: BrowserTab) -> Text { tab.texts(css("dialog p")).join("") }
+
+fn ask_to_replace_mine() -> BrowserTab {
+  tab = open_tab("/")
+  tab.type("Name of this plan", "Mine")
+  start_from(tab, "Drinks sail")
+  tab
+}
+
+test "the question says to save the plan, and when Undo won't bring it back" {
+  tab = ask_to_replace_mine()
+  expect warning(tab)
+    == "This browser keeps only one plan, so save this one as a file to be sure of it. "
+      + "Undo can't bring it back after a reload, a change in another tab or 200 more changes."
+  expect tab.texts(css("dialog button")) == ["Save as a file and replace", "Replace", "Cancel"]
+}
