@@ -1,11 +1,12 @@
 import json
-import test_tabs { BrowserTab, css, open_blank_tab, open_tab }
+import test_tabs { BrowserTab, css, open_blank_tab, open_tab, wait }
+import ./rules/kit { Kit }
 import ./rules/layouts { Layout }
 import ./rules/plan { Plan }
 import ./rules/samples
 import ./steps {
-  choose_file, handle, headline, height_slider, open_settled, point_at_lawn, select, spot_of,
-  start_from, wait_for_verdict,
+  choose_file, handle, headline, height_slider, keep_kit, open_settled, point_at_lawn, select,
+  spot_of, start_from, wait_for_verdict,
 }
 
 with test_tabs
@@ -282,4 +283,65 @@ test "the question says to save the plan, and when Undo won't bring it back" {
     == "This browser keeps only one plan, so save this one as a file to be sure of it. "
       + "Undo can't bring it back after a reload, a change in another tab or 200 more changes."
   expect tab.texts(css("dialog button")) == ["Save as a file and replace", "Replace", "Cancel"]
+}
+
+// Presses Undo until it has led back to "Mine" or is disabled, and gives the plan's name then.
+fn undo_to_mine(tab: BrowserTab) -> Text {
+  while tab.is_enabled("Undo") and tab.value("Name of this plan") != "Mine" { tab.click("Undo") }
+
+  tab.value("Name of this plan")
+}
+
+type Meanwhile = reload | change_elsewhere | look_elsewhere | hide | change_kit | open_another
+
+test "Undo brings back a replaced plan after anything that the question doesn't warn of" {
+  set_time_limit(2m)
+  tab = ask_to_replace_mine()
+  said = warning(tab)
+  tab.click("Replace")
+  is_warned_of = match each(Meanwhile.all) {
+    :reload => {
+      tab.reload()
+      said.contains("a reload")
+    }
+    :change_elsewhere => {
+      nudge(open_tab("/"), "Cake")
+      said.contains("a change in another tab")
+    }
+    :look_elsewhere => {
+      select(open_tab("/"), "Cake")
+      false
+    }
+    :hide => {
+      tab.hide()
+      wait(1h)
+      tab.show()
+      false
+    }
+    :change_kit => {
+      keep_kit(tab, Kit { rows: [samples.row_of(1, 400)] })
+      false
+    }
+    :open_another => {
+      start_from(tab, "Three peaks")
+      false
+    }
+  }
+
+  expect undo_to_mine(tab) == if is_warned_of { "Drinks sail" } else { "Mine" }
+}
+
+test "Undo reaches a replaced plan until just the number of changes that the question gives" {
+  set_time_limit(5m)
+  tab = ask_to_replace_mine()
+  limit = warning(tab).words().list().filter_map(word => word.to_int()).first()
+    else panic("the question gives no limit")
+  tab.click("Replace")
+  moves = each(limit - 1, limit)
+  select(tab, "Cake")
+  for move in 0..moves {
+    tab.press(if move % 2 == 0 { "right" } else { "left" })
+  }
+
+  expect undo_to_mine(tab) == if moves < limit { "Mine" } else { "Drinks sail" }
 }
