@@ -13,9 +13,9 @@ A web page that shows where the rain will pool on a stretch tent, where it will 
 - **Look** at the rain, the headroom or the catchments. Hatching marks where it's too low to stand. To follow one raindrop, point at the fabric, or Tab to the lawn and use the arrow keys.
 - **Hang a side wall** on any edge, to shelter the tables behind it. Select the tie-down that starts the edge, and tick its box, such as "Wall to C".
 - **Say what you own** in "My kit", and the page checks each pitch against your sheet and your poles.
-- **Put it right** by hand, or with "Prop up a puddle", "Find dry spots" and "Use my poles". Any change to the plan can be undone.
+- **Put it right** by hand, or with "Prop up a puddle", "Find dry spots" and "Use my poles". Undo goes back through the last 200 changes to the plan, and each press of an arrow key is one. It forgets them all after a reload, or a change in another tab.
 - **Take it with you.** The lists below the plan give each pole's height, each table's verdict, where all the rain goes, the pitch's size and the poles to load, and they print with the drawings. The plan is kept in the browser as you work, and can be saved as a file.
-- **Start again** from a layout or a file. The browser keeps one plan, which all its tabs share, so the page first asks and offers to save the old one. It doesn't ask if that's exactly a ready-made layout.
+- **Start again** from a layout or a file. The browser keeps one plan, which all its tabs share, so the page first asks and offers to save the old one as a file. That's the only way to be sure of it, since Undo can't bring it back after a reload, a change in another tab or 200 more changes. The page doesn't ask if the old one is exactly a ready-made layout.
 
 ## The rules
 
@@ -62,7 +62,7 @@ The proofs also don't show that a calculation always finishes.
 
 It's also proved that the list of supports has each pole and tie-down with its own name, height and place, and that removing a piece leaves the other pieces as they were.
 
-Other tests check that no plan with work in it is replaced unasked. They compare the mesh's cells, the puddles' levels and their overflows with slow models, and a round canopy's sag and its puddle with the textbook's.
+Other tests check that no plan with work in it is replaced unasked, and that Undo has the limits that the question gives. They compare the mesh's cells, the puddles' levels and their overflows with slow models, and a round canopy's sag and its puddle with the textbook's.
 
 ## Side walls
 

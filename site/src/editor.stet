@@ -6,7 +6,9 @@ import ./rules/layouts
 import ./rules/pieces { Piece }
 import ./rules/plan { Plan }
 
-var history = undo.History<Plan>.new(max_steps: 200)
+pub const most_undo_steps = 200
+
+var history = undo.History<Plan>.new(max_steps: most_undo_steps)
 var selection: Piece? = none
 
 // The plan from before a change that's still under way, such as a drag.
@@ -73,8 +75,8 @@ pub fn change(take next: Plan) {
   finish()
 }
 
-// Only one plan is kept, and Undo doesn't outlast a reload. So this asks before it replaces the
-// whole plan, unless there's no work in that to lose.
+// Only one plan is kept, and Undo can't be relied on to bring one back. So this asks before it
+// replaces the whole plan, unless there's no work in that to lose.
 pub fn start_over(take next: Plan) {
   @replacement = next
   if layouts.is_ready_made(pitch.plan) { replace_plan() }

@@ -78,7 +78,11 @@ view ReplaceQuestion() {
     <h2 id="question">
       if @title.is_empty() { "Replace your unnamed plan?" } else { "Replace “{@title}”?" }
     </h2>
-    <p>"This browser keeps only one plan. Undo can bring this one back, but not after a reload."</p>
+    <p>
+      "This browser keeps only one plan, so save this one as a file to be sure of it. "
+      "Undo can't bring it back after a reload, a change in another tab or "
+      "{editor.most_undo_steps} more changes."
+    </p>
     <footer>
       <button
         class="primary"
