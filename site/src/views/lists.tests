@@ -230,3 +230,20 @@ test "the lists only say to wait while the banner does, and otherwise give the b
     }
   }
 }
+
+const no_judge_of_safety = "This plan doesn't say whether the tent is safe in wind."
+
+fn conditions_line(tab: BrowserTab) -> Text {
+  tab.texts(css(".list-of-tables .footnote", showing: "Wind:")).join("")
+}
+
+test "a green plan for a walled tent in a gust doesn't read as if the tent were safe" {
+  tab = open_with(Plan { ..Layout.sail.plan(), walls: [0, 1, 2, 3], wind: :gusty })
+  for is_printing in [false, true] {
+    tab.set_printing(is_printing)
+    expect tab.count(css(".banner.good")) == 1
+    expect conditions_line(tab)
+      == "Fabric: drum tight. Lawn: level. Wind: gusty, which carries water 1.50 m. "
+        + no_judge_of_safety
+  }
+}
