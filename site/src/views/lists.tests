@@ -3,7 +3,7 @@ import test_tabs { BrowserTab, css, open_tab }
 import ../rules/furniture { Table }
 import ../rules/lawn { Slope, Spot }
 import ../rules/layouts { Layout }
-import ../rules/plan { Plan }
+import ../rules/plan { Plan, Wind }
 import ../rules/rig { Rig }
 import ../rules/samples { pole, round_rig, square_rig, tie, two_puddle_rig }
 import ../steps { headline, open_with, height_slider, column_of, open_settled, select }
@@ -245,5 +245,26 @@ test "a green plan for a walled tent in a gust doesn't read as if the tent were 
     expect conditions_line(tab)
       == "Fabric: drum tight. Lawn: level. Wind: gusty, which carries water 1.50 m. "
         + no_judge_of_safety
+  }
+}
+
+test "the wind is never given without that warning, on the screen or on paper, whatever the plan" {
+  set_time_limit(2m)
+  (width, is_printing) = each((1280, false), (360, false), (700, true))
+  tab = open_tab("/")
+  tab.resize(width, 1000)
+  tab.set_printing(is_printing)
+  expect headline(tab) == "No verdict yet" and conditions_line(tab).ends_with(no_judge_of_safety)
+
+  var tangled = Layout.sail.plan()
+  tangled.rig.ties.swap(0, 1)
+  for plan in [Layout.sail.plan(), Layout.terrace.plan(), Plan { rig: square_rig() }, tangled] {
+    for wind in Wind.all {
+      walls: List<Size> = if wind == :breezy { [0, 1, 2, 3] } else { [] }
+      tab.store(:local, "plan", json.encode(Plan { ..plan, wind, walls }))
+      expect conditions_line(tab).contains("Wind: {wind.name}")
+        and conditions_line(tab).ends_with(". {no_judge_of_safety}")
+      expect not tab.overflows_horizontally(css(".list-of-tables > p"))
+    }
   }
 }
