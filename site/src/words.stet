@@ -86,7 +86,7 @@ pub fn fall(percent: Int, start: Str, end: Str) -> Text {
   }
 }
 
-// What a verdict assumes, for a reader who only has the printout.
+// What a verdict assumes and what it leaves out, for a reader who only has the printout.
 pub fn conditions(plan: Plan) -> Text {
   across = fall(plan.slope.to_right, "left", "right").lower_ascii()
   down = fall(plan.slope.to_front, "top", "bottom").lower_ascii()
@@ -97,7 +97,8 @@ pub fn conditions(plan: Plan) -> Text {
   }
 
   "Fabric: {plan.rig.tension.label.lower_ascii()}. Lawn: {lawn_words}. "
-    + "Wind: {plan.wind.label.lower_ascii()}, which carries water {meters(plan.wind.reach)}."
+    + "Wind: {plan.wind.label.lower_ascii()}, which carries water {meters(plan.wind.reach)}. "
+    + "This plan doesn't say whether the tent is safe in wind."
 }
 
 pub fn kind(of: Kind) -> Text {

@@ -151,7 +151,9 @@ test "a buffet with only its end under the puddle is threatened, and has that en
   tab = open_with(Plan { ..Layout.garden.plan(), tables: [buffet] })
   expect column_of(tab, "tables", 3) == ["Under puddle 1."]
     and column_of(tab, "tables", 4) == ["2.0 m"]
-  expect tab.is_visible("Fabric: firm. Lawn: level. Wind: breezy, which carries water 0.75 m.")
+  expect tab.is_visible(
+    "Fabric: firm. Lawn: level. Wind: breezy, which carries water 0.75 m. {no_judge_of_safety}"
+  )
 }
 
 test "the banner is only green if there's no puddle, no table is threatened and each has room" {
