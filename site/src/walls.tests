@@ -1,5 +1,6 @@
 // Side walls, as a person hangs them on the page.
-import test_tabs { BrowserTab, css }
+import json
+import test_tabs { BoundingBox, BrowserTab, css }
 import ./rules/kit { Kit }
 import ./rules/lawn { Spot }
 import ./rules/layouts { Layout }
@@ -91,6 +92,29 @@ test "an older file opens with no walls, and with the verdicts that it had" {
   expect listed_walls(tab) == "" and column_of(tab, "tables", 1) == ["Cake", "Bar"]
   expect column_of(tab, "tables", 3)
     == ["Splashed from edge D–A, 4 L an hour. Only 1.9 m of headroom.", "Stays dry."]
+}
+
+// A layout's text, as if its list of walls had been edited by hand.
+fn edited(layout: Layout, list: Str) -> Text {
+  json.encode(layout.plan()).replace(`"walls":[]`, `"walls":` + list)
+}
+
+fn drawn_walls(tab: BrowserTab) -> List<BoundingBox> {
+  tab.bounding_boxes(css(":is(.board, .side-view) .wall"))
+}
+
+test "a file that repeats its walls, out of order, opens with each hung once" {
+  tab = open_with(Plan { ..Layout.peaks.plan(), walls: [1, 7] })
+  drawn = drawn_walls(tab)
+  start_from(tab, "Drinks sail")
+  tab.click("Replace")
+  choose_file(tab, edited(:peaks, "[7,1,1,7]"))
+  wait_for_verdict(tab)
+  expect listed_walls(tab) == "Walls: B–C and H–A." and drawn_walls(tab) == drawn
+  tab.click("Save as a file")
+  expect tab.downloads().map(file => file.text()) == [edited(:peaks, "[1,7]")]
+  switch_wall(tab, "B", "C")
+  expect listed_walls(tab) == "Walls: H–A."
 }
 
 test "a wall needs nothing from the kit" {
