@@ -24,6 +24,9 @@ pub var plan = @saved.value
 pub var canopy = canopy_for(@plan.rig)
 var sweeps_per_frame = sweeps_to_watch
 
+// This is tested after each event, so it covers every way that a plan can arrive or change.
+tested claim every i in 1..@plan.walls.size { @plan.walls[i - 1] < @plan.walls[i] }
+
 pub live verdict = if @canopy is :pitched(fabric) { verdicts.judge(fabric, @plan) } else { none }
 pub live is_relaxing = @canopy is :pitched(fabric) and fabric.is_relaxing()
 

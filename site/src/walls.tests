@@ -1,5 +1,6 @@
 // Side walls, as a person hangs them on the page.
 import json
+import random
 import test_tabs { BoundingBox, BrowserTab, css }
 import ./rules/kit { Kit }
 import ./rules/lawn { Spot }
@@ -115,6 +116,31 @@ test "a file that repeats its walls, out of order, opens with each hung once" {
   expect tab.downloads().map(file => file.text()) == [edited(:peaks, "[1,7]")]
   switch_wall(tab, "B", "C")
   expect listed_walls(tab) == "Walls: H–A."
+}
+
+type Arrival = in_a_file | kept | from_another_tab
+
+test "however a plan arrives and its walls are written, it's the plan with each of them hung once" {
+  set_time_limit(2m)
+  arrival = each(Arrival.all)
+  tab = open_with(Layout.sail.plan())
+  var rng = random.new(Int(arrival))
+  for _ in 0..6 {
+    written = List.filled_by(2 + rng.below(5), _ => rng.below(4))
+    text = edited(:sail, json.encode(written))
+    tab.store(:local, "plan", json.encode(Layout.sail.plan()))
+    if arrival == :in_a_file {
+      choose_file(tab, text)
+    } else {
+      tab.store(:local, "plan", text, is_heard: arrival == :from_another_tab)
+      if arrival == :kept { tab.reload() }
+    }
+
+    tab.click("Save as a file")
+    hung = [0, 1, 2, 3].filter(edge => written.has(edge))
+    expect tab.downloads().last()?.text() == edited(:sail, json.encode(hung))
+    expect tab.count(css(".board .wall")) == hung.size and tab.count(css(".toast")) == 0
+  }
 }
 
 test "a wall needs nothing from the kit" {
