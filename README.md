@@ -81,6 +81,11 @@ An edge is the hem from one tie-down to the next, and any edge can have a wall. 
 - *Proved:* Hanging or taking down a wall changes that edge's wall and nothing else in the plan. On the same fabric, plans that differ only in their walls get the same puddles, drips and counts. With more walls a table's verdict is no worse, and its puddles, headroom and poles are the same.
 - *Only tested:* That the page's "Where the rain goes" stays the same.
 
+**Each wall is listed once, and in order.** A file or a kept plan that repeats walls, or has them out of order, opens as if each had been hung once.
+
+- *Proved:* Tidying a plan's walls lists each once and in order, adds and drops none, and changes nothing else.
+- *Only tested:* That every plan is tidied as it's read, and that the page's edits keep the order. Every test of the page checks that after each event.
+
 **Adding a tie-down to a walled edge makes two walled edges. Removing one leaves a wall only if both its edges had one.** That's only tested, on every choice of walls for a tent with four edges.
 
 ## My kit

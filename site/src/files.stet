@@ -15,7 +15,7 @@ pub action open(file: File) {
   queue if running
 
   text = await Files.read_text(file) else ""
-  if json.try_decode<Plan>(text) is some(opened) {
+  if Plan.from_json(text) is some(opened) {
     editor.start_over(opened)
   } else {
     toasts.show("That file isn't a plan that this page saved.", kind: :error)

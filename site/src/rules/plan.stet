@@ -3,6 +3,7 @@ import json { Json }
 import ./furniture { Table }
 import ./lawn { Slope }
 import ./rig { Rig }
+import ./walls
 
 pub const most_tables = 40
 
@@ -40,6 +41,9 @@ pub data Plan {
 pub Rain is Json
 pub Wind is Json
 pub Plan is Json
+
+// Reads a file, or the plan that's kept in the browser. Either may have been edited by hand.
+pub fn Plan.from_json(text: Str) -> Plan? { walls.tidied(try json.try_decode<Plan>(text)) }
 
 // A millimeter of rain on a square meter is a liter.
 pub fn Rain.liters_per_hour(self, cells: Int) -> F64 {

@@ -36,6 +36,16 @@ pub fn with_wall(take plan: Plan, edge: Size, is_hung: Bool) -> Plan {
   plan
 }
 
+// The same walls, with each listed once and in order.
+pub fn tidied(take plan: Plan) -> Plan {
+  claim differ_only_in_walls(old plan, result)
+  claim every edge in 0..result.rig.ties.size { result.walls.has(edge) == old plan.walls.has(edge) }
+  claim every i in 1..result.walls.size { result.walls[i - 1] < result.walls[i] }
+
+  plan.walls = edges_where(plan.rig.ties.size, edge => plan.walls.has(edge))
+  plan
+}
+
 pub spec fn differ_only_in_walls(before: Plan, after: Plan) -> Bool {
   after == Plan { ..before, walls: after.walls }
 }
