@@ -134,6 +134,7 @@ The shape is approximate, and hasn't been compared with a real tent.
 - Water falls off where it first reaches the hem, and doesn't cling and run along it. An outlet is the hem within 1.25 m of a tie-down, or the rest of a span.
 - A wall hangs from the hem to the grass and lets nothing through, however high the hem is. Its weight and the wind's push on it are left out. A table that's fully under the canopy counts as behind every wall, even one on the far side of a notch in the tent.
 - Wind only widens the splash, by the same distance in every direction. The page doesn't say whether a tent is safe in wind, and the line that gives the wind always warns of that, on the screen and in print.
+- Tables that overlap aren't flagged, so two on the same spot can both be "Dry", with a green banner.
 - A lack of room isn't a threat, and a tie-down's edge pole doesn't take up room. Headroom is shown rounded down to 10 cm.
 - At the lawn's edge, a support's marker and height are drawn just far enough in to show whole. Pieces that stand close together can still overlap on the plan, and the list has every height.
 - A sheet's outline is cut off where it leaves the lawn, and a very large one may not show at all. The key in the plan's corner always does.
