@@ -17,8 +17,12 @@ pub type Canopy = pitched(Fabric) | tangled(Tangle)
 const sweeps_to_watch = 4
 const sweeps_to_hurry = 250
 
-live saved =
-  storage.slot("plan", Layout.garden.plan(), from_text: Plan.from_json, on.outside_change: editor.follow_other_tab())
+live saved = storage.slot(
+  "plan",
+  Layout.garden.plan(),
+  from_text: Plan.from_json,
+  on.outside_change: editor.follow_other_tab(),
+)
 
 pub var plan = @saved.value
 pub var canopy = canopy_for(@plan.rig)

@@ -37,7 +37,7 @@ test "a table with every kind of threat gets a sentence for each" {
 test "the printout says what its verdict assumes" {
   plan = Plan { rig: square_rig() }
   warning = "This plan doesn't say whether the tent is safe in wind."
-  expect conditions(plan) 
+  expect conditions(plan)
     == "Fabric: firm. Lawn: level. Wind: breezy, which carries water 0.75 m. {warning}"
   expect conditions(Plan { ..plan, slope: Slope { to_right: 3, to_front: 3 }, wind: :gusty })
     == "Fabric: firm. Lawn: falls 3% to right and 3% to bottom. Wind: gusty, which carries water 1.50 m. {warning}"
