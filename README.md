@@ -44,11 +44,11 @@ The proofs also don't show that a calculation always finishes.
 - *Proved:* Each table gets the verdict that those rules say, and the poles found in it are just those that stand there, in order. A plan counts as all clear just when it has no puddle and every table is "Dry".
 - *Only tested:* That the banner is green just when the plan is all clear and the kit can make it, and the order of the list.
 
-**"Find dry spots" never names a table that has a spot, and never moves or turns one that's "Dry".** It takes the other tables in the order that they were added, and sends each to its nearest free, dry spot, going round again while any can move. A spot is free if it leaves 60 cm to each other table and 40 cm to each pole. When none can move as it lies, it turns the first buffet or bar that then has a spot, and starts again. It names those that are left, so a second press changes nothing.
+**"Find dry spots" never names a table that has a spot, and never moves or turns one that's "Dry".** It takes the tables that aren't "Dry" in the order that they were added, and sends each to its nearest free, dry spot, going round again while any can move. A spot is free if it leaves 60 cm to each other table and 40 cm to each pole. When none can move as it lies, it turns the first buffet or bar that then has a spot, and starts again. It names those that are left, so a second press changes nothing.
 
 - *Proved:* It changes nothing but where tables are and how they lie. A table that was "Dry" stays as it was, and so does each that it names. It names just those that still aren't "Dry".
 - *Checked on every call:* It judges a spot before it uses it, and only takes one where the table is "Dry". It only names a table once a search of the plan that it leaves has found nothing, turned or not. It's proved never to skip those checks.
-- *Only tested:* That a search finds the nearest free, dry spot whenever there is one, the order of the moves, and that a table is only turned if it must be. Those are compared with a slow model.
+- *Only tested:* That a search finds the nearest free, dry spot whenever there is one, the order of the moves, and that a table is only turned while it has no spot as it lies. Those are compared with a slow model.
 
 **An unsettled mesh gets no verdict.** A mesh has settled when every cell and knot is at rest.
 
@@ -92,7 +92,7 @@ An edge is the hem from one tie-down to the next, and any edge can have a wall. 
 
 The kit may have a sheet, whose sides are each 3 to 30 m in steps of 50 cm, and up to 10 rows of poles. A row has a shortest and a longest height, from 0.05 to 6.00 m in steps of 5 cm, and a count from 1 to 30. A bad entry is refused with its reason, and changes nothing. With no rows, poles aren't checked, and with no sheet, any pitch fits. The browser keeps the kit apart from the plan, so layouts, files and Undo never change it.
 
-**No row leaves the kit unless you chose that row.** For three quarters of a second after a row is removed, the trash buttons do nothing, so a double tap or click removes just one. If a tab changes or removes a row that another has moved unseen, it only catches up.
+**No row leaves the kit unless you chose that row.** For three quarters of a second after a row is removed, the trash buttons do nothing, so a double tap or click removes just one. If another tab has moved the chosen row and this one hasn't yet heard, nothing is changed or removed, and the list catches up.
 
 - *Proved:* Adding, changing or removing a row leaves the other rows and the sheet as they were. A row is only changed or removed if the one in its place has the heights and the count of the one that was chosen.
 - *Only tested:* Double presses, on five screens, and that each edit is made to the newest kit that's saved.

@@ -1,5 +1,7 @@
 # Reviews
 
+Both bugs below have since been mended, and the owner has answered the questions. README.md says what holds today.
+
 ## 2027-01-09, after side walls (8d5005e)
 
 One small bug was found. No wrong verdict, panic or lost plan was. Positions are meters across and then down.

@@ -148,7 +148,7 @@ fn best_of(spots: [Spot], pitched: Rig, is_under: fn(Mesh, Spot) -> Bool) -> Spo
   spots.first_where(spot => is_under(mesh, spot)) else spots.first()
 }
 
-// `stuck` has the index of each table that's still not dry, or still has no room.
+// `stuck` has the index of each table that's still threatened, or still has no room.
 pub data Rearranged { plan: Plan, stuck: List<Size> }
 
 // Moves each table that isn't dry to its nearest dry spot, and turns it if that's the only way.
