@@ -143,6 +143,18 @@ test "a press does as a slow model does, and names no table that has a spot in t
   }
 }
 
+test "of four tables on one spot in a gust, none that's left has a spot either way round" {
+  var plan = Plan { ..Layout.sail.plan(), standing_height: 210, wind: :gusty, walls: [1] }
+  plan.rig.ties[0].height = 140
+  plan.tables = [Kind.buffet, :buffet, :bar, :bar][..].map(kind => {
+    Table { name: "Guests", kind, spot: Spot { x: 1300, y: 850 } }
+  })
+
+  next = with_dry_spots(plan, survey_of(plan))
+  expect next == rearranged_slowly(plan, survey_of(plan))
+  expect next.plan.tables.any(table => table.is_turned)
+}
+
 test "a new pole goes under the larger of two puddles" {
   x = each(1000, 1200)
   plan = Plan { rig: Rig { ..two_puddle_rig(), poles: [pole(x, 750, 400)] } }
