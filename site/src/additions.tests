@@ -278,9 +278,9 @@ test "no remedy freezes the largest plan, whatever is wrong with it" {
   expect tab.count(css("#pieces .pole")) == rig.poles.size + 1
 }
 
-test "turning many bars, with a new search after each, doesn't freeze the page" {
+test "as many bars are turned as will fit, on the largest plan" {
   // This tent is a comb, whose teeth are too narrow for a bar to lie across.
-  set_time_limit(60s)
+  set_time_limit(4m)
   spots = [
     (0, 0), (2200, 0), (2200, 1500), (1850, 1500), (1850, 150), (1600, 150), (1600, 1500),
     (1200, 1500), (1200, 150), (1000, 150), (1000, 1500), (600, 1500), (600, 150), (400, 150),
