@@ -139,6 +139,9 @@ The shape is approximate, and hasn't been compared with a real tent.
 - At the lawn's edge, a support's marker and height are drawn just far enough in to show whole. Pieces that stand close together can still overlap on the plan, and the list has every height.
 - A sheet's outline is cut off where it leaves the lawn, and a very large one may not show at all. The key in the plan's corner always does.
 - Tie-downs that are under a meter from their neighbors, or an edge that crosses itself, get no verdict. The banner and the lists say why.
+- A pitch that only just drains is green, and nothing says how little it has to spare. "Round the terrace" is green with Pole 1 at 3.85 m, and has a puddle at 3.80 m.
+- In a landscape printout, the first page has only the title. With the pointer on the fabric, the raindrop and its reading print in place of the key. With "My kit" open, only that dialog prints, followed by blank pages.
+- On a touch screen under 414 px wide, the top row of buttons runs off the side.
 
 ## The code
 
