@@ -6,10 +6,10 @@ import ./rules/lawn { Slope, Spot }
 import ./rules/layouts { Layout }
 import ./rules/plan { Plan, most_tables }
 import ./rules/rig { Rig }
-import ./rules/samples { oblong_rig, peaks_rows, pole, row_of, tie }
+import ./rules/samples { crossed_rig, oblong_rig, peaks_rows, pole, row_of, tie, with_table_at }
 import ./steps {
-  column_of, handle, headline, height_slider, keep_kit, open_settled, open_with, open_with_kit,
-  select, spot_of, without_poles,
+  column_of, detail, handle, headline, height_slider, is_green, keep_kit, open_settled, open_with,
+  open_with_kit, select, spot_of, without_poles,
 }
 
 with test_tabs
@@ -29,10 +29,10 @@ test "if no pole helps, propping up says so, and leaves the plan, the selection 
   tab.press("right")
   tab.click("Undo")
   kept = tab.stored(:local, "plan")
-  expect tab.has_text(css(".banner p"), "holding 19 L.")
+  expect detail(tab).contains("holding 19 L.")
 
   tab.click("Prop up a puddle")
-  expect tab.texts(css(".banner p"))[0].contains("holding 19 L.")
+  expect detail(tab).contains("holding 19 L.")
   expect tab.has_text(css(".toast"), "No pole was found that helps. Try lowering a tie-down.")
   expect tab.count(css("#pieces .pole")) == 1 and tab.stored(:local, "plan") == kept
   expect tab.texts(css(".inspector h2")) == ["Tie-down B"]
@@ -44,13 +44,13 @@ test "propping up needs a spare pole, and the toolbar doesn't" {
   tab = open_with_kit(Layout.garden.plan(), Kit { rows })
   tab.click("Prop up a puddle")
   expect tab.has_text(css(".toast"), "There's no spare pole in your kit.")
-  expect tab.has_text(css(".banner p"), "holding 587 L.") and tab.is_disabled("Undo")
+  expect detail(tab).contains("holding 587 L.") and tab.is_disabled("Undo")
 
   keep_kit(tab, Kit { rows: rows + [row_of(1, 400)] })
   tab.click("Prop up a puddle")
   expect column_of(tab, "supports", 1)[1] == "Pole 2"
     and column_of(tab, "supports", 2)[1] == "4.00 m"
-  expect tab.has_text(css(".banner p"), "All the rain runs off.") and without_poles(tab) == []
+  expect detail(tab).contains("All the rain runs off.") and without_poles(tab) == []
   tab.click("Add a pole")
   expect tab.is_focused(handle("Pole 3")) and without_poles(tab).size == 1
 }
@@ -88,7 +88,7 @@ test "finding dry spots moves a table that has no room, and no dry one" {
   tab = open_with(plan)
   expect headline(tab) == "Cake has no room"
   tab.click("Find dry spots")
-  expect headline(tab) == "Every table stays dry" and tab.count(css(".banner.good")) == 1
+  expect headline(tab) == "Every table stays dry" and is_green(tab)
   expect plan.tables[..3].all(table => spot_of(tab, table.name) == "{table.spot.x} {table.spot.y}")
   expect not tab.is_visible("Find dry spots")
   tab.click("Undo")
@@ -120,8 +120,7 @@ fn messages(tab: BrowserTab) -> List<Text> {
 }
 
 test "a table takes a spot that a later one has left, so a second press changes nothing" {
-  var plan = Plan { ..Layout.garden.plan(), standing_height: 230 }
-  plan.tables[0].spot = Spot { x: 1300, y: 425 }
+  plan = Plan { ..with_table_at(Layout.garden.plan(), "Buffet", 1300, 425), standing_height: 230 }
   tab = open_with(plan)
   for _ in 0..2 {
     tab.click("Find dry spots")
@@ -150,7 +149,7 @@ test "a bar that has no spot the way that it lies is turned, in the same step to
   tab = open_with(low_sail())
   tab.click("Find dry spots")
   expect kept_tables(tab) == ["Bar 1450 825 turned", "Cake 1275 900"] and messages(tab) == []
-  expect column_of(tab, "tables", 2) == ["Dry", "Dry"] and tab.count(css(".banner.good")) == 1
+  expect column_of(tab, "tables", 2) == ["Dry", "Dry"] and is_green(tab)
   tab.click("Undo")
   expect kept_tables(tab) == ["Bar 1000 625", "Cake 1275 900"] and tab.is_disabled("Undo")
 }
@@ -164,9 +163,7 @@ test "a bar isn't turned into the spot that a later table can take as it is" {
 }
 
 test "a buffet that has a spot the way that it lies isn't turned" {
-  var plan = Layout.peaks.plan()
-  plan.tables[0].spot = Spot { x: 950, y: 350 }
-  tab = open_with(plan)
+  tab = open_with(with_table_at(Layout.peaks.plan(), "Buffet", 950, 350))
   tab.click("Find dry spots")
   expect kept_tables(tab)[0] == "Buffet 950 375"
 }
@@ -228,8 +225,7 @@ test "using my poles sets the heights that it can, names the rest, and is one st
 }
 
 test "using my poles is offered with no verdict too, and only until every support has a pole" {
-  ties = [tie(250, 225), tie(1950, 1300), tie(1950, 225), tie(275, 1275)]
-  tab = open_with_kit(Plan { rig: Rig { ties } }, Kit { rows: [row_of(3, 200), row_of(1, 250)] })
+  tab = open_with_kit(Plan { rig: crossed_rig() }, Kit { rows: [row_of(3, 200), row_of(1, 250)] })
   tab.click("Use my poles")
   expect column_of(tab, "supports", 2) == ["2.00 m", "2.00 m", "2.00 m", "2.50 m"]
   expect without_poles(tab) == [] and tab.count(css(".toast")) == 0

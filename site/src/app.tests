@@ -1,5 +1,5 @@
-import test_tabs { BrowserTab, becomes_true, css, open_blank_tab, open_tab }
-import ./steps { handle, headline, open_settled, point_at_lawn, spot_of, wait_for_verdict }
+import test_tabs { BrowserTab, becomes_true, css, open_tab }
+import ./steps { Screen, handle, headline, open_on, open_settled, point_at_lawn, spot_of }
 
 with test_tabs
 
@@ -78,10 +78,7 @@ test "a crossed edge gets no verdict until it's uncrossed" {
 }
 
 test "a second finger doesn't steal a drag, and a canceled touch puts the piece back" {
-  tab = open_blank_tab()
-  tab.add_touch_screen()
-  tab.visit("/")
-  wait_for_verdict(tab)
+  tab = open_on(Screen { is_touched: true })
   tab.finger_down(css("#pieces"), 1275.0, 375.0)
   tab.finger_down(css("#pieces"), 1575.0, 775.0, finger: 2)
   tab.finger_move(css("#pieces"), 50.0, 50.0, finger: 2)

@@ -1,12 +1,12 @@
 import json
-import test_tabs { BrowserTab, css, open_blank_tab, open_tab, wait }
+import test_tabs { BrowserTab, css, open_tab, wait }
 import ./rules/kit { Kit }
 import ./rules/layouts { Layout }
 import ./rules/plan { Plan }
 import ./rules/samples
 import ./steps {
-  choose_file, handle, headline, height_slider, keep_kit, open_settled, point_at_lawn, select,
-  spot_of, start_from, wait_for_verdict,
+  Screen, choose_file, handle, headline, height_slider, keep_kit, open_on, open_settled,
+  point_at_lawn, select, spot_of, start_from, wait_for_verdict,
 }
 
 with test_tabs
@@ -90,16 +90,8 @@ test "a plan's name is kept if the page is reloaded straight after it's typed" {
   expect tab.value("Name of this plan") == "Old Rectory"
 }
 
-fn open_on_touch_screen() -> BrowserTab {
-  tab = open_blank_tab()
-  tab.add_touch_screen()
-  tab.visit("/")
-  wait_for_verdict(tab)
-  tab
-}
-
 test "a table's name is kept if a finger then taps another table" {
-  tab = open_on_touch_screen()
+  tab = open_on(Screen { is_touched: true })
   tab.tap(handle("Cake"))
   tab.type("Name", "Cheese")
   tab.tap(handle("Bar"))

@@ -1,6 +1,6 @@
 // What page tests do and read again and again.
 import json
-import test_tabs { BoundingBox, BrowserTab, becomes_true, css, open_tab, role }
+import test_tabs { BoundingBox, BrowserTab, becomes_true, css, open_blank_tab, open_tab, role }
 import ./rules/kit { Kit }
 import ./rules/lawn { Point }
 import ./rules/plan { Plan }
@@ -24,6 +24,17 @@ pub fn open_with_kit(plan: Plan, kit: Kit) -> BrowserTab {
   tab
 }
 
+pub data Screen { width: Int = 1280, height: Int = 800, is_touched: Bool = false }
+
+pub fn open_on(screen: Screen) -> BrowserTab {
+  tab = open_blank_tab()
+  if screen.is_touched { tab.add_touch_screen() }
+  tab.resize(screen.width, screen.height)
+  tab.visit("/")
+  wait_for_verdict(tab)
+  tab
+}
+
 pub fn keep_kit(tab: BrowserTab, kit: Kit) { tab.store(:local, "kit", json.encode(kit)) }
 
 pub fn wait_for_verdict(tab: BrowserTab) {
@@ -31,6 +42,10 @@ pub fn wait_for_verdict(tab: BrowserTab) {
 }
 
 pub fn headline(tab: BrowserTab) -> Text { tab.texts(css(".banner h2")).join("") }
+
+pub fn detail(tab: BrowserTab) -> Text { tab.texts(css(".banner p")).join("") }
+
+pub fn is_green(tab: BrowserTab) -> Bool { tab.count(css(".banner.good")) == 1 }
 
 // The target for a piece on the plan.
 pub fn handle(name: Str) -> Text { css("#pieces [aria-label='{name}']") }
@@ -65,6 +80,13 @@ pub fn distance(box: BoundingBox, x: F64, y: F64) -> F64 {
 // The cells of one column of a list, counting from 1.
 pub fn column_of(tab: BrowserTab, list: Str, column: Int) -> List<Text> {
   tab.texts(css(".list-of-{list} tbody tr > :nth-child({column})"))
+}
+
+// The name, the verdict and the reasons in each row of the list of tables.
+pub fn table_rows(tab: BrowserTab) -> List<Text> {
+  (names, verdicts, notes) =
+    (column_of(tab, "tables", 1), column_of(tab, "tables", 2), column_of(tab, "tables", 3))
+  List.filled_by(names.size, i => "{names[i]}: {verdicts[i]}: {notes[i]}")
 }
 
 // The supports that the list gives "No pole". The plan has to mark just the same ones.

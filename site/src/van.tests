@@ -2,7 +2,7 @@ import test_tabs { BrowserTab, css }
 import ./rules/layouts { Layout }
 import ./rules/plan { Plan }
 import ./rules/rig { Rig }
-import ./rules/samples { peaks_rows, row_of, tie }
+import ./rules/samples { crossed_rig, peaks_rows, row_of, tie }
 import ./steps {
   column_of, enter_row, enter_sheet, headline, height_slider, open_with, open_with_kit,
   point_at_lawn, select, without_poles,
@@ -44,8 +44,7 @@ test "poles are served before tie-downs, and the loading list has every row" {
 }
 
 test "with no verdict the lists still check the poles, on the screen and on paper" {
-  ties = [tie(250, 225), tie(1950, 1300), tie(1950, 225), tie(275, 1275)]
-  tab = open_with_kit(Plan { rig: Rig { ties } }, Kit { rows: [row_of(3, 200)] })
+  tab = open_with_kit(Plan { rig: crossed_rig() }, Kit { rows: [row_of(3, 200)] })
   for is_printing in [false, true] {
     tab.resize(if is_printing { 700 } else { 1280 }, 1000)
     tab.set_printing(is_printing)

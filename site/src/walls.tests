@@ -3,13 +3,12 @@ import json
 import random
 import test_tabs { BoundingBox, BrowserTab, css }
 import ./rules/kit { Kit }
-import ./rules/lawn { Spot }
 import ./rules/layouts { Layout }
 import ./rules/plan { Plan }
-import ./rules/samples { row_of, square_rig }
+import ./rules/samples { row_of, square_rig, with_table_at }
 import ./steps {
-  boxes_of, choose_file, column_of, distance, headline, listed_walls, open_with, open_with_kit,
-  select, spot_of, start_from, switch_wall, wait_for_verdict,
+  boxes_of, choose_file, column_of, detail, distance, headline, is_green, listed_walls, open_with,
+  open_with_kit, select, spot_of, start_from, switch_wall, table_rows, wait_for_verdict,
 }
 
 with test_tabs
@@ -146,7 +145,7 @@ test "however a plan arrives and its walls are written, it's the plan with each 
 test "a wall needs nothing from the kit" {
   tab = open_with_kit(Layout.sail.plan(), Kit { rows: [row_of(2, 400), row_of(2, 120)] })
   switch_wall(tab, "D", "A")
-  expect tab.count(css(".banner.good")) == 1 and column_of(tab, "loading", 3) == ["2", "2"]
+  expect is_green(tab) and column_of(tab, "loading", 3) == ["2", "2"]
 }
 
 test "the box has room in the inspector, which stays the same height" {
@@ -156,41 +155,24 @@ test "the box has room in the inspector, which stays the same height" {
   expect tab.bounding_box(css(".inspector")).height == before
 }
 
-fn with_table_at(layout: Layout, name: Str, x: Int, y: Int) -> Plan {
-  var plan = layout.plan()
-  for edit table in plan.tables {
-    if table.name == name { table.spot = Spot { x, y } }
-  }
-
-  plan
-}
-
-// A table's verdict and its reasons, as the list gives them.
-fn row_for(tab: BrowserTab, name: Str) -> Text {
-  row = column_of(tab, "tables", 1).find(name) else panic("there's no such table")
-  "{column_of(tab, "tables", 2)[row]}: {column_of(tab, "tables", 3)[row]}"
-}
-
-fn is_green(tab: BrowserTab) -> Bool { tab.count(css(".banner.good")) == 1 }
-
 test "a wall keeps the buffet behind it dry, and the rain goes where it went" {
-  tab = open_with(with_table_at(:peaks, "Buffet", 950, 350))
-  expect row_for(tab, "Buffet") == "Threatened: Splashed from edge B–C, 69 L an hour."
+  tab = open_with(with_table_at(Layout.peaks.plan(), "Buffet", 950, 350))
+  expect table_rows(tab).has("Buffet: Threatened: Splashed from edge B–C, 69 L an hour.")
   rain = tab.texts(css(".list-of-rain"))
 
   switch_wall(tab, "B", "C")
-  expect row_for(tab, "Buffet") == "Dry: Stays dry." and is_green(tab)
+  expect table_rows(tab).has("Buffet: Dry: Stays dry.") and is_green(tab)
   expect listed_walls(tab) == "Walls: B–C." and tab.texts(css(".list-of-rain")) == rain
   tab.click("Undo")
-  expect row_for(tab, "Buffet") == "Threatened: Splashed from edge B–C, 69 L an hour."
+  expect table_rows(tab).has("Buffet: Threatened: Splashed from edge B–C, 69 L an hour.")
   expect listed_walls(tab) == "" and not is_green(tab)
 }
 
 test "a gust blows rain in round the end of a wall, until the next edge has one too" {
-  tab = open_with(with_table_at(:peaks, "Buffet", 950, 350))
+  tab = open_with(with_table_at(Layout.peaks.plan(), "Buffet", 950, 350))
   switch_wall(tab, "B", "C")
   tab.type("Wind", "Gusty")
-  expect row_for(tab, "Buffet") == "Threatened: So near the edge that rain blows in."
+  expect table_rows(tab).has("Buffet: Threatened: So near the edge that rain blows in.")
   switch_wall(tab, "A", "B")
   expect is_green(tab)
 }
@@ -198,19 +180,20 @@ test "a gust blows rain in round the end of a wall, until the next edge has one 
 test "a wall makes no headroom, and a table's liters leave out just the wall's water" {
   tab = open_with(Layout.garden.plan())
   switch_wall(tab, "F", "G")
-  expect row_for(tab, "Buffet") == "No room: Stays dry. Only 1.4 m of headroom."
+  expect table_rows(tab).has("Buffet: No room: Stays dry. Only 1.4 m of headroom.")
   expect headline(tab) == "Cake is threatened"
   tab.type("Wind", "Gusty")
-  expect row_for(tab, "Buffet")
-    == "Threatened: Splashed from tie-down G and edge G–H, 77 L an hour. Only 1.4 m of headroom."
+  expect table_rows(tab).has(
+    "Buffet: Threatened: Splashed from tie-down G and edge G–H, 77 L an hour. Only 1.4 m of headroom."
+  )
 }
 
 test "a tie-down's water is kept out by the wall on the side where it leaves the hem" {
   set_time_limit(2m)
-  tab = open_with(Plan { ..with_table_at(:garden, "Cake", 1825, 1175), wind: :gusty })
+  tab = open_with(Plan { ..with_table_at(Layout.garden.plan(), "Cake", 1825, 1175), wind: :gusty })
   unsheltered = "Threatened: Splashed from tie-down E, 27 L an hour. "
     + "Splashed from tie-down E once a puddle overflows. Under puddle 1."
-  expect row_for(tab, "Cake") == unsheltered
+  expect table_rows(tab).has("Cake: {unsheltered}")
 
   for (from, to, expected) in [
     ("D", "E", unsheltered),
@@ -218,19 +201,19 @@ test "a tie-down's water is kept out by the wall on the side where it leaves the
     ("D", "E", "Threatened: Splashed from tie-down E, 2 L an hour. Under puddle 1."),
   ] {
     switch_wall(tab, from, to)
-    expect row_for(tab, "Cake") == expected and tab.has_text(css(".banner p"), "holding 587 L.")
+    expect table_rows(tab).has("Cake: {expected}") and detail(tab).contains("holding 587 L.")
   }
 }
 
 test "finding dry spots uses the places behind a wall" {
-  tab = open_with(with_table_at(:peaks, "Cake", 1950, 375))
+  tab = open_with(with_table_at(Layout.peaks.plan(), "Cake", 1950, 375))
   tab.click("Find dry spots")
   expect spot_of(tab, "Cake") == "1900 400"
   tab.click("Undo")
   switch_wall(tab, "C", "D")
-  expect row_for(tab, "Cake").starts_with("Threatened")
+  expect table_rows(tab).any(row => row.starts_with("Cake: Threatened"))
   tab.click("Find dry spots")
-  expect spot_of(tab, "Cake") == "1900 375" and row_for(tab, "Cake") == "Dry: Stays dry."
+  expect spot_of(tab, "Cake") == "1900 375" and table_rows(tab).has("Cake: Dry: Stays dry.")
 }
 
 test "the plan draws each wall along its own edge, with a key, however the fabric is colored" {

@@ -1,13 +1,20 @@
-// Short ways to write the rigs and the ground that tests use.
+// Short ways to write the rigs, the plans and the ground that tests use.
 import ./drainage { Place, Way }
 import ./fabric { Fabric }
 import ./kit { PoleRow }
 import ./lawn { Point, Spot }
+import ./plan { Plan }
 import ./rig { Pole, Rig, Tension, Tie }
 
 pub fn tie(x: Int, y: Int, height: Int = 200) -> Tie { Tie { spot: Spot { x, y }, height } }
 
 pub fn pole(x: Int, y: Int, height: Int) -> Pole { Pole { spot: Spot { x, y }, height } }
+
+pub fn with_table_at(take plan: Plan, name: Str, x: Int, y: Int) -> Plan {
+  index = plan.tables.find_where(table => table.name == name) else panic("there's no such table")
+  plan.tables[index].spot = Spot { x, y }
+  plan
+}
 
 // `row_of(2, 100, 400)` is two that adjust from 1 to 4 m, and `row_of(2, 400)` is two fixed ones.
 pub fn row_of(count: Int, shortest: Int, longest: Int? = none) -> PoleRow {
@@ -59,6 +66,11 @@ pub fn served_slowly(heights: [Int], rows: [PoleRow]) -> List<Bool> {
 // Ten meters each way, with its middle at (1000, 700).
 pub fn square_rig(poles: List<Pole> = []) -> Rig {
   Rig { ties: [tie(500, 200), tie(1500, 200), tie(1500, 1200), tie(500, 1200)], poles }
+}
+
+// Its hem crosses itself, so it can't be pitched.
+pub fn crossed_rig() -> Rig {
+  Rig { ties: [tie(250, 225), tie(1950, 1300), tie(1950, 225), tie(275, 1275)] }
 }
 
 // Fifteen meters by ten, with a pole in the middle and a puddle on each side of it.

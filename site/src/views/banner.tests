@@ -1,61 +1,48 @@
-import test_tabs { BrowserTab, css }
+import test_tabs { css }
 import ../rules/furniture { Table }
 import ../rules/kit { Kit, Sheet }
 import ../rules/lawn { Spot }
 import ../rules/layouts { Layout }
 import ../rules/plan { Plan }
-import ../rules/rig { Rig }
-import ../rules/samples { peaks_rows, row_of, tie }
-import ../steps { column_of, handle, headline, keep_kit, open_with, open_with_kit }
+import ../rules/samples { crossed_rig, peaks_rows, row_of, tie, with_table_at }
+import ../steps {
+  column_of, detail, handle, headline, is_green, keep_kit, open_with, open_with_kit, table_rows,
+}
 
 with test_tabs
 
-fn is_green(tab: BrowserTab) -> Bool { tab.count(css(".banner.good")) == 1 }
-
-fn moved(take plan: Plan, name: Str, x: Int, y: Int) -> Plan {
-  index = plan.tables.find_where(table => table.name == name) else panic("there's no such table")
-  plan.tables[index].spot = Spot { x, y }
-  plan
-}
-
-fn peaks_with_cake_at(x: Int, y: Int) -> Plan { moved(Layout.peaks.plan(), "Cake", x, y) }
+fn peaks_with_cake_at(x: Int, y: Int) -> Plan { with_table_at(Layout.peaks.plan(), "Cake", x, y) }
 
 test "the banner isn't green with the cake under 1.2 m of headroom, or a pole through the buffet" {
-  plan = each(peaks_with_cake_at(325, 425), moved(Layout.peaks.plan(), "Buffet", 1100, 750))
+  plan = each(peaks_with_cake_at(325, 425), with_table_at(Layout.peaks.plan(), "Buffet", 1100, 750))
   expect not is_green(open_with(plan))
-}
-
-// The name, the verdict and the reasons in each row of the list of tables.
-fn rows(tab: BrowserTab) -> List<Text> {
-  (names, verdicts, notes) =
-    (column_of(tab, "tables", 1), column_of(tab, "tables", 2), column_of(tab, "tables", 3))
-  List.filled_by(names.size, i => "{names[i]}: {verdicts[i]}: {notes[i]}")
 }
 
 test "a table under low fabric has no room, and is listed before the dry ones" {
   tab = open_with(peaks_with_cake_at(325, 425))
-  expect rows(tab)[..2]
+  expect table_rows(tab)[..2]
     == ["Cake: No room: Stays dry. Only 1.2 m of headroom.", "Buffet: Dry: Stays dry."]
 }
 
 test "a table with a pole in it has no room, and one beside a pole is dry" {
   tab = open_with(peaks_with_cake_at(1675, 750))
-  expect rows(tab)[0] == "Cake: No room: Stays dry. Pole 3 stands in it."
+  expect table_rows(tab)[0] == "Cake: No room: Stays dry. Pole 3 stands in it."
   tab.press_in(handle("Cake"), "right")
-  expect rows(tab)[3] == "Cake: Dry: Stays dry." and is_green(tab)
+  expect table_rows(tab)[3] == "Cake: Dry: Stays dry." and is_green(tab)
 }
 
 test "a table has room once its headroom is enough to stand in" {
   tab = open_with(peaks_with_cake_at(1425, 400))
-  expect rows(tab)[0] == "Cake: No room: Stays dry. Only 1.9 m of headroom." and not is_green(tab)
+  expect table_rows(tab)[0] == "Cake: No room: Stays dry. Only 1.9 m of headroom."
+    and not is_green(tab)
   tab.type("Room to stand", "190")
-  expect rows(tab)[3] == "Cake: Dry: Stays dry." and is_green(tab)
+  expect table_rows(tab)[3] == "Cake: Dry: Stays dry." and is_green(tab)
 }
 
 test "a threatened table stays so if it has no room, and is listed before those that only lack room" {
   set_time_limit(2m)
-  tab = open_with(moved(Layout.garden.plan(), "Table 2", 775, 775))
-  expect rows(tab)[..4] == [
+  tab = open_with(with_table_at(Layout.garden.plan(), "Table 2", 775, 775))
+  expect table_rows(tab)[..4] == [
     "Buffet: Threatened: Splashed from edge F–G and tie-down G, 160 L an hour. Only 1.4 m of headroom.",
     "Cake: Threatened: Under puddle 1.",
     "Table 2: No room: Stays dry. Pole 1 stands in it.",
@@ -63,12 +50,10 @@ test "a threatened table stays so if it has no room, and is listed before those 
   ]
 }
 
-fn detail(tab: BrowserTab) -> Text { tab.texts(css(".banner p")).join("") }
-
 test "if no table is threatened, the headline says which have no room" {
   tab = open_with(peaks_with_cake_at(1675, 750))
   expect headline(tab) == "Cake has no room" and detail(tab).starts_with("All the rain runs off.")
-  both = open_with(moved(peaks_with_cake_at(1675, 750), "Buffet", 1100, 750))
+  both = open_with(with_table_at(peaks_with_cake_at(1675, 750), "Buffet", 1100, 750))
   expect headline(both) == "Buffet and Cake have no room"
 }
 
@@ -98,7 +83,7 @@ test "under a headline about threats, the text names each table that only lacks 
   // The buffet is too low to stand at as well, but its verdict is "Threatened".
   (plan, start) = each(
     (Layout.garden.plan(), "Rain pools"),
-    (moved(Layout.garden.plan(), "Table 2", 775, 775), "Table 2 has no room. Rain pools"),
+    (with_table_at(Layout.garden.plan(), "Table 2", 775, 775), "Table 2 has no room. Rain pools"),
     (garden_with_guests(4), "Ann, Bo, Cy and Di have no room. Rain pools"),
   )
   tab = open_with(plan)
@@ -106,7 +91,7 @@ test "under a headline about threats, the text names each table that only lacks 
 }
 
 test "on the plan, each verdict has a sign of its own, and not just a color" {
-  tab = open_with(moved(Layout.garden.plan(), "Table 2", 775, 775))
+  tab = open_with(with_table_at(Layout.garden.plan(), "Table 2", 775, 775))
   expect tab.texts(css("#pieces .cramped .name")) == ["Table 2"]
   expect tab.texts(css("#pieces .cramped .alarm")) == ["×"]
   expect tab.texts(css("#pieces .flagged .alarm")) == ["!", "!"]
@@ -165,9 +150,8 @@ test "a threat keeps the headline, and the kit changes neither the fabric, the r
 }
 
 test "with no verdict, the banner says nothing of the kit" {
-  ties = [tie(250, 225), tie(1950, 1300), tie(1950, 225), tie(275, 1275)]
   kit = Kit { sheet: Sheet { longer: 300, shorter: 300 }, rows: [row_of(3, 200)] }
-  tab = open_with_kit(Plan { rig: Rig { ties } }, kit)
+  tab = open_with_kit(Plan { rig: crossed_rig() }, kit)
   expect headline(tab) == "No verdict: this can't be pitched"
   expect detail(tab) == "The fabric's edge crosses itself. Drag the tie-downs apart."
   expect tab.count(css(".banner button")) == 0

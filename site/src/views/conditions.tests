@@ -1,9 +1,7 @@
-import test_tabs { BrowserTab, css }
-import ../steps { headline, open_settled }
+import test_tabs { css }
+import ../steps { detail, headline, open_settled }
 
 with test_tabs
-
-fn detail(tab: BrowserTab) -> Text { tab.texts(css(".banner p")).join("") }
 
 test "pulling the fabric tight empties the puddle" {
   tab = open_settled()

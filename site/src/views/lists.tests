@@ -5,8 +5,10 @@ import ../rules/lawn { Slope, Spot }
 import ../rules/layouts { Layout }
 import ../rules/plan { Plan, Wind }
 import ../rules/rig { Rig }
-import ../rules/samples { pole, round_rig, square_rig, tie, two_puddle_rig }
-import ../steps { headline, open_with, height_slider, column_of, open_settled, select }
+import ../rules/samples { crossed_rig, pole, round_rig, square_rig, tie, two_puddle_rig }
+import ../steps {
+  column_of, detail, headline, height_slider, is_green, open_settled, open_with, select,
+}
 
 with test_tabs
 
@@ -73,7 +75,7 @@ test "a round canopy's figures match the textbook's" {
   // The hem encloses 145.2 m², as a circle of radius 6.8 m would. So the fabric is a bowl that's
   // 0.05 × 6.8² / 4 = 58 cm deep, and holds half of its area times that, which is 42,000 L.
   tab = open_with(Plan { rig: round_rig(), tables: [cake("Cake", 1100, 750)] })
-  (summary, puddle) = (tab.texts(css(".banner p"))[0], column_of(tab, "rain", 1)[0])
+  (summary, puddle) = (detail(tab), column_of(tab, "rain", 1)[0])
   expect number_after(summary, "the canopy's ").is_near(145.2, 1.0)
   expect number_after(summary, "stand under ") == number_after(summary, "the canopy's ")
   expect number_after(summary, "holding ").is_near(42_000.0, 2000.0)
@@ -140,7 +142,7 @@ test "each of two puddles has its own row and its own label, and threatens the t
     "Holds 1,520 L, 10 cm deep, then overflows at edge E–F.",
     "Holds 131 L, 3 cm deep, then overflows at edge F–G.",
   ]
-  expect tab.has_text(css(".banner p"), "Rain pools in 2 puddles, holding 1,651 L.")
+  expect detail(tab).contains("Rain pools in 2 puddles, holding 1,651 L.")
   expect tab.count(css(".puddle")) == 2 and tab.count(css(".drip.overflow")) == 2
   expect tab.texts(css(".puddle-name[x='1563'][y='913']")) == ["Puddle 1"]
   expect tab.texts(css(".puddle-name[x='538'][y='1063']")) == ["Puddle 2"]
@@ -202,8 +204,7 @@ fn excuses(tab: BrowserTab) -> List<Text> {
 }
 
 test "if the edge crosses itself, the lists of tables and of rain say so, and give no verdict" {
-  ties = [tie(250, 225), tie(1950, 1300), tie(1950, 225), tie(275, 1275)]
-  tab = open_with(Plan { ..Layout.garden.plan(), rig: Rig { ties } })
+  tab = open_with(Plan { ..Layout.garden.plan(), rig: crossed_rig() })
   reason = "The fabric's edge crosses itself. Drag the tie-downs apart."
   expect excuses(tab) == [reason, reason]
   expect column_of(tab, "tables", 1).is_empty() and column_of(tab, "rain", 1).is_empty()
@@ -226,7 +227,7 @@ test "the lists only say to wait while the banner does, and otherwise give the b
       var rig = square_rig()
       rig.ties[i].spot = spot
       tab.store(:local, "plan", json.encode(Plan { rig }))
-      reason = tab.texts(css(".banner p")).join("")
+      reason = detail(tab)
       expect headline(tab) == "No verdict: this can't be pitched"
         and excuses(tab) == [reason, reason]
     }
@@ -243,7 +244,7 @@ test "a green plan for a walled tent in a gust doesn't read as if the tent were 
   tab = open_with(Plan { ..Layout.sail.plan(), walls: [0, 1, 2, 3], wind: :gusty })
   for is_printing in [false, true] {
     tab.set_printing(is_printing)
-    expect tab.count(css(".banner.good")) == 1
+    expect is_green(tab)
     expect conditions_line(tab)
       == "Fabric: drum tight. Lawn: level. Wind: gusty, which carries water 1.50 m. "
         + no_judge_of_safety

@@ -1,9 +1,9 @@
 import json
 import random
-import test_tabs { BrowserTab, css, open_blank_tab, open_tab, wait }
+import test_tabs { BrowserTab, css, open_tab, wait }
 import ../rules/kit { Kit, PoleRow, Sheet }
 import ../rules/samples { row_of }
-import ../steps { choose_file, enter_row, enter_sheet, keep_kit, start_from }
+import ../steps { Screen, choose_file, enter_row, enter_sheet, keep_kit, open_on, start_from }
 
 with test_tabs
 
@@ -150,16 +150,11 @@ test "the page says so if the kit that it kept can't be read" {
   expect tab.has_text(css(".toast"), "The kit that was kept in this browser couldn't be read")
 }
 
-data Screen { width: Int, height: Int, is_touched: Bool }
-
 const phone = Screen { width: 390, height: 800, is_touched: true }
-const short_window = Screen { width: 1280, height: 600, is_touched: false }
+const short_window = Screen { width: 1280, height: 600 }
 
 fn open_kit_on(screen: Screen, kit: Kit) -> BrowserTab {
-  tab = open_blank_tab()
-  if screen.is_touched { tab.add_touch_screen() }
-  tab.resize(screen.width, screen.height)
-  tab.visit("/")
+  tab = open_on(screen)
   keep_kit(tab, kit)
   tab.click("My kit")
   wait(1s)
@@ -210,7 +205,7 @@ test "a double tap or click removes one row, and a press a second later removes 
 }
 
 test "two quick clicks remove one row, even if the browser doesn't count them as a double click" {
-  screen = Screen { width: 1366, height: 650, is_touched: false }
+  screen = Screen { width: 1366, height: 650 }
   owned = List.filled_by(5, i => row_of(i + 1, 100))
   tab = open_kit_on(screen, Kit { sheet: Sheet { longer: 1000, shorter: 500 }, rows: owned })
   press_twice(tab, screen, "Remove row 1", 3ms)
@@ -222,7 +217,7 @@ const screens = [
   short_window,
   Screen { width: 360, height: 640, is_touched: true },
   Screen { width: 820, height: 1180, is_touched: true },
-  Screen { width: 1366, height: 650, is_touched: false },
+  Screen { width: 1366, height: 650 },
 ]
 
 type Button = remove_row | change_row | add_row | remove_sheet
