@@ -178,6 +178,15 @@ test "a new tie-down follows the selected one, and the later letters move up" {
   expect tab.is_visible("Pick something up")
 }
 
+test "with nothing selected, a new tie-down splits the longest edge" {
+  set_time_limit(2m)
+  tab = open_with(Layout.sail.plan())
+  tab.click("Add a tie-down")
+  expect tab.texts(css(".inspector h2")) == ["Tie-down D"] and tab.value(height_slider()) == "260"
+  expect spot_of(tab, "Tie-down D") == "1100 1225" and spot_of(tab, "Tie-down E") == "500 1200"
+  expect headline(tab) == "Every table stays dry"
+}
+
 test "a new table is selected, and the arrow keys move it" {
   tab = open_settled()
   tab.click("Add a table")

@@ -55,6 +55,14 @@ test "a plan that's saved as a file opens again" {
   expect spot_of(tab, "Cake") == "1600 775" and tab.value("Name of this plan") == "Old Rectory"
 }
 
+test "a file is named without the spaces round its plan's name, or else is called a tent plan" {
+  (title, expected) = each(("  ", "Tent plan.json"), (" Mine ", "Mine.json"))
+  tab = open_tab("/")
+  tab.type("Name of this plan", title)
+  tab.click("Save as a file")
+  expect tab.downloads().map(file => file.name) == [expected]
+}
+
 test "a file that isn't a whole plan is refused, and changes nothing" {
   tab = open_settled()
   choose_file(tab, each("guest list", `{"rig":{"ties":[{"spot":{"x":1,"y":1},"height":0}]}}`))

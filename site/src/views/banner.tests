@@ -1,4 +1,4 @@
-import test_tabs { css }
+import test_tabs { BrowserTab, css }
 import ../rules/furniture { Table }
 import ../rules/kit { Kit, Sheet }
 import ../rules/lawn { Spot }
@@ -6,7 +6,8 @@ import ../rules/layouts { Layout }
 import ../rules/plan { Plan }
 import ../rules/samples { crossed_rig, peaks_rows, row_of, tie, with_table_at }
 import ../steps {
-  column_of, detail, handle, headline, is_green, keep_kit, open_with, open_with_kit, table_rows,
+  column_of, detail, handle, headline, is_green, keep_kit, open_with, open_with_kit, select,
+  spot_of, table_rows, wait_for_verdict,
 }
 
 with test_tabs
@@ -155,4 +156,60 @@ test "with no verdict, the banner says nothing of the kit" {
   expect headline(tab) == "No verdict: this can't be pitched"
   expect detail(tab) == "The fabric's edge crosses itself. Drag the tie-downs apart."
   expect tab.count(css(".banner button")) == 0
+}
+
+test "with no tables the headline says so, and the banner is only green if there's no puddle" {
+  set_time_limit(2m)
+  layout = each(Layout.sail, Layout.garden)
+  tab = open_with(layout.plan())
+  for table in layout.plan().tables {
+    select(tab, table.name)
+    tab.click("Remove")
+  }
+
+  expect headline(tab) == "There are no tables to keep dry yet"
+  expect tab.is_visible("Add a table to see whether it stays dry.")
+  if layout == :sail {
+    expect is_green(tab) and tab.count(css(".banner button")) == 0
+  } else {
+    expect not is_green(tab) and tab.texts(css(".banner button")) == ["Prop up a puddle"]
+  }
+}
+
+// An icon has no name on the page, so each is known by how its drawing starts.
+table Picture | start: Str {
+  rain_cloud  | "M4 14.899A7 7"
+  umbrella    | "M12 13v7a2 2"
+  triangle    | "M21.73 18l-8-14"
+}
+
+fn picture(tab: BrowserTab) -> Picture? {
+  drawing = try tab.attribute(css(".banner > svg > path"), "d")
+  Picture.all.first_where(it => drawing.starts_with(it.start))
+}
+
+test "the icon is a cloud if anything is wet, a triangle for any other fault, or else an umbrella" {
+  set_time_limit(2m)
+  huge = Kit { sheet: Sheet { longer: 3000, shorter: 3000 } }
+  (plan, kit, expected) = each(
+    (Layout.garden.plan(), Kit {}, Picture.rain_cloud),
+    (Layout.peaks.plan(), Kit {}, Picture.umbrella),
+    (peaks_with_cake_at(1675, 750), Kit {}, Picture.triangle),
+    (Layout.peaks.plan(), huge, Picture.triangle),
+    (Layout.garden.plan(), huge, Picture.rain_cloud),
+  )
+  expect picture(open_with_kit(plan, kit)) == expected
+}
+
+test "tie-downs that are under a meter apart get no verdict, and those just a meter apart get one" {
+  set_time_limit(2m)
+  var plan = Layout.sail.plan()
+  plan.rig.ties[3].spot = Spot { x: 550, y: 325 }
+  tab = open_with(plan)
+  expect headline(tab) == "No verdict: this can't be pitched"
+  expect detail(tab) == "Tie-downs D and A are less than a meter apart."
+
+  tab.press_in(handle("Tie-down D"), "down")
+  wait_for_verdict(tab)
+  expect spot_of(tab, "Tie-down D") == "550 350" and headline(tab) == "Bar and Cake are threatened"
 }

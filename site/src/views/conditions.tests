@@ -1,5 +1,5 @@
 import test_tabs { css }
-import ../steps { detail, headline, open_settled }
+import ../steps { detail, headline, open_settled, table_rows }
 
 with test_tabs
 
@@ -38,4 +38,15 @@ test "asking for more room to stand leaves less of it" {
   (_, rest) = detail(tab).cut_text("under ")
   expect ((rest else "").cut(' ').0.to_float() else 999.0) < 60.0
   expect tab.attribute(css(".low"), "d") != low_before
+}
+
+test "a drizzle changes the liters an hour, but not what a puddle holds" {
+  set_time_limit(2m)
+  tab = open_settled()
+  tab.type("Rainfall", "Drizzle")
+  expect table_rows(tab)[0]
+    == "Buffet: Threatened: Splashed from edge F–G and tie-down G, 20 L an hour. Only 1.4 m of headroom."
+  expect detail(tab).starts_with("Rain pools in 1 puddle, holding 587 L.")
+  expect tab.texts(css(".list-of-rain > :last-child"))
+    == ["That's 2,884 of the mesh's 2,884 cells, and 180 L an hour in 1 mm of rain."]
 }

@@ -116,6 +116,29 @@ test "the keys move, raise and remove the piece that has the focus, and undo tha
   expect spot_of(tab, "Pole 1") == "825 750"
 }
 
+test "R turns a bar but not a cake, and the other keys remove, undo, redo and lower" {
+  set_time_limit(2m)
+  tab = open_with(Layout.sail.plan())
+  bar = css("#pieces [aria-label='Bar'] .body")
+  tab.press_in(handle("Bar"), "r")
+  expect tab.attribute(bar, "width") == "80"
+  kept = tab.stored(:local, "plan")
+  tab.press_in(handle("Cake"), "r")
+  expect tab.stored(:local, "plan") == kept
+  tab.press("backspace")
+  expect tab.count(handle("Cake")) == 0
+
+  tab.press("ctrl+z")
+  expect tab.count(handle("Cake")) == 1 and tab.attribute(bar, "width") == "80"
+  tab.press("ctrl+z")
+  expect tab.attribute(bar, "width") == "200" and tab.is_disabled("Undo")
+  tab.press("ctrl+shift+z")
+  expect tab.attribute(bar, "width") == "80"
+
+  tab.press_in(handle("Tie-down B"), "shift+down")
+  expect tab.texts(css("#tie-1 .height")) == ["1.15 m"]
+}
+
 test "holding Delete removes one table, and not the next ones too" {
   tab = open_settled()
   select(tab, "Buffet")

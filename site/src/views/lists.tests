@@ -36,6 +36,13 @@ test "the threatened tables are listed first, and are the ones marked on the pla
   expect tab.count(css(".side-view .flagged")) == 2
 }
 
+test "the tables can be put in order of headroom" {
+  set_time_limit(2m)
+  tab = open_settled()
+  tab.click(css(".list-of-tables th button", text: "Headroom"))
+  expect column_of(tab, "tables", 1) == ["Buffet", "Cake", "Table 1", "Bar", "Table 3", "Table 2"]
+}
+
 fn numbers_in(tab: BrowserTab, column: Int) -> List<F64> {
   column_of(tab, "rain", column).map(text => {
     text.replace(",", "").cut(' ').0.to_float() else panic("it isn't a number")

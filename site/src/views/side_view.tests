@@ -37,6 +37,16 @@ test "dragging the lawn turns the view with the pointer, and changes nothing in 
   expect tab.is_disabled("Undo")
 }
 
+test "walking round to the left moves a near marker right, and changes nothing in the plan" {
+  set_time_limit(2m)
+  tab = open_settled()
+  before = top_of(tab, "Tie-down F")
+  tab.click("Walk round to the left")
+  expect top_of(tab, "Tie-down F").0 > before.0
+  tab.click("Walk round to the right")
+  expect top_of(tab, "Tie-down F") == before and tab.is_disabled("Undo")
+}
+
 test "the fabric is repainted up to the top of a pole when that's raised" {
   tab = open_settled()
   (x, y) = top_of(tab, "Pole 1")
