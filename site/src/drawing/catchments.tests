@@ -1,9 +1,10 @@
 import random
 import ../rules/lawn { Slope }
-import ../rules/samples { pole, round_rig, settled, two_puddle_rig }
+import ../rules/plan { Plan }
+import ../rules/samples { pole, round_rig, survey_of, two_puddle_rig }
 
 test "each patch has its own fate's count, and its label is on a cell with that fate" {
-  survey = Survey.of(settled(two_puddle_rig()), Slope { to_front: 1 }) else panic("it has settled")
+  survey = survey_of(Plan { rig: two_puddle_rig(), slope: Slope { to_front: 1 } })
   patches = patches_of(survey)
   expect patches.size == survey.counts.size > 2
   for patch in patches {
@@ -22,7 +23,7 @@ test "cells that touch have the same color only if their rain goes to the same p
     pole(600 + dice.below(1000), 250 + dice.below(1000), 280 + dice.below(120))
   })
 
-  survey = Survey.of(settled(rig), Slope {}) else panic("it has settled")
+  survey = survey_of(Plan { rig })
   hues = Map.of(patches_of(survey), patch => (patch.fate, patch.hue))
   for cell, fate in survey.fates {
     for way in survey.drainage.places[cell].ways {

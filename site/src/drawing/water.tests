@@ -1,5 +1,6 @@
 import ../rules/lawn { Slope }
-import ../rules/samples { pole, settled, square_rig }
+import ../rules/plan { Plan }
+import ../rules/samples { settled, square_rig, survey_of }
 
 fn encloses(loops: [List<Point>], point: Point) -> Bool {
   var is_inside = false
@@ -15,7 +16,7 @@ fn encloses(loops: [List<Point>], point: Point) -> Bool {
 }
 
 test "a puddle's shore encloses just the cells that are under water" {
-  survey = Survey.of(settled(square_rig()), Slope { to_right: 5 }) else panic("it has settled")
+  survey = survey_of(Plan { rig: square_rig(), slope: Slope { to_right: 5 } })
   puddle = survey.puddles[0]
   shore = shore_of(puddle, survey)
   expect 200 < puddle.nodes.size < 1000

@@ -1,11 +1,7 @@
 import random
 import ./layouts { Layout }
 import ./plan { Wind }
-import ./samples { oblong_rig, pole, row_of, settled, tie, two_puddle_rig }
-
-fn survey_of(plan: Plan) -> Survey {
-  Survey.of(settled(plan.rig), plan.slope) else panic("it has settled")
-}
+import ./samples { oblong_rig, pole, row_of, settled, survey_of, tie, two_puddle_rig }
 
 test "a new tie-down is halfway along its span, even on the last" {
   plan = Layout.sail.plan()

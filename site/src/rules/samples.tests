@@ -4,7 +4,8 @@ import ./fabric { Fabric }
 import ./kit { PoleRow }
 import ./lawn { Point, Spot }
 import ./plan { Plan }
-import ./rig { Pole, Rig, Tension, Tie }
+import ./rig { Pole, PoleHeight, Rig, Tension, Tie, TieHeight }
+import ./survey { Survey }
 
 pub fn tie(x: Int, y: Int, height: Int = 200) -> Tie { Tie { spot: Spot { x, y }, height } }
 
@@ -121,12 +122,34 @@ pub fn Sketch.rig(self) -> Rig {
   Rig { ties, poles: [middle], tension: @tension }
 }
 
+// Up to 2 m either way, in squares.
+type Stray = Int where -8 <= it <= 8
+
+// A wilder rig for a test to draw. Its supports stray further than a Sketch's and can be of any
+// height, so it may be steep, or tangled.
+pub data Scrawl { ties: [(Stray, Stray, TieHeight); 5], poles: [(Stray, Stray, PoleHeight); 2] }
+
+pub fn Scrawl.rig(self) -> Rig {
+  homes = [(400, 400), (1000, 400), (1000, 1000), (700, 800), (400, 1000)]
+  ties = List.filled_by(homes.size, i => {
+    (right, down, height) = @ties[i]
+    tie(homes[i].0 + 25 * right, homes[i].1 + 25 * down, height)
+  })
+
+  poles = @poles.map(((right, down, height)) => pole(700 + 25 * right, 600 + 25 * down, height))
+  Rig { ties, poles }
+}
+
 pub fn settled(rig: Rig) -> Fabric {
   var fabric = Fabric(rig) catch _ { panic("the rig is tangled") }
   while fabric.is_relaxing() { fabric.relax(100) }
 
   if not fabric.is_settled() { panic("the fabric didn't settle") }
   fabric
+}
+
+pub fn survey_of(plan: Plan) -> Survey {
+  Survey.of(settled(plan.rig), plan.slope) else panic("it has settled")
 }
 
 // Places in a row, with an edge at each end.

@@ -1,8 +1,5 @@
-import ./samples { Sketch, pole, settled, square_rig, tie }
-
-fn survey_of(rig: Rig, slope: Slope = Slope {}) -> Survey {
-  Survey.of(settled(rig), slope) else panic("a settled fabric has a survey")
-}
+import ./plan { Plan }
+import ./samples { Scrawl, Sketch, pole, square_rig, survey_of, tie }
 
 fn Survey.share_of(self, fate: Fate) -> F64 { F64(@counts.get(fate) else 0) / F64(@fates.size) }
 
@@ -19,7 +16,7 @@ test "there's no survey until the very sweep at which the fabric settles" {
 }
 
 test "a level canopy with no pole is one big puddle" {
-  survey = survey_of(square_rig())
+  survey = survey_of(Plan { rig: square_rig() })
   [puddle] = survey.puddles else panic("there should be one puddle")
   expect survey.share_of(:puddle(0)) > 0.95
   expect (puddle.deepest.x - 1000).abs() <= 13 and (puddle.deepest.y - 700).abs() <= 13
@@ -43,12 +40,12 @@ test "a puddle overflows on the downhill side" {
     Slope { to_right: -2 },
   ]
   for span, slope in slopes {
-    expect survey_of(square_rig(), slope).puddles[0].overflow.outlet == :span(span)
+    expect survey_of(Plan { rig: square_rig(), slope }).puddles[0].overflow.outlet == :span(span)
   }
 }
 
 test "a tall middle pole sheds all the rain, about equally on each side" {
-  survey = survey_of(square_rig([pole(1000, 700, 500)]))
+  survey = survey_of(Plan { rig: square_rig([pole(1000, 700, 500)]) })
   expect survey.puddles.is_empty()
   for side in 0..4 {
     share = survey.share_of(:outlet(:span(side))) + survey.share_of(:outlet(:tie(side)))
@@ -60,45 +57,32 @@ test "a corner that's staked down takes the most rain" {
   low = each(0..4)
   var rig = square_rig()
   rig.ties[low].height = 0
-  expect survey_of(rig).share_of(:outlet(:tie(low))) > 0.9
+  expect survey_of(Plan { rig }).share_of(:outlet(:tie(low))) > 0.9
 }
 
 test "on a sloping lawn, rain leaves a level canopy on the downhill side" {
   rig = Rig { ..square_rig(), tension: :tight }
-  expect survey_of(rig, Slope { to_right: 10 }).wettest() == :outlet(:span(1))
-  expect survey_of(rig, Slope { to_front: -10 }).wettest() == :outlet(:span(0))
+  expect survey_of(Plan { rig, slope: Slope { to_right: 10 } }).wettest() == :outlet(:span(1))
+  expect survey_of(Plan { rig, slope: Slope { to_front: -10 } }).wettest() == :outlet(:span(0))
 }
 
 test "rain keeps to the true line of fall, even between the mesh's eight directions" {
   // From this cell, 1.4 m right of the pole and 0.4 m in front, rain should run straight away from
   // it.
-  survey = survey_of(Rig { ..square_rig([pole(1000, 700, 600)]), tension: :tight })
+  survey = survey_of(Plan { rig: Rig { ..square_rig([pole(1000, 700, 600)]), tension: :tight } })
   start = survey.fabric.mesh.cell_at(45, 29) else panic("the fabric covers this square")
   course = survey.drainage.course_from(start).map(node => survey.fabric.mesh.point_of(node))
   moved = course[8] - course[0]
   expect moved.x == 200.0 and 25.0 <= moved.y <= 75.0
 }
 
-type Nudge = Int where -8 <= it <= 8
-data Corner { right: Nudge, down: Nudge, height: rig.TieHeight }
-
 test "on any canopy, the drips and the puddles share out every cell" (
-  corners: [Corner; 5],
-  poles: [(Nudge, Nudge, rig.PoleHeight); 2],
+  scrawl: Scrawl,
   slope: Slope,
 ) {
-  homes = [(400, 400), (1000, 400), (1000, 1000), (700, 800), (400, 1000)]
-  ties = List.filled_by(5, i => {
-    tie(homes[i].0 + corners[i].right * 25, homes[i].1 + corners[i].down * 25, corners[i].height)
-  })
-
-  pitched = Rig {
-    ties,
-    poles: poles.map(((x, y, height)) => pole(700 + x * 25, 600 + y * 25, height)),
-  }
-
+  pitched = scrawl.rig()
   _ = Fabric(pitched) catch _ { return }
-  survey = survey_of(pitched, slope)
+  survey = survey_of(Plan { rig: pitched, slope })
   expect survey.drips.sum(drip => drip.cells) == survey.fabric.mesh.cells.size
   for fate, cells in survey.counts {
     expect cells == match fate {
@@ -126,7 +110,7 @@ test "on a canopy that holds water, each puddle's figures follow from the fabric
   tilt: Bool,
 ) {
   slope = Slope { to_right: if tilt { 1 } else { 0 } }
-  survey = survey_of(sketch.rig(), slope)
+  survey = survey_of(Plan { rig: sketch.rig(), slope })
   mesh = survey.fabric.mesh
   levels = List.filled_by(mesh.node_count(), node => {
     survey.fabric.heights[node] - if tilt { (mesh.point_of(node).x - 1100.0) / 100.0 } else { 0.0 }

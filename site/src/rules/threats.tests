@@ -3,10 +3,10 @@ import ./lawn { Spot }
 import ./layouts { Layout }
 import ./rig { Rig }
 import ./plan { Wind }
-import ./samples { Sketch, pole, settled, square_rig, tie, two_puddle_rig }
+import ./samples { Sketch, pole, settled, square_rig, survey_of, tie, two_puddle_rig }
 
 fn threats_under(rig: Rig, kind: Kind, x: Int, y: Int, is_turned: Bool = false) -> Threats {
-  survey = Survey.of(settled(rig), lawn.Slope {}) else panic("it has settled")
+  survey = survey_of(Plan { rig })
   threats_to(Table { name: "Test", kind, spot: Spot { x, y }, is_turned }, survey, Plan { rig })
 }
 
@@ -62,7 +62,7 @@ test "walls take away just their own edges' water, and only from tables that are
 ) {
   set_time_limit(2m)
   rig = sketch.rig()
-  survey = Survey.of(settled(rig), lawn.Slope {}) else panic("it has settled")
+  survey = survey_of(Plan { rig })
   mesh = survey.fabric.mesh
   var plan = Plan { rig }
   for edge, it in is_hung { plan = walls.with_wall(plan, edge, it) }
@@ -90,7 +90,7 @@ test "walls take away just their own edges' water, and only from tables that are
 test "with a wall all round, a table across the hem or outside it is still splashed" {
   // The hem is at x = 1440 here, and the table's radius is 55.
   rig = square_rig([pole(1000, 700, 400)])
-  survey = Survey.of(settled(rig), lawn.Slope {}) else panic("it has settled")
+  survey = survey_of(Plan { rig })
   found = [1550, 1440, 1372, 1371].map(x => {
     cake = Table { name: "Cake", kind: :cake, spot: Spot { x, y: 700 } }
     threats_to(cake, survey, Plan { rig, walls: [0, 1, 2, 3], wind: :gusty })
@@ -102,7 +102,7 @@ test "with a wall all round, a table across the hem or outside it is still splas
 
 test "the water that pours off a tie-down's very point is only kept out by both its walls" {
   rig = Rig { ties: [tie(500, 200, 0)] + square_rig().ties[1..] }
-  survey = Survey.of(settled(rig), lawn.Slope {}) else panic("it has settled")
+  survey = survey_of(Plan { rig })
   cake = Table { name: "Cake", kind: :cake, spot: Spot { x: 625, y: 325 } }
   choices: List<List<Size>> = [[0], [3], [0, 1, 2], [0, 3]]
   is_splashed = choices.map(hung => {
