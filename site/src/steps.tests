@@ -52,6 +52,12 @@ pub fn handle(name: Str) -> Text { css("#pieces [aria-label='{name}']") }
 
 pub fn select(tab: BrowserTab, name: Str) { tab.focus(handle(name)) }
 
+// Moves a piece one square to the right.
+pub fn nudge(tab: BrowserTab, name: Str) {
+  select(tab, name)
+  tab.press("right")
+}
+
 // Where a piece is drawn, in centimeters, as in "575 1150".
 pub fn spot_of(tab: BrowserTab, name: Str) -> Text {
   transform = tab.attribute(handle(name), "transform") else panic("the piece isn't placed")
@@ -116,6 +122,9 @@ pub fn start_from(tab: BrowserTab, layout: Str) {
   tab.click("Start from a layout")
   tab.click(role(:menuitem, layout))
 }
+
+// The title of the question that comes before a plan is replaced, if it's being asked.
+pub fn question(tab: BrowserTab) -> Text { tab.texts(css("dialog h2")).join("") }
 
 // These two need "My kit" to be open.
 pub fn enter_sheet(tab: BrowserTab, one_side: Str, other_side: Str) {

@@ -8,7 +8,7 @@ import ./rules/plan { Plan }
 import ./rules/samples { row_of, square_rig, with_table_at }
 import ./steps {
   boxes_of, choose_file, column_of, detail, distance, headline, is_green, listed_walls, open_with,
-  open_with_kit, select, spot_of, start_from, switch_wall, table_rows, wait_for_verdict,
+  open_with_kit, question, select, spot_of, start_from, switch_wall, table_rows, wait_for_verdict,
 }
 
 with test_tabs
@@ -66,7 +66,7 @@ test "a wall is work to keep, so it outlasts a reload, is saved, and isn't repla
   [file] = tab.downloads() else panic("there should be one download")
 
   start_from(tab, "Drinks sail")
-  expect tab.texts(css("dialog h2")) == ["Replace “Drinks sail”?"]
+  expect question(tab) == "Replace “Drinks sail”?"
   tab.click("Replace")
   expect listed_walls(tab) == ""
   choose_file(tab, file.text())
