@@ -6,7 +6,10 @@ import ./pitch
 import ./rules/furniture { Kind }
 import ./rules/loadout
 import ./rules/pieces { Piece }
-import ./rules/placing
+import ./rules/placing/dry_spots
+import ./rules/placing/new_pole
+import ./rules/placing/new_table
+import ./rules/placing/new_tie
 import ./rules/plan { Plan, most_tables }
 import ./rules/refit
 import ./rules/rig
@@ -19,19 +22,19 @@ pub live can_add_table = pitch.plan.tables.size < most_tables
 
 // It follows the selected tie-down, if there is one.
 pub fn add_tie() {
-  span = if editor.selected is some(:tie(index)) { index } else { placing.longest_span(pitch.plan) }
-  add(:tie(span + 1), placing.with_tie(pitch.plan, span))
+  span = if editor.selected is some(:tie(index)) { index } else { new_tie.longest_span(pitch.plan) }
+  add(:tie(span + 1), new_tie.with_tie(pitch.plan, span))
 }
 
 pub fn add_pole() {
-  add(:pole(pitch.plan.rig.poles.size), placing.with_pole(pitch.plan, pitch.verdict?.survey))
+  add(:pole(pitch.plan.rig.poles.size), new_pole.with_pole(pitch.plan, pitch.verdict?.survey))
 }
 
 pub fn prop_up_puddle() {
   verdict = pitch.verdict else return
   if loadout.are_all_poles_in_use(pitch.plan.rig, van.rows) {
     toasts.show("There's no spare pole in your kit.", kind: :warning)
-  } else if placing.with_prop(pitch.plan, verdict.survey, van.rows) is some(next) {
+  } else if new_pole.with_prop(pitch.plan, verdict.survey, van.rows) is some(next) {
     add(:pole(pitch.plan.rig.poles.size), next)
   } else {
     toasts.show("No pole was found that helps. Try lowering a tie-down.", kind: :warning)
@@ -39,7 +42,7 @@ pub fn prop_up_puddle() {
 }
 
 pub fn add_table(kind: Kind) {
-  add(:table(pitch.plan.tables.size), placing.with_table(pitch.plan, kind))
+  add(:table(pitch.plan.tables.size), new_table.with_table(pitch.plan, kind))
 }
 
 fn add(piece: Piece, take next: Plan) {
@@ -50,7 +53,7 @@ fn add(piece: Piece, take next: Plan) {
 
 pub fn find_dry_spots() {
   verdict = pitch.verdict else return
-  next = placing.with_dry_spots(pitch.plan, verdict.survey)
+  next = dry_spots.with_dry_spots(pitch.plan, verdict.survey)
   stuck = next.stuck.map(index => next.plan.tables[index].name)
   editor.change(next.plan)
   if not stuck.is_empty() {

@@ -2,7 +2,7 @@
 import ./drainage { Place, Way }
 import ./fabric { Fabric }
 import ./kit { PoleRow }
-import ./lawn { Point, Spot }
+import ./lawn { Point, Slope, Spot }
 import ./plan { Plan }
 import ./rig { Pole, PoleHeight, Rig, Tension, Tie, TieHeight }
 import ./survey { Survey }
@@ -101,6 +101,15 @@ pub fn round_rig() -> Rig {
   })
 
   Rig { ties }
+}
+
+// A tent round three sides of a courtyard, which is open from this far down the plan.
+pub fn courtyard(back: Int = 600, left: Int = 700, right: Int = 1500) -> Plan {
+  ties = [
+    tie(100, 50), tie(2100, 50), tie(2100, 1400), tie(right, 1400),
+    tie(right, back), tie(left, back), tie(left, 1400), tie(100, 1400),
+  ]
+  Plan { rig: Rig { ties, tension: :tight }, slope: Slope { to_front: 10 } }
 }
 
 pub type Nudge = Int where -4 <= it <= 4

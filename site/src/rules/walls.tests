@@ -2,7 +2,7 @@ import json
 import ./layouts { Layout }
 import ./lawn { Spot }
 import ./pieces
-import ./placing
+import ./placing/new_tie
 
 // "Drinks sail" has four edges. Each bit of `choice` puts a wall on one of them.
 fn sail_with(choice: Int) -> Plan {
@@ -28,7 +28,7 @@ test "the order of hanging walls doesn't matter, and taking them down restores t
 
 test "a new tie-down splits a wall in two, and leaves the other walls where they were" {
   (before, edge) = (sail_with(each(0..16)), each(0..4))
-  after = placing.with_tie(before, edge)
+  after = new_tie.with_tie(before, edge)
   (start, end) = (before.rig.ties[edge].spot, before.rig.ties[(edge + 1) % 4].spot)
   middle = after.rig.ties[edge + 1].spot
 

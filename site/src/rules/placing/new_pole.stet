@@ -1,0 +1,104 @@
+// Where a new pole goes and how tall it is, for "+ Pole" and for "Prop up a puddle".
+import ../fabric { Fabric, most_sweeps }
+import ../kit { PoleRow }
+import ../lawn { Slope }
+import ../loadout
+import ../pieces
+import ../plan { Plan }
+import ../rig { Pole, PoleHeight, Rig }
+import ../survey { Survey }
+import ./spots { first_under_fabric, is_free_for_pole, spots_by_distance }
+
+// A new pole is tried at each of these heights above the fabric.
+const lifts = [100.0, 150.0, 200.0, 250.0, 300.0]
+
+// This always adds a pole, which is the shortest of those that leave the least water.
+pub fn with_pole(take plan: Plan, survey: read Survey?) -> Plan {
+  require plan.rig.poles.size < rig.most_poles
+
+  choices = poles_to_try(plan, survey).map(pole => with_added(plan.rig, pole))
+  held = choices.map(choice => {
+    survey_when_settled(choice, plan.slope).map(whole_liters) else Int.max_value()
+  })
+
+  plan.rig = choices[held.find(held.min() else 0) else 0]
+  plan
+}
+
+// The plan with one more pole, if one is found that helps. `survey` is of the plan as it is, and
+// `rows` are the kit's.
+pub fn with_prop(plan: Plan, survey: Survey, rows: [PoleRow]) -> Plan? {
+  require plan.rig.poles.size < rig.most_poles
+
+  // The tent then has no puddle, or holds less water in all.
+  claim if result is some(next) {
+    survey_when_settled(next.rig, next.slope) is some(after)
+      and (after.puddles.is_empty() or after.liters() < survey.liters())
+  }
+
+  // The new pole reaches the fabric, and with any rows in the kit, it's one that can be spared.
+  claim if result is some(next) {
+    next.rig.poles.last() is some(pole)
+      and next.rig.poles == plan.rig.poles + [pole]
+      and next.rig.ties == plan.rig.ties
+      and survey_when_settled(next.rig, next.slope) is some(after)
+      and after.fabric.contact_of(pole) == :holds_fabric
+      and (rows.is_empty() or loadout.is_spared(plan.rig, next.rig, rows))
+  }
+
+  var best: Plan? = none, least = Int.max_value()
+  for pole in nearest_in_kit(poles_to_try(plan, survey), rows) {
+    next = Plan { ..plan, rig: with_added(plan.rig, pole) }
+    if not rows.is_empty() and not loadout.can_spare(plan.rig, next.rig, rows) { continue }
+    after = survey_when_settled(next.rig, next.slope) else continue
+    if after.fabric.contact_of(pole) != :holds_fabric { continue }
+    helps = after.puddles.is_empty() or after.liters() < survey.liters()
+    if helps and whole_liters(after) < least { (best, least) = (next, whole_liters(after)) }
+  }
+
+  best
+}
+
+// They stand under the puddle that holds most, or else near the middle of the tent. The shortest
+// is first.
+fn poles_to_try(plan: Plan, survey: read Survey?) -> List<Pole> {
+  wanted = survey?.puddles.max_by(puddle => puddle.liters)?.deepest else plan.rig.middle().snapped()
+  free = spots_by_distance(wanted).filter(spot => is_free_for_pole(plan, spot))
+  spot = first_under_fabric(
+    free,
+    plan.rig,
+    (mesh, spot) => mesh.cell_over(spot.point()) is not none,
+  ) else wanted
+  headroom = survey?.fabric.headroom_at(spot.point()) else 200.0
+  lifts[..].map(lift => {
+    height = pieces.nearest_height(headroom + lift).clamp(rig.shortest_pole, rig.tallest_pole)
+    Pole { spot, height }
+  })
+}
+
+// The nearest that each row comes to each of the poles that are wanted, with the shortest first.
+fn nearest_in_kit(wanted: [Pole], rows: [PoleRow]) -> List<Pole> {
+  if rows.is_empty() { return wanted }
+  var poles = List<Pole>()
+  for pole in wanted {
+    for row in rows {
+      height = PoleHeight.of(row.nearest_to(pole.height)) else continue
+      if not poles.has(Pole { ..pole, height }) { poles.push(Pole { ..pole, height }) }
+    }
+  }
+
+  poles.sorted_by(pole => pole.height)
+}
+
+fn with_added(pitched: Rig, pole: Pole) -> Rig { Rig { ..pitched, poles: pitched.poles + [pole] } }
+
+// A taller pole isn't worth a fraction of a liter.
+fn whole_liters(survey: Survey) -> Int { survey.liters().ceil().to_int_clamped() }
+
+fn survey_when_settled(pitched: Rig, slope: Slope) -> Survey? {
+  claim if result is some(survey) { survey.fabric.rig == pitched and survey.slope == slope }
+
+  var fabric = Fabric(pitched) catch _ { return none }
+  fabric.relax(most_sweeps)
+  Survey.of(fabric, slope)
+}
