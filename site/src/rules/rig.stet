@@ -47,3 +47,5 @@ pub fn Rig.tie_before(self, index: Size) -> Size {
 }
 
 pub fn Rig.middle(self) -> Point { lawn.average(@ties.map(tie => tie.spot.point())) }
+
+pub fn Rig.with_added(self, pole: Pole) -> Rig { Rig { ..self, poles: @poles + [pole] } }

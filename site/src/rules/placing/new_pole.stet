@@ -12,17 +12,18 @@ import ./spots { first_under_fabric, is_free_for_pole, spots_by_distance }
 // A new pole is tried at each of these heights above the fabric.
 const lifts = [100.0, 150.0, 200.0, 250.0, 300.0]
 
-// This always adds a pole, which is the shortest of those that leave the least water.
-pub fn with_pole(take plan: Plan, survey: read Survey?) -> Plan {
+// With no verdict, or no fabric over the spot, there's no height to go by. The fabric is then taken
+// to be just high enough to stand under.
+const assumed_headroom = 200.0
+
+// This always adds a pole, which is the shortest of those that leave the least water. If the
+// tent settles with none of them, it's the shortest of all.
+pub fn with_pole(plan: Plan, survey: read Survey?) -> Plan {
   require plan.rig.poles.size < rig.most_poles
 
-  choices = poles_to_try(plan, survey).map(pole => with_added(plan.rig, pole))
-  held = choices.map(choice => {
-    survey_when_settled(choice, plan.slope).map(whole_liters) else Int.max_value()
-  })
-
-  plan.rig = choices[held.find(held.min() else 0) else 0]
-  plan
+  poles = poles_to_try(plan, survey)
+  pole = driest(plan, poles, (_, _) => true) else poles[0]
+  Plan { ..plan, rig: plan.rig.with_added(pole) }
 }
 
 // The plan with one more pole, if one is found that helps. `survey` is of the plan as it is, and
@@ -46,14 +47,33 @@ pub fn with_prop(plan: Plan, survey: Survey, rows: [PoleRow]) -> Plan? {
       and (rows.is_empty() or loadout.is_spared(plan.rig, next.rig, rows))
   }
 
-  var best: Plan? = none, least = Int.max_value()
-  for pole in nearest_in_kit(poles_to_try(plan, survey), rows) {
-    next = Plan { ..plan, rig: with_added(plan.rig, pole) }
-    if not rows.is_empty() and not loadout.can_spare(plan.rig, next.rig, rows) { continue }
-    after = survey_when_settled(next.rig, next.slope) else continue
-    if after.fabric.contact_of(pole) != :holds_fabric { continue }
-    helps = after.puddles.is_empty() or after.liters() < survey.liters()
-    if helps and whole_liters(after) < least { (best, least) = (next, whole_liters(after)) }
+  spare = nearest_in_kit(poles_to_try(plan, survey), rows).filter(pole => {
+    rows.is_empty() or loadout.can_spare(plan.rig, plan.rig.with_added(pole), rows)
+  })
+
+  prop = try driest(plan, spare, (pole, after) => {
+    after.fabric.contact_of(pole) == :holds_fabric
+      and (after.puddles.is_empty() or after.liters() < survey.liters())
+  })
+
+  Plan { ..plan, rig: plan.rig.with_added(prop) }
+}
+
+// Settles the tent with each pole in turn. Of those that will do, it gives the first that leaves
+// the least water.
+fn driest(plan: Plan, poles: [Pole], will_do: fn(Pole, Survey) -> Bool) -> Pole? {
+  claim if result is some(pole) {
+    poles.has(pole)
+      and survey_when_settled(plan.rig.with_added(pole), plan.slope) is some(after)
+      and will_do(pole, after)
+  }
+
+  var best: Pole? = none, least = Int.max_value()
+  for pole in poles {
+    after = survey_when_settled(plan.rig.with_added(pole), plan.slope) else continue
+    if will_do(pole, after) and whole_liters(after) < least {
+      (best, least) = (pole, whole_liters(after))
+    }
   }
 
   best
@@ -64,12 +84,10 @@ pub fn with_prop(plan: Plan, survey: Survey, rows: [PoleRow]) -> Plan? {
 fn poles_to_try(plan: Plan, survey: read Survey?) -> List<Pole> {
   wanted = survey?.puddles.max_by(puddle => puddle.liters)?.deepest else plan.rig.middle().snapped()
   free = spots_by_distance(wanted).filter(spot => is_free_for_pole(plan, spot))
-  spot = first_under_fabric(
-    free,
-    plan.rig,
-    (mesh, spot) => mesh.cell_over(spot.point()) is not none,
-  ) else wanted
-  headroom = survey?.fabric.headroom_at(spot.point()) else 200.0
+  nearest =
+    first_under_fabric(free, plan.rig, (mesh, spot) => mesh.cell_over(spot.point()) is not none)
+  spot = nearest else wanted
+  headroom = survey?.fabric.headroom_at(spot.point()) else assumed_headroom
   lifts[..].map(lift => {
     height = pieces.nearest_height(headroom + lift).clamp(rig.shortest_pole, rig.tallest_pole)
     Pole { spot, height }
@@ -89,8 +107,6 @@ fn nearest_in_kit(wanted: [Pole], rows: [PoleRow]) -> List<Pole> {
 
   poles.sorted_by(pole => pole.height)
 }
-
-fn with_added(pitched: Rig, pole: Pole) -> Rig { Rig { ..pitched, poles: pitched.poles + [pole] } }
 
 // A taller pole isn't worth a fraction of a liter.
 fn whole_liters(survey: Survey) -> Int { survey.liters().ceil().to_int_clamped() }

@@ -9,6 +9,9 @@ import ../rig { Rig }
 const aisle = 60
 const pole_clearance = 40
 
+// A pole that's nearer than this to another would only hold up fabric that's already held.
+const pole_spacing = 100
+
 // Every corner of every square on the lawn, with the nearest first.
 pub fn spots_by_distance(from: Spot) -> List<Spot> {
   var spots = List<Spot>()
@@ -25,7 +28,7 @@ pub fn squared_distance(a: Spot, b: Spot) -> Int {
 
 pub fn is_free_for_pole(plan: Plan, spot: Spot) -> Bool {
   plan.tables.all(table => not table.is_near(spot, pole_clearance))
-    and plan.rig.poles.all(pole => squared_distance(pole.spot, spot) >= 100 * 100)
+    and plan.rig.poles.all(pole => squared_distance(pole.spot, spot) >= pole_spacing * pole_spacing)
 }
 
 pub fn is_free_for_table(plan: Plan, table: Table) -> Bool {
