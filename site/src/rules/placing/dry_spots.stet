@@ -10,57 +10,117 @@ import ./spots { is_free_for_table, spots_by_distance }
 // `stuck` has the index of each table that's still threatened, or still has no room.
 pub data Rearranged { plan: Plan, stuck: List<Size> }
 
+// The table at this index, as it would stand at its new spot.
+data Move { index: Size, table: Table }
+
 // Moves each table that isn't dry to its nearest dry spot, and turns it if that's the only way.
 pub fn with_dry_spots(plan: Plan, survey: Survey) -> Rearranged {
   claim is_rearranged(plan, result.plan, result.stuck, survey)
 
-  // No search would find a spot for a table that's stuck, in the plan that's left, turned or not.
+  // No search would find a spot for a table that's stuck, in the plan that's left.
   claim every index in result.stuck {
-    has_no_spot(result.plan, index, survey, false) and has_no_spot(result.plan, index, survey, true)
+    has_no_spot_as_it_lies(result.plan, index, survey)
+      and has_no_spot_turned(result.plan, index, survey)
   }
 
   indexes = List.filled_by(plan.tables.size, index => Size(index))
-  var stuck = indexes.filter(index => not is_comfortable(plan.tables[index], survey, plan))
-
-  // A move may free a spot for an earlier table, so this goes round and round the list. It only
-  // turns a table once none can move as it lies, and then starts again from the top.
-  var next = copy plan, last_moved = 0
+  stuck = indexes.filter(index => not is_dry(plan.tables[index], survey, plan))
+  var so_far = Rearranged { plan, stuck }
   loop {
-    invariant is_rearranged(plan, next, stuck, survey)
+    invariant is_rearranged(plan, so_far.plan, so_far.stuck, survey)
 
-    in_order = stuck.filter(it => it >= last_moved) + stuck.filter(it => it < last_moved)
-    as_it_lies = first_move(next, in_order, survey)
-    move = as_it_lies else first_move(next, stuck, survey, is_turning: true) else break
-    next.tables[move.index] = move.table
-    stuck = stuck.filter(it => it != move.index)
-    last_moved = as_it_lies?.index else 0
+    // A move may free a spot for an earlier table, so this goes round the list until none can move.
+    var queue = copy so_far.stuck
+    while first_move(so_far.plan, queue, survey) is some(move) {
+      invariant is_rearranged(plan, so_far.plan, so_far.stuck, survey)
+      invariant every index: Size { queue.has(index) == so_far.stuck.has(index) }
+
+      so_far.make(move)
+      queue = once_round_from(move.index, so_far.stuck)
+    }
+
+    prove every index in so_far.stuck { queue.has(index) }
+    prove every index in queue { has_no_spot_as_it_lies(so_far.plan, index, survey) }
+    prove every index in so_far.stuck { has_no_spot_as_it_lies(so_far.plan, index, survey) }
+
+    // Only then is one table turned, and the list is started again from the top.
+    turn = first_turn(so_far.plan, so_far.stuck, survey) else return so_far
+    so_far.make(turn)
   }
-
-  Rearranged { plan: next, stuck }
 }
 
-data Move { index: Size, table: Table }
-
-// The first of these tables that has a dry spot, and how it would stand there.
-fn first_move(plan: Plan, indexes: [Size], survey: Survey, is_turning: Bool = false) -> Move? {
-  claim if result is some(move) {
-    indexes.has(move.index)
-      and is_same_table(plan.tables[move.index], move.table)
-      and is_status_of(:dry, move.table, survey, plan)
+fn Rearranged.make(edit self, move: Move) {
+  claim @plan
+    == Plan { ..old @plan, tables: (old @plan.tables).with_item_at(move.index, move.table) }
+  claim every index: Size {
+    @stuck.has(index) == (index != move.index and old @stuck.has(index))
   }
 
-  claim if result is none {
-    every index in indexes { has_no_spot(plan, index, survey, is_turning) }
+  @plan.tables[move.index] = move.table
+  @stuck.retain(index => index != move.index)
+}
+
+// Down the list from `start`, and then from its top.
+fn once_round_from(start: Size, indexes: [Size]) -> List<Size> {
+  indexes.filter(index => index >= start) + indexes.filter(index => index < start)
+}
+
+// The first of these tables that has a dry spot as it lies.
+fn first_move(plan: Plan, indexes: [Size], survey: Survey) -> Move? {
+  claim match result {
+    some(move) => indexes.has(move.index) and leaves_it_dry(move, plan, survey)
+    none => every index in indexes { has_no_spot_as_it_lies(plan, index, survey) }
   }
 
   for index in indexes {
-    if is_turning and plan.tables[index].kind.is_round { continue }
-    tried = if is_turning { pieces.turned(copy plan, :table(index)) } else { copy plan }
-    spot = dry_spot(tried, index, survey) else continue
-    return Move { index, table: Table { ..tried.tables[index], spot } }
+    spot = dry_spot(plan, index, survey) else continue
+    return Move { index, table: Table { ..plan.tables[index], spot } }
   }
 
   none
+}
+
+// The first of these tables that has a dry spot once it's turned.
+fn first_turn(plan: Plan, indexes: [Size], survey: Survey) -> Move? {
+  claim match result {
+    some(move) => indexes.has(move.index) and leaves_it_dry(move, plan, survey)
+    none => every index in indexes { has_no_spot_turned(plan, index, survey) }
+  }
+
+  for index in indexes {
+    if plan.tables[index].kind.is_round { continue }
+    turned = pieces.turned(copy plan, :table(index))
+    if first_move(turned, [index], survey) is some(move) { return move }
+  }
+
+  none
+}
+
+// The nearest free place where a table is dry and there's room to stand at it.
+fn dry_spot(plan: Plan, index: Size, survey: Survey) -> Spot? {
+  // A table is never sent to where it would get wet, or have no room.
+  claim if result is some(spot) {
+    is_status_of(:dry, Table { ..plan.tables[index], spot }, survey, plan)
+  }
+
+  table = plan.tables[index]
+  others = pieces.without(plan, :table(index))
+  under_water = Set.of(survey.puddles.flat_map(puddle => puddle.nodes))
+  spots_by_distance(table.spot).first_where(spot => {
+    // Judging a spot in full is slow, so the quick ways to rule one out come first.
+    survey.fabric.mesh.cell_over(spot.point()) is some(cell)
+      and survey.fabric.heights[cell] >= F64(plan.standing_height)
+      and not under_water.has(cell)
+      and is_free_for_table(others, Table { ..table, spot })
+      and cover_of(Table { ..table, spot }, survey.fabric.mesh, plan) == :covered
+      and is_dry(Table { ..table, spot }, survey, plan)
+  })
+}
+
+fn is_dry(table: Table, survey: Survey, plan: Plan) -> Bool {
+  claim result == is_status_of(:dry, table, survey, plan)
+
+  threats_to(table, survey, plan).status() == :dry
 }
 
 // Nothing has changed but where tables are and how they lie. A table that was dry is as it was, and
@@ -77,42 +137,21 @@ spec fn is_rearranged(before: Plan, after: Plan, stuck: [Size], survey: Survey) 
     }
 }
 
+spec fn leaves_it_dry(move: Move, plan: Plan, survey: Survey) -> Bool {
+  is_same_table(plan.tables[move.index], move.table)
+    and is_status_of(:dry, move.table, survey, plan)
+}
+
 spec fn is_same_table(was: Table, now: Table) -> Bool {
   now == Table { ..was, spot: now.spot, is_turned: now.is_turned }
 }
 
+spec fn has_no_spot_as_it_lies(plan: Plan, index: Size, survey: Survey) -> Bool {
+  dry_spot(plan, index, survey) is none
+}
+
 // A round table can't be turned.
-spec fn has_no_spot(plan: Plan, index: Size, survey: Survey, is_turning: Bool) -> Bool {
-  if not is_turning { return dry_spot(plan, index, survey) is none }
+spec fn has_no_spot_turned(plan: Plan, index: Size, survey: Survey) -> Bool {
   plan.tables[index].kind.is_round
     or dry_spot(pieces.turned(plan, :table(index)), index, survey) is none
-}
-
-// The nearest free place where a table is dry and there's room to stand at it.
-pub fn dry_spot(plan: Plan, index: Size, survey: Survey) -> Spot? {
-  claim if result is some(spot) {
-    is_comfortable(Table { ..plan.tables[index], spot }, survey, plan)
-  }
-
-  // A table is never sent to where it would get wet, or have no room.
-  claim if result is some(spot) {
-    is_status_of(:dry, Table { ..plan.tables[index], spot }, survey, plan)
-  }
-
-  table = plan.tables[index]
-  others = pieces.without(plan, :table(index))
-  under_water = Set.of(survey.puddles.flat_map(puddle => puddle.nodes))
-  spots_by_distance(table.spot).first_where(spot => {
-    // Judging a spot in full is slow, so the quick ways to rule one out come first.
-    survey.fabric.mesh.cell_over(spot.point()) is some(cell)
-      and survey.fabric.heights[cell] >= F64(plan.standing_height)
-      and not under_water.has(cell)
-      and is_free_for_table(others, Table { ..table, spot })
-      and cover_of(Table { ..table, spot }, survey.fabric.mesh, plan) == :covered
-      and is_comfortable(Table { ..table, spot }, survey, plan)
-  })
-}
-
-fn is_comfortable(table: Table, survey: Survey, plan: Plan) -> Bool {
-  threats_to(table, survey, plan).status() == :dry
 }
