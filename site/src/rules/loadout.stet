@@ -1,8 +1,8 @@
-// What a rig takes from a kit.
+// What a rig takes from a kit. A kit with no rows allows any poles, and only this module says so.
 import ./footprint
 import ./kit { Kit, PoleRow }
 import ./pieces { Piece }
-import ./rig { Rig }
+import ./rig { Pole, PoleHeight, Rig, most_poles }
 import ./sharing { Shares, is_out_of_reach, is_sound }
 
 // A stake needs no pole, and with no rows in the kit, nothing does.
@@ -99,9 +99,45 @@ pub fn are_all_poles_in_use(rig: Rig, rows: [PoleRow]) -> Bool {
   not rows.is_empty() and loading(rig, rows) == rows.map(row => row.count)
 }
 
+// The poles that can be added to a rig, in place of those that are wanted.
+pub fn spare_poles(rig: Rig, wanted: [Pole], rows: [PoleRow]) -> List<Pole> {
+  require rig.poles.size < most_poles
+  claim every pole in result { kit_allows(rig, rig.with_added(pole), rows) }
+
+  if rows.is_empty() { return wanted }
+  nearest_in_kit(wanted, rows).filter(pole => can_spare(rig, rig.with_added(pole), rows))
+}
+
+// The nearest that each row comes to each of the poles that are wanted, with the shortest first.
+fn nearest_in_kit(wanted: [Pole], rows: [PoleRow]) -> List<Pole> {
+  var poles = List<Pole>()
+  for pole in wanted {
+    for row in rows {
+      height = PoleHeight.of(row.nearest_to(pole.height)) else continue
+      if not poles.has(Pole { ..pole, height }) { poles.push(Pole { ..pole, height }) }
+    }
+  }
+
+  poles.sorted_by(pole => pole.height)
+}
+
+fn can_spare(before: Rig, after: Rig, rows: [PoleRow]) -> Bool {
+  require after.poles.size == before.poles.size + 1 and after.ties.size == before.ties.size
+  claim result == is_spared(before, after, rows)
+
+  // The new pole comes before the tie-downs in the list, so they each move down one.
+  var was = shares_of(before, rows)
+  was.insert(before.poles.size, none)
+  sharing.serves_one_more(was, shares_of(after, rows), before.poles.size)
+}
+
+pub spec fn kit_allows(before: Rig, after: Rig, rows: [PoleRow]) -> Bool {
+  rows.is_empty() or is_spared(before, after, rows)
+}
+
 // `after` has one more numbered pole, which is its last. That's served, as is every support that
 // was.
-pub spec fn is_spared(before: Rig, after: Rig, rows: [PoleRow]) -> Bool {
+spec fn is_spared(before: Rig, after: Rig, rows: [PoleRow]) -> Bool {
   (was, now, poles) = (shares_of(before, rows), shares_of(after, rows), before.poles.size)
   now.size == was.size + 1
     and poles < now.size
@@ -109,19 +145,6 @@ pub spec fn is_spared(before: Rig, after: Rig, rows: [PoleRow]) -> Bool {
     and every i, share in was {
       share is none or now[if i < poles { i } else { i + 1 }] is not none
     }
-}
-
-pub fn can_spare(before: Rig, after: Rig, rows: [PoleRow]) -> Bool {
-  require after.poles.size == before.poles.size + 1 and after.ties.size == before.ties.size
-  claim result == is_spared(before, after, rows)
-
-  (shares, added) = (shares_of(after, rows), before.poles.size)
-  for index, share in shares_of(before, rows) {
-    now = if index < added { index } else { index + 1 }
-    if share is not none and shares[now] is none { return false }
-  }
-
-  shares[added] is not none
 }
 
 // The banner is only green if this is true.

@@ -4,6 +4,7 @@ import ./loadout { heights_of, shares_of, supplies, support_at }
 import ./pieces { Piece }
 import ./plan { Plan }
 import ./rig { Rig }
+import ./sharing
 
 const most_change = 100
 
@@ -24,9 +25,10 @@ fn with_pole_for(take plan: Plan, index: Size, rows: [PoleRow]) -> Plan {
 
   if supplies(plan.rig, rows)[index] != :no_pole { return plan }
   piece = support_at(plan.rig, index)
+  was = shares_of(plan.rig, rows)
   for height in heights_to_try(piece, heights_of(plan.rig)[index], rows) {
     next = pieces.raised_to(plan, piece, height)
-    if serves_one_more(plan.rig, next.rig, index, rows) { return next }
+    if sharing.serves_one_more(was, shares_of(next.rig, rows), index) { return next }
   }
 
   plan
@@ -68,20 +70,4 @@ fn heights_to_try(piece: Piece, height: Int, rows: [PoleRow]) -> List<Int> {
 
 fn is_allowed(piece: Piece, height: Int) -> Bool {
   if piece is :pole(_) { height >= rig.shortest_pole } else { height <= rig.highest_tie }
-}
-
-fn serves_one_more(before: Rig, after: Rig, index: Size, rows: [PoleRow]) -> Bool {
-  claim if result {
-    (was, now) = (shares_of(before, rows), shares_of(after, rows))
-    index < now.size
-      and now[index] is not none
-      and every i, share in was { share is none or (i < now.size and now[i] is not none) }
-  }
-
-  shares = shares_of(after, rows)
-  for other, share in shares_of(before, rows) {
-    if share is not none and shares[other] is none { return false }
-  }
-
-  shares[index] is not none
 }

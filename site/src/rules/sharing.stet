@@ -176,3 +176,16 @@ pub fn taken_from(row: Size, shares: [Size?]) -> Size {
 
   shares.count(share => share is some(used) and used == row)
 }
+
+// Whether `now` serves the height at `index`, as well as every one that `was` serves.
+pub fn serves_one_more(was: [Size?], now: [Size?], index: Size) -> Bool {
+  require was.size == now.size and index < now.size
+  claim result
+    == (now[index] is not none and every i, share in was { share is none or now[i] is not none })
+
+  for i, share in was {
+    if share is not none and now[i] is none { return false }
+  }
+
+  now[index] is not none
+}

@@ -5,7 +5,7 @@ import ../lawn { Slope }
 import ../loadout
 import ../pieces
 import ../plan { Plan }
-import ../rig { Pole, PoleHeight, Rig }
+import ../rig { Pole, Rig }
 import ../survey { Survey }
 import ./spots { first_under_fabric, is_free_for_pole, spots_by_distance }
 
@@ -37,20 +37,17 @@ pub fn with_prop(plan: Plan, survey: Survey, rows: [PoleRow]) -> Plan? {
       and (after.puddles.is_empty() or after.liters() < survey.liters())
   }
 
-  // The new pole reaches the fabric, and with any rows in the kit, it's one that can be spared.
+  // The new pole reaches the fabric, and it's one that the kit can spare.
   claim if result is some(next) {
     next.rig.poles.last() is some(pole)
       and next.rig.poles == plan.rig.poles + [pole]
       and next.rig.ties == plan.rig.ties
       and survey_when_settled(next.rig, next.slope) is some(after)
       and after.fabric.contact_of(pole) == :holds_fabric
-      and (rows.is_empty() or loadout.is_spared(plan.rig, next.rig, rows))
+      and loadout.kit_allows(plan.rig, next.rig, rows)
   }
 
-  spare = nearest_in_kit(poles_to_try(plan, survey), rows).filter(pole => {
-    rows.is_empty() or loadout.can_spare(plan.rig, plan.rig.with_added(pole), rows)
-  })
-
+  spare = loadout.spare_poles(plan.rig, poles_to_try(plan, survey), rows)
   prop = try driest(plan, spare, (pole, after) => {
     after.fabric.contact_of(pole) == :holds_fabric
       and (after.puddles.is_empty() or after.liters() < survey.liters())
@@ -92,20 +89,6 @@ fn poles_to_try(plan: Plan, survey: read Survey?) -> List<Pole> {
     height = pieces.nearest_height(headroom + lift).clamp(rig.shortest_pole, rig.tallest_pole)
     Pole { spot, height }
   })
-}
-
-// The nearest that each row comes to each of the poles that are wanted, with the shortest first.
-fn nearest_in_kit(wanted: [Pole], rows: [PoleRow]) -> List<Pole> {
-  if rows.is_empty() { return wanted }
-  var poles = List<Pole>()
-  for pole in wanted {
-    for row in rows {
-      height = PoleHeight.of(row.nearest_to(pole.height)) else continue
-      if not poles.has(Pole { ..pole, height }) { poles.push(Pole { ..pole, height }) }
-    }
-  }
-
-  poles.sorted_by(pole => pole.height)
 }
 
 // A taller pole isn't worth a fraction of a liter.
