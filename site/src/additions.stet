@@ -22,8 +22,8 @@ pub live can_add_table = pitch.plan.tables.size < most_tables
 
 // It follows the selected tie-down, if there is one.
 pub fn add_tie() {
-  span = if editor.selected is some(:tie(index)) { index } else { new_tie.longest_span(pitch.plan) }
-  add(:tie(span + 1), new_tie.with_tie(pitch.plan, span))
+  edge = if editor.selected is some(:tie(index)) { index } else { new_tie.longest_edge(pitch.plan) }
+  add(:tie(edge + 1), new_tie.with_tie(pitch.plan, edge))
 }
 
 pub fn add_pole() {

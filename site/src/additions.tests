@@ -305,7 +305,7 @@ test "as many bars are turned as will fit, on the largest plan" {
 // It has as many supports as a plan can take with a prop, and is nearly all puddle.
 fn crowded_rig() -> Rig {
   var plan = Plan { rig: lawn_sized_rig() }
-  for span in 0..8 { plan = new_tie.with_tie(plan, 2 * span) }
+  for edge in 0..8 { plan = new_tie.with_tie(plan, 2 * edge) }
 
   Rig { ..plan.rig, poles: List.filled_by(11, i => pole(100 + 200 * i, 300, 150 + 5 * i)) }
 }

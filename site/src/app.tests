@@ -67,7 +67,7 @@ test "a tie-down can't be dragged off the lawn" {
   expect spot_of(tab, "Tie-down A") == "0 100"
 }
 
-test "a crossed edge gets no verdict until it's uncrossed" {
+test "a crossed hem gets no verdict until it's uncrossed" {
   tab = open_settled()
   pick_up(tab, 1100.0, 150.0)
   point_at_lawn(tab, 700.0, 1475.0)

@@ -43,8 +43,8 @@ pub fn depth(cm: F64) -> Text {
 
 pub fn outlet(place: Outlet, rig: Rig) -> Text {
   match place {
-    :tie(index) => "tie-down {tie_letter(index)}"
-    :span(index) => "edge {edge(index, rig)}"
+    :near_tie(index) => "tie-down {tie_letter(index)}"
+    :mid_edge(index) => "edge {edge(index, rig)}"
   }
 }
 
@@ -70,7 +70,7 @@ pub fn tangle(problem: Tangle) -> Text {
   match problem {
     :ties_too_close(first, second) =>
       "Tie-downs {tie_letter(first)} and {tie_letter(second)} are less than a meter apart."
-    :edge_crosses_itself => "The fabric's edge crosses itself. Drag the tie-downs apart."
+    :hem_crosses_itself => "The fabric's edge crosses itself. Drag the tie-downs apart."
     :no_room_inside => "There's no room for fabric inside the edge. Drag the tie-downs apart."
   }
 }
@@ -159,7 +159,7 @@ pub fn threats(found: Threats, plan: Plan) -> List<Text> {
     sentences.push("Splashed from {outlets(overflows, plan.rig)} once a puddle overflows.")
   }
 
-  if found.cover == :near_edge and found.drips.is_empty() {
+  if found.cover == :near_hem and found.drips.is_empty() {
     sentences.push("So near the edge that rain blows in.")
   }
 

@@ -2,16 +2,16 @@ import ./rules/lawn { Slope }
 import ./rules/samples { square_rig }
 
 fn drip(outlet: Outlet, cells: Size, is_overflow: Bool = false) -> Drip {
-  Drip { spot: Spot { x: 0, y: 0 }, part: :span(0), outlet, cells, is_overflow }
+  Drip { spot: Spot { x: 0, y: 0 }, part: :on_edge(0), outlet, cells, is_overflow }
 }
 
 test "a table with every kind of threat gets a sentence for each" {
   // The steady drips come from 160 cells, or 10 m², and the overflow isn't counted in their flow.
   drips = [
-    drip(:tie(0), 16),
-    drip(:span(3), 96),
-    drip(:tie(0), 48),
-    drip(:span(1), 800, is_overflow: true),
+    drip(:near_tie(0), 16),
+    drip(:mid_edge(3), 96),
+    drip(:near_tie(0), 48),
+    drip(:mid_edge(1), 800, is_overflow: true),
   ]
   found = Threats {
     drips: drips[..],

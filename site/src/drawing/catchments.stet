@@ -46,14 +46,14 @@ fn borders_of(survey: Survey) -> Set<(Fate, Fate)> {
 }
 
 // A fate's hues, with its first choice first. Puddles are blue. Outlets take turns at the other
-// hues, in order round the edge.
+// hues, in order round the hem.
 fn hues_for(fate: Fate) -> List<Int> {
   blues: List<Int> = [210, 224, 238, 196, 252]
   others: List<Int> = [35, 150, 345, 85, 285, 10, 175, 55, 315]
   (hues, first) = match fate {
     :puddle(index) => (blues, Int(index))
-    :outlet(:tie(index)) => (others, 2 * index)
-    :outlet(:span(index)) => (others, 2 * index + 1)
+    :outlet(:near_tie(index)) => (others, 2 * index)
+    :outlet(:mid_edge(index)) => (others, 2 * index + 1)
   }
 
   List.filled_by(hues.size, i => hues[(first + i) % hues.size])

@@ -1,7 +1,7 @@
 // Where water runs to, on any ground that's made of places and the ways between them.
 
 // Water can go from a place along any of its ways, and a way's `aim` is how well it lines up with
-// the fall of the ground. A place with no ways is on the edge.
+// the fall of the ground. A place with no ways is on the rim.
 pub data Way { to: Size, aim: F64 }
 pub data Place { height: Micrometers, ways: List<Way> }
 

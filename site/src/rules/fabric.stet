@@ -58,7 +58,7 @@ pub fn Fabric.is_settled(self) -> Bool {
 spec fn meets_its_rigging(fabric: Fabric) -> Bool {
   (every i, knot in fabric.mesh.knots {
     if knot.is_tied() {
-      (fabric.heights[fabric.mesh.cells.size + i] - F64(fabric.rig.ties[knot.span].height)).abs()
+      (fabric.heights[fabric.mesh.cells.size + i] - F64(fabric.rig.ties[knot.edge].height)).abs()
         <= 0.001
     }
   })

@@ -6,7 +6,7 @@ fn height_at(fabric: Fabric, x: F64, y: F64) -> F64 {
 }
 
 test "a round canopy sags as the textbook says" {
-  // A round membrane's middle is sag × radius² / 4 below its edge. The tie-downs are 7 m from the
+  // A round membrane's middle is sag × radius² / 4 below its rim. The tie-downs are 7 m from the
   // middle, and the hem curves in to 6.7 m.
   tension = each(Tension.all)
   dip = 300.0 - height_at(settled(Rig { ..round_rig(), tension }), 1100.0, 750.0)

@@ -1,7 +1,8 @@
 // What becomes of the rain on each cell, and how many cells share each fate.
 
-// Water leaves the edge near a tie-down, or from the span of hem that follows one.
-pub type Outlet = tie(Size) | span(Size)
+// Where the lists say that water leaves the hem. That's near a tie-down, on either side of it, or
+// else further along the edge that one starts.
+pub type Outlet = near_tie(Size) | mid_edge(Size)
 
 pub type Fate = outlet(Outlet) | puddle(Size)
 

@@ -1,8 +1,8 @@
-// How far each hollow fills before it overflows. This raises a tide from the edge, and always lets
+// How far each hollow fills before it overflows. This raises a tide from the rim, and always lets
 // it in at the lowest place that it has reached, so it enters each hollow over that one's lip.
 import ./drainage { Drainage, Micrometers, Place }
 
-// `places` are under water when the pool is full, and `exit` is where its overflow leaves the edge.
+// `places` are under water when the pool is full, and `exit` is where its overflow leaves the rim.
 pub data Pool { places: List<Size>, level: Micrometers, exit: Size }
 
 // Hollows that join as they fill make one pool.
@@ -40,15 +40,15 @@ spec fn are_apart(pools: [Pool]) -> Bool {
   }
 }
 
-// Water stops somewhere in the pool, which covers only what's inside the edge and no higher than
-// its level. Its overflow leaves at the edge.
+// Water stops somewhere in the pool, which covers only what's inside the rim and no higher than
+// its level. Its overflow leaves at the rim.
 pub spec fn is_pool_on(drainage: Drainage, pool: Pool) -> Bool {
   places = drainage.places
   (every at in pool.places {
-    at < places.size and not is_edge(places, at) and places[at].height <= pool.level
+    at < places.size and not is_on_rim(places, at) and places[at].height <= pool.level
   })
     and (any at in pool.places { drainage.next[at] == at })
-    and is_edge(places, pool.exit)
+    and is_on_rim(places, pool.exit)
 }
 
 // A place has an exit once the tide has reached it. `shore` has those that it has yet to rise over.
@@ -59,9 +59,9 @@ fn Tide.new(places: [Place]) -> Tide {
 
   var neighbors = places.map(place => place.ways.map(way => way.to))
   var exits: List<Size?> = List.filled(places.size, none)
-  var edge = List<(Micrometers, Size)>()
+  var rim = List<(Micrometers, Size)>()
   for at, place in places {
-    invariant every (level, other) in edge { other < places.size and places[other].height == level }
+    invariant every (level, other) in rim { other < places.size and places[other].height == level }
 
     for way in place.ways {
       if places[way.to].ways.is_empty() { neighbors[way.to].push(at) }
@@ -69,16 +69,16 @@ fn Tide.new(places: [Place]) -> Tide {
 
     if place.ways.is_empty() {
       exits[at] = at
-      edge.push((place.height, at))
+      rim.push((place.height, at))
     }
   }
 
-  Tide { neighbors, exits, shore: Heap.of(edge, (a, b) => a < b) }
+  Tide { neighbors, exits, shore: Heap.of(rim, (a, b) => a < b) }
 }
 
 // Returns the places that the tide covers as it rises over this one.
 fn Tide.pour_over(edit self, places: [Place], lip: Size, exit: Size) -> List<Size> {
-  proved require is_tide_on(places, self) and is_edge(places, exit) and lip < places.size
+  proved require is_tide_on(places, self) and is_on_rim(places, exit) and lip < places.size
   claim is_tide_on(places, self) and has_covered(old @exits, @exits, result)
   claim every at in result { places[at].height <= places[lip].height }
 
@@ -112,16 +112,16 @@ spec fn has_covered(before: [Size?], after: [Size?], covered: [Size]) -> Bool {
     and every at, exit in before { exit is none or after[at] is not none }
 }
 
-spec fn is_edge(places: [Place], at: Int) -> Bool {
+spec fn is_on_rim(places: [Place], at: Int) -> Bool {
   0 <= at < places.size and places[at].ways.is_empty()
 }
 
-// The tide has reached all of the edge, every exit is on the edge, and each place on the shore has
+// The tide has reached all of the rim, every exit is on the rim, and each place on the shore has
 // its own height.
 spec fn is_tide_on(places: [Place], tide: Tide) -> Bool {
   tide.exits.size == places.size
     and (every at, exit in tide.exits {
-      if exit is some(edge) { is_edge(places, edge) } else { not is_edge(places, at) }
+      if exit is some(to) { is_on_rim(places, to) } else { not is_on_rim(places, at) }
     })
     and every (level, at) in tide.shore.items() { at < places.size and places[at].height == level }
 }

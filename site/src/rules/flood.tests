@@ -54,7 +54,7 @@ test "an overflow takes the same way down as rain, and not the way that the tide
 
 const side = 7
 
-// A square of places with an edge all round it, and with its heights and aims drawn at random.
+// A square of places with a rim all round it, and with its heights and aims drawn at random.
 fn rough_ground(heights: [Int], edit dice: random.Rng) -> List<Place> {
   List.filled_by(side * side, at => {
     is_inside = 0 < at / side < side - 1 and 0 < at % side < side - 1
@@ -79,7 +79,7 @@ fn water_levels(places: [Place]) -> List<Int> {
   levels
 }
 
-// Follows water to the edge once every hollow is full. No two places may have the same height.
+// Follows water to the rim once every hollow is full. No two places may have the same height.
 fn way_out(drainage: Drainage, levels: [Int], at: Size) -> Size {
   place = drainage.places[at]
   if place.ways.is_empty() { return at }

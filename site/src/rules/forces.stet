@@ -34,7 +34,7 @@ fn nodes_without_poles(rig: Rig, mesh: Mesh) -> List<Node> {
     invariant nodes.size == mesh.cells.size + at and are_above_ground(nodes)
 
     if knot.is_tied() {
-      nodes.push(Node { floor: F64(rig.ties[knot.span].height) })
+      nodes.push(Node { floor: F64(rig.ties[knot.edge].height) })
     } else {
       nodes.push(Node.hung_from(springs[nodes.size], 0.0, 0.0))
     }
@@ -96,10 +96,10 @@ pub spec fn are_tied_to(rig: Rig, mesh: Mesh, nodes: [Node]) -> Bool {
 
 spec fn is_fixed_if_tied(rig: Rig, knot: Knot, node: Node) -> Bool {
   if knot.is_tied() {
-    knot.span < rig.ties.size
+    knot.edge < rig.ties.size
       and node.pulls.is_empty()
       and node.droop == 0.0
-      and node.floor == F64(rig.ties[knot.span].height)
+      and node.floor == F64(rig.ties[knot.edge].height)
   }
 }
 

@@ -1,38 +1,40 @@
-// The hem is the fabric's edge. Seen from above, it curves inward between each two tie-downs.
+// The hem runs all the way round the fabric. An edge is the hem from one tie-down to the next, and
+// has the index of the first. Seen from above, each edge curves inward.
 import ./lawn { Point, Spot }
 import ./rig { Rig }
 
-// At its middle, a span of hem curves in by this part of its length.
+// At its middle, an edge curves in by this part of its length.
 const scallop = 0.06
 
-pub const shortest_span = 100.0
+pub const shortest_edge = 100.0
 
 // Why no fabric could be stretched between the tie-downs.
-pub type Tangle = ties_too_close(first: Size, second: Size) | edge_crosses_itself | no_room_inside
+pub type Tangle = ties_too_close(first: Size, second: Size) | hem_crosses_itself | no_room_inside
 
-// The hem is a loop of knots, about a square apart. `span` is the index of the tie-down that starts
-// this knot's part of the loop, and `along` goes from 0 at that one toward 1 at the next. `radius`
-// is that of the span's curve, and `spacing` is how far apart its knots are.
-pub data Knot { spot: Spot, span: Size, along: F64, radius: F64, spacing: F64 }
+// The hem is a loop of knots, about a square apart. `along` goes from 0 at the start of a knot's
+// edge toward 1 at its end. `radius` is that of the edge's curve, and `spacing` is how far apart
+// its knots are.
+pub data Knot { spot: Spot, edge: Size, along: F64, radius: F64, spacing: F64 }
 
 pub fn Knot.is_tied(self) -> Bool { @along == 0.0 }
 
-// A part of the hem is the very point at a tie-down, or all the rest of the span that one starts.
-pub type Part = tie(Size) | span(Size)
+// The part of the hem that a knot is on, which decides whether a wall shelters it. That's the very
+// point at a tie-down, or else the edge that one starts.
+pub type Part = at_tie(Size) | on_edge(Size)
 
 pub fn Knot.part(self) -> Part {
-  if @is_tied() { :tie(@span) } else { :span(@span) }
+  if @is_tied() { :at_tie(@edge) } else { :on_edge(@edge) }
 }
 
 // Each tie-down has a knot tied to it, and a knot is only tied where its tie-down stands.
 pub spec fn is_tied_to(rig: Rig, knots: [Knot]) -> Bool {
-  (every knot in knots { is_on(rig, knot) }) and every span in 0..rig.ties.size {
-    any knot in knots { knot.span == span and knot.is_tied() }
+  (every knot in knots { is_on(rig, knot) }) and every edge in 0..rig.ties.size {
+    any knot in knots { knot.edge == edge and knot.is_tied() }
   }
 }
 
 spec fn is_on(rig: Rig, knot: Knot) -> Bool {
-  knot.span < rig.ties.size and if knot.is_tied() { knot.spot == rig.ties[knot.span].spot }
+  knot.edge < rig.ties.size and if knot.is_tied() { knot.spot == rig.ties[knot.edge].spot }
 }
 
 // Fails with a Tangle unless the knots make a simple loop.
@@ -43,7 +45,7 @@ pub fn knots_of(rig: Rig) -> List<Knot> {
 
   for first, tie in rig.ties {
     second = rig.tie_after(first)
-    if (rig.ties[second].spot.point() - tie.spot.point()).length() < shortest_span {
+    if (rig.ties[second].spot.point() - tie.spot.point()).length() < shortest_edge {
       fail Tangle.ties_too_close(first, second)
     }
   }
@@ -51,7 +53,7 @@ pub fn knots_of(rig: Rig) -> List<Knot> {
   knots = outline(rig)
   spots = knots.map(knot => knot.spot)
   is_inside_out = (twice_area(spots) > 0) != is_clockwise(rig)
-  if is_inside_out or crosses_itself(spots) { fail Tangle.edge_crosses_itself }
+  if is_inside_out or crosses_itself(spots) { fail Tangle.hem_crosses_itself }
   knots
 }
 
@@ -60,23 +62,23 @@ pub fn outline(rig: Rig) -> List<Knot> {
   claim is_tied_to(rig, result)
 
   var knots = List<Knot>()
-  for span in 0..rig.ties.size { knots.extend(span_knots(rig, span)) }
+  for edge in 0..rig.ties.size { knots.extend(edge_knots(rig, edge)) }
 
   knots
 }
 
 // The index of each knot from one tie-down to the next, with both of theirs.
-pub fn along_edge(knots: [Knot], span: Size) -> List<Size> {
-  first = knots.find_where(knot => knot.span == span) else panic("every span has a knot")
-  List.filled_by(knots.count(knot => knot.span == span) + 1, step => (first + step) % knots.size)
+pub fn along_edge(knots: [Knot], edge: Size) -> List<Size> {
+  first = knots.find_where(knot => knot.edge == edge) else panic("every edge has a knot")
+  List.filled_by(knots.count(knot => knot.edge == edge) + 1, step => (first + step) % knots.size)
 }
 
-fn span_knots(rig: Rig, span: Size) -> List<Knot> {
+fn edge_knots(rig: Rig, edge: Size) -> List<Knot> {
   claim result.size > 0 and result[0].is_tied()
-  claim every knot in result { knot.span == span and is_on(rig, knot) }
+  claim every knot in result { knot.edge == edge and is_on(rig, knot) }
 
-  start = rig.ties[span].spot.point()
-  chord = rig.ties[rig.tie_after(span)].spot.point() - start
+  start = rig.ties[edge].spot.point()
+  chord = rig.ties[rig.tie_after(edge)].spot.point() - start
   inward = Point { x: -chord.y, y: chord.x } * if is_clockwise(rig) { 1.0 } else { -1.0 }
   count = (chord.length() / F64(lawn.square_size)).ceil().to_int_clamped(1, 200)
   radius = chord.length() / (8.0 * scallop)
@@ -85,8 +87,8 @@ fn span_knots(rig: Rig, span: Size) -> List<Knot> {
   List.filled_by(count, step => {
     along = F64(step) / F64(count)
     point = start + chord * along + inward * (4.0 * scallop * along * (1.0 - along))
-    spot = if along == 0.0 { rig.ties[span].spot } else { point.nearest_spot() }
-    Knot { spot, span, along, radius, spacing }
+    spot = if along == 0.0 { rig.ties[edge].spot } else { point.nearest_spot() }
+    Knot { spot, edge, along, radius, spacing }
   })
 }
 

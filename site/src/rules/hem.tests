@@ -20,20 +20,20 @@ test "it curves inward whichever way the tie-downs go round" {
   expect knots[20].spot == Spot { x: 1000, y: 1140 }
 }
 
-test "an edge that crosses itself is refused" {
+test "a hem that crosses itself is refused" {
   bow = Rig { ties: [tie(500, 200), tie(1500, 200), tie(500, 1200), tie(1400, 1200)] }
-  expect knots_of(bow) fails Tangle.edge_crosses_itself
+  expect knots_of(bow) fails Tangle.hem_crosses_itself
 }
 
 test "a canopy so narrow that its curves meet is refused" {
   strip = Rig { ties: [tie(100, 200), tie(2100, 200), tie(2100, 350), tie(100, 350)] }
-  expect knots_of(strip) fails Tangle.edge_crosses_itself
+  expect knots_of(strip) fails Tangle.hem_crosses_itself
 }
 
 test "tie-downs in a straight line are refused" {
   y = each(0, 700)
   line = Rig { ties: [tie(100, y), tie(900, y), tie(1700, y)] }
-  expect knots_of(line) fails Tangle.edge_crosses_itself
+  expect knots_of(line) fails Tangle.hem_crosses_itself
 }
 
 test "neighboring tie-downs have to be a meter apart, even the last and the first" {

@@ -13,7 +13,7 @@ pub const tallest_pole = 600
 pub type TieHeight = Int where 0 <= it <= highest_tie
 pub type PoleHeight = Int where shortest_pole <= it <= tallest_pole
 
-// A tie-down holds the fabric's edge at a height above the grass. At 0 it's staked to the ground,
+// A tie-down holds the hem at a height above the grass. At 0 it's staked to the ground,
 // and otherwise it's on top of an edge pole.
 pub data Tie { spot: Spot, height: TieHeight }
 
@@ -28,7 +28,7 @@ pub table Tension | label: Str   | sag: F64 {
   slack           | "Slack"      | 0.09
 }
 
-// The tie-downs are in order round the edge, in either direction.
+// The tie-downs are in order round the hem, in either direction.
 pub data Rig { ties: List<Tie>, poles: List<Pole> = [], tension: Tension = :firm }
   where fewest_ties <= ties.size <= most_ties and poles.size <= most_poles
 
@@ -39,7 +39,7 @@ pub Rig is Json
 
 pub fn tie_letter(index: Size) -> Text { "ABCDEFGHIJKLMNOP"[index..index + 1] }
 
-// The index of the next tie-down round the edge.
+// The index of the next tie-down round the hem.
 pub fn Rig.tie_after(self, index: Size) -> Size { (index + 1) % @ties.size }
 
 pub fn Rig.tie_before(self, index: Size) -> Size {

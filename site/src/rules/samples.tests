@@ -161,7 +161,7 @@ pub fn survey_of(plan: Plan) -> Survey {
   Survey.of(settled(plan.rig), plan.slope) else panic("it has settled")
 }
 
-// Places in a row, with an edge at each end.
+// Places in a row, whose two ends are the rim.
 pub fn gutter(heights: [Int]) -> List<Place> {
   List.filled_by(heights.size, at => {
     if at == 0 or at == heights.size - 1 { return Place { height: heights[at], ways: [] } }

@@ -13,7 +13,7 @@ import ./terrain
 const tie_reach = 125.0
 
 // Water falls to the lawn here from this many cells, either at once or when their puddle is full.
-// `part` is where it leaves the hem, which may be on either side of the tie-down that's its outlet.
+// Walls go by its `part`, and the lists and a table's reasons name its `outlet`.
 pub data Drip { spot: Spot, part: Part, outlet: Outlet, cells: Size, is_overflow: Bool }
 
 // A hollow when it's full. `nodes` are the cells under water, and `level` is the water's height
@@ -91,7 +91,7 @@ spec fn is_fed_by(ends: [Size], fabric: Fabric, drip: Drip) -> Bool {
   }
 }
 
-// The puddle is the pool, and overflows at the knot where that leaves the edge.
+// The puddle is the pool, and overflows at the knot where that leaves the rim.
 spec fn is_puddle_for(pool: Pool, fabric: Fabric, puddle: Puddle) -> Bool {
   puddle.nodes == pool.places
     and identical(puddle.level, terrain.to_cm(pool.level))
@@ -179,9 +179,9 @@ fn drip_at(fabric: Fabric, node: Size, cells: Size, is_overflow: Bool = false) -
 }
 
 fn outlet_of(rig: Rig, knot: Knot) -> Outlet {
-  nearer = if knot.along < 0.5 { knot.span } else { rig.tie_after(knot.span) }
+  nearer = if knot.along < 0.5 { knot.edge } else { rig.tie_after(knot.edge) }
   distance = (knot.spot.point() - rig.ties[nearer].spot.point()).length()
-  if distance <= tie_reach { :tie(nearer) } else { :span(knot.span) }
+  if distance <= tie_reach { :near_tie(nearer) } else { :mid_edge(knot.edge) }
 }
 
 fn puddle_of(fabric: Fabric, drainage: Drainage, pool: Pool, cells: Size) -> Puddle {

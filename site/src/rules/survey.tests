@@ -21,10 +21,10 @@ test "a level canopy with no pole is one big puddle" {
   expect survey.share_of(:puddle(0)) > 0.95
   expect (puddle.deepest.x - 1000).abs() <= 13 and (puddle.deepest.y - 700).abs() <= 13
 
-  // It overflows at the middle of a span, which is where the hem is lowest.
+  // It overflows at the middle of an edge, which is where the hem is lowest.
   hem_height = survey.fabric.heights[survey.fabric.mesh.knot_node(20)]
   bottom = survey.fabric.heights.min() else 0.0
-  expect puddle.overflow.outlet is :span(_) and puddle.level.is_near(hem_height, 0.1)
+  expect puddle.overflow.outlet is :mid_edge(_) and puddle.level.is_near(hem_height, 0.1)
   expect puddle.depth.is_near(hem_height - bottom, 0.1)
 
   // A shallow bowl holds about half of its area times its depth.
@@ -39,8 +39,9 @@ test "a puddle overflows on the downhill side" {
     Slope { to_front: 2 },
     Slope { to_right: -2 },
   ]
-  for span, slope in slopes {
-    expect survey_of(Plan { rig: square_rig(), slope }).puddles[0].overflow.outlet == :span(span)
+  for edge, slope in slopes {
+    expect survey_of(Plan { rig: square_rig(), slope }).puddles[0].overflow.outlet
+      == :mid_edge(edge)
   }
 }
 
@@ -48,7 +49,7 @@ test "a tall middle pole sheds all the rain, about equally on each side" {
   survey = survey_of(Plan { rig: square_rig([pole(1000, 700, 500)]) })
   expect survey.puddles.is_empty()
   for side in 0..4 {
-    share = survey.share_of(:outlet(:span(side))) + survey.share_of(:outlet(:tie(side)))
+    share = survey.share_of(:outlet(:mid_edge(side))) + survey.share_of(:outlet(:near_tie(side)))
     expect share.is_near(0.25, 0.02)
   }
 }
@@ -57,13 +58,13 @@ test "a corner that's staked down takes the most rain" {
   low = each(0..4)
   var rig = square_rig()
   rig.ties[low].height = 0
-  expect survey_of(Plan { rig }).share_of(:outlet(:tie(low))) > 0.9
+  expect survey_of(Plan { rig }).share_of(:outlet(:near_tie(low))) > 0.9
 }
 
 test "on a sloping lawn, rain leaves a level canopy on the downhill side" {
   rig = Rig { ..square_rig(), tension: :tight }
-  expect survey_of(Plan { rig, slope: Slope { to_right: 10 } }).wettest() == :outlet(:span(1))
-  expect survey_of(Plan { rig, slope: Slope { to_front: -10 } }).wettest() == :outlet(:span(0))
+  expect survey_of(Plan { rig, slope: Slope { to_right: 10 } }).wettest() == :outlet(:mid_edge(1))
+  expect survey_of(Plan { rig, slope: Slope { to_front: -10 } }).wettest() == :outlet(:mid_edge(0))
 }
 
 test "rain keeps to the true line of fall, even between the mesh's eight directions" {
@@ -97,12 +98,14 @@ test "on any canopy, the drips and the puddles share out every cell" (
   }
 }
 
-test "an outlet is the hem within 1.25 m of a tie-down, or the rest of a span" {
-  // The knots are 25 cm apart along the span, so with the curve, the fifth is 128 cm from its end.
+test "an outlet is the hem within 1.25 m of a tie-down, or the rest of an edge" {
+  // The knots are 25 cm apart along the edge, so with the curve, the fifth is 128 cm from its end.
   knots = Mesh(square_rig()).knots
   outlets = [0, 4, 5, 35, 36, 40, 155, 156].map(knot => outlet_of(square_rig(), knots[knot]))
-  expect outlets
-    == [Outlet.tie(0), :tie(0), :span(0), :span(0), :tie(1), :tie(1), :span(3), :tie(0)]
+  expect outlets == [
+    Outlet.near_tie(0), :near_tie(0), :mid_edge(0), :mid_edge(0), :near_tie(1), :near_tie(1),
+    :mid_edge(3), :near_tie(0),
+  ]
 }
 
 test "on a canopy that holds water, each puddle's figures follow from the fabric under it" (

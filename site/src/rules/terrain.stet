@@ -1,4 +1,4 @@
-// The fabric as the rain meets it. Each node of the mesh is a place, and the hem's are the edge.
+// The fabric as the rain meets it. Each node of the mesh is a place, and the hem's are the rim.
 import ./drainage { Micrometers, Place, Way }
 import ./fabric { Fabric }
 import ./lawn { Point, Slope }

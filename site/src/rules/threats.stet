@@ -13,7 +13,7 @@ import ./walls
 // Knots and cells are a square apart, so one that's within half of that may be over the table.
 const margin = 13
 
-pub type Cover = covered | near_edge | uncovered
+pub type Cover = covered | near_hem | uncovered
 
 // The verdict on one table, from best to worst.
 pub type Status = dry | no_room | threatened
@@ -262,5 +262,5 @@ pub fn cover_of(table: Table, mesh: Mesh, plan: Plan) -> Cover {
     table.is_near(knot.spot, plan.wind.reach) and not walls.is_walled(plan, knot.part())
   })
 
-  if does_rain_blow_in { :near_edge } else { :covered }
+  if does_rain_blow_in { :near_hem } else { :covered }
 }

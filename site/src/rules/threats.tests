@@ -50,7 +50,7 @@ fn walled_slowly(mesh: Mesh, plan: Plan) -> Set<Spot> {
   var spots = Set<Spot>()
   for i, knot in mesh.knots {
     previous = mesh.knots[(i - 1).floor_mod(mesh.knots.size)]
-    if plan.walls.has(knot.span) and plan.walls.has(previous.span) { spots.add(knot.spot) }
+    if plan.walls.has(knot.edge) and plan.walls.has(previous.edge) { spots.add(knot.spot) }
   }
 
   spots

@@ -47,7 +47,7 @@ test "a table is flagged where a puddle will overflow" {
 test "a table that's outside, across the hem or close to it is flagged" {
   // The hem is at x = 1440 here, and the table's radius is 55.
   covers = [1900, 1400, 1365, 1350].map(x => threats_at(staked_rig(), x, 700))
-  expect covers.map(it => it.cover) == [threats.Cover.uncovered, :uncovered, :near_edge, :covered]
+  expect covers.map(it => it.cover) == [threats.Cover.uncovered, :uncovered, :near_hem, :covered]
   expect covers.map(it => it.is_flagged()) == [true, true, true, false]
   expect covers[0].headroom is none and not covers[0].is_low
 }
@@ -95,7 +95,7 @@ test "there's room to stand where the fabric is at the standing height or above"
 test "a table that's within half a square of the hem isn't fully covered" {
   // The hem is at x = 1440 here, and the table's radius is 55.
   expect threats_at(staked_rig(), 1372, 700).cover == :uncovered
-  expect threats_at(staked_rig(), 1371, 700).cover == :near_edge
+  expect threats_at(staked_rig(), 1371, 700).cover == :near_hem
 }
 
 // The most tie-downs and poles, on a star that can fill the lawn and have deep notches.

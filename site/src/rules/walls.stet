@@ -1,4 +1,4 @@
-// Side walls. An edge is the hem from one tie-down to the next, and has the index of the first.
+// Side walls, each of which hangs from one edge of the hem.
 import ./hem { Part }
 import ./plan { Plan }
 
@@ -6,16 +6,16 @@ pub fn is_walled(plan: Plan, part: Part) -> Bool {
   claim result == has_wall_at(plan, part)
 
   match part {
-    :span(edge) => plan.walls.has(edge)
-    :tie(index) => plan.walls.has(index) and plan.walls.has(plan.rig.tie_before(index))
+    :on_edge(edge) => plan.walls.has(edge)
+    :at_tie(index) => plan.walls.has(index) and plan.walls.has(plan.rig.tie_before(index))
   }
 }
 
 // The point at a tie-down is walled only if the edges that start and end there both are.
 pub spec fn has_wall_at(plan: Plan, part: Part) -> Bool {
   match part {
-    :span(edge) => plan.walls.has(edge)
-    :tie(index) => plan.walls.has(index) and every edge in 0..plan.rig.ties.size {
+    :on_edge(edge) => plan.walls.has(edge)
+    :at_tie(index) => plan.walls.has(index) and every edge in 0..plan.rig.ties.size {
       if plan.rig.tie_after(edge) == index { plan.walls.has(edge) }
     }
   }

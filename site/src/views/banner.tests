@@ -93,8 +93,8 @@ test "under a headline about threats, the text names each table that only lacks 
 
 test "on the plan, each verdict has a sign of its own, and not just a color" {
   tab = open_with(with_table_at(Layout.garden.plan(), "Table 2", 775, 775))
-  expect tab.texts(css("#pieces .cramped .name")) == ["Table 2"]
-  expect tab.texts(css("#pieces .cramped .alarm")) == ["×"]
+  expect tab.texts(css("#pieces .no-room .name")) == ["Table 2"]
+  expect tab.texts(css("#pieces .no-room .alarm")) == ["×"]
   expect tab.texts(css("#pieces .flagged .alarm")) == ["!", "!"]
   expect tab.texts(css("#pieces .dry .name")) == ["Bar", "Table 1", "Table 3"]
   expect tab.count(css("#pieces .dry .alarm")) == 0

@@ -1,4 +1,4 @@
-// The bottom layer of the plan, which has the lawn and the fabric.
+// The bottom layer of the plan, which has the lawn, the fabric, the walls and the sheet's outline.
 import ../drawing/paths
 import ../drawing/relief
 import ../pitch

@@ -32,7 +32,7 @@ text { text-anchor: middle; dominant-baseline: central; font-weight: 700; pointe
 .furniture .body { fill: #fff; fill-opacity: 0.85; stroke: #8b8b8b }
 .furniture.dry .body { stroke: #257a43 }
 .furniture.flagged .body { fill: #ffe3df; stroke: #c92f25; stroke-width: 9 }
-.furniture.cramped .body { fill: #fff0d1; stroke: var(--low); stroke-width: 9; stroke-dasharray: 20 12 }
+.furniture.no-room .body { fill: #fff0d1; stroke: var(--low); stroke-width: 9; stroke-dasharray: 20 12 }
 .alarm circle { fill: #c92f25; stroke: #fff; stroke-width: 4 }
 .alarm path { fill: var(--low); stroke: #fff; stroke-width: 4 }
 .alarm text { fill: #fff; font-size: 36px }

@@ -99,7 +99,7 @@ view TableHandle(index: Size, table: Table) {
     piece={:table(index)}
     class="furniture"
     class.flagged={@status == :threatened}
-    class.cramped={@status == :no_room}
+    class.no-room={@status == :no_room}
     class.dry={@status == :dry}
   >
     <rect

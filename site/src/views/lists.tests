@@ -210,7 +210,7 @@ fn excuses(tab: BrowserTab) -> List<Text> {
   tab.texts(css(":is(.list-of-tables, .list-of-rain) > h2 + p"))
 }
 
-test "if the edge crosses itself, the lists of tables and of rain say so, and give no verdict" {
+test "if the hem crosses itself, the lists of tables and of rain say so, and give no verdict" {
   tab = open_with(Plan { ..Layout.garden.plan(), rig: crossed_rig() })
   reason = "The fabric's edge crosses itself. Drag the tie-downs apart."
   expect excuses(tab) == [reason, reason]

@@ -61,7 +61,7 @@ pub view Streams(survey: Survey) {
 pub view Drips(survey: Survey) {
   // A tie-down's handle hides the drips that are under it, so this rings one that pours.
   for i, tie in survey.fabric.rig.ties key i {
-    cells = survey.counts.get(:outlet(:tie(i))) else continue
+    cells = survey.counts.get(:outlet(:near_tie(i))) else continue
     <circle class="spout" cx={tie.spot.x} cy={tie.spot.y} r={48.0 + F64(cells).sqrt().round()}/>
   }
   for i, drip in survey.drips key i {

@@ -1,4 +1,4 @@
-// What's in the side view besides the fabric: the lawn, the tables, the poles and the water.
+// What's in the side view besides the fabric: the lawn, tables, poles, walls and water.
 import ../drawing/camera { Camera }
 import ../drawing/paths
 import ../drawing/water
@@ -42,15 +42,15 @@ pub view Tables(camera: Camera) {
   for i in @order {
     table = pitch.plan.tables.get(i) else continue
     is_flagged = pitch.verdict?.threats.get(i)?.is_flagged() else false
-    edge = edge_of(table)
+    border = border_of(table)
     <g class="furniture" class.flagged={is_flagged}>
-      <path class="skirt" d={skirt(camera, edge)}/>
-      <path class="top" d={ring_above(camera, edge, table_height)}/>
+      <path class="skirt" d={skirt(camera, border)}/>
+      <path class="top" d={ring_above(camera, border, table_height)}/>
     </g>
   }
 }
 
-fn edge_of(table: Table) -> List<Point> {
+fn border_of(table: Table) -> List<Point> {
   (x, y) = (F64(table.half_width()), F64(table.half_depth()))
   offsets: List<Point> = if table.kind.is_round {
     List
@@ -64,10 +64,10 @@ fn edge_of(table: Table) -> List<Point> {
 }
 
 // The sides of a tablecloth that face the viewer.
-fn skirt(camera: Camera, edge: [Point]) -> Text {
+fn skirt(camera: Camera, border: [Point]) -> Text {
   var sides = List<List<Point>>()
-  for i, start in edge {
-    end = edge[(i + 1) % edge.size]
+  for i, start in border {
+    end = border[(i + 1) % border.size]
     (a, b) = (above(camera, start, 0.0), above(camera, end, 0.0))
     if a.x < b.x { continue }
     sides.push([a, b, above(camera, end, table_height), above(camera, start, table_height)])
@@ -116,14 +116,14 @@ fn hung_walls() -> List<List<Hook>> {
   pitch.plan.walls.map(edge => hem.along_edge(knots, edge).map(at => hook_at(knots[at], at)))
 }
 
-// While the edge is tangled there's no fabric, so a wall's top runs straight between its tie-downs.
+// While the hem is tangled there's no fabric, so a wall's top runs straight between its tie-downs.
 fn hook_at(knot: hem.Knot, index: Size) -> Hook {
   if pitch.canopy is :pitched(fabric) {
     return Hook { spot: knot.spot, height: fabric.heights[fabric.mesh.knot_node(index)] }
   }
 
   rig = pitch.plan.rig
-  (start, end) = (F64(rig.ties[knot.span].height), F64(rig.ties[rig.tie_after(knot.span)].height))
+  (start, end) = (F64(rig.ties[knot.edge].height), F64(rig.ties[rig.tie_after(knot.edge)].height))
   Hook { spot: knot.spot, height: start + knot.along * (end - start) }
 }
 

@@ -122,7 +122,7 @@ test "a far wall is behind the tables and a near one in front, and the fabric hi
   expect tab.count(css("#tops .wall-outline")) == 2
 }
 
-test "both drawings show a wall while the edge is tangled" {
+test "both drawings show a wall while the hem is tangled" {
   var plan = Plan { ..Layout.sail.plan(), walls: [0, 1] }
   plan.rig.ties[1].spot = plan.rig.ties[0].spot
   tab = open_with(plan)
