@@ -10,6 +10,8 @@ import ./survey { Drip, Survey }
 import ./lawn
 import ./walls
 
+part proofs/threats
+
 // Knots and cells are a square apart, so one that's within half of that may be over the table.
 const margin = 13
 
@@ -69,35 +71,94 @@ pub fn threats_to(table: Table, survey: Survey, plan: Plan) -> Threats {
   }
 }
 
-// More walls never make a table's verdict worse, and do nothing about its puddles or its room.
-pub proof fn walls_only_help(table: Table, survey: Survey, before: Plan, after: Plan) {
-  require walls.differ_only_in_walls(before, after)
-  require every edge in before.walls { after.walls.has(edge) }
+pub fn cover_of(table: Table, mesh: Mesh, plan: Plan) -> Cover {
+  claim (result == :covered) == is_sheltered(table, mesh, plan)
+  claim (result == :uncovered) == not is_under_canopy(table, mesh)
 
-  spec was = threats_to(table, survey, before)
-  spec now = threats_to(table, survey, after)
-  claim Int(now.status()) <= Int(was.status())
-  claim now.puddles == was.puddles and now.poles == was.poles and now.is_low == was.is_low
-  claim identical(now.headroom, was.headroom)
+  if mesh.cell_over(table.spot.point()) is none { return :uncovered }
+  if mesh.knots.any(knot => table.is_near(knot.spot, margin)) { return :uncovered }
+  does_rain_blow_in = mesh.knots.any(knot => {
+    table.is_near(knot.spot, plan.wind.reach) and not walls.is_walled(plan, knot.part())
+  })
 
-  prove every part: Part {
-    if walls.has_wall_at(before, part) { walls.has_wall_at(after, part) }
-  }
+  if does_rain_blow_in { :near_hem } else { :covered }
 }
 
-// With no walls, or with none that it's behind, a table gets all that the wind can carry to it.
-pub proof fn only_walls_shelter(table: Table, survey: Survey, plan: Plan) {
-  require plan.walls.is_empty() or not is_under_canopy(table, survey.fabric.mesh)
-
-  spec found = threats_to(table, survey, plan)
-  claim every drip in survey.drips {
-    found.drips.has(drip) == table.is_near(drip.spot, plan.wind.reach)
+fn cells_above(table: Table, mesh: Mesh) -> List<Size> {
+  claim every node in result { is_over(table, mesh, node) }
+  claim every node in 0..mesh.cells.size {
+    if is_over(table, mesh, node) { result.has(node) }
   }
 
-  claim (found.cover == :covered)
-    == (survey.fabric.mesh.cell_over(table.spot.point()) is not none
-      and every knot in survey.fabric.mesh.knots { not table.is_near(knot.spot, plan.wind.reach) })
+  (top, bottom) = squares_near(table.spot.y, table.half_depth())
+  (left, right) = squares_near(table.spot.x, table.half_width())
+
+  var cells = List<Size>()
+  for row in top..bottom {
+    invariant every node in cells { is_over(table, mesh, node) }
+    invariant every node, cell in mesh.cells {
+      if is_over(table, mesh, node) and cell.row < row { cells.has(node) }
+    }
+
+    for column in left..right {
+      invariant every node, cell in mesh.cells {
+        if is_over(table, mesh, node)
+            and (cell.row < row or (cell.row == row and cell.column < column)) {
+          cells.has(node)
+        }
+      }
+
+      node = mesh.cell_at(column, row) else continue
+      if table.is_near(mesh.cells[node].spot(), margin) { cells.push(node) }
+    }
+  }
+
+  cells
 }
+
+// The first row or column that may be over a table, and the one after the last.
+fn squares_near(middle: Int, half_size: Int) -> (Int, Int) {
+  (
+    (middle - half_size - margin).floor_div(lawn.square_size),
+    (middle + half_size + margin).floor_div(lawn.square_size) + 1,
+  )
+}
+
+fn puddles_among(cells: [Size], survey: Survey) -> List<Size> {
+  claim every index in result { index < survey.puddles.size }
+  claim every index, puddle in survey.puddles {
+    result.has(index) == any node in puddle.nodes { cells.has(node) }
+  }
+
+  // This follows from those, but without it the prover can't show when `threats_to` flags a table.
+  claim result.is_empty() == every puddle in survey.puddles {
+    every node in puddle.nodes { not cells.has(node) }
+  }
+
+  among = Set.of(cells)
+  var found = List<Size>()
+  for index, puddle in survey.puddles {
+    if puddle.nodes.any(cell => among.has(cell)) { found.push(index) }
+  }
+
+  found
+}
+
+fn poles_in(table: Table, poles: [Pole]) -> List<Size> {
+  claim are_poles_in(result, table, poles)
+
+  // This follows from that, but without it the prover can't show when a table has no room.
+  claim result.is_empty() == every pole in poles { not furniture.is_under(table, pole.spot) }
+
+  var found = List<Size>()
+  for index, pole in poles {
+    if table.is_near(pole.spot, 0) { found.push(index) }
+  }
+
+  found
+}
+
+// The rest says what the claims above mean. It's kept apart from the code, so that it can check it.
 
 // A threat comes before a lack of room.
 pub spec fn is_status_of(status: Status, table: Table, survey: Survey, plan: Plan) -> Bool {
@@ -179,88 +240,4 @@ spec fn is_headroom_over(headroom: F64?, table: Table, fabric: Fabric) -> Bool {
 
 spec fn is_over(table: Table, mesh: Mesh, node: Int) -> Bool {
   0 <= node < mesh.cells.size and table.is_near(mesh.cells[node].spot(), margin)
-}
-
-fn cells_above(table: Table, mesh: Mesh) -> List<Size> {
-  claim every node in result { is_over(table, mesh, node) }
-  claim every node in 0..mesh.cells.size {
-    if is_over(table, mesh, node) { result.has(node) }
-  }
-
-  (top, bottom) = squares_near(table.spot.y, table.half_depth())
-  (left, right) = squares_near(table.spot.x, table.half_width())
-
-  var cells = List<Size>()
-  for row in top..bottom {
-    invariant every node in cells { is_over(table, mesh, node) }
-    invariant every node, cell in mesh.cells {
-      if is_over(table, mesh, node) and cell.row < row { cells.has(node) }
-    }
-
-    for column in left..right {
-      invariant every node, cell in mesh.cells {
-        if is_over(table, mesh, node)
-            and (cell.row < row or (cell.row == row and cell.column < column)) {
-          cells.has(node)
-        }
-      }
-
-      node = mesh.cell_at(column, row) else continue
-      if table.is_near(mesh.cells[node].spot(), margin) { cells.push(node) }
-    }
-  }
-
-  cells
-}
-
-// The first row or column that may be over a table, and the one after the last.
-fn squares_near(middle: Int, half_size: Int) -> (Int, Int) {
-  (
-    (middle - half_size - margin).floor_div(lawn.square_size),
-    (middle + half_size + margin).floor_div(lawn.square_size) + 1,
-  )
-}
-
-fn puddles_among(cells: [Size], survey: Survey) -> List<Size> {
-  claim every index in result { index < survey.puddles.size }
-  claim result.is_empty() == every puddle in survey.puddles {
-    every node in puddle.nodes { not cells.has(node) }
-  }
-
-  claim every index, puddle in survey.puddles {
-    result.has(index) == any node in puddle.nodes { cells.has(node) }
-  }
-
-  among = Set.of(cells)
-  var found = List<Size>()
-  for index, puddle in survey.puddles {
-    if puddle.nodes.any(cell => among.has(cell)) { found.push(index) }
-  }
-
-  found
-}
-
-fn poles_in(table: Table, poles: [Pole]) -> List<Size> {
-  claim are_poles_in(result, table, poles)
-  claim result.is_empty() == every pole in poles { not furniture.is_under(table, pole.spot) }
-
-  var found = List<Size>()
-  for index, pole in poles {
-    if table.is_near(pole.spot, 0) { found.push(index) }
-  }
-
-  found
-}
-
-pub fn cover_of(table: Table, mesh: Mesh, plan: Plan) -> Cover {
-  claim (result == :covered) == is_sheltered(table, mesh, plan)
-  claim (result == :uncovered) == not is_under_canopy(table, mesh)
-
-  if mesh.cell_over(table.spot.point()) is none { return :uncovered }
-  if mesh.knots.any(knot => table.is_near(knot.spot, margin)) { return :uncovered }
-  does_rain_blow_in = mesh.knots.any(knot => {
-    table.is_near(knot.spot, plan.wind.reach) and not walls.is_walled(plan, knot.part())
-  })
-
-  if does_rain_blow_in { :near_hem } else { :covered }
 }
