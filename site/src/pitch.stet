@@ -7,8 +7,7 @@ import ./rules/hem { Tangle }
 import ./rules/layouts { Layout }
 import ./rules/plan { Plan }
 import ./rules/rig { Rig }
-import ./rules/verdict as verdicts
-import ./words
+import ./rules/verdict as verdicts { Obstacle }
 
 pub type Canopy = pitched(Fabric) | tangled(Tangle)
 
@@ -34,11 +33,11 @@ tested claim every i in 1..@plan.walls.size { @plan.walls[i - 1] < @plan.walls[i
 pub live verdict = if @canopy is :pitched(fabric) { verdicts.judge(fabric, @plan) } else { none }
 pub live is_relaxing = @canopy is :pitched(fabric) and fabric.is_relaxing()
 
-// Why there will be no verdict until the rigging is changed, if that's so.
-pub live obstacle: Text? = match @canopy {
-  :tangled(tangle) => words.tangle(tangle)
+// This is none if there's a verdict, or may yet be one.
+pub live obstacle: Obstacle? = match @canopy {
+  :tangled(tangle) => :tangled(tangle)
   :pitched(_) if @is_relaxing or @verdict is not none => none
-  :pitched(_) => "The fabric didn't settle. Try moving a pole or a tie-down."
+  :pitched(_) => :never_settled
 }
 
 pub fn show(take next: Plan) {

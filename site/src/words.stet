@@ -2,18 +2,19 @@
 import ./rules/fates { Fate, Outlet }
 import ./rules/footprint { Footprint, stretch_of }
 import ./rules/furniture { Kind }
-import ./rules/hem { Tangle }
 import ./rules/kit { PoleRow, Sheet }
 import ./rules/lawn { Spot }
 import ./rules/loadout { Supply }
 import ./rules/pieces { Piece }
 import ./rules/plan { Plan }
 import ./rules/rig { Pole, Rig, Tie, tie_letter }
-import ./rules/survey { Drip, Puddle }
-import ./rules/threats { Threats }
-import ./rules/verdict { Verdict }
+import ./rules/survey { Drip, Puddle, Survey }
+import ./rules/threats { Status, Threats }
+import ./rules/verdict { Obstacle, Outcome, Verdict }
 
 pub const no_verdict = "No verdict."
+pub const no_verdict_yet = "No verdict yet"
+pub const still_settling = "The fabric is still settling."
 pub const no_sheet = "Your kit has no sheet, so any pitch fits."
 
 pub fn in_meters(cm: Int) -> Text { (F64(cm) / 100.0).to_fixed(2) }
@@ -66,12 +67,14 @@ pub fn puddle(of: Puddle, rig: Rig) -> Text {
   "Holds {liters(of.liters)}, {depth(of.depth)} deep, then overflows at {overflow}."
 }
 
-pub fn tangle(problem: Tangle) -> Text {
-  match problem {
-    :ties_too_close(first, second) =>
+pub fn obstacle(of: Obstacle) -> Text {
+  match of {
+    :tangled(:ties_too_close(first, second)) =>
       "Tie-downs {tie_letter(first)} and {tie_letter(second)} are less than a meter apart."
-    :hem_crosses_itself => "The fabric's edge crosses itself. Drag the tie-downs apart."
-    :no_room_inside => "There's no room for fabric inside the edge. Drag the tie-downs apart."
+    :tangled(:hem_crosses_itself) => "The fabric's edge crosses itself. Drag the tie-downs apart."
+    :tangled(:no_room_inside) =>
+      "There's no room for fabric inside the edge. Drag the tie-downs apart."
+    :never_settled => "The fabric didn't settle. Try moving a pole or a tie-down."
   }
 }
 
@@ -182,6 +185,79 @@ fn outlets(drips: [Drip], rig: Rig) -> Text {
   }
 
   list(names)
+}
+
+pub fn no_verdict_headline(reason: Obstacle) -> Text {
+  match reason {
+    :tangled(_) => "No verdict: this can't be pitched"
+    :never_settled => "No verdict"
+  }
+}
+
+pub fn headline(outcome: Outcome, verdict: Verdict, plan: Plan) -> Text {
+  match outcome {
+    :ready | :puddle if plan.tables.is_empty() => "There are no tables to keep dry yet"
+    :ready => "Every table stays dry"
+    :beyond_kit => "Your kit can't make this pitch"
+    :puddle => "No table is threatened, but the fabric holds water"
+    :no_room | :no_room_and_puddle => {
+      names = tables_with(:no_room, verdict, plan)
+      "{named_or_counted(names, plan)} {have_no_room(names)}"
+    }
+    :threatened => {
+      names = tables_with(:threatened, verdict, plan)
+      "{named_or_counted(names, plan)} {if names.size == 1 { "is" } else { "are" }} threatened"
+    }
+  }
+}
+
+// What the banner says under its headline. `of_kit` has the sentences from `kit_faults`.
+pub fn detail(outcome: Outcome, verdict: Verdict, plan: Plan, of_kit: [Text]) -> Text {
+  var sentences = List<Text>()
+  names = tables_with(:no_room, verdict, plan)
+  if outcome == :threatened and not names.is_empty() {
+    sentences.push("{list(names)} {have_no_room(names)}.")
+  }
+
+  (sentences + of_kit + [pooling(verdict.survey), standing_room(verdict, plan)]).join(" ")
+}
+
+// A sentence for each reason why the kit can't make the pitch.
+pub fn kit_faults(without_poles: [Piece], misfit: Sheet?, size: Footprint, plan: Plan) -> List<Text> {
+  var sentences = List<Text>()
+  if not without_poles.is_empty() { sentences.push("No pole for {names_of(without_poles, plan)}.") }
+  if misfit is not none { sentences.push(pitch_size(size, misfit)) }
+
+  sentences
+}
+
+fn tables_with(status: Status, verdict: Verdict, plan: Plan) -> List<Text> {
+  var names = List<Text>()
+  for i, found in verdict.threats {
+    if found.status() == status { names.push(plan.tables[i].name) }
+  }
+
+  names
+}
+
+// A headline is only long enough for three names.
+fn named_or_counted(tables: [Text], plan: Plan) -> Text {
+  if tables.size <= 3 { list(tables) } else { "{tables.size} of the {plan.tables.size} tables" }
+}
+
+fn have_no_room(tables: [Text]) -> Text {
+  if tables.size == 1 { "has no room" } else { "have no room" }
+}
+
+fn pooling(survey: Survey) -> Text {
+  if survey.puddles.is_empty() { return "All the rain runs off." }
+  puddles = survey.puddles.size.with_noun("puddle", "puddles")
+  "Rain pools in {puddles}, holding {liters(survey.liters())}."
+}
+
+fn standing_room(verdict: Verdict, plan: Plan) -> Text {
+  (standing, whole) = (verdict.standing_cells(plan.standing_height), verdict.survey.fates.size)
+  "There's room to stand under {area(standing)} of the canopy's {area(whole)}."
 }
 
 pub fn capitalized(phrase: Str) -> Text { phrase[..1].upper_ascii() + phrase[1..] }

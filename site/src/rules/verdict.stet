@@ -1,6 +1,7 @@
 // The one way to get an answer about a plan. Everything that the page says of rain, headroom or
 // tables comes from here.
 import ./fabric { Fabric }
+import ./hem { Tangle }
 import ./plan { Plan }
 import ./survey { Survey }
 import ./threats { Threats }
@@ -9,6 +10,9 @@ import ./walls
 
 // `threats` has an entry for each of the plan's tables, in the same order.
 pub type Verdict { pub readonly survey: Survey, pub readonly threats: List<Threats> }
+
+// Why there will be no verdict until the rigging is changed.
+pub type Obstacle = tangled(Tangle) | never_settled
 
 pub fn judge(fabric: Fabric, plan: Plan) -> Verdict? {
   // An unsettled mesh gets no verdict, and nor does one that settled on some other rigging.
@@ -71,11 +75,31 @@ spec fn is_fit_to_use(plan: Plan, survey: Survey) -> Bool {
   }
 }
 
-// Only this makes the banner green.
+// This leaves out the kit, which `outcome_of` adds.
 pub fn Verdict.is_all_clear(self) -> Bool { @survey.puddles.is_empty() and @is_every_table_dry() }
 
 pub fn Verdict.is_every_table_dry(self) -> Bool {
   @threats.all(threats => threats.status() == :dry)
+}
+
+// The worst that's wrong with a pitch, from best to worst. It decides the banner's color, its icon
+// and its headline.
+pub type Outcome = ready | beyond_kit | puddle | no_room | no_room_and_puddle | threatened
+
+pub fn outcome_of(verdict: Verdict, can_kit_make_it: Bool) -> Outcome {
+  // Only this makes the banner green.
+  claim (result == :ready) == (verdict.is_all_clear() and can_kit_make_it)
+
+  // Nothing else that's wrong can hide a threat.
+  claim (result == :threatened) == any found in verdict.threats { found.is_flagged() }
+
+  if verdict.is_all_clear() {
+    return if can_kit_make_it { :ready } else { :beyond_kit }
+  }
+
+  if verdict.is_every_table_dry() { return :puddle }
+  if verdict.threats.any(found => found.status() == :threatened) { return :threatened }
+  if verdict.survey.puddles.is_empty() { :no_room } else { :no_room_and_puddle }
 }
 
 pub fn Verdict.standing_cells(self, standing_height: Int) -> Size {

@@ -1,9 +1,10 @@
 import random
 import ./furniture { Kind, Table }
 import ./lawn { Spot }
+import ./layouts { Layout }
 import ./plan { Wind }
 import ./rig { Rig }
-import ./samples { pole, settled, square_rig, tie }
+import ./samples { pole, settled, square_rig, tie, with_table_at }
 
 // Nearly all the rain on this one pours off at (500, 200).
 fn staked_rig() -> Rig { Rig { ties: [tie(500, 200, 0)] + square_rig().ties[1..] } }
@@ -132,4 +133,22 @@ test "a ragged canopy, even one that lies on the grass, settles and accounts for
   expect survey.drips.sum(drip => drip.cells) == survey.fabric.mesh.cells.size
   expect survey.puddles.all(puddle => puddle.overflow.cells > 0 and puddle.liters >= 0.0)
   expect survey.fabric.sweeps < fabric.most_sweeps / 2
+}
+
+test "the outcome is the worst that's wrong, and the kit only decides it if nothing else does" {
+  (drained, pooled) = (Layout.peaks.plan(), Layout.garden.plan())
+  dry_in_garden = Plan { ..pooled, tables: pooled.tables[1..5] }
+  (plan, with_kit, without_kit) = each(
+    (drained, Outcome.ready, Outcome.beyond_kit),
+    (dry_in_garden, Outcome.puddle, Outcome.puddle),
+    (with_table_at(drained, "Cake", 1675, 750), Outcome.no_room, Outcome.no_room),
+    (
+      with_table_at(dry_in_garden, "Bar", 775, 775),
+      Outcome.no_room_and_puddle,
+      Outcome.no_room_and_puddle,
+    ),
+    (with_table_at(pooled, "Bar", 775, 775), Outcome.threatened, Outcome.threatened),
+  )
+  verdict = judge(settled(plan.rig), plan) else panic("it has settled")
+  expect outcome_of(verdict, true) == with_kit and outcome_of(verdict, false) == without_kit
 }

@@ -49,7 +49,9 @@ pub view Lists() {
 }
 
 view Withheld() {
-  <p class="footnote">{pitch.obstacle else "There's no verdict until the fabric has settled."}</p>
+  <p class="footnote">
+    {pitch.obstacle.map(words.obstacle) else "There's no verdict until the fabric has settled."}
+  </p>
 }
 
 view SheetFit() {
