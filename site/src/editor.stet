@@ -134,6 +134,13 @@ pub fn lose_pointer(event: PointerEvent) {
   if grip_of(event) is not none { cancel() }
 }
 
+// `next` is the plan with this new piece in it, which is selected and given the focus.
+pub fn add(piece: Piece, take next: Plan) {
+  change(next)
+  select(piece)
+  Window.focus(piece.id())
+}
+
 pub fn remove(piece: Piece) {
   if not piece.can_leave(pitch.plan) { return }
   select(none)

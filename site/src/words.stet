@@ -1,4 +1,4 @@
-// How the page words its measurements and findings.
+// How the page words its measurements, its findings and what a remedy couldn't do.
 import ./rules/fates { Fate, Outlet }
 import ./rules/footprint { Footprint, stretch_of }
 import ./rules/furniture { Kind }
@@ -16,6 +16,8 @@ pub const no_verdict = "No verdict."
 pub const no_verdict_yet = "No verdict yet"
 pub const still_settling = "The fabric is still settling."
 pub const no_sheet = "Your kit has no sheet, so any pitch fits."
+pub const no_spare_pole = "There's no spare pole in your kit."
+pub const no_pole_helps = "No pole was found that helps. Try lowering a tie-down."
 
 pub fn in_meters(cm: Int) -> Text { (F64(cm) / 100.0).to_fixed(2) }
 
@@ -130,9 +132,7 @@ pub fn supply(of: Supply, rows: [PoleRow]) -> Text {
   }
 }
 
-pub fn names_of(pieces: [Piece], plan: Plan) -> Text {
-  list(pieces.map(piece => piece.name_in(plan)))
-}
+fn names_of(pieces: [Piece], plan: Plan) -> Text { list(pieces.map(piece => piece.name_in(plan))) }
 
 pub fn pitch_size(size: Footprint, owned: Sheet?) -> Text {
   start = "The pitch is {meters(size.length)} by {meters(size.width)}"
@@ -223,9 +223,17 @@ pub fn detail(outcome: Outcome, verdict: Verdict, plan: Plan, of_kit: [Text]) ->
 }
 
 // A sentence for each reason why the kit can't make the pitch.
-pub fn kit_faults(without_poles: [Piece], misfit: Sheet?, size: Footprint, plan: Plan) -> List<Text> {
+pub fn kit_faults(
+  without_poles: [Piece],
+  misfit: Sheet?,
+  size: Footprint,
+  plan: Plan,
+) -> List<Text> {
   var sentences = List<Text>()
-  if not without_poles.is_empty() { sentences.push("No pole for {names_of(without_poles, plan)}.") }
+  if not without_poles.is_empty() {
+    sentences.push("No pole for {names_of(without_poles, plan)}.")
+  }
+
   if misfit is not none { sentences.push(pitch_size(size, misfit)) }
 
   sentences
@@ -258,6 +266,14 @@ fn pooling(survey: Survey) -> Text {
 fn standing_room(verdict: Verdict, plan: Plan) -> Text {
   (standing, whole) = (verdict.standing_cells(plan.standing_height), verdict.survey.fates.size)
   "There's room to stand under {area(standing)} of the canopy's {area(whole)}."
+}
+
+pub fn no_dry_spot_for(tables: [Text]) -> Text {
+  "There's no free, dry spot with room to stand for {list(tables)}."
+}
+
+pub fn no_pole_near(supports: [Piece], plan: Plan) -> Text {
+  "No spare pole is near the height of {names_of(supports, plan)}."
 }
 
 pub fn capitalized(phrase: Str) -> Text { phrase[..1].upper_ascii() + phrase[1..] }

@@ -2,6 +2,7 @@
 import icons { Icon }
 import ../additions
 import ../pitch
+import ../remedies
 import ../rules/verdict { Outcome, Verdict, outcome_of }
 import ../van
 import ../words
@@ -20,13 +21,13 @@ pub view Banner() {
 view Remedies(verdict: Verdict) {
   <div class="remedies">
     if not verdict.survey.puddles.is_empty() and additions.can_add_pole {
-      <button class="small" on.click={additions.prop_up_puddle()}>"Prop up a puddle"</button>
+      <button class="small" on.click={remedies.prop_up_puddle()}>"Prop up a puddle"</button>
     }
     if not verdict.is_every_table_dry() {
-      <button class="small" on.click={additions.find_dry_spots()}>"Find dry spots"</button>
+      <button class="small" on.click={remedies.find_dry_spots()}>"Find dry spots"</button>
     }
     if not van.without_poles.is_empty() {
-      <button class="small" on.click={additions.use_my_poles()}>"Use my poles"</button>
+      <button class="small" on.click={remedies.use_my_poles()}>"Use my poles"</button>
     }
   </div>
 }

@@ -1,7 +1,7 @@
 // The pitching plan, which is what the crew takes to the lawn.
 import extra/data_table { Query, column }
-import ../additions
 import ../pitch
+import ../remedies
 import ../report
 import ../rules/verdict { Verdict }
 import ../van
@@ -28,7 +28,7 @@ pub view Lists() {
           <h2>"Poles and tie-downs"</h2>
           // The banner has this button too, but only while there's a verdict.
           if not van.without_poles.is_empty() {
-            <button class="small" on.click={additions.use_my_poles()}>"Use my poles"</button>
+            <button class="small" on.click={remedies.use_my_poles()}>"Use my poles"</button>
           }
         </header>
         <Supports/>
