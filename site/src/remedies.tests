@@ -15,12 +15,17 @@ import ./steps {
 
 with test_tabs
 
+// This is README.md's example.
 test "propping up the puddle and moving the buffet leaves everything dry" {
+  set_time_limit(2m)
   tab = open_settled()
+  expect headline(tab) == "Buffet and Cake are threatened"
+  expect detail(tab).starts_with("Rain pools in 1 puddle, holding 587 L.")
   tab.click("Prop up a puddle")
   expect headline(tab) == "Buffet is threatened" and tab.is_focused(handle("Pole 2"))
+  expect detail(tab).starts_with("All the rain runs off.") and tab.value(height_slider()) == "350"
   tab.click("Find dry spots")
-  expect headline(tab) == "Every table stays dry"
+  expect headline(tab) == "Every table stays dry" and is_green(tab)
   expect not tab.is_visible("Find dry spots") and not tab.is_visible("Prop up a puddle")
 }
 
