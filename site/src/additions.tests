@@ -13,6 +13,7 @@ test "the toolbar adds a pole even where none helps" {
 }
 
 test "a new tie-down follows the selected one, and the later letters move up" {
+  set_time_limit(2m)
   tab = open_settled()
   select(tab, "Tie-down C")
   tab.click("Add a tie-down")

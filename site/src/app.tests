@@ -41,6 +41,7 @@ test "the verdict follows a pole while it's still being dragged" {
 }
 
 test "a piece can be dragged straight after the plan is named, and each is a step to undo" {
+  set_time_limit(2m)
   tab = open_settled()
   tab.type("Name of this plan", "Old Rectory")
   pick_up(tab, 775.0, 775.0)

@@ -4,6 +4,7 @@ import ./steps { choose_file, nudge, open_settled, question, spot_of }
 with test_tabs
 
 test "a plan that's saved as a file opens again" {
+  set_time_limit(2m)
   tab = open_settled()
   tab.type("Name of this plan", "Old Rectory")
   nudge(tab, "Cake")

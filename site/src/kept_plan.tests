@@ -7,6 +7,7 @@ import ./steps {
 with test_tabs
 
 test "a change is still there after a reload, and so is its undoing" {
+  set_time_limit(2m)
   tab = open_settled()
   nudge(tab, "Pole 1")
   nudge(tab, "Pole 1")

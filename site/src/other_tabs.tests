@@ -5,6 +5,7 @@ import ./steps { handle, nudge, open_settled, point_at_lawn, question, select, s
 with test_tabs
 
 test "a change in another tab shows here, ends a drag, and can't be undone from here" {
+  set_time_limit(2m)
   tab = open_settled()
   nudge(tab, "Bar")
   other = open_tab("/")

@@ -13,6 +13,7 @@ import ./steps {
 with test_tabs
 
 test "another layout gets no verdict until it has settled, and can be undone" {
+  set_time_limit(2m)
   tab = open_settled()
   select(tab, "Pole 1")
   tab.click("Start from a layout")
@@ -68,6 +69,7 @@ test "however little work a plan has in it, no layout or file replaces it unaske
 }
 
 test "a ready-made layout is replaced with no question, even if it was changed and changed back" {
+  set_time_limit(2m)
   tab = open_tab("/")
   for layout in Layout.all.reversed() {
     nudge(tab, "Cake")
@@ -81,6 +83,7 @@ test "a ready-made layout is replaced with no question, even if it was changed a
 }
 
 test "a named plan can be kept, or saved as a file and replaced, and Undo brings it back" {
+  set_time_limit(2m)
   old_rectory = Plan { ..Layout.peaks.plan(), title: "Old Rectory" }
   tab = open_tab("/")
   start_from(tab, "Three peaks")

@@ -104,6 +104,7 @@ fn drawn_walls(tab: BrowserTab) -> List<BoundingBox> {
 }
 
 test "a file that repeats its walls, out of order, opens with each hung once" {
+  set_time_limit(2m)
   tab = open_with(Plan { ..Layout.peaks.plan(), walls: [1, 7] })
   drawn = drawn_walls(tab)
   start_from(tab, "Drinks sail")

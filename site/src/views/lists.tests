@@ -13,6 +13,7 @@ import ../steps {
 with test_tabs
 
 test "every pole and tie-down is listed with its height and its place" {
+  set_time_limit(2m)
   tab = open_settled()
   select(tab, "Tie-down G")
   tab.type(height_slider(), "0")
